@@ -1,0 +1,98 @@
+// How sounds are written, in words and in rules alike.
+//
+// Splitting a word never depends on a machine's symbol table. If it did, the same text could be
+// different sounds to a combined file and to its parts.
+import scan { Scanner }
+import unicode
+
+// A sound's name, in NFC and without its brackets.
+pub type Sound = Text
+pub type Word = List<Sound>
+
+// The punctuation of rules, which no sound's name may contain.
+fn is_reserved(c: Char) -> Bool {
+  c is '>' | '→' | '/' | '_' | '#' | '=' | ',' | '*' | '∅' | '(' | ')' | '{' | '}' | '[' | ']'
+}
+
+fn can_be_in_name(c: Char) -> Bool {
+  unicode.is_printable(c) and not (c == ' ' or is_reserved(c) or unicode.is_default_ignorable(c))
+}
+
+// A diacritic belongs to the letter before it, as in kʷ, aː and h₂.
+fn is_diacritic(c: Char) -> Bool {
+  // Unicode classes the stress marks with ʷ and ː, but they stand before a syllable.
+  if c is 'ˈ' | 'ˌ' { return false }
+
+  unicode.category(c) is :nonspacing_mark | :spacing_mark | :enclosing_mark | :modifier_letter
+    | :modifier_symbol | :other_number
+}
+
+// Capitals are left for the names of classes, and digits for positions in a rule.
+fn is_letter(c: Char) -> Bool {
+  can_be_in_name(c) and not is_diacritic(c) and c is not 'A'..='Z' | '0'..='9'
+}
+
+fn ends_with_tie_bar(marks: Str) -> Bool {
+  marks.ends_with("\u{361}") or marks.ends_with("\u{35c}")
+}
+
+pub fn is_name(name: Str) -> Bool {
+  // A character may decompose into a reserved one, as ≠ does.
+  not name.is_empty() and unicode.nfd(name).chars.all(can_be_in_name) and unicode.nfc(name) == name
+}
+
+// Consumes the sign for no sounds at all, if it's next.
+pub fn eat_nothing(edit scanner: Scanner) -> Bool { scanner.eat("∅") or scanner.eat("0") }
+
+// Reads a letter with its diacritics, several that tie bars join, or any name in square brackets.
+pub fn read_sound(edit scanner: Scanner) -> Sound {
+  if scanner.eat("[") {
+    name = scanner.eat_chars_while(can_be_in_name)
+    if name.is_empty() { fail scanner.error("expected a sound's name after [") }
+    if not scanner.eat("]") { fail scanner.error("expected ] after the sound's name") }
+    return unicode.nfc(name)
+  }
+
+  start = scanner.offset()
+  loop {
+    letter = scanner.peek() else fail scanner.error("expected a sound")
+    if not is_letter(letter) {
+      fail scanner.error("expected a sound, but found {describe(letter)}")
+    }
+
+    _ = scanner.next()
+    if not ends_with_tie_bar(scanner.eat_chars_while(is_diacritic)) { break }
+  }
+
+  unicode.nfc(scanner.text_since(start))
+}
+
+fn describe(c: Char) -> Text {
+  if c is 'A'..='Z' {
+    "the capital {c}"
+  } else if can_be_in_name(c) or is_reserved(c) {
+    "'{c}'"
+  } else if c.is_space() {
+    "a space"
+  } else {
+    "U+{Int(c).hex(4).upper_ascii()}"
+  }
+}
+
+pub fn parse_word(text: Str) -> Word {
+  decomposed = unicode.nfd(text)
+  var scanner = scan.new(decomposed), word = Word()
+  if eat_nothing(edit scanner) { scanner.expect_end() }
+  while not scanner.is_at_end() { word.push(read_sound(edit scanner)) }
+  word
+}
+
+// Writes a sound so that it reads back as itself, with brackets only where it needs them.
+pub fn spell_sound(sound: Str) -> Text {
+  bare = parse_word(sound) catch _ { return "[{sound}]" }
+  if bare.size == 1 { sound } else { "[{sound}]" }
+}
+
+pub fn spell(word: [Sound]) -> Text {
+  if word.is_empty() { "∅" } else { word.map(sound => spell_sound(sound)).join("") }
+}

@@ -1,0 +1,68 @@
+fn split(text: Str) -> Text {
+  parse_word(text).join(" ") catch e { e.message }
+}
+
+test "a letter and its diacritics are one sound" {
+  expect split("pater") == "p a t e r"
+  expect split("kʷiːs") == "kʷ iː s"
+  expect split("ph₂tḗr") == "p h₂ t ḗ r"
+  expect split("gʷʰn̥") == "gʷʰ n̥"
+}
+
+test "a tie bar or brackets join letters" {
+  expect split("at͡ʃʰa") == "a t͡ʃʰ a"
+  expect split("[ch]a[H2][t]") == "ch a H2 t"
+}
+
+expect split("aˈpa.ta") == "a ˈ p a . t a"
+
+test "an accent is the same however it's encoded" {
+  expect parse_word("e\u{301}") == parse_word("\u{e9}")
+  expect parse_word("[e\u{301}i]") == parse_word("[\u{e9}i]")
+}
+
+test "the empty word" {
+  expect parse_word(each("", "0", "∅")).is_empty()
+  expect spell([]) == "∅"
+}
+
+test "what isn't a sound is refused" {
+  expect split("Roma") == "expected a sound, but found the capital R"
+  expect split("*pater") == "expected a sound, but found '*'"
+  expect split("a b") == "expected a sound, but found a space"
+  expect split("a\u{200b}") == "expected a sound, but found U+200B"
+  expect split("ʰa") == "expected a sound, but found 'ʰ'"
+  expect split("t\u{361}") == "expected a sound"
+  expect split("[]") == "expected a sound's name after ["
+  expect split("[ch") == "expected ] after the sound's name"
+}
+
+// Names that could run into their neighbors, or be taken for something else.
+const awkward_names: List<Text> = [
+  "t",
+  "s",
+  "ts",
+  "t͡s",
+  "t\u{361}",
+  "ʰ",
+  "\u{301}",
+  "é",
+  "É",
+  "0",
+  "V",
+  "ˈ",
+  "\u{1100}",
+  "\u{1161}",
+  "\u{ac00}",
+  "≠",
+]
+
+test "a printed word reads back as the same sounds" {
+  word: Word = [each(awkward_names), each(awkward_names)]
+  if word.all(sound => is_name(sound)) { expect parse_word(spell(word)) == word }
+}
+
+test "any valid names read back" (names: List<Text>) {
+  word = names.filter(name => is_name(name))
+  expect parse_word(spell(word)) == word
+}
