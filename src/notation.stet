@@ -1,0 +1,203 @@
+// Reads a file of rules. README.md describes the notation.
+import scan { Scanner }
+import unicode
+import ./rule { Context, Environment, Piece, Rule, Slot }
+import ./spelling { Sound }
+
+pub data Mistake { line_number: Int, line: Text, offset: Size, message: Text }
+
+// The sounds of a class or a set. Their order matters when one set replaces another.
+type Members = List<Sound>
+type Classes = Map<Text, Members>
+
+const class_name_tail = ascii_set_where(c => c is 'a'..='z' | '0'..='9')
+const digits = ascii_set("0123456789")
+
+pub fn parse(text: Str) -> List<Rule> {
+  var rules = List<Rule>(), classes = Classes()
+  decomposed = unicode.nfd(text.trim_prefix("\u{feff}"))
+  for index, line in decomposed.lines() {
+    var scanner = scan.new(line.cut_text("//").0)
+    if scanner.skip_to_token() is none { continue }
+    {
+      if scanner.rest.contains("=") {
+        define_class(edit scanner, edit classes)
+      } else {
+        rules.push(read_rule(edit scanner, classes))
+      }
+    } catch e {
+      fail Mistake { line_number: index + 1, line, offset: e.offset, message: e.message }
+    }
+  }
+
+  rules
+}
+
+// Whether the line has ended, or one of these tokens is next.
+fn stops_at(edit scanner: Scanner, tokens: [Str]) -> Bool {
+  scanner.skip_to_token() is none or tokens.any(token => scanner.rest.starts_with(token))
+}
+
+// A name has only one capital, so that CV is two classes.
+fn read_class_name(edit scanner: Scanner) -> Text? {
+  if scanner.skip_to_token() is not some('A'..='Z') { return none }
+  start = scanner.offset()
+  _ = scanner.next()
+  scanner.skip_while(class_name_tail)
+  scanner.text_since(start)
+}
+
+fn define_class(edit scanner: Scanner, edit classes: Classes) {
+  name = read_class_name(edit scanner)
+    else fail scanner.error("a class's name begins with a capital from A to Z")
+  if not scanner.eat_token("=") {
+    fail scanner.error("expected = after the class's name, which has only one capital")
+  }
+
+  members = read_members(edit scanner, classes)
+  scanner.expect_end()
+  classes[name] = members
+}
+
+// Reads one sound, or the name of a class.
+fn read_named(edit scanner: Scanner, classes: Classes) -> Members {
+  _ = scanner.skip_to_token()
+  start = scanner.offset()
+  name = read_class_name(edit scanner) else return [spelling.read_sound(edit scanner)]
+  classes.get(name) else fail scanner.error_at(start, "no class {name} is defined above this line")
+}
+
+fn read_members(edit scanner: Scanner, classes: Classes) -> Members {
+  var members = Members()
+  loop {
+    members += read_named(edit scanner, classes)
+    end = scanner.offset()
+    if stops_at(edit scanner, ["}"]) { return members }
+
+    // Otherwise a diphthong such as ai would silently become two members.
+    if not scanner.eat(",") and scanner.offset() == end {
+      fail scanner.error("put a space between two sounds, or brackets around one, as in [ai]")
+    }
+  }
+}
+
+// Reads one sound, the name of a class, or a set in braces.
+fn read_choice(edit scanner: Scanner, classes: Classes) -> Members {
+  if not scanner.eat_token("\{") { return read_named(edit scanner, classes) }
+  members = read_members(edit scanner, classes)
+  scanner.expect_token("}")
+  members
+}
+
+const arrows: [Str] = [">", "->", "→"]
+
+fn read_rule(edit scanner: Scanner, classes: Classes) -> Rule {
+  var target = List<Members>()
+  if not spelling.eat_nothing(edit scanner) {
+    while not stops_at(edit scanner, arrows) { target.push(read_choice(edit scanner, classes)) }
+    if target.is_empty() {
+      fail scanner.error("expected the sounds to change, or 0 to insert")
+    }
+  }
+
+  if not arrows.any(arrow => scanner.eat_token(arrow)) { fail scanner.error("expected >") }
+  replacement = read_replacement(edit scanner, classes, target)
+  Rule {
+    target: target.map(members => Slot { sounds: Set.of(members) }),
+    replacement,
+    environments: read_environments(edit scanner, classes),
+  }
+}
+
+fn read_replacement(edit scanner: Scanner, classes: Classes, target: [Members]) -> List<Piece> {
+  if stops_at(edit scanner, ["/"]) {
+    fail scanner.error("expected the new sounds, or 0 to delete")
+  }
+
+  if spelling.eat_nothing(edit scanner) { return [] }
+
+  var pieces = List<Piece>(), next_set: Size = 0
+  while not stops_at(edit scanner, ["/"]) {
+    if scanner.peek_byte() is some('0'..='9') {
+      pieces.push(read_position(edit scanner, target))
+      continue
+    }
+
+    start = scanner.offset()
+    members = read_choice(edit scanner, classes)
+    if members is [sound] {
+      pieces.push(:fixed(sound))
+      continue
+    }
+
+    // The sets on the two sides pair off from left to right.
+    skipped = target[next_set..].find_where(choice => choice.size > 1)
+      else fail scanner.error_at(start, "there's no set before the > for this one to replace")
+    position = next_set + skipped
+    mapping = pair_up(target[position], members) catch e { fail scanner.error_at(start, e.message) }
+    pieces.push(:mapped(position, mapping))
+    next_set = position + 1
+  }
+
+  pieces
+}
+
+// Reads a number, which repeats the sound that matched at that position of the target.
+fn read_position(edit scanner: Scanner, target: [Members]) -> Piece {
+  start = scanner.offset()
+  written = scanner.eat_while(digits)
+  if written.to_int() is some(number) and 1 <= number <= target.size {
+    return :mapped(number - 1, Map.of(target[number - 1], sound => (sound, sound)))
+  }
+
+  fail scanner.error_at(start, "there's no sound number {written} before the >")
+}
+
+type Mismatch { message: Text }
+
+fn pair_up(from: [Sound], to: [Sound]) -> Map<Sound, Sound> {
+  if from.size != to.size {
+    fail Mismatch { message: "a set of {to.size} sounds can't replace a set of {from.size}" }
+  }
+
+  var mapping = Map<Sound, Sound>()
+  for at, sound in from {
+    if mapping.put(sound, to[at]) is some(earlier) and earlier != to[at] {
+      fail Mismatch { message: "{sound} can't become both {earlier} and {to[at]}" }
+    }
+  }
+
+  mapping
+}
+
+fn read_environments(edit scanner: Scanner, classes: Classes) -> List<Environment> {
+  if scanner.skip_to_token() is none { return [Environment {}] }
+  scanner.expect_token("/")
+  var environments: List<Environment> = [read_environment(edit scanner, classes)]
+  while scanner.eat_token(",") { environments.push(read_environment(edit scanner, classes)) }
+  scanner.expect_end()
+  environments
+}
+
+fn read_environment(edit scanner: Scanner, classes: Classes) -> Environment {
+  starts_word = scanner.eat_token("#")
+  before = read_slots(edit scanner, classes)
+  scanner.expect_token("_")
+  after = read_slots(edit scanner, classes)
+  ends_word = scanner.eat_token("#")
+  Environment {
+    before: Context { slots: before, touches_edge: starts_word },
+    after: Context { slots: after, touches_edge: ends_word },
+  }
+}
+
+fn read_slots(edit scanner: Scanner, classes: Classes) -> List<Slot> {
+  var slots = List<Slot>()
+  while not stops_at(edit scanner, ["_", "#", ","]) {
+    is_optional = scanner.eat("(")
+    slots.push(Slot { sounds: Set.of(read_choice(edit scanner, classes)), is_optional })
+    if is_optional { scanner.expect_token(")") }
+  }
+
+  slots
+}

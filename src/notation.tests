@@ -1,0 +1,63 @@
+fn slot(sounds: List<Sound>) -> Slot { Slot { sounds: Set.of(sounds) } }
+
+// Returns the mistake's line number, the rest of the line from where it is, and its message.
+fn mistake(text: Str) -> Text {
+  _ = parse(text) catch e { return "{e.line_number}|{e.line[e.offset..]}|{e.message}" }
+  "no mistake"
+}
+
+test "p becomes b between vowels" {
+  vowel = Context { slots: [slot(["a", "i"])] }
+  expected = Rule {
+    target: [slot(["p"])],
+    replacement: [:fixed("b")],
+    environments: [Environment { before: vowel, after: vowel }],
+  }
+
+  expect parse("V = a i\np > b / V _ V") == [expected]
+  expect parse("\u{feff}// Lenition\r\n\r\nV = a, i // vowels\r\np->b/V_V\r\n") == [expected]
+  expect parse(`  p → b / {a i} _ {a, i}`) == [expected]
+  expect expected.sounds().keys() == ["p", "b", "a", "i"]
+}
+
+test "edges, optional sounds and several environments" {
+  optional = Slot { ..slot(["s"]), is_optional: true }
+  expect parse("0 > e / # (s) _ t, _ #")[0].environments == [
+    Environment {
+      before: Context { slots: [optional], touches_edge: true },
+      after: Context { slots: [slot(["t"])] },
+    },
+    Environment { after: Context { touches_edge: true } },
+  ]
+}
+
+test "sets pair off in order, and a number repeats a matched sound" {
+  expect parse(`s {p t} {a i} > {b d} {e e} 1`)[0].replacement == [
+    :mapped(1, Map.of_pairs([("p", "b"), ("t", "d")])),
+    :mapped(2, Map.of_pairs([("a", "e"), ("i", "e")])),
+    :mapped(0, Map.of_pairs([("s", "s")])),
+  ]
+}
+
+test "a class that's defined again changes only the rules below it" {
+  expect parse("V = a\nV > 0\nV = V i\nV > 0") == parse("a > 0\n\{a i} > 0")
+}
+
+test "a mistake says where it is" {
+  expect mistake("\np > b / V _") == "2|V _|no class V is defined above this line"
+  expect mistake("p b") == "1||expected >"
+  expect mistake("> b") == "1|> b|expected the sounds to change, or 0 to insert"
+  expect mistake("p > / _") == "1|/ _|expected the new sounds, or 0 to delete"
+  expect mistake("p > b / a") == "1||expected `_`"
+  expect mistake("p > b / _ # a") == "1|a|expected the end"
+  expect mistake("p > 2") == "1|2|there's no sound number 2 before the >"
+  expect mistake("v = a") == "1|v = a|a class's name begins with a capital from A to Z"
+  expect mistake("VV = a")
+    == "1|V = a|expected = after the class's name, which has only one capital"
+  expect mistake("V = ai")
+    == "1|i|put a space between two sounds, or brackets around one, as in [ai]"
+  expect mistake(`{} > a`) == "1|} > a|expected a sound, but found '}'"
+  expect mistake(`p > {b d}`) == `1|{b d}|there's no set before the > for this one to replace`
+  expect mistake(`{p t k} > {b d}`) == `1|{b d}|a set of 2 sounds can't replace a set of 3`
+  expect mistake(`{p p} > {b d}`) == `1|{b d}|p can't become both b and d`
+}
