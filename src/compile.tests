@@ -1,0 +1,48 @@
+import ./model { Change }
+import ./notation
+import ./spelling
+
+// Runs each of the words, which have spaces between them.
+fn changed(rule: Str, words: Str) -> Text {
+  machine = compile_rule(notation.parse("V = a e i o u\nC = p t k s r n\n{rule}")[0])
+  words.words().map(word => spelling.spell(machine.run(spelling.parse_word(word)))).join(" ")
+}
+
+test "the usual kinds of sound change" {
+  expect changed("p > b / V _ V", "apa papapap appa") == "aba pababap appa"
+  expect changed(`{p t k} > {f θ x}`, "patek") == "faθex"
+  expect changed("V > 0 / _ #", "pane a pan") == "pan ∅ pan"
+  expect changed("0 > e / # _ s C", "spata sal asta") == "espata sal asta"
+  expect changed("kt > t͡ʃ", "nokte kkt k") == "not͡ʃe kt͡ʃ k"
+  expect changed("V r > 2 1 / C _ C", "kort") == "krot"
+  expect changed("u > y / _ (C) (C) i", "ui uti usti ustri") == "yi yti ysti ustri"
+  expect changed("s > h / _ C, _ #", "estas esa") == "ehtah esa"
+}
+
+test "a rule doesn't see its own changes" {
+  expect changed("a > b / b _", "baa") == "bba"
+  expect changed("a > b / a _", "aaa") == "abb"
+  expect changed("0 > a", "pt 0") == "apata a"
+}
+
+test "of two matches that overlap, the left one wins" {
+  expect changed("aa > o", "aaa aaaa") == "oa oo"
+}
+
+test "a sound that the rule doesn't name passes through, and fits no environment" {
+  expect changed("p > b / V _ V", "apʘa əpa apʰa") == "apʘa əpa apʰa"
+  expect changed("0 > ʔ / # _, _ #", "əə") == "ʔəəʔ"
+}
+
+test "a compiled rule agrees with the model" (change: Change) {
+  machine = compile_rule(notation.parse(change.written())[0])
+  for word in model.words_up_to(4) { expect machine.run(word) == change.apply(word) }
+}
+
+test "a compiled rule agrees with the model on long words" (
+  change: Change,
+  phones: List<model.Phone>,
+) {
+  word = phones.map(phone => "{phone.name}")
+  expect compile_rule(notation.parse(change.written())[0]).run(word) == change.apply(word)
+}
