@@ -2,10 +2,18 @@
 //
 // A machine can't look ahead, so it holds sounds back until it knows whether the rule applies to
 // them. Its states are all the situations that reading a word can lead to.
+import ./combine { combine }
 import ./machine { Arc, Machine, State, Symbol }
 import ./numbering { number }
 import ./rule { Context, Rule, Slot }
 import ./spelling { Sound }
+
+// Returns one machine that applies the rules in order.
+pub fn compile(rules: [Rule]) -> Machine {
+  var machine = Machine.unchanging()
+  for rule in rules { machine = combine(machine, compile_rule(rule)) }
+  machine
+}
 
 // Item i says whether the sounds read so far can fill the first i slots of a pattern.
 type Progress = List<Bool>
@@ -129,7 +137,7 @@ fn replacement_for(rule: Rule, matched: [Sound]) -> List<Sound> {
   })
 }
 
-pub fn compile_rule(rule: Rule) -> Machine {
+fn compile_rule(rule: Rule) -> Machine {
   sounds = rule.sounds()
   behind = rule.environments.map(environment => first_progress(environment.before.slots))
   var situations = Set.of([Situation { behind }]), states = List<State>()

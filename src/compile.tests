@@ -1,11 +1,10 @@
+import ./helpers { run_all }
 import ./model { Change }
 import ./notation
-import ./spelling
 
-// Runs each of the words, which have spaces between them.
 fn changed(rule: Str, words: Str) -> Text {
   machine = compile_rule(notation.parse("V = a e i o u\nC = p t k s r n\n{rule}")[0])
-  words.words().map(word => spelling.spell(machine.run(spelling.parse_word(word)))).join(" ")
+  run_all(machine, words)
 }
 
 test "the usual kinds of sound change" {
@@ -45,4 +44,9 @@ test "a compiled rule agrees with the model on long words" (
 ) {
   word = phones.map(phone => "{phone.name}")
   expect compile_rule(notation.parse(change.written())[0]).run(word) == change.apply(word)
+}
+
+test "a file's rules apply in order" (history: model.History) {
+  machine = compile(notation.parse(model.rules_file(history)))
+  for word in model.words_up_to(3) { expect machine.run(word) == model.descendant(history, word) }
 }

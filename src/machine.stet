@@ -17,6 +17,11 @@ pub fn Machine.new(take sounds: Set<Sound>, take states: List<State>) -> Machine
   Machine { sounds, states }
 }
 
+// The machine for no rules at all.
+pub fn Machine.unchanging() -> Machine {
+  Machine { sounds: Set(), states: [State { arcs: [Arc { output: [], next: 0 }], ending: [] }] }
+}
+
 // Which of a state's arcs reads this sound.
 pub fn Machine.column(self, sound: Sound) -> Size { @sounds.position(sound) else @sounds.size }
 

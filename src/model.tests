@@ -118,3 +118,13 @@ pub fn words_up_to(max_length: Size) -> List<List<Text>> {
 
   words
 }
+
+pub type History = List<Change> where it.size <= 3
+
+pub fn rules_file(history: [Change]) -> Text { history.map(change => change.written()).join("\n") }
+
+pub fn descendant(history: [Change], ancestor: [Text]) -> List<Text> {
+  var word = copy ancestor
+  for change in history { word = change.apply(word) }
+  word
+}
