@@ -17,6 +17,19 @@ pub fn Machine.new(take sounds: Set<Sound>, take states: List<State>) -> Machine
   Machine { sounds, states }
 }
 
+// Returns none unless every state has all its arcs, and every symbol and state that they name
+// exists.
+pub fn Machine.of(take sounds: Set<Sound>, take states: List<State>) -> Machine? {
+  is_complete = states.size > 0 and states.all(state => state.fits(sounds.size, states.size))
+  if is_complete { Machine { sounds, states } } else { none }
+}
+
+fn State.fits(self, sound_count: Size, state_count: Size) -> Bool {
+  @arcs.size == sound_count + 1
+    and @arcs.all(arc => arc.next < state_count and arc.output.all(symbol => symbol < sound_count))
+    and @ending.all(symbol => symbol < sound_count)
+}
+
 // The machine for no rules at all.
 pub fn Machine.unchanging() -> Machine {
   Machine { sounds: Set(), states: [State { arcs: [Arc { output: [], next: 0 }], ending: [] }] }

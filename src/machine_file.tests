@@ -1,0 +1,70 @@
+import codec
+import ./helpers { machine_for }
+import ./model { History }
+
+fn sample() -> List<u8> { encode(machine_for("kʷ > [ch] / a _ i")) }
+
+// A file with a valid header and checksum, whatever its body is.
+fn sealed(body: List<u8>) -> List<u8> {
+  var file = concat(["SCMF\u{1}", body])
+  file.put_le32(crc.crc32(0, file))
+  file
+}
+
+test "the example in FORMAT.md" {
+  expect codec.hex(encode(machine_for("p > b")))
+    == "53434d460102017001620101010001010000000010816f58"
+}
+
+fn expect_round_trip(machine: Machine) {
+  restored = decode(encode(machine))
+  expect restored.sounds.keys() == machine.sounds.keys() and restored.states == machine.states
+}
+
+test "a machine reads back as it was" (history: History) {
+  expect_round_trip(machine_for(model.rules_file(history)))
+}
+
+test "so does one whose symbols and states take several bytes" {
+  names = List.filled_by(200, index => "[s{index}]").join(" ")
+  expect_round_trip(machine_for("C = {names}\nC > 0 / _ #"))
+}
+
+test "a changed bit or a lost end is always noticed" {
+  file = sample()
+  for at in 0..file.size {
+    expect decode(file[..at]) fails _
+    for bit in 0..8 {
+      var damaged = copy file
+      damaged[at] ^= 1 << bit
+      expect decode(damaged) fails _
+    }
+  }
+}
+
+test "a right checksum doesn't excuse wrong contents" {
+  expect decode(sealed([0, 1, 0, 0, 0])) == Machine.unchanging()
+  expect decode(sealed([0, 1, 0, 0, 0, 0])) fails :bad_layout
+  expect decode(sealed([0, 0xff, 0xff, 0xff, 0xff, 0x7f])) fails :bad_layout
+  expect decode(sealed([0, 0])) fails :bad_states
+  expect decode(sealed([0, 1, 0, 1, 0])) fails :bad_states
+  expect decode(sealed([0, 1, 1, 0, 0, 0])) fails :bad_states
+  expect decode(sealed([0, 1, 0, 0, 1, 0])) fails :bad_states
+  expect decode(sealed([2, 1, 'p', 1, 'p'])) fails :bad_symbol_table
+  expect decode(sealed([1, 1, each(0xff, 0x1b, ']')])) fails :bad_symbol_table
+  expect decode(sealed([1, 3, 'e', 0xcc, 0x81])) fails :bad_symbol_table
+}
+
+test "other files are told apart from damaged ones" {
+  expect decode("p > b") fails :not_a_machine
+  expect decode("SCMF\u{2}....") fails :unknown_version
+}
+
+test "any file that's accepted can be run" (position: u16, byte: u8) {
+  file = sample()
+  var body = copy file[5..file.size - 4]
+  body[Int(position) % body.size] = byte
+  machine = decode(sealed(body)) catch _ { return }
+  _ = machine.run(["a", "kʷ", "i", "x", "a", "kʷ"])
+  expect_round_trip(machine)
+}
