@@ -1,9 +1,15 @@
-// Makes one machine that does the work of two, one after the other.
+// Makes one machine that does the work of several, one after the other.
 import ./machine { Arc, Machine, State, Symbol }
 import ./numbering { number }
 import ./spelling { Sound }
 
-pub fn combine(first: Machine, second: Machine) -> Machine {
+pub fn combine_all(machines: [Machine]) -> Machine {
+  var combined = Machine.unchanging()
+  for machine in machines { combined = combine(combined, machine) }
+  combined
+}
+
+fn combine(first: Machine, second: Machine) -> Machine {
   sounds = first.sounds.union(second.sounds)
   compose(renumber(first, sounds), renumber(second, sounds))
 }

@@ -2,18 +2,14 @@
 //
 // A machine can't look ahead, so it holds sounds back until it knows whether the rule applies to
 // them. Its states are all the situations that reading a word can lead to.
-import ./combine { combine }
+import ./combine { combine_all }
 import ./machine { Arc, Machine, State, Symbol }
 import ./numbering { number }
 import ./rule { Context, Rule, Slot }
 import ./spelling { Sound }
 
 // Returns one machine that applies the rules in order.
-pub fn compile(rules: [Rule]) -> Machine {
-  var machine = Machine.unchanging()
-  for rule in rules { machine = combine(machine, compile_rule(rule)) }
-  machine
-}
+pub fn compile(rules: [Rule]) -> Machine { combine_all(rules.map(compile_rule)) }
 
 // Item i says whether the sounds read so far can fill the first i slots of a pattern.
 type Progress = List<Bool>

@@ -6,6 +6,13 @@ import ./spelling { Sound }
 
 pub data Mistake { line_number: Int, line: Text, offset: Size, message: Text }
 
+// The line, with a caret below the mistake.
+pub fn Mistake.excerpt(self) -> Text {
+  line = @line.replace("\t", " ")
+  indent = " ".repeat(unicode.display_width(line[..@offset]))
+  "  {unicode.nfc(line)}\n  {indent}^"
+}
+
 // The sounds of a class or a set. Their order matters when one set replaces another.
 type Members = List<Sound>
 type Classes = Map<Text, Members>

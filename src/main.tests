@@ -1,0 +1,88 @@
+// These tests run the real main on a simulated machine.
+import server/scenarios {
+  CommandResult, check_all_or_nothing, check_concurrent, read_file, read_file_bytes, run_command,
+  write_file,
+}
+
+// Each scene starts with two students' rules, already compiled.
+fn with_class(scene: fn()) {
+  files: [(Str, [u8])] = [
+    ("ana.rules", "V = a e i o u\np > b / V _ V\n"),
+    ("ben.rules", "b > v\ne > 0 / _ #\n"),
+  ]
+
+  scenarios.run(main, autostart: false, files: files, () => {
+    expect run_command("compile ana.rules -o ana.scm") == CommandResult {}
+    expect run_command("compile ben.rules -o ben.scm") == CommandResult {}
+    scene()
+  })
+}
+
+fn printed(stdout: Str) -> CommandResult { CommandResult { stdout } }
+
+fn refused(message: Str) -> CommandResult {
+  CommandResult { exit_code: 1, stderr: "soundchange: {message}\n" }
+}
+
+test "forward prints a descendant for each word or line" with scenarios {
+  with_class(() => {
+    expect run_command("forward ana.scm lupe pater") == printed("lube\npater\n")
+    expect run_command("forward ben.scm", input: "be\r\n\n e \n[ch]ab")
+      == printed("v\n\n∅\n[ch]av\n")
+  })
+}
+
+test "files combine in the order that they're named" with scenarios {
+  with_class(() => {
+    expect run_command("combine ana.scm ben.scm -o class.scm") == CommandResult {}
+    expect run_command("forward class.scm lupe") == printed("luv\n")
+    expect run_command("combine ben.scm ana.scm -o class.scm") == CommandResult {}
+    expect run_command("forward class.scm lupe lupa") == printed("lup\nluba\n")
+    expect run_command("combine ben.scm ana.scm ben.scm -o class.scm") == CommandResult {}
+    expect run_command("forward class.scm lupe lupa") == printed("lup\nluva\n")
+  })
+}
+
+test "a mistake in the rules is pointed out, and the old machine is kept" with scenarios {
+  with_class(() => {
+    before = read_file_bytes("ana.scm")
+    write_file("bad.rules", "p > b\né >\te / V _\n")
+    expect run_command("compile bad.rules -o ana.scm")
+      == refused("bad.rules:2: no class V is defined above this line\n  é > e / V _\n          ^")
+    expect read_file_bytes("ana.scm") == before
+  })
+}
+
+test "an input is never overwritten" with scenarios {
+  with_class(() => {
+    expect run_command("compile ben.rules -o ./ben.rules")
+      == refused("ben.rules: the output would overwrite this input")
+    expect read_file("ben.rules") == "b > v\ne > 0 / _ #\n"
+    expect run_command("combine ana.scm ben.scm -o ben.scm")
+      == refused("ben.scm: the output would overwrite this input")
+  })
+}
+
+test "wrong files, words and arguments are refused" with scenarios {
+  with_class(() => {
+    expect run_command("forward lost.scm a") == refused("lost.scm: no such file or folder")
+    expect run_command("combine ana.scm ben.rules -o class.scm")
+      == refused("ben.rules: not a machine file. A file of rules has to be compiled first")
+    expect run_command("forward ana.scm apa Roma")
+      == refused(`in the word "Roma": expected a sound, but found the capital R`)
+    expect run_command("forward ana.scm", input: [0xff]) == refused("standard input isn't UTF-8")
+    expect run_command("compile ana.rules").exit_code == 2
+    expect run_command("combine -o class.scm").exit_code == 2
+  })
+}
+
+test "whatever fails, a machine file is the old one or the new one" with scenarios {
+  with_class(() => check_all_or_nothing("compile ben.rules -o ana.scm", reads: [
+    "forward ana.scm lupe",
+  ]))
+}
+
+test "a file can be used or written while another run replaces it" with scenarios {
+  other = each("forward ana.scm lupe", "compile ana.rules -o ana.scm")
+  with_class(() => check_concurrent("combine ben.scm -o ana.scm", other))
+}
