@@ -6,6 +6,8 @@
 - What does a file do with a sound that its author never named? Here the sound passes through
   unchanged, and belongs to none of that file's classes. So one student's `V` doesn't grow to hold
   another's vowels, which would make a combined file differ from its parts.
+- Should a combined file be one table of states? Here it's a chain of each rule's transducer, under
+  one symbol table. One table gives the same answers, but grows exponentially with the rules.
 
 ## Rules that must always hold
 1. A compiled file changes a word just as its rules say, in the order that they're written.

@@ -1,15 +1,15 @@
 // Turns rules into machines.
 //
-// A machine can't look ahead, so it holds sounds back until it knows whether the rule applies to
+// A transducer can't look ahead, so it holds sounds back until it knows whether the rule applies to
 // them. Its states are all the situations that reading a word can lead to.
-import ./combine { combine_all }
-import ./machine { Arc, Machine, State, Symbol }
+import ./machine { Machine }
 import ./numbering { number }
 import ./rule { Context, Rule, Slot }
 import ./spelling { Sound }
+import ./transducer { Arc, Column, State, Transducer }
 
 // Returns one machine that applies the rules in order.
-pub fn compile(rules: [Rule]) -> Machine { combine_all(rules.map(compile_rule)) }
+pub fn compile(rules: [Rule]) -> Machine { Machine { transducers: rules.map(compile_rule) } }
 
 // Item i says whether the sounds read so far can fill the first i slots of a pattern.
 type Progress = List<Bool>
@@ -133,7 +133,7 @@ fn replacement_for(rule: Rule, matched: [Sound]) -> List<Sound> {
   })
 }
 
-fn compile_rule(rule: Rule) -> Machine {
+fn compile_rule(rule: Rule) -> Transducer {
   sounds = rule.sounds()
   behind = rule.environments.map(environment => first_progress(environment.before.slots))
   var situations = Set.of([Situation { behind }]), states = List<State>()
@@ -142,15 +142,15 @@ fn compile_rule(rule: Rule) -> Machine {
     for column in 0..=sounds.size {
       var next = copy situation
       output = next.read(rule, if column < sounds.size { sounds.key_at(column) } else { none })
-      arcs.push(Arc { output: symbols_of(output, sounds), next: number(edit situations, next) })
+      arcs.push(Arc { output: columns_of(output, sounds), next: number(edit situations, next) })
     }
 
-    states.push(State { arcs, ending: symbols_of(situation.settle(rule, :end_of_word), sounds) })
+    states.push(State { arcs, ending: columns_of(situation.settle(rule, :end_of_word), sounds) })
   }
 
-  Machine(sounds, states)
+  Transducer(sounds, states)
 }
 
-fn symbols_of(word: [Sound], sounds: Set<Sound>) -> List<Symbol> {
+fn columns_of(word: [Sound], sounds: Set<Sound>) -> List<Column> {
   word.map(sound => sounds.position(sound) else panic("a rule only writes sounds that it names"))
 }

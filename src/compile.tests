@@ -3,7 +3,7 @@ import ./model { Change }
 import ./notation
 
 fn changed(rule: Str, words: Str) -> Text {
-  machine = compile_rule(notation.parse("V = a e i o u\nC = p t k s r n\n{rule}")[0])
+  machine = compile(notation.parse("V = a e i o u\nC = p t k s r n\n{rule}"))
   run_all(machine, words)
 }
 

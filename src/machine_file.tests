@@ -1,4 +1,5 @@
 import codec
+import random
 import ./helpers { machine_for }
 import ./model { History }
 
@@ -13,16 +14,28 @@ fn sealed(body: List<u8>) -> List<u8> {
 
 test "the example in FORMAT.md" {
   expect codec.hex(encode(machine_for("p > b")))
-    == "53434d460102017001620101010001010000000010816f58"
+    == "53434d460102017001620102000101010100010100000000705208cb"
 }
 
-fn expect_round_trip(machine: Machine) {
-  restored = decode(encode(machine))
-  expect restored.sounds.keys() == machine.sounds.keys() and restored.states == machine.states
+// Sets are equal in any order, but the order of a transducer's sounds is what numbers its columns.
+fn expect_same(restored: Machine, machine: Machine) {
+  expect restored == machine
+  expect restored.transducers.map(each => each.sounds.keys())
+    == machine.transducers.map(each => each.sounds.keys())
 }
 
-test "a machine reads back as it was" (history: History) {
-  expect_round_trip(machine_for(model.rules_file(history)))
+fn expect_round_trip(machine: Machine) { expect_same(decode(encode(machine)), machine) }
+
+test "a machine reads back as it was, however its file numbers the sounds" (
+  history: History,
+  seed: u32,
+) {
+  machine = machine_for(model.rules_file(history))
+  expect_round_trip(machine)
+
+  var rng = random.new(seed), names: List<Sound> = ["a", "p", "t", "ts", "unused"]
+  rng.shuffle(edit names)
+  expect_same(decode(encode_with(machine, Set.of(names))), machine)
 }
 
 test "so does one whose symbols and states take several bytes" {
@@ -43,13 +56,14 @@ test "a changed bit or a lost end is always noticed" {
 }
 
 test "a right checksum doesn't excuse wrong contents" {
-  expect decode(sealed([0, 1, 0, 0, 0])) == Machine.unchanging()
-  expect decode(sealed([0, 1, 0, 0, 0, 0])) fails :bad_layout
+  expect decode(sealed([0, 1, 0, 1, 0, 0, 0])).run(["a"]) == ["a"]
+  expect decode(sealed([0, 1, 0, 1, 0, 0, 0, 0])) fails :bad_layout
   expect decode(sealed([0, 0xff, 0xff, 0xff, 0xff, 0x7f])) fails :bad_layout
-  expect decode(sealed([0, 0])) fails :bad_states
-  expect decode(sealed([0, 1, 0, 1, 0])) fails :bad_states
-  expect decode(sealed([0, 1, 1, 0, 0, 0])) fails :bad_states
-  expect decode(sealed([0, 1, 0, 0, 1, 0])) fails :bad_states
+  expect decode(sealed([0, 1, 0, 0])) fails :bad_transducer
+  expect decode(sealed([0, 1, 0, 1, 0, 1, 0])) fails :bad_transducer
+  expect decode(sealed([0, 1, 0, 1, 1, 0, 0, 0])) fails :bad_transducer
+  expect decode(sealed([0, 1, 0, 1, 0, 0, 1, 0])) fails :bad_transducer
+  expect decode(sealed([1, 1, 'p', 1, 2, 0, each(0, 1)])) fails :bad_transducer
   expect decode(sealed([2, 1, 'p', 1, 'p'])) fails :bad_symbol_table
   expect decode(sealed([1, 1, each(0xff, 0x1b, ']')])) fails :bad_symbol_table
   expect decode(sealed([1, 3, 'e', 0xcc, 0x81])) fails :bad_symbol_table

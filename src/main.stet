@@ -2,9 +2,8 @@
 import cli
 import io
 import system
-import ./combine { combine_all }
 import ./compile { compile }
-import ./machine { Machine }
+import ./machine { Machine, combine }
 import ./machine_file
 import ./notation
 import ./spelling { Word }
@@ -67,7 +66,7 @@ fn compile_file(file: cli.File, out: Path) {
 
 fn combine_files(files: [cli.File], out: Path) {
   for file in files { refuse_to_overwrite(file, out) }
-  save(combine_all(files.map(load)), out)
+  save(combine(files.map(load)), out)
 }
 
 fn print_descendants(machine: Machine, words: [Text]) {
