@@ -1,154 +1,176 @@
-// Turns rules into machines.
+// Turns rules into transducers.
 //
-// A transducer can't look ahead, so it holds sounds back until it knows whether the rule applies to
-// them. Its states are all the situations that reading a word can lead to.
+// The lookahead table finds the places where the target and an environment's right side begin. The
+// main table follows the left sides, and replaces the target where both sides of one environment
+// fit.
 import ./machine { Machine }
 import ./numbering { number }
-import ./rule { Context, Rule, Slot }
-import ./spelling { Sound }
-import ./transducer { Arc, Column, State, Transducer }
+import ./rule { Context, Rule }
+import ./spelling { Sound, Word }
+import ./transducer { Arc, Column, Outlook, State, Transducer }
 
-// Returns one machine that applies the rules in order.
 pub fn compile(rules: [Rule]) -> Machine { Machine { transducers: rules.map(compile_rule) } }
-
-// Item i says whether the sounds read so far can fill the first i slots of a pattern.
-type Progress = List<Bool>
-
-fn first_progress(slots: [Slot]) -> Progress {
-  var progress: Progress = [true]
-  for at, slot in slots { progress.push(progress[at] and slot.is_optional) }
-  progress
-}
-
-// `can_restart` lets a new match begin after this sound.
-fn advance(progress: Progress, slots: [Slot], sound: Sound?, can_restart: Bool) -> Progress {
-  var next: Progress = [can_restart]
-  for at, slot in slots {
-    is_filled = progress[at] and sound is some(name) and slot.sounds.has(name)
-    next.push(is_filled or (next[at] and slot.is_optional))
-  }
-
-  next
-}
-
-// What follows the held sounds. A stranger is a sound that the rule doesn't name.
-type Ahead = not_read_yet | stranger | end_of_word
-
-type Verdict = matches | differs | undecided
-
-// Whether the held sounds begin with what the context asks for.
-fn match_context(context: Context, held: [Sound], ahead: Ahead) -> Verdict {
-  complete = context.slots.size
-  var progress = first_progress(context.slots)
-  for sound in held {
-    if progress[complete] and not context.touches_edge { return :matches }
-    progress = advance(progress, context.slots, sound, can_restart: false)
-  }
-
-  if progress[complete] and (not context.touches_edge or ahead is :end_of_word) { return :matches }
-  if ahead is :not_read_yet and progress.has(true) { :undecided } else { :differs }
-}
-
-// `behind` has the progress of each environment's left side, just before the first held sound.
-data Situation { behind: List<Progress>, held: List<Sound> = [] }
-
-// Whether the rule applies at the first held sound.
-fn Situation.verdict(self, rule: Rule, ahead: Ahead) -> Verdict {
-  var verdict = Verdict.differs
-  for at, sound in @held.first_items(rule.target.size) {
-    if not rule.target[at].sounds.has(sound) { return :differs }
-  }
-
-  for at, environment in rule.environments {
-    if not @behind[at][environment.before.slots.size] { continue }
-    if @held.size < rule.target.size {
-      return if ahead is :not_read_yet { :undecided } else { :differs }
-    }
-
-    match match_context(environment.after, @held[rule.target.size..], ahead) {
-      :matches => return :matches
-      :undecided => verdict = :undecided
-      :differs => {}
-    }
-  }
-
-  verdict
-}
-
-// Moves past a sound of the input, which is none for a stranger.
-fn Situation.pass(edit self, rule: Rule, sound: Sound?) {
-  for at, environment in rule.environments {
-    before = environment.before
-    @behind[at] = advance(@behind[at], before.slots, sound, can_restart: not before.touches_edge)
-  }
-}
-
-fn Situation.release(edit self, rule: Rule) -> Sound {
-  sound = @held.remove(0)
-  @pass(rule, sound)
-  sound
-}
-
-// Lets go of all the held sounds whose fate is known, and returns what they become.
-fn Situation.settle(edit self, rule: Rule, ahead: Ahead) -> List<Sound> {
-  var output = List<Sound>()
-  while not @held.is_empty() {
-    match @verdict(rule, ahead) {
-      :undecided => return output
-      :differs => output.push(@release(rule))
-      :matches => {
-        output += replacement_for(rule, @held)
-        for _ in rule.target { _ = @release(rule) }
-
-        // An insertion moves on by one sound, so that it fills each gap only once.
-        if rule.target.is_empty() { output.push(@release(rule)) }
-      }
-    }
-  }
-
-  // No held sound will follow this gap, so it's the last chance for an insertion there.
-  if ahead is not :not_read_yet and @verdict(rule, ahead) is :matches {
-    output += replacement_for(rule, [])
-  }
-
-  output
-}
-
-// Reads the next sound, which is none for a stranger, and returns what can now be written.
-fn Situation.read(edit self, rule: Rule, sound: Sound?) -> List<Sound> {
-  if sound is some(name) {
-    @held.push(name)
-    return @settle(rule, :not_read_yet)
-  }
-
-  output = @settle(rule, :stranger)
-  @pass(rule, none)
-  output
-}
-
-fn replacement_for(rule: Rule, matched: [Sound]) -> List<Sound> {
-  rule.replacement.map(piece => match piece {
-    :fixed(sound) => sound
-    :mapped(position, to) => to[matched[position]]
-  })
-}
 
 fn compile_rule(rule: Rule) -> Transducer {
   sounds = rule.sounds()
-  behind = rule.environments.map(environment => first_progress(environment.before.slots))
-  var situations = Set.of([Situation { behind }]), states = List<State>()
-  while states.size < situations.size {
-    var situation = copy situations.key_at(states.size), arcs = List<Arc>()
-    for column in 0..=sounds.size {
-      var next = copy situation
-      output = next.read(rule, if column < sounds.size { sounds.key_at(column) } else { none })
-      arcs.push(Arc { output: columns_of(output, sounds), next: number(edit situations, next) })
+  (lookahead, hints) = lookahead_table(rule, sounds)
+  states = main_table(rule, sounds, hints)
+  Transducer.of(sounds, lookahead, states) else panic("a compiled rule's tables are complete")
+}
+
+// ## Following contexts through a word
+
+// Item i says whether the latest sounds can fill a context's first i slots.
+type Progress = List<Bool>
+
+// For each environment, whether one of its sides fits at some place in a word.
+type Fits = List<Bool>
+
+// The progress of one side of each environment.
+data Matcher { progress: List<Progress> }
+
+fn Matcher.new(contexts: [Context]) -> Matcher {
+  Matcher {
+    progress: contexts.map(context => {
+      var progress: Progress = [true]
+      for at, slot in context.slots { progress.push(progress[at] and slot.is_optional) }
+      progress
+    }),
+  }
+}
+
+fn Matcher.read(edit self, contexts: [Context], sound: Sound?) {
+  for index, context in contexts {
+    // A new match can begin after any sound, unless it has to begin at the word's edge.
+    var next: Progress = [not context.touches_edge]
+    for at, slot in context.slots {
+      is_filled = @progress[index][at] and sound is some(name) and slot.sounds.has(name)
+      next.push(is_filled or (next[at] and slot.is_optional))
     }
 
-    states.push(State { arcs, ending: columns_of(situation.settle(rule, :end_of_word), sounds) })
+    @progress[index] = next
+  }
+}
+
+fn Matcher.fits(self) -> Fits { @progress.map(progress => progress[progress.size - 1]) }
+
+// The sound that each column reads. The last is none, for any sound that the rule doesn't name.
+fn column_sounds(sounds: Set<Sound>) -> List<Sound?> {
+  var columns: List<Sound?> = sounds.map(sound => some(sound))
+  columns.push(none)
+  columns
+}
+
+// ## The lookahead table
+
+// Also returns what each hint means.
+fn lookahead_table(rule: Rule, sounds: Set<Sound>) -> (List<Outlook>, List<Fits>) {
+  columns = column_sounds(sounds)
+  contexts = rule.environments.map(environment => {
+    Context { ..environment.after, slots: (rule.target + environment.after.slots).reversed() }
+  })
+
+  var matchers = Set.of([Matcher(contexts)]), hints = Set<Fits>(), lookahead = List<Outlook>()
+  while lookahead.size < matchers.size {
+    matcher = copy matchers.key_at(lookahead.size)
+    var next = List<Size>()
+    for sound in columns {
+      var moved = copy matcher
+      moved.read(contexts, sound)
+      next.push(number(edit matchers, moved))
+    }
+
+    lookahead.push(Outlook { hint: number(edit hints, matcher.fits()), next })
   }
 
-  Transducer(sounds, states)
+  (lookahead, hints.into_list())
+}
+
+// ## The main table
+
+// A replacement that's under way. `unwritten` is the rest of it, with none for each sound that
+// depends on a part of the target that's still to come.
+data Rewrite { sounds_read: Size = 0, unwritten: List<Sound?> }
+
+fn Rewrite.new(rule: Rule) -> Rewrite {
+  Rewrite {
+    unwritten: rule.replacement.map(piece => if piece is :fixed(sound) {
+      some(sound)
+    } else {
+      none
+    }),
+  }
+}
+
+// Takes in the next sound of the target.
+fn Rewrite.read(edit self, rule: Rule, sound: Sound) {
+  for at, piece in rule.replacement.last_items(@unwritten.size) {
+    if piece is :mapped(position, to) and position == @sounds_read { @unwritten[at] = to[sound] }
+  }
+
+  @sounds_read += 1
+}
+
+// Writing each sound as soon as it's known saves the states that would have to remember it.
+fn Rewrite.write_known(edit self) -> Word {
+  count = @unwritten.find_where(sound => sound is none) else @unwritten.size
+  known = @unwritten[..count].filter_map(sound => sound)
+  @unwritten.remove_range(0, count)
+  known
+}
+
+// What a state of the main table remembers.
+data Situation { behind: Matcher, rewrite: Rewrite? = none }
+
+fn Situation.is_at_match(self, ahead: Fits) -> Bool {
+  for index, fits in @behind.fits() {
+    if fits and ahead[index] { return true }
+  }
+
+  false
+}
+
+fn Situation.insertion(self, rule: Rule, ahead: Fits) -> Word {
+  if not (rule.target.is_empty() and @is_at_match(ahead)) { return [] }
+  var rewrite = Rewrite(rule)
+  rewrite.write_known()
+}
+
+// Returns what to write for the next sound. A sound that the rule doesn't name writes itself.
+fn Situation.replace(edit self, rule: Rule, ahead: Fits, sound: Sound?) -> Word {
+  under_way = @rewrite.take()
+  name = sound else return []
+  if rule.target.is_empty() or (under_way is none and not @is_at_match(ahead)) { return [name] }
+
+  var rewrite = under_way else Rewrite(rule)
+
+  // The lookahead has seen the whole target, so no word takes this arc. It only fills the table.
+  if not rule.target[rewrite.sounds_read].sounds.has(name) { return [name] }
+
+  rewrite.read(rule, name)
+  output = rewrite.write_known()
+  if rewrite.sounds_read < rule.target.size { @rewrite = rewrite }
+  output
+}
+
+fn main_table(rule: Rule, sounds: Set<Sound>, hints: [Fits]) -> List<State> {
+  columns = column_sounds(sounds)
+  contexts = rule.environments.map(environment => environment.before)
+  var situations = Set.of([Situation { behind: Matcher(contexts) }]), states = List<State>()
+  while states.size < situations.size {
+    situation = copy situations.key_at(states.size)
+    rows = hints.map(ahead => columns.map(sound => {
+      var next = copy situation
+      output = situation.insertion(rule, ahead) + next.replace(rule, ahead, sound)
+      next.behind.read(contexts, sound)
+      Arc { output: columns_of(output, sounds), next: number(edit situations, next) }
+    }))
+
+    // The lookahead starts at the end of the word, so the hint there is its first.
+    states.push(State { rows, ending: columns_of(situation.insertion(rule, hints[0]), sounds) })
+  }
+
+  states
 }
 
 fn columns_of(word: [Sound], sounds: Set<Sound>) -> List<Column> {

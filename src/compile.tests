@@ -33,6 +33,22 @@ test "a sound that the rule doesn't name passes through, and fits no environment
   expect changed("0 > ʔ / # _, _ #", "əə") == "ʔəəʔ"
 }
 
+test "a rule that spans several syllables has few states" {
+  rules = notation.parse("""
+    V = a e i o u
+    C = p t k b d g f s x v z m n l r j w h
+    V > ˈ 1 / _ (C)(C)(C) V (C)(C)(C) #
+    C V C C V C > 1 2 4 5 6
+    """)
+
+  for rule in rules {
+    transducer = compile_rule(rule)
+    expect transducer.states.size + transducer.lookahead.size < 30
+  }
+
+  expect run_all(compile(rules), "fenestram kantatis") == "fenˈestram kantˈatis"
+}
+
 test "a compiled rule agrees with the model" (change: Change) {
   machine = compile_rule(notation.parse(change.written())[0])
   for word in model.words_up_to(4) { expect machine.run(word) == change.apply(word) }

@@ -4,7 +4,7 @@ import cursor { Cursor }
 import leb128
 import ./machine { Machine }
 import ./spelling { Sound }
-import ./transducer { Arc, State, Transducer }
+import ./transducer { Arc, Outlook, State, Transducer }
 
 const signature = "SCMF"
 const version: u8 = 1
@@ -42,15 +42,27 @@ fn put_transducer(edit out: List<u8>, transducer: Transducer, symbol_table: Set<
   })
 
   put_numbers(edit out, symbols)
+  put_number(edit out, transducer.lookahead.size)
+  for outlook in transducer.lookahead {
+    put_number(edit out, outlook.hint)
+    put_numbers(edit out, outlook.next)
+  }
+
   put_number(edit out, transducer.states.size)
-  for state in transducer.states {
-    for arc in state.arcs {
+  for state in transducer.states { put_state(edit out, state) }
+}
+
+fn put_state(edit out: List<u8>, state: State) {
+  put_number(edit out, state.rows.size)
+  for row in state.rows {
+    put_number(edit out, row.size)
+    for arc in row {
       put_numbers(edit out, arc.output)
       put_number(edit out, arc.next)
     }
-
-    put_numbers(edit out, state.ending)
   }
+
+  put_numbers(edit out, state.ending)
 }
 
 fn put_number(edit out: List<u8>, number: Size) { leb128.put(edit out, u64(number)) }
@@ -85,25 +97,36 @@ fn read_machine(body: [u8]) -> Machine {
 
 // This file's symbols are exchanged for names here, so they never meet another file's.
 fn read_transducer(edit input: Cursor, symbol_table: Set<Sound>) -> Transducer {
-  var sounds = Set<Sound>(), states = List<State>()
+  var sounds = Set<Sound>(), lookahead = List<Outlook>(), states = List<State>()
   for symbol in read_numbers(edit input) {
     if symbol >= symbol_table.size or not sounds.add(symbol_table.key_at(symbol)) {
       fail Defect.bad_transducer
     }
   }
 
-  for _ in 0..input.varint_size() { states.push(read_state(edit input, sounds.size)) }
-  Transducer.of(sounds, states) else fail Defect.bad_transducer
-}
-
-fn read_state(edit input: Cursor, sound_count: Size) -> State {
-  var arcs = List<Arc>()
-  for _ in 0..=sound_count {
-    output = read_numbers(edit input)
-    arcs.push(Arc { output, next: input.varint_size() })
+  for _ in 0..input.varint_size() {
+    hint = input.varint_size()
+    lookahead.push(Outlook { hint, next: read_numbers(edit input) })
   }
 
-  State { arcs, ending: read_numbers(edit input) }
+  for _ in 0..input.varint_size() { states.push(read_state(edit input)) }
+  Transducer.of(sounds, lookahead, states) else fail Defect.bad_transducer
+}
+
+fn read_state(edit input: Cursor) -> State {
+  var rows = List<List<Arc>>()
+  for _ in 0..input.varint_size() { rows.push(read_row(edit input)) }
+  State { rows, ending: read_numbers(edit input) }
+}
+
+fn read_row(edit input: Cursor) -> List<Arc> {
+  var row = List<Arc>()
+  for _ in 0..input.varint_size() {
+    output = read_numbers(edit input)
+    row.push(Arc { output, next: input.varint_size() })
+  }
+
+  row
 }
 
 fn read_numbers(edit input: Cursor) -> List<Size> {

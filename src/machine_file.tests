@@ -14,7 +14,7 @@ fn sealed(body: List<u8>) -> List<u8> {
 
 test "the example in FORMAT.md" {
   expect codec.hex(encode(machine_for("p > b")))
-    == "53434d460102017001620102000101010100010100000000705208cb"
+    == "53434d46010201700162010200010200030100000103010000010203010000010100000003010100010100000000c9ab17e3"
 }
 
 // Sets are equal in any order, but the order of a transducer's sounds is what numbers its columns.
@@ -55,14 +55,32 @@ test "a changed bit or a lost end is always noticed" {
   }
 }
 
-test "a right checksum doesn't excuse wrong contents" {
-  expect decode(sealed([0, 1, 0, 1, 0, 0, 0])).run(["a"]) == ["a"]
-  expect decode(sealed([0, 1, 0, 1, 0, 0, 0, 0])) fails :bad_layout
+// A file with no sounds and one transducer. The default tables are valid, and change nothing.
+fn with_tables(
+  lookahead: List<u8> = [1, 0, 1, 0],
+  states: List<u8> = [1, 1, 1, 0, 0, 0],
+) -> List<u8> {
+  start: List<u8> = [0, 1, 0]
+  sealed(start + lookahead + states)
+}
+
+test "tables that are incomplete, or name what isn't there, are refused" {
+  expect decode(with_tables()).run(["a"]) == ["a"]
+  expect decode(with_tables(lookahead: [0])) fails :bad_transducer
+  expect decode(with_tables(lookahead: [1, 1, 1, 0])) fails :bad_transducer  // no hint 1
+  expect decode(with_tables(lookahead: [1, 0, 0])) fails :bad_transducer     // no columns
+  expect decode(with_tables(lookahead: [1, 0, 1, 1])) fails :bad_transducer  // no state 1
+  expect decode(with_tables(states: [0])) fails :bad_transducer
+  expect decode(with_tables(states: [1, 1, 0, 0])) fails :bad_transducer              // no columns
+  expect decode(with_tables(states: [2, 1, 1, 0, 0, 0, 0, 0])) fails :bad_transducer  // no rows
+  expect decode(with_tables(states: [1, 1, 1, 0, 1, 0])) fails :bad_transducer        // no state 1
+  expect decode(with_tables(states: [1, 1, 1, 1, 0, 0, 0])) fails :bad_transducer     // no sound 0
+  expect decode(with_tables(states: [1, 1, 1, 0, 0, 1, 0])) fails :bad_transducer     // no sound 0
+}
+
+test "a right checksum doesn't excuse wrong sizes or sounds" {
+  expect decode(sealed([0, 0, 0])) fails :bad_layout
   expect decode(sealed([0, 0xff, 0xff, 0xff, 0xff, 0x7f])) fails :bad_layout
-  expect decode(sealed([0, 1, 0, 0])) fails :bad_transducer
-  expect decode(sealed([0, 1, 0, 1, 0, 1, 0])) fails :bad_transducer
-  expect decode(sealed([0, 1, 0, 1, 1, 0, 0, 0])) fails :bad_transducer
-  expect decode(sealed([0, 1, 0, 1, 0, 0, 1, 0])) fails :bad_transducer
   expect decode(sealed([1, 1, 'p', 1, 2, 0, each(0, 1)])) fails :bad_transducer
   expect decode(sealed([2, 1, 'p', 1, 'p'])) fails :bad_symbol_table
   expect decode(sealed([1, 1, each(0xff, 0x1b, ']')])) fails :bad_symbol_table
