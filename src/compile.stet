@@ -67,7 +67,10 @@ fn column_sounds(sounds: Set<Sound>) -> List<Sound?> {
 fn lookahead_table(rule: Rule, sounds: Set<Sound>) -> (List<Outlook>, List<Fits>) {
   columns = column_sounds(sounds)
   contexts = rule.environments.map(environment => {
-    Context { ..environment.after, slots: (rule.target + environment.after.slots).reversed() }
+    Context {
+      ..environment.after,
+      slots: environment.after.slots.reversed() + rule.target.reversed(),
+    }
   })
 
   var matchers = Set.of([Matcher(contexts)]), hints = Set<Fits>(), lookahead = List<Outlook>()

@@ -38,6 +38,14 @@ pub fn Transducer.of(
   }
 }
 
+pub fn Transducer.unchanging() -> Transducer {
+  Transducer {
+    sounds: Set(),
+    lookahead: [Outlook { hint: 0, next: [0] }],
+    states: [State { rows: [[Arc { output: [], next: 0 }]], ending: [] }],
+  }
+}
+
 fn is_complete(sound_count: Size, lookahead: [Outlook], states: [State]) -> Bool {
   lookahead.size > 0
     and states.size > 0
@@ -67,18 +75,27 @@ pub fn Transducer.names(self, columns: [Column]) -> Word {
   columns.map(column => @sounds.key_at(column))
 }
 
+// Returns what's written for one sound, and the next state.
+pub fn Transducer.step(self, state: Size, hint: Size, sound: Sound) -> (Word, Size) {
+  column = @column(sound)
+  arc = @states[state].rows[hint][column]
+  var written = @names(arc.output)
+  if column == @sounds.size { written.push(sound) }
+  (written, arc.next)
+}
+
+pub fn Transducer.ending(self, state: Size) -> Word { @names(@states[state].ending) }
+
 pub fn Transducer.run(self, word: [Sound]) -> Word {
   hints = @hints(word)
   var state: Size = 0, output = Word()
   for at, sound in word {
-    column = @column(sound)
-    arc = @states[state].rows[hints[at]][column]
-    output += @names(arc.output)
-    if column == @sounds.size { output.push(sound) }
-    state = arc.next
+    (written, next) = @step(state, hints[at], sound)
+    output += written
+    state = next
   }
 
-  output + @names(@states[state].ending)
+  output + @ending(state)
 }
 
 // A sound's hint depends on that sound and all those after it.
