@@ -2,18 +2,19 @@
 import cli
 import io
 import system
+import ./ancestors { ancestors }
 import ./compile { compile }
 import ./machine { Machine, combine }
 import ./machine_file
 import ./notation
-import ./spelling { Word }
+import ./spelling { Sound, Word }
 
 // Compiles sound changes into state machines, and runs words through them in either direction.
 type Command =
-  | compile(rules: cli.File, Output)  // turn a file of rules, such as p > b / V _ V, into a machine
-  | combine(machines: Files, Output)  // join machines into one, with the earliest changes first
-  // print the descendants of words, or of input lines
-  | forward(machine: cli.File, words: List<Text>)
+  | compile(rules: cli.File, Output)                 // compile rules such as p > b / a _ a
+  | combine(machines: Files, Output)                 // join machines, with the earliest first
+  | forward(machine: cli.File, words: List<Text>)    // print each word's descendant
+  | backward(machine: cli.File, word: Text, Search)  // list a word's possible ancestors
 
 type Files = List<cli.File> where it.size > 0
 
@@ -21,7 +22,12 @@ data Output {
   out: cli.File,  // the machine file to write
 }
 
+data Search {
+  max_length: Size,  // the most sounds that an ancestor may have
+}
+
 Command is cli.Cli
+Search is cli.Cli { max_length as "-n --max-length N" }
 Output is cli.Cli { out as "-o --out FILE" }
 
 // Something is wrong with what the user gave. An excerpt is printed below the message.
@@ -48,6 +54,8 @@ fn run(command: Command) {
     :compile(rules, output) => compile_file(rules, output.out.path())
     :combine(files, output) => combine_files(files, output.out.path())
     :forward(file, words) => print_descendants(load(file), words)
+    :backward(file, word, search) =>
+      print_ancestors(load(file), parse_word(word), search.max_length)
   }
 }
 
@@ -82,6 +90,20 @@ fn print_descendants_of_input(machine: Machine) {
     text = line.trim().utf8() else fail Refusal { message: "standard input isn't UTF-8" }
     Console.print(if text.is_empty() { "" } else { spelling.spell(machine.run(parse_word(text))) })
   })
+}
+
+fn print_ancestors(machine: Machine, word: [Sound], max_length: Size) {
+  var has_any = false
+  has_longer = ancestors(machine, word).each_word(max_length, ancestor => {
+    has_any = true
+    Console.print(spelling.spell(ancestor))
+  })
+
+  if has_longer {
+    Log.line("soundchange: there are ancestors longer than {max_length}, which aren't listed")
+  } else if not has_any {
+    Log.line("soundchange: this word has no ancestors of any length")
+  }
 }
 
 fn parse_word(text: Str) -> Word {

@@ -43,6 +43,25 @@ test "files combine in the order that they're named" with scenarios {
   })
 }
 
+test "backward lists ancestors, and says when that isn't all" with scenarios {
+  with_class(() => {
+    expect run_command("combine ana.scm ben.scm -o class.scm") == CommandResult {}
+    everything = printed("lub\nluv\nlube\nlupe\nluve\n")
+    expect run_command("backward class.scm luv -n 4") == everything
+    expect run_command("backward class.scm luv --max-length 1000000000000") == everything
+    expect run_command("backward class.scm luv -n 3") == CommandResult {
+      stdout: "lub\nluv\n",
+      stderr: "soundchange: there are ancestors longer than 3, which aren't listed\n",
+    }
+
+    expect run_command("backward class.scm lub -n 9")
+      == CommandResult { stderr: "soundchange: this word has no ancestors of any length\n" }
+    expect run_command("backward class.scm 0 -n 1") == printed("∅\ne\n")
+    expect run_command("backward class.scm luv").exit_code == 2
+    expect run_command("backward class.scm luv -n -1").exit_code == 2
+  })
+}
+
 test "a mistake in the rules is pointed out, and the old machine is kept" with scenarios {
   with_class(() => {
     before = read_file_bytes("ana.scm")
