@@ -4,6 +4,7 @@ import io
 import system
 import ./ancestors { ancestors }
 import ./compile { compile }
+import ./listing { listing }
 import ./machine { Machine, combine }
 import ./machine_file
 import ./notation
@@ -15,6 +16,7 @@ type Command =
   | combine(machines: Files, Output)                 // join machines, with the earliest first
   | forward(machine: cli.File, words: List<Text>)    // print each word's descendant
   | backward(machine: cli.File, word: Text, Search)  // list a word's possible ancestors
+  | show(machine: cli.File)                          // print a machine's tables
 
 type Files = List<cli.File> where it.size > 0
 
@@ -56,6 +58,7 @@ fn run(command: Command) {
     :forward(file, words) => print_descendants(load(file), words)
     :backward(file, word, search) =>
       print_ancestors(load(file), parse_word(word), search.max_length)
+    :show(file) => print_tables(load(file))
   }
 }
 
@@ -105,6 +108,8 @@ fn print_ancestors(machine: Machine, word: [Sound], max_length: Size) {
     Log.line("soundchange: this word has no ancestors of any length")
   }
 }
+
+fn print_tables(machine: Machine) { io.with_stdout(add => add(listing(machine))) }
 
 fn parse_word(text: Str) -> Word {
   spelling.parse_word(text) catch e {

@@ -62,6 +62,27 @@ test "backward lists ancestors, and says when that isn't all" with scenarios {
   })
 }
 
+test "show prints each rule's tables" with scenarios {
+  with_class(() => {
+    write_file("cy.rules", "0 > e / # _ s")
+    expect run_command("compile cy.rules -o cy.scm") == CommandResult {}
+    expect run_command("show cy.scm") == printed("""
+      Rule 1, right to left
+      state  hint  e   s   *
+      0      0     →0  →1  →0
+      1      1     →0  →1  →0
+
+      Rule 1, left to right
+      state  hint  e     s     *     #
+      0      0     e→1   s→1   *→1   ∅
+      0      1     ee→1  es→1  e*→1  ∅
+      1      0     e→1   s→1   *→1   ∅
+      1      1     e→1   s→1   *→1   ∅
+
+      """)
+  })
+}
+
 test "a mistake in the rules is pointed out, and the old machine is kept" with scenarios {
   with_class(() => {
     before = read_file_bytes("ana.scm")
