@@ -50,6 +50,8 @@ fn headings(transducer: Transducer) -> List<Text> {
 }
 
 fn written(transducer: Transducer, column: Column, output: [Column]) -> Text {
+  proved require every named in output { named < transducer.sounds.size }
+
   if column < transducer.sounds.size { return spell(transducer.names(output)) }
   if output.is_empty() { other } else { spell(transducer.names(output)) + other }
 }

@@ -24,6 +24,7 @@ pub type Transducer {
   pub readonly lookahead: List<Outlook>,
   pub readonly states: List<State>,
 }
+  claim is_complete(@sounds.size, @lookahead, @states)
 
 // Returns none unless the tables are full, and every sound, hint and state that they name exists.
 pub fn Transducer.of(
@@ -69,14 +70,24 @@ fn Arc.fits(self, sound_count: Size, state_count: Size) -> Bool {
   @next < state_count and @output.all(column => column < sound_count)
 }
 
-pub fn Transducer.column(self, sound: Sound) -> Column { @sounds.position(sound) else @sounds.size }
+pub fn Transducer.column(self, sound: Sound) -> Column {
+  claim result == @column_of(sound)
+
+  @sounds.position(sound) else @sounds.size
+}
 
 pub fn Transducer.names(self, columns: [Column]) -> Word {
+  proved require every column in columns { column < @sounds.size }
+  claim result == @names_of(columns)
+
   columns.map(column => @sounds.key_at(column))
 }
 
 // Returns what's written for one sound, and the next state.
 pub fn Transducer.step(self, state: Size, hint: Size, sound: Sound) -> (Word, Size) {
+  proved require @has_row(state, hint)
+  claim result.0 == @written(state, hint, sound) and result.1 == @next_state(state, hint, sound)
+
   column = @column(sound)
   arc = @states[state].rows[hint][column]
   var written = @names(arc.output)
@@ -84,12 +95,22 @@ pub fn Transducer.step(self, state: Size, hint: Size, sound: Sound) -> (Word, Si
   (written, arc.next)
 }
 
-pub fn Transducer.ending(self, state: Size) -> Word { @names(@states[state].ending) }
+pub fn Transducer.ending(self, state: Size) -> Word {
+  proved require state < @states.size
+  claim result == @output_from(state, [])
+
+  @names(@states[state].ending)
+}
 
 pub fn Transducer.run(self, word: [Sound]) -> Word {
+  claim result == @output_from(0, word)
+
   hints = @hints(word)
   var state: Size = 0, output = Word()
   for at, sound in word {
+    invariant state < @states.size
+    invariant output + @output_from(state, word[at..]) == @output_from(0, word)
+
     (written, next) = @step(state, hints[at], sound)
     output += written
     state = next
@@ -100,11 +121,76 @@ pub fn Transducer.run(self, word: [Sound]) -> Word {
 
 // A sound's hint depends on that sound and all those after it.
 fn Transducer.hints(self, word: [Sound]) -> List<Size> {
+  claim result.size == word.size
+  claim every at in 0..word.size { result[at] == @hint_for(word[at..]) }
+
   var outlook: Size = 0, hints = List<Size>.filled(word.size, 0)
   for at, sound in reverse word {
+    invariant outlook == @outlook_for(word[at..])
+    invariant every done in at..word.size { hints[done] == @hint_for(word[done..]) }
+
     outlook = @lookahead[outlook].next[@column(sound)]
     hints[at] = @lookahead[outlook].hint
   }
 
   hints
+}
+
+// ## What the tables mean
+
+pub spec fn Transducer.column_of(self, sound: Sound) -> Int {
+  claim 0 <= result <= @sounds.size
+
+  @sounds.position(sound) else @sounds.size
+}
+
+pub spec fn Transducer.names_of(self, columns: [Column]) -> [Sound] {
+  require every column in columns { 0 <= column < @sounds.size }
+
+  columns.map(column => @sounds.keys()[column])
+}
+
+pub spec fn Transducer.has_row(self, state: Int, hint: Int) -> Bool {
+  0 <= state < @states.size and 0 <= hint < @states[0].rows.size
+}
+
+// The lookahead's state once it has read all of `rest`, from the end.
+pub spec fn Transducer.outlook_for(self, rest: [Sound]) -> Int {
+  claim 0 <= result < @lookahead.size
+
+  if rest.is_empty() {
+    0
+  } else {
+    @lookahead[@outlook_for(rest[1..])].next[@column_of(rest[0])]
+  }
+}
+
+pub spec fn Transducer.hint_for(self, rest: [Sound]) -> Int {
+  claim @has_row(0, result)
+
+  @lookahead[@outlook_for(rest)].hint
+}
+
+pub spec fn Transducer.next_state(self, state: Int, hint: Int, sound: Sound) -> Int {
+  require @has_row(state, hint)
+  claim 0 <= result < @states.size
+
+  @states[state].rows[hint][@column_of(sound)].next
+}
+
+pub spec fn Transducer.written(self, state: Int, hint: Int, sound: Sound) -> [Sound] {
+  require @has_row(state, hint)
+
+  named = @names_of(@states[state].rows[hint][@column_of(sound)].output)
+  if @sounds.has(sound) { named } else { named + [sound] }
+}
+
+// All that's written for the rest of a word, from this state on.
+pub spec fn Transducer.output_from(self, state: Int, rest: [Sound]) -> [Sound] {
+  require 0 <= state < @states.size
+
+  if rest.is_empty() { return @names_of(@states[state].ending) }
+
+  hint = @hint_for(rest)
+  @written(state, hint, rest[0]) + @output_from(@next_state(state, hint, rest[0]), rest[1..])
 }
