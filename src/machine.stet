@@ -43,7 +43,7 @@ pub spec fn one_after_another(machines: [Machine], word: [Sound]) -> [Sound] {
   descendant(last.transducers, one_after_another(machines[..machines.size - 1], word))
 }
 
-proof fn joined_in_order(early: [Transducer], late: [Transducer], word: [Sound]) {
+pub proof fn joined_in_order(early: [Transducer], late: [Transducer], word: [Sound]) {
   claim descendant(early + late, word) == descendant(late, descendant(early, word))
 
   if late.size > 0 { joined_in_order(early, late[..late.size - 1], word) }

@@ -2,6 +2,9 @@
 
 // Returns the key's position, after adding it at the end if it's new.
 pub fn number<K: Key + Copy + Owned>(edit known: Set<K>, key: K) -> Size {
+  claim result < known.size and known.keys()[result] == key
+  claim (old known).keys().is_prefix_of(known.keys())
+
   if known.position(key) is some(position) { return position }
   known.add(key)
   known.size - 1
