@@ -5,7 +5,7 @@ import system
 import ./ancestors { ancestors }
 import ./compile { compile }
 import ./listing { listing }
-import ./machine { Machine, combine }
+import ./machine { Machine, combine, descendant }
 import ./machine_file
 import ./notation
 import ./spelling { Sound, Word }
@@ -99,7 +99,7 @@ fn print_ancestors(machine: Machine, word: [Sound], max_length: Size) {
   var has_any = false
   has_longer = ancestors(machine, word).each_word(max_length, ancestor => {
     has_any = true
-    Console.print(spelling.spell(ancestor))
+    print_ancestor(ancestor, machine, word, max_length)
   })
 
   if has_longer {
@@ -107,6 +107,14 @@ fn print_ancestors(machine: Machine, word: [Sound], max_length: Size) {
   } else if not has_any {
     Log.line("soundchange: this word has no ancestors of any length")
   }
+}
+
+fn print_ancestor(ancestor: [Sound], machine: Machine, word: [Sound], max_length: Size) {
+  // Every ancestor that's listed produces the word when it's run forward, and none is too long.
+  proved require descendant(machine.transducers, ancestor) == word
+  proved require ancestor.size <= max_length
+
+  Console.print(spelling.spell(ancestor))
 }
 
 fn print_tables(machine: Machine) { io.with_stdout(add => add(listing(machine))) }
