@@ -116,6 +116,12 @@ fn read_rule(edit scanner: Scanner, classes: Classes) -> Rule {
   }
 }
 
+// A set in a replacement. `index` counts the sets before it.
+data NewSet { members: Members, index: Size, offset: Size }
+
+// What a set replaces isn't known until the whole replacement has been read.
+type Item = piece(Piece) | set(NewSet)
+
 fn read_replacement(edit scanner: Scanner, classes: Classes, target: [Members]) -> List<Piece> {
   if stops_at(edit scanner, ["/"]) {
     fail scanner.error("expected the new sounds, or 0 to delete")
@@ -123,30 +129,29 @@ fn read_replacement(edit scanner: Scanner, classes: Classes, target: [Members]) 
 
   if spelling.eat_nothing(edit scanner) { return [] }
 
-  var pieces = List<Piece>(), next_set: Size = 0
+  var items = List<Item>(), set_count: Size = 0
   while not stops_at(edit scanner, ["/"]) {
     if scanner.peek_byte() is some('0'..='9') {
-      pieces.push(read_position(edit scanner, target))
+      items.push(:piece(read_position(edit scanner, target)))
       continue
     }
 
-    start = scanner.offset()
+    offset = scanner.offset()
     members = read_choice(edit scanner, classes)
     if members is [sound] {
-      pieces.push(:fixed(sound))
-      continue
+      items.push(:piece(:fixed(sound)))
+    } else {
+      items.push(:set(NewSet { members, index: set_count, offset }))
+      set_count += 1
     }
-
-    // The sets on the two sides pair off from left to right.
-    skipped = target[next_set..].find_where(choice => choice.size > 1)
-      else fail scanner.error_at(start, "there's no set before the > for this one to replace")
-    position = next_set + skipped
-    mapping = pair_up(target[position], members) catch e { fail scanner.error_at(start, e.message) }
-    pieces.push(:mapped(position, mapping))
-    next_set = position + 1
   }
 
-  pieces
+  items.map(item => match item {
+    :piece(piece) => piece
+    :set(set) => set.piece(target, set_count) catch e {
+      fail scanner.error_at(set.offset, e.message)
+    }
+  })
 }
 
 // Reads a number, which repeats the sound that matched at that position of the target.
@@ -161,6 +166,27 @@ fn read_position(edit scanner: Scanner, target: [Members]) -> Piece {
 }
 
 type Mismatch { message: Text }
+
+fn NewSet.piece(self, target: [Members], set_count: Size) -> Piece {
+  position = @partner(target, set_count)
+  :mapped(position, pair_up(target[position], @members))
+}
+
+// Sets pair off in order if both sides have as many. Otherwise only a size can tell which is meant.
+fn NewSet.partner(self, target: [Members], set_count: Size) -> Size {
+  var sets = List<Size>()
+  for position, members in target {
+    if members.size > 1 { sets.push(position) }
+  }
+
+  if sets.size == set_count { return sets[@index] }
+  size = @members.size
+  match sets.filter(position => target[position].size == size) {
+    [position] => position
+    [] => fail Mismatch { message: "there's no set of {size} sounds for this one to replace" }
+    else => fail Mismatch { message: "this could replace more than one of the sets before the >" }
+  }
+}
 
 fn pair_up(from: [Sound], to: [Sound]) -> Map<Sound, Sound> {
   if from.size != to.size {

@@ -39,6 +39,12 @@ test "sets pair off in order, and a number repeats a matched sound" {
   ]
 }
 
+test "where the sides have different numbers of sets, a set replaces the one of its size" {
+  mapping = Map<Sound, Sound>.of_pairs([("a", "i"), ("e", "o")])
+  expect parse(`{p t k} {a e} > b {i o}`)[0].replacement == [:fixed("b"), :mapped(1, mapping)]
+  expect parse("C = p t\nC > C C") == parse("C = p t\nC > 1 1")
+}
+
 test "a class that's defined again changes only the rules below it" {
   expect parse("V = a\nV > 0\nV = V i\nV > 0") == parse("a > 0\n\{a i} > 0")
 }
@@ -57,7 +63,9 @@ test "a mistake says where it is" {
   expect mistake("V = ai")
     == "1|i|put a space between two sounds, or brackets around one, as in [ai]"
   expect mistake(`{} > a`) == "1|} > a|expected a sound, but found '}'"
-  expect mistake(`p > {b d}`) == `1|{b d}|there's no set before the > for this one to replace`
+  expect mistake(`p > {b d}`) == `1|{b d}|there's no set of 2 sounds for this one to replace`
+  expect mistake(`{p t} {a e} > b {i o}`)
+    == `1|{i o}|this could replace more than one of the sets before the >`
   expect mistake(`{p t k} > {b d}`) == `1|{b d}|a set of 2 sounds can't replace a set of 3`
   expect mistake(`{p p} > {b d}`) == `1|{b d}|p can't become both b and d`
 }
