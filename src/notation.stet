@@ -216,6 +216,7 @@ fn read_environment(edit scanner: Scanner, classes: Classes) -> Environment {
   starts_word = scanner.eat_token("#")
   before = read_slots(edit scanner, classes)
   scanner.expect_token("_")
+  scanner.skip_while("_")
   after = read_slots(edit scanner, classes)
   ends_word = scanner.eat_token("#")
   Environment {

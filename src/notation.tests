@@ -16,7 +16,7 @@ test "p becomes b between vowels" {
 
   expect parse("V = a i\np > b / V _ V") == [expected]
   expect parse("\u{feff}// Lenition\r\n\r\nV = a, i // vowels\r\np->b/V_V\r\n") == [expected]
-  expect parse(`  p → b / {a i} _ {a, i}`) == [expected]
+  expect parse(`  p → b / {a i}___{a, i}`) == [expected]
   expect expected.sounds().keys() == ["p", "b", "a", "i"]
 }
 
@@ -51,6 +51,8 @@ test "a class that's defined again changes only the rules below it" {
 
 test "a mistake says where it is" {
   expect mistake("\np > b / V _") == "2|V _|no class V is defined above this line"
+  expect mistake("p > b ; voicing") == "1|; voicing|expected a sound, but found ';'"
+  expect mistake("p > b / _ $") == "1|$|expected a sound, but found '$'"
   expect mistake("p b") == "1||expected >"
   expect mistake("> b") == "1|> b|expected the sounds to change, or 0 to insert"
   expect mistake("p > / _") == "1|/ _|expected the new sounds, or 0 to delete"

@@ -9,10 +9,9 @@ import unicode
 pub type Sound = Text
 pub type Word = List<Sound>
 
-// The punctuation of rules, which no sound's name may contain.
-fn is_reserved(c: Char) -> Bool {
-  c is '>' | '→' | '/' | '_' | '#' | '=' | ',' | '*' | '∅' | '(' | ')' | '{' | '}' | '[' | ']'
-}
+// No sound's name may contain the punctuation of rules. That of other notations is reserved too, so
+// that a rule which uses it is refused, and doesn't just fail to match.
+fn is_reserved(c: Char) -> Bool { `>→/_#=,∅Ø(){}[]*;!$|`.chars.has(c) }
 
 fn can_be_in_name(c: Char) -> Bool {
   unicode.is_printable(c) and not (c == ' ' or is_reserved(c) or unicode.is_default_ignorable(c))
@@ -42,7 +41,9 @@ pub fn is_name(name: Str) -> Bool {
 }
 
 // Consumes the sign for no sounds at all, if it's next.
-pub fn eat_nothing(edit scanner: Scanner) -> Bool { scanner.eat("∅") or scanner.eat("0") }
+pub fn eat_nothing(edit scanner: Scanner) -> Bool {
+  scanner.eat("∅") or scanner.eat("Ø") or scanner.eat("0")
+}
 
 // Reads a letter with its diacritics, several that tie bars join, or any name in square brackets.
 pub fn read_sound(edit scanner: Scanner) -> Sound {

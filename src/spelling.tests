@@ -22,7 +22,7 @@ test "an accent is the same however it's encoded" {
 }
 
 test "the empty word" {
-  expect parse_word(each("", "0", "∅")).is_empty()
+  expect parse_word(each("", "0", "∅", "Ø")).is_empty()
   expect spell([]) == "∅"
 }
 
