@@ -74,7 +74,6 @@ pub fn Acceptor.each_word(self, max_length: Size, visit: fn([Sound])) -> Bool {
   var layers: List<Set<Size>> = [@final_nodes()]
   for length in 0..=max_length {
     invariant layers.size == length + 1
-    invariant every node in layers[0] { node < @nodes.size and @nodes[node].is_final }
 
     if layers[length].is_empty() { return false }
     @each_word_of_length(length, layers, visit)

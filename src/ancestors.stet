@@ -16,6 +16,7 @@ pub fn ancestors(machine: Machine, word: [Sound]) -> Acceptor {
 
   var candidates = Acceptor.of_word(word)
   for at, transducer in reverse machine.transducers {
+    // The candidates are the word's ancestors under the rules that have been undone.
     invariant holds_ancestors(candidates, machine.transducers[at..], word)
 
     spec later = candidates
@@ -53,7 +54,6 @@ fn reversed(words: Acceptor) -> Acceptor {
     result.accepts(word.sounds) == words.accepts(word.sounds.reversed())
   } by {
     spec backward = AnyWord { sounds: word.sounds.reversed() }
-    prove backward.sounds.reversed() == word.sounds
     changes_nothing(backward.sounds)
     prove result.accepts(backward.sounds.reversed()) == words.accepts(backward.sounds)
   }
@@ -86,8 +86,10 @@ fn reversed_inputs(transducer: Transducer, outputs: Acceptor) -> Acceptor {
   var nodes = List<Node>()
   while nodes.size < suffixes.size {
     invariant nodes.size <= suffixes.size and suffixes.size > 0
-    invariant describes(transducer, outputs, suffixes.keys()[0], [])
+
+    // Node i stands for suffix i, and the first suffix is the empty one.
     invariant are_nodes_for(transducer, outputs, nodes, suffixes.keys())
+      and describes(transducer, outputs, suffixes.keys()[0], [])
 
     spec known = suffixes.keys()
     suffix = copy suffixes.key_at(nodes.size)
@@ -159,10 +161,6 @@ fn final_pairs(transducer: Transducer, outputs: Acceptor) -> List<Pair> {
 
   var pairs = List<Pair>()
   for state in 0..transducer.states.size {
-    invariant every pair: Pair {
-      pairs.has(pair) == (pair.state < state and is_accepted_from(transducer, outputs, pair, []))
-    }
-
     ending = transducer.ending(state)
     for node in 0..outputs.nodes.size {
       invariant every pair: Pair {

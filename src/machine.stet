@@ -11,11 +11,7 @@ pub fn Machine.run(self, ancestor: [Sound]) -> Word {
   claim result == descendant(@transducers, ancestor)
 
   var word = copy ancestor
-  for at, transducer in @transducers {
-    invariant word == descendant(@transducers[..at], ancestor)
-
-    word = transducer.run(word)
-  }
+  for transducer in @transducers { word = transducer.run(word) }
 
   word
 }

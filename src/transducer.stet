@@ -108,7 +108,6 @@ pub fn Transducer.run(self, word: [Sound]) -> Word {
   hints = @hints(word)
   var state: Size = 0, output = Word()
   for at, sound in word {
-    invariant state < @states.size
     invariant output + @output_from(state, word[at..]) == @output_from(0, word)
 
     (written, next) = @step(state, hints[at], sound)
@@ -127,7 +126,6 @@ fn Transducer.hints(self, word: [Sound]) -> List<Size> {
   var outlook: Size = 0, hints = List<Size>.filled(word.size, 0)
   for at, sound in reverse word {
     invariant outlook == @outlook_for(word[at..])
-    invariant every done in at..word.size { hints[done] == @hint_for(word[done..]) }
 
     outlook = @lookahead[outlook].next[@column(sound)]
     hints[at] = @lookahead[outlook].hint

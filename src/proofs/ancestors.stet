@@ -187,7 +187,6 @@ proof fn prepending_extends(
       describes(transducer, outputs, longer, [sound] + word.sounds)
     }
   } by {
-    prove ([sound] + word.sounds)[1..] == word.sounds
     prove longer.outlook == transducer.outlook_for([sound] + word.sounds)
     prove every from: Pair {
       longer.pairs.has(from) == is_accepted_from(transducer, outputs, from, [sound] + word.sounds)
@@ -220,9 +219,7 @@ proof fn unknown_sound_is_hopeless(
   } by {
     first_step(transducer, outputs, from, sound, rest)
     spec written = transducer.written(from.state, hint, sound)
-    prove written.size > 0 and written == written[..written.size - 1] + [sound]
     reached_in_parts(outputs, from.node, written[..written.size - 1], [sound])
-    prove outputs.reached(from.node, written) is none
   }
 }
 
@@ -289,58 +286,16 @@ proof fn reading_backward(
     sound = word[0]
     rest = word[1..]
     prove word == [sound] + rest
-    prove word.reversed() == rest.reversed() + [sound]
     reading_backward(transducer, outputs, found, suffixes, rest)
     reached_in_parts(found, 0, rest.reversed(), [sound])
-    if found.reached(0, rest.reversed()) is some(index) {
-      prove is_node_for(transducer, outputs, suffixes[index], found.nodes[index], suffixes)
-      if found.nodes[index].next.get(sound) is some(next) {
-        prove found.reached(index, [sound]) == next
-        use_extension(transducer, outputs, suffixes[index], sound, suffixes[next], AnyWord {
-          sounds: rest,
-        })
-      } else if is_known(transducer, outputs, sound) {
-        use_dead_end(
-          transducer,
-          outputs,
-          suffixes[index],
-          AnySound { name: sound },
-          AnyWord { sounds: rest },
-        )
-      } else {
-        unknown_sound_is_hopeless(transducer, outputs, sound, rest)
-      }
-    } else {
+    if found.reached(0, rest.reversed()) is none {
       prove every from: Pair { not is_accepted_from(transducer, outputs, from, word) } by {
         first_step(transducer, outputs, from, sound, rest)
       }
+    } else if not is_known(transducer, outputs, sound) {
+      unknown_sound_is_hopeless(transducer, outputs, sound, rest)
     }
   }
-}
-
-proof fn use_extension(
-  transducer: Transducer,
-  outputs: Acceptor,
-  suffix: Suffix,
-  sound: Sound,
-  longer: Suffix,
-  word: AnyWord,
-) {
-  require extends(transducer, outputs, suffix, sound, longer)
-  require describes(transducer, outputs, suffix, word.sounds)
-  claim describes(transducer, outputs, longer, [sound] + word.sounds)
-}
-
-proof fn use_dead_end(
-  transducer: Transducer,
-  outputs: Acceptor,
-  suffix: Suffix,
-  sound: AnySound,
-  word: AnyWord,
-) {
-  require is_dead_end(transducer, outputs, suffix, sound.name)
-  require describes(transducer, outputs, suffix, word.sounds)
-  claim is_hopeless(transducer, outputs, [sound.name] + word.sounds)
 }
 
 proof fn accepts_reversed_inputs(
@@ -355,8 +310,6 @@ proof fn accepts_reversed_inputs(
     found.accepts(word.sounds.reversed()) == outputs.accepts(transducer.output_from(0, word.sounds))
   } by {
     reading_backward(transducer, outputs, found, suffixes, word.sounds)
-    prove found.accepts(word.sounds.reversed())
-      == is_accepted_from(transducer, outputs, Pair { state: 0, node: 0 }, word.sounds)
   }
 }
 
@@ -384,10 +337,6 @@ proof fn one_rule_earlier(
   prove every other: AnyWord {
     earlier.accepts(other.sounds) == (descendant(transducers, other.sounds) == word)
   } by {
-    spec changed = AnyWord { sounds: transducers[0].output_from(0, other.sounds) }
-    prove transducers == transducers[..1] + transducers[1..]
     joined_in_order(transducers[..1], transducers[1..], other.sounds)
-    prove descendant(transducers[..1], other.sounds) == changed.sounds
-    prove later.accepts(changed.sounds) == (descendant(transducers[1..], changed.sounds) == word)
   }
 }
