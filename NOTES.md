@@ -16,3 +16,21 @@
 4. Every ancestor listed produces the given word when run forward.
 5. No ancestor within the chosen length is left out, and none is longer or listed twice.
 6. A saved machine reads back as it was, and a damaged file is refused.
+
+## Other rules
+- Of two matches that overlap, the left one wins. An insertion fills each gap at most once.
+- Sets on the two sides of `>` pair off in order. If the sides have different numbers of sets, each new
+  set replaces the one old set of its size, and the rule is refused if there isn't exactly one.
+- A class has to be defined above its use. Defining it again changes only the rules below.
+- `a`, `á` and `aː` are three unrelated sounds. Names are compared in Unicode's NFC.
+- Stress marks, `.` and `-` are sounds of their own, so a rule has to allow for them, as in `V (ˈ) _`.
+- A word can't have spaces. Capitals from A to Z and digits need brackets, as in `[H2]`.
+- No sound's name has any of `> → / _ # = , ∅ Ø ( ) { } [ ] * ; ! $ |`.
+- `->` and `→` mean `>`, `Ø` means `0`, and `___` means `_`. Commas between a set's members are optional.
+- A file with no rules changes nothing.
+- An ancestor is any sequence of sounds, pronounceable or not. Those of one length are sorted sound by
+  sound, by code point.
+- `backward` says on standard error if there are longer ancestors, or none at all, and still exits with 0.
+- A wrong file, rule or word exits with 1, and a wrong command line with 2. `forward` stops at the first
+  wrong line of its input.
+- `-o` replaces an existing file, unless that's one of the command's inputs.
