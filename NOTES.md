@@ -26,6 +26,7 @@
 - Stress marks, `.` and `-` are sounds of their own, so a rule has to allow for them, as in `V (ˈ) _`.
 - A word can't have spaces. Capitals from A to Z and digits need brackets, as in `[H2]`.
 - No sound's name has any of `> → / _ # = , ∅ Ø ( ) { } [ ] * ; ! $ |`.
+- Invisible characters, such as a zero-width space or a variation selector, are refused in a sound.
 - `->` and `→` mean `>`, `Ø` means `0`, and `___` means `_`. Commas between a set's members are optional.
 - A file with no rules changes nothing.
 - An ancestor is any sequence of sounds, pronounceable or not. Those of one length are sorted sound by

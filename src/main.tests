@@ -93,6 +93,16 @@ test "a mistake in the rules is pointed out, and the old machine is kept" with s
   })
 }
 
+test "an invisible mark is refused, and isn't compiled into a file that can't be read"
+    with scenarios {
+  with_class(() => {
+    write_file("pasted.rules", "a\u{fe0f} > b")
+    result = run_command("compile pasted.rules -o pasted.scm")
+    expect result.exit_code == 1 and result.stderr.contains("found U+FE0F")
+    expect read_file_bytes("pasted.scm") is none
+  })
+}
+
 test "an input is never overwritten" with scenarios {
   with_class(() => {
     expect run_command("compile ben.rules -o ./ben.rules")

@@ -22,8 +22,11 @@ fn is_diacritic(c: Char) -> Bool {
   // Unicode classes the stress marks with ʷ and ː, but they stand before a syllable.
   if c is 'ˈ' | 'ˌ' { return false }
 
-  unicode.category(c) is :nonspacing_mark | :spacing_mark | :enclosing_mark | :modifier_letter
-    | :modifier_symbol | :other_number
+  is_mark = unicode.category(c) is :nonspacing_mark | :spacing_mark | :enclosing_mark
+    | :modifier_letter | :modifier_symbol | :other_number
+
+  // Some marks are invisible, such as the variation selectors.
+  is_mark and can_be_in_name(c)
 }
 
 // Capitals are left for the names of classes, and digits for positions in a rule.

@@ -31,6 +31,8 @@ test "what isn't a sound is refused" {
   expect split("*pater") == "expected a sound, but found '*'"
   expect split("a b") == "expected a sound, but found a space"
   expect split("a\u{200b}") == "expected a sound, but found U+200B"
+  expect split("a\u{fe0f}") == "expected a sound, but found U+FE0F"
+  expect split("a\u{34f}\u{301}") == "expected a sound, but found U+034F"
   expect split("ʰa") == "expected a sound, but found 'ʰ'"
   expect split("t\u{361}") == "expected a sound"
   expect split("[]") == "expected a sound's name after ["
@@ -65,4 +67,20 @@ test "a printed word reads back as the same sounds" {
 test "any valid names read back" (names: List<Text>) {
   word = names.filter(name => is_name(name))
   expect parse_word(spell(word)) == word
+}
+
+// A machine file can only hold valid names, so any other would compile to a file that's refused.
+test "whatever character is typed, its sounds have valid names, and read back" {
+  set_time_limit(120s)
+  for code in 0..=0x10ffff {
+    c = Char.of(u32(code)) else continue
+    for text in ["{c}", "a{c}", "[{c}]"] {
+      word = parse_word(text) catch _ { continue }
+      expect word.all(sound => is_name(sound))
+
+      // Normalizing would move any other accent in front of this one.
+      longer = word + word + ["a\u{345}"] + word
+      expect parse_word(spell(longer)) == longer
+    }
+  }
 }
