@@ -1,3 +1,4 @@
+import random
 import ./helpers { run_all }
 import ./model { Change }
 import ./notation
@@ -62,7 +63,49 @@ test "a compiled rule agrees with the model on long words" (
   expect compile_rule(notation.parse(change.written())[0]).run(word) == change.apply(word)
 }
 
+test "a large rule agrees with the model on words that match, or nearly do" (seed: u32) {
+  var rng = random.new(seed)
+  change = model.random_change(edit rng)
+  machine = compile_rule(notation.parse(change.written())[0])
+  for _ in 0..10 {
+    word = change.example(edit rng)
+    other = change.example(edit rng)
+    expect machine.run(word) == change.apply(word)
+    for at in 0..=word.size {
+      for variant in [word[..at] + other, other + word[at..], word[..at] + ["x"] + word[at..]] {
+        expect machine.run(variant) == change.apply(variant)
+      }
+    }
+  }
+}
+
+test "in any shift of four sounds, each takes just one step" {
+  sounds = ["p", "t", "k", "s"]
+  images = [each(sounds), each(sounds), each(sounds), each(sounds)]
+  expect changed("\{p t k s} > \{{images.join(" ")}}", "ptks") == images.join("")
+}
+
+test "three sounds can be repeated in any order" {
+  sounds = ["k", "a", "r"]
+  order = [each(0..3), each(0..3), each(0..3)]
+  expected = order.map(at => sounds[at]).join("")
+  expect changed("C V C > {order.map(at => "{at + 1}").join(" ")}", "karikar")
+    == "{expected}i{expected}"
+}
+
 test "a file's rules apply in order" (history: model.History) {
   machine = compile(notation.parse(model.rules_file(history)))
   for word in model.words_up_to(3) { expect machine.run(word) == model.descendant(history, word) }
+}
+
+test "so do large ones, on words that match" (seed: u32) {
+  var rng = random.new(seed)
+  history = List.filled_by(4, _ => model.random_change(edit rng))
+  machine = compile(notation.parse(model.rules_file(history)))
+  for change in history {
+    for _ in 0..10 {
+      word = change.example(edit rng)
+      expect machine.run(word) == model.descendant(history, word)
+    }
+  }
 }

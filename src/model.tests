@@ -1,4 +1,6 @@
 // Generated rules, and a slow, obvious way to apply them that shares nothing with the compiler.
+import arrays
+import random { Rng }
 
 // There are few sounds, so that rules often feed and block one another.
 pub table Phone | spelled: Str {
@@ -8,37 +10,142 @@ pub table Phone | spelled: Str {
   ts            | "[ts]"
 }
 
-// One sound, or a set of two.
-pub data Choice { first: Phone, second: Phone? } where second != some(first)
+pub type Phones = List<Phone> where it.size <= 4
+pub type Notation = set | set_with_commas | class | class_of_classes
+
+// One sound, or any of several.
+pub data Choice { first: Phone, others: Phones, notation: Notation }
 pub data Place { choice: Choice, is_optional: Bool }
-pub type Places = List<Place> where it.size <= 2
+pub type Places = List<Place> where it.size <= 4
 pub data Side { places: Places, at_edge: Bool }
 pub data Setting { before: Side, after: Side }
-pub type Choices = List<Choice> where it.size <= 2
-pub type Settings = List<Setting> where it.size <= 2
+pub type Choices = List<Choice> where it.size <= 4
+pub type Settings = List<Setting> where it.size <= 3
 
-// `echo` repeats the target's last sound, and is left out if there's no target.
-pub type Product = phone(Phone) | echo
-pub type Products = List<Product> where it.size <= 2
+// What a change would like to write. `Change.outputs` fits it to the target.
+pub type Product = phone(Phone) | echo(pick: u8) | shift(pick: u8, images: [Phone; 4], Notation)
+pub type Products = List<Product> where it.size <= 4
 pub data Change { target: Choices, products: Products, settings: Settings }
 
+// A position is one of the target's. A shift has an image for each of that position's members.
+type Output =
+  | phone(Phone)
+  | echo(position: Int)
+  | shift(position: Int, images: List<Phone>, Notation)
+
+fn Choice.members(self) -> List<Phone> {
+  var members: List<Phone> = [@first]
+  for phone in @others { members.push_unique(phone) }
+  members
+}
+
 fn Choice.accepts(self, sound: Str) -> Bool {
-  sound == @first.name or (@second is some(second) and sound == second.name)
+  sound == @first.name or @others.any(phone => sound == phone.name)
 }
 
-fn Choice.written(self) -> Text {
-  second = @second else return @first.spelled
-  "\{{@first.spelled} {second.spelled}}"
+// Leaves out the products that have nothing in the target to refer to.
+fn Change.outputs(self) -> List<Output> {
+  sizes = @target.map(choice => choice.members().size)
+  sets = List.filled_by(sizes.size, position => position).filter(position => sizes[position] > 1)
+  told_by_size = sets.filter(position => sizes.count(size => size == sizes[position]) == 1)
+  pairs_off = @products.count(product => product is :shift(..)) == sets.size
+
+  var outputs = List<Output>(), shift_count = 0
+  for product in @products {
+    match product {
+      :phone(phone) => outputs.push(:phone(phone))
+      :echo(pick) => if sizes.size > 0 { outputs.push(:echo(Int(pick) % sizes.size)) }
+      :shift(pick, images, notation) => if pairs_off or told_by_size.size > 0 {
+        position = if pairs_off {
+          sets[shift_count]
+        } else {
+          told_by_size[Int(pick) % told_by_size.size]
+        }
+
+        outputs.push(:shift(position, copy images[..sizes[position]], notation))
+        shift_count += 1
+      }
+    }
+  }
+
+  outputs
 }
 
-fn Side.written(self) -> Text {
-  @places
-    .map(place => if place.is_optional {
-      "({place.choice.written()})"
-    } else {
-      place.choice.written()
-    })
-    .join(" ")
+// ## Drawing large rules
+// A test's generated parameters lean toward small ones. Here every size is as likely as another.
+
+fn random_phone(edit rng: Rng) -> Phone { Phone.all[rng.below(Phone.all.size)] }
+
+fn random_notation(edit rng: Rng) -> Notation { Notation.all[rng.below(Notation.all.size)] }
+
+fn random_choice(edit rng: Rng) -> Choice {
+  phones = rng.sample(Phone.all, rng.between(1, 4))
+  Choice { first: phones[0], others: copy phones[1..], notation: random_notation(edit rng) }
+}
+
+fn random_side(edit rng: Rng) -> Side {
+  count = rng.between(0, 4)
+  places = List.filled_by(count, _ => {
+    Place { choice: random_choice(edit rng), is_optional: rng.chance(0.5) }
+  })
+
+  Side { places, at_edge: rng.chance(0.25) }
+}
+
+fn random_product(edit rng: Rng) -> Product {
+  pick = u8.wrap(rng.next())
+  images = arrays.map(Phone.all, _ => random_phone(edit rng))
+  match rng.below(3) {
+    0 => :phone(images[0])
+    1 => :echo(pick)
+    else => :shift(pick, images, random_notation(edit rng))
+  }
+}
+
+pub fn random_change(edit rng: Rng) -> Change {
+  sizes = (rng.between(0, 4), rng.between(0, 4), rng.between(0, 3))
+  Change {
+    target: List.filled_by(sizes.0, _ => random_choice(edit rng)),
+    products: List.filled_by(sizes.1, _ => random_product(edit rng)),
+    settings: List.filled_by(sizes.2, _ => {
+      Setting { before: random_side(edit rng), after: random_side(edit rng) }
+    }),
+  }
+}
+
+// ## Writing a rule
+
+// The lines that define one rule's classes. Every rule uses the same names, and defines them anew.
+type Classes { lines: List<Text> = [] }
+
+fn Classes.define(edit self, members: [Text]) -> Text {
+  name = "K{@lines.size}"
+  @lines.push("{name} = {members.join(" ")}\n")
+  name
+}
+
+fn Classes.write(edit self, phones: [Phone], notation: Notation) -> Text {
+  members: List<Text> = phones.map(phone => "{phone.spelled}")
+  match notation {
+    :set => if members is [only] { only } else { "\{{members.join(" ")}}" }
+    :set_with_commas => "\{{members.join(",")}}"
+    :class => @define(members)
+    :class_of_classes => {
+      inner = @define(members.first_items(2))
+      @define([inner] + members.last_items(max(members.size - 2, 0)))
+    }
+  }
+}
+
+fn Choice.written(self, edit classes: Classes) -> Text { classes.write(@members(), @notation) }
+
+fn Side.written(self, edit classes: Classes) -> Text {
+  places = @places.map(place => {
+    choice = place.choice.written(edit classes)
+    if place.is_optional { "({choice})" } else { choice }
+  })
+
+  places.join(" ")
 }
 
 fn Side.edge(self) -> Str {
@@ -50,21 +157,25 @@ fn or_nothing(parts: [Text]) -> Text {
 }
 
 pub fn Change.written(self) -> Text {
-  var products = List<Text>()
-  for product in @products {
-    match product {
-      :phone(phone) => products.push(phone.spelled)
-      :echo => if @target.size > 0 { products.push("{@target.size}") }
-    }
-  }
-
-  change = "{or_nothing(@target.map(choice => choice.written()))} > {or_nothing(products)}"
-  settings = @settings.map((Setting { before, after }) => {
-    "{before.edge()} {before.written()} _ {after.written()} {after.edge()}"
+  var classes = Classes {}
+  target = @target.map(choice => choice.written(edit classes))
+  outputs: List<Text> = @outputs().map(output => match output {
+    :phone(phone) => "{phone.spelled}"
+    :echo(position) => "{position + 1}"
+    :shift(_, images, notation) => classes.write(images, notation)
   })
 
+  settings = @settings.map((Setting { before, after }) => {
+    left = before.written(edit classes)
+    right = after.written(edit classes)
+    "{before.edge()} {left} _ {right} {after.edge()}"
+  })
+
+  change = "{classes.lines.join("")}{or_nothing(target)} > {or_nothing(outputs)}"
   if settings.is_empty() { change } else { "{change} / {settings.join(", ")}" }
 }
+
+// ## Applying it
 
 fn begins_with(sounds: [Text], places: [Place], at_edge: Bool) -> Bool {
   place = places.first() else return sounds.is_empty() or not at_edge
@@ -87,23 +198,50 @@ fn Change.applies_at(self, word: [Text], at: Int) -> Bool {
   })
 }
 
+fn Change.replacement(self, matched: [Text]) -> List<Text> {
+  @outputs().map(output => match output {
+    :phone(phone) => "{phone.name}"
+    :echo(position) => "{matched[position]}"
+    :shift(position, images, _) => {
+      index = @target[position].members().find_where(phone => phone.name == matched[position])
+      "{images[index else panic("the sound matched")].name}"
+    }
+  })
+}
+
 pub fn Change.apply(self, word: [Text]) -> List<Text> {
   var output = List<Text>(), replaced_up_to = 0
   for at in 0..=word.size {
     if at >= replaced_up_to and @applies_at(word, at) {
       replaced_up_to = at + @target.size
-      for product in @products {
-        match product {
-          :phone(phone) => output.push(phone.name)
-          :echo => if @target.size > 0 { output.push(word[replaced_up_to - 1]) }
-        }
-      }
+      output += @replacement(word[at..replaced_up_to])
     }
 
     if replaced_up_to <= at < word.size { output.push(word[at]) }
   }
 
   output
+}
+
+// ## Words to try
+
+fn Choice.example(self, edit rng: Rng) -> Text {
+  members = @members()
+  "{members[rng.below(members.size)].name}"
+}
+
+fn Side.example(self, edit rng: Rng) -> List<Text> {
+  @places
+    .filter(place => not place.is_optional or rng.chance(0.5))
+    .map(place => place.choice.example(edit rng))
+}
+
+// A word that the change applies to. A long rule would match few words that were picked blindly.
+pub fn Change.example(self, edit rng: Rng) -> List<Text> {
+  target = @target.map(choice => choice.example(edit rng))
+  setting = rng.choice(@settings) else return target
+  before = setting.before.example(edit rng)
+  before + target + setting.after.example(edit rng)
 }
 
 // Every word of the four phones and of x, which no rule names. Shorter words come first, and those
