@@ -64,78 +64,6 @@ pub fn Acceptor.sounds(self) -> Set<Sound> {
   sounds
 }
 
-// Calls `visit` with each word of at most `max_length` sounds, and returns whether there are longer
-// ones. Shorter words come first, and those of one length follow the order of each node's sounds.
-// It expects that every node can be reached.
-pub fn Acceptor.each_word(self, max_length: Size, visit: fn([Sound])) -> Bool {
-  predecessors = @predecessors()
-
-  // Item k has the nodes at which a word can have exactly k sounds left.
-  var layers: List<Set<Size>> = [@final_nodes()]
-  for length in 0..=max_length {
-    invariant layers.size == length + 1
-
-    if layers[length].is_empty() { return false }
-    @each_word_of_length(length, layers, visit)
-    layers.push(Set.of(layers[length].keys().flat_map(node => predecessors[node])))
-  }
-
-  not layers[max_length + 1].is_empty()
-}
-
-fn Acceptor.final_nodes(self) -> Set<Size> {
-  claim every index in result { index < @nodes.size and @nodes[index].is_final }
-
-  var finals = Set<Size>()
-  for index, node in @nodes {
-    if node.is_final { finals.add(index) }
-  }
-
-  finals
-}
-
-fn Acceptor.predecessors(self) -> List<List<Size>> {
-  var predecessors = List.filled(@nodes.size, List<Size>())
-  for index, node in @nodes {
-    for _, next in node.next { predecessors[next].push(index) }
-  }
-
-  predecessors
-}
-
-// A node on the search's path, and how many of its sounds have been tried.
-data Frame { node: Size, tried: Size = 0 }
-
-// The layers keep the search out of dead ends, so its time follows the size of what it lists.
-fn Acceptor.each_word_of_length(self, length: Size, layers: [Set<Size>], visit: fn([Sound])) {
-  if not layers[length].has(0) { return }
-
-  var word = Word(), path = List<Frame>(), frame = Frame { node: 0 }
-  loop {
-    invariant path.size == word.size and @reached(0, word) == frame.node
-    invariant every at, earlier in path { @reached(0, word[..at]) == earlier.node }
-    invariant word.size <= length
-    invariant if word.size == length { layers[0].has(frame.node) }
-
-    node = @nodes[frame.node]
-    if word.size < length and frame.tried < node.next.size {
-      sound = node.next.key_at(frame.tried)
-      next = node.next.value_at(frame.tried)
-      frame.tried += 1
-      if layers[length - word.size - 1].has(next) {
-        proof reached_in_parts(self, 0, word, [sound])
-        word.push(sound)
-        path.push(frame)
-        frame = Frame { node: next }
-      }
-    } else {
-      if word.size == length { visit(word) }
-      frame = path.pop() else return
-      _ = word.pop()
-    }
-  }
-}
-
 // ## What an acceptor means
 
 // Unlike a Word, it has no limit on its size.

@@ -1,6 +1,8 @@
+import random
+import ./enumeration { Enumeration }
 import ./helpers { machine_for }
 import ./model { History, Phone }
-import ./spelling
+import ./spelling { Word }
 
 fn is_among(candidates: Acceptor, word: [Sound]) -> Bool {
   candidates.follow(0, word) is some(end) and candidates.nodes[end].is_final
@@ -29,14 +31,17 @@ test "the automaton doesn't grow with the number of rules" {
   expect ancestors(machine, ["a", "p", "a"]).nodes.size == 4
 }
 
+fn all_of(edit words: Enumeration) -> List<Word> {
+  var found = List<Word>()
+  while words.next() is some(word) { found.push(word) }
+  found
+}
+
 // Ends with "..." if there are longer ancestors.
 fn listed(rules: Str, word: Str, max_length: Size) -> Text {
-  var found = List<Text>()
-  candidates = ancestors(machine_for(rules), spelling.parse_word(word))
-  if candidates.each_word(max_length, ancestor => found.push(spelling.spell(ancestor))) {
-    found.push("...")
-  }
-
+  var words = Enumeration(ancestors(machine_for(rules), spelling.parse_word(word)), max_length)
+  var found = all_of(edit words).map(ancestor => spelling.spell(ancestor))
+  if words.has_longer() { found.push("...") }
   found.join(" ")
 }
 
@@ -54,6 +59,13 @@ test "a word that the rules would have changed has no ancestors" {
   expect listed("p > b / a _ a", "apa", 9) == ""
 }
 
+test "there are said to be longer ancestors only while there are" {
+  rule = "a a a a a a > o"
+  expect listed(rule, "o", each(1..=5)) == "o ..."
+  expect listed(rule, "o", each(6..=8)) == "o aaaaaa"
+  expect listed("p > b", "p", 0) == ""
+}
+
 expect listed("p > b / a _ a", "ʘaba[ch]", 9) == "ʘaba[ch] ʘapa[ch]"
 expect listed("", "pa", 9) == "pa"
 
@@ -62,9 +74,38 @@ test "the list is what trying every word gives, in order" (history: History, pho
   candidates = ancestors(machine_for(model.rules_file(history)), word)
   expected = model.words_up_to(4).filter(candidate => model.descendant(history, candidate) == word)
   for max_length in 0..=4 {
-    var found = List<spelling.Word>()
-    has_longer = candidates.each_word(max_length, ancestor => found.push(ancestor))
+    var words = Enumeration(candidates, max_length)
+    found = all_of(edit words)
     expect found == expected.filter(ancestor => ancestor.size <= max_length)
-    expect has_longer or found == expected
+    expect words.has_longer() or found == expected
+
+    // If there's said to be a longer one, then it comes next when there's no limit.
+    var unlimited = Enumeration(candidates, 1_000_000)
+    for _ in found { _ = unlimited.next() }
+    longer = unlimited.next()
+    expect words.has_longer() == (longer is not none)
+    if longer is some(ancestor) {
+      expect ancestor.size > max_length and model.descendant(history, ancestor) == word
+    }
   }
+}
+
+test "a long word is listed among its descendant's ancestors, under large rules" (seed: u32) {
+  var rng = random.new(seed)
+  change = model.random_change(edit rng)
+  start = change.example(edit rng)
+  word = change.apply(start)
+  candidates = ancestors(machine_for(change.written()), word)
+  expect is_among(candidates, start)
+
+  var words = Enumeration(candidates, start.size), found = List<Word>()
+  while found.size < 200 and words.next() is some(ancestor) {
+    expect change.apply(ancestor) == word and ancestor.size <= start.size
+    if found.last() is some(last) { expect (last.size, last[..]) < (ancestor.size, ancestor) }
+    found.push(ancestor)
+  }
+
+  // A list that was cut off here may stop before it.
+  is_due = found.size < 200 or (start.size, start[..]) <= (found[199].size, found[199][..])
+  expect found.has(start) == is_due
 }

@@ -4,6 +4,7 @@ import io
 import system
 import ./ancestors { ancestors }
 import ./compile { compile }
+import ./enumeration { Enumeration }
 import ./listing { listing }
 import ./machine { Machine, combine, descendant }
 import ./machine_file
@@ -96,13 +97,13 @@ fn print_descendants_of_input(machine: Machine) {
 }
 
 fn print_ancestors(machine: Machine, word: [Sound], max_length: Size) {
-  var has_any = false
-  has_longer = ancestors(machine, word).each_word(max_length, ancestor => {
+  var found = Enumeration(ancestors(machine, word), max_length), has_any = false
+  while found.next() is some(ancestor) {
     has_any = true
     print_ancestor(ancestor, machine, word, max_length)
-  })
+  }
 
-  if has_longer {
+  if found.has_longer() {
     Log.line("soundchange: there are ancestors longer than {max_length}, which aren't listed")
   } else if not has_any {
     Log.line("soundchange: this word has no ancestors of any length")
