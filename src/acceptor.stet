@@ -9,9 +9,12 @@ pub data Node { is_final: Bool, next: Map<Sound, Size> }
 // Every word starts at node 0.
 pub type Acceptor { pub readonly nodes: List<Node> }
   claim is_closed(@nodes)
+  claim has_sorted_sounds(@nodes)
+  claim every index in 1..@nodes.size { has_way_in(@nodes, index) }
 
 pub fn Acceptor.new(take nodes: List<Node>) -> Acceptor {
-  proved require is_closed(nodes)
+  proved require is_closed(nodes) and has_sorted_sounds(nodes)
+  proved require every index in 1..nodes.size { has_way_in(nodes, index) }
 
   Acceptor { nodes }
 }
@@ -26,6 +29,7 @@ pub fn Acceptor.of_word(word: [Sound]) -> Acceptor {
   for at, sound in word {
     invariant nodes.size == at
     invariant every done in 0..at { is_link(nodes[done], word[done], done + 1) }
+    invariant has_sorted_sounds(nodes)
 
     var next = Map<Sound, Size>()
     next[sound] = at + 1
@@ -33,6 +37,10 @@ pub fn Acceptor.of_word(word: [Sound]) -> Acceptor {
   }
 
   nodes.push(Node { is_final: true, next: Map() })
+  prove every index in 1..nodes.size { has_way_in(nodes, index) } by {
+    prove nodes[index - 1].has_arc_to(index)
+  }
+
   Acceptor { nodes }
 }
 
@@ -73,6 +81,25 @@ pub spec fn is_closed(nodes: [Node]) -> Bool {
   nodes.size > 0 and every node in nodes {
     every _, next in node.next { next < nodes.size }
   }
+}
+
+pub spec fn has_sorted_sounds(nodes: [Node]) -> Bool {
+  every node in nodes { is_rising(node.next.keys()) }
+}
+
+pub spec fn is_rising(sounds: [Sound]) -> Bool {
+  every i in 0..sounds.size {
+    every j in i + 1..sounds.size { sounds[i] < sounds[j] }
+  }
+}
+
+// An earlier node leads to this one. If that's so of each, then all can be reached.
+pub spec fn has_way_in(nodes: [Node], index: Int) -> Bool {
+  any from in 0..min(index, nodes.size) { nodes[from].has_arc_to(index) }
+}
+
+pub spec fn Node.has_arc_to(self, index: Int) -> Bool {
+  any _, next in @next { next == index }
 }
 
 pub spec fn Acceptor.reached(self, start: Int, sounds: [Sound]) -> Int? {

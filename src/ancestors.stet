@@ -2,7 +2,9 @@
 //
 // The rules are undone one at a time, on an automaton of all the candidates. No length is imposed
 // until the end, since a short ancestor may pass through longer forms on its way to the word.
-import ./acceptor { Acceptor, AnyWord, Node, reached_in_parts }
+import ./acceptor {
+  Acceptor, AnyWord, Node, has_sorted_sounds, has_way_in, is_rising, reached_in_parts,
+}
 import ./machine { Machine, descendant, joined_in_order }
 import ./numbering { number }
 import ./spelling { Sound }
@@ -10,7 +12,7 @@ import ./transducer { Transducer }
 
 part proofs/ancestors
 
-// All the words that the machine turns into `word`. Each node has its sounds in sorted order.
+// All the words that the machine turns into `word`.
 pub fn ancestors(machine: Machine, word: [Sound]) -> Acceptor {
   claim holds_ancestors(result, machine.transducers, word)
 
@@ -87,6 +89,9 @@ fn reversed_inputs(transducer: Transducer, outputs: Acceptor) -> Acceptor {
   while nodes.size < suffixes.size {
     invariant nodes.size <= suffixes.size and suffixes.size > 0
 
+    invariant has_sorted_sounds(nodes)
+    invariant every index in 1..suffixes.size { has_way_in(nodes, index) }
+
     // Node i stands for suffix i, and the first suffix is the empty one.
     invariant are_nodes_for(transducer, outputs, nodes, suffixes.keys())
       and describes(transducer, outputs, suffixes.keys()[0], [])
@@ -95,6 +100,7 @@ fn reversed_inputs(transducer: Transducer, outputs: Acceptor) -> Acceptor {
     suffix = copy suffixes.key_at(nodes.size)
     node = suffix.node(transducer, outputs, sources, edit suffixes)
     proof one_more_node(transducer, outputs, nodes, node, known, suffixes.keys())
+    proof ways_into_new_nodes(nodes, node, known.size, suffixes.size)
     nodes.push(node)
   }
 
@@ -112,7 +118,10 @@ fn Suffix.node(
   edit suffixes: Set<Suffix>,
 ) -> Node {
   proved require are_all_sources(transducer, outputs, sources)
+  proved require is_rising(sources.keys())
   claim (old suffixes).keys().is_prefix_of(suffixes.keys())
+  claim is_rising(result.next.keys())
+  claim every index in (old suffixes).size..suffixes.size { result.has_arc_to(index) }
   claim is_node_for(transducer, outputs, self, result, suffixes.keys())
 
   var next = Map<Sound, Size>()
@@ -120,6 +129,15 @@ fn Suffix.node(
     invariant (old suffixes).keys().is_prefix_of(suffixes.keys())
     invariant every done, index in next {
       index < suffixes.size and extends(transducer, outputs, self, done, suffixes.keys()[index])
+    }
+
+    invariant is_rising(next.keys())
+    invariant every done, _ in next {
+      every later, _ in _rest { done < later }
+    }
+
+    invariant every index in (old suffixes).size..suffixes.size {
+      any _, to in next { to == index }
     }
 
     invariant every done, _ in sources {
@@ -178,15 +196,16 @@ fn final_pairs(transducer: Transducer, outputs: Acceptor) -> List<Pair> {
   pairs
 }
 
-// The sounds are in sorted order.
 fn sources_by_sound(transducer: Transducer, outputs: Acceptor) -> Map<Sound, Sources> {
   claim are_all_sources(transducer, outputs, result)
+  claim is_rising(result.keys())
 
   // Any other sound would pass through the transducer, and no output has it.
   sounds = outputs.sounds().union(transducer.sounds).keys().sorted()
+  prove is_rising(sounds)
   var sources = Map<Sound, Sources>()
   for at, sound in sounds {
-    invariant every done in 0..at { sources.has(sounds[done]) }
+    invariant sources.keys() == sounds[..at]
     invariant every done, found in sources { are_sources(transducer, outputs, done, found) }
 
     sources[sound] = find_sources(transducer, outputs, sound)

@@ -2,9 +2,10 @@
 import cli
 import io
 import system
+import ./acceptor { AnyWord }
 import ./ancestors { ancestors }
 import ./compile { compile }
-import ./enumeration { Enumeration }
+import ./enumeration { Enumeration, comes_before }
 import ./listing { listing }
 import ./machine { Machine, combine, descendant }
 import ./machine_file
@@ -97,17 +98,65 @@ fn print_descendants_of_input(machine: Machine) {
 }
 
 fn print_ancestors(machine: Machine, word: [Sound], max_length: Size) {
+  // No ancestor within the length is left out.
+  claim every other: AnyWord {
+    if descendant(machine.transducers, other.sounds) == word and other.sounds.size <= max_length {
+      any print_ancestor(ancestor: listed) returned _ { listed == other.sounds }
+    }
+  }
+
+  // They're in order, so none is listed twice.
+  claim before print_ancestor(ancestor: listed) {
+    every print_ancestor(ancestor: earlier) returned _ { comes_before(earlier, listed) }
+  }
+
+  // Each of the two notes is given just when it's true.
+  claim (note_longer_ancestors called) == any other: AnyWord {
+    descendant(machine.transducers, other.sounds) == word and other.sounds.size > max_length
+  }
+
+  claim (note_no_ancestors called)
+    == every other: AnyWord { descendant(machine.transducers, other.sounds) != word }
+
   var found = Enumeration(ancestors(machine, word), max_length), has_any = false
+  spec all = found
   while found.next() is some(ancestor) {
+    invariant identical(found.acceptor, all.acceptor) and found.max_length == max_length
+    invariant every other: AnyWord {
+      all.has_left(other.sounds)
+        == (found.has_left(other.sounds)
+          or any print_ancestor(ancestor: listed) returned _ { listed == other.sounds })
+    }
+
+    invariant every other: AnyWord {
+      if found.has_left(other.sounds) {
+        every print_ancestor(ancestor: earlier) returned _ { comes_before(earlier, other.sounds) }
+      }
+    }
+
+    invariant has_any == (print_ancestor called)
+    invariant if has_any {
+      any other: AnyWord { all.has_left(other.sounds) }
+    }
+
     has_any = true
+    prove all.has_left(AnyWord { sounds: ancestor }.sounds)
     print_ancestor(ancestor, machine, word, max_length)
   }
 
   if found.has_longer() {
-    Log.line("soundchange: there are ancestors longer than {max_length}, which aren't listed")
+    note_longer_ancestors(max_length)
   } else if not has_any {
-    Log.line("soundchange: this word has no ancestors of any length")
+    note_no_ancestors()
   }
+}
+
+fn note_longer_ancestors(max_length: Size) {
+  Log.line("soundchange: there are ancestors longer than {max_length}, which aren't listed")
+}
+
+fn note_no_ancestors() {
+  Log.line("soundchange: this word has no ancestors of any length")
 }
 
 fn print_ancestor(ancestor: [Sound], machine: Machine, word: [Sound], max_length: Size) {

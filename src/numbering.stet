@@ -4,6 +4,8 @@
 pub fn number<K: Key + Copy + Owned>(edit known: Set<K>, key: K) -> Size {
   claim result < known.size and known.keys()[result] == key
   claim (old known).keys().is_prefix_of(known.keys())
+  claim known.size == (old known).size
+    or (known.size == (old known).size + 1 and result == known.size - 1)
 
   if known.position(key) is some(position) { return position }
   known.add(key)
