@@ -84,20 +84,34 @@ fn combine_files(files: [cli.File], out: Path) {
 
 fn print_descendants(machine: Machine, words: [Text]) {
   if words.is_empty() { return print_descendants_of_input(machine) }
-  for word in words.map(text => parse_word(text)) {
-    Console.print(spelling.spell(machine.run(word)))
-  }
+  for word in words.map(text => parse_word(text)) { print_descendant(machine, word) }
 }
 
 // A blank line stays blank, so that the output lines up with the input.
 fn print_descendants_of_input(machine: Machine) {
   io.each_stdin_line(line => {
     text = line.trim().utf8() else fail Refusal { message: "standard input isn't UTF-8" }
-    Console.print(if text.is_empty() { "" } else { spelling.spell(machine.run(parse_word(text))) })
+    if text.is_empty() { Console.print("") } else { print_descendant(machine, parse_word(text)) }
   })
 }
 
+fn print_descendant(machine: Machine, word: [Sound]) {
+  claim before Console.print(line) {
+    spelling.parse_word(line) == descendant(machine.transducers, word)
+  }
+
+  print_word(machine.run(word))
+}
+
 fn print_ancestors(machine: Machine, word: [Sound], max_length: Size) {
+  // Each line that's printed, if it's typed back in and run forward, produces the word.
+  claim before Console.print(line) {
+    descendant(machine.transducers, spelling.parse_word(line)) == word
+  }
+
+  // Each ancestor is one line, and nothing else is printed.
+  claim Console.print.calls.size == print_ancestor.calls.size
+
   // No ancestor within the length is left out.
   claim every other: AnyWord {
     if descendant(machine.transducers, other.sounds) == word and other.sounds.size <= max_length {
@@ -163,8 +177,17 @@ fn print_ancestor(ancestor: [Sound], machine: Machine, word: [Sound], max_length
   // Every ancestor that's listed produces the word when it's run forward, and none is too long.
   proved require descendant(machine.transducers, ancestor) == word
   proved require ancestor.size <= max_length
+  claim before Console.print(line) { spelling.parse_word(line) == ancestor }
 
-  Console.print(spelling.spell(ancestor))
+  print_word(ancestor)
+}
+
+fn print_word(word: [Sound]) {
+  // It prints one line, which gives the same sounds when it's typed back in.
+  claim Console.print.calls.size == 1
+  claim before Console.print(line) { spelling.parse_word(line) == word }
+
+  Console.print(spelling.spell(word))
 }
 
 fn print_tables(machine: Machine) { io.with_stdout(add => add(listing(machine))) }

@@ -62,6 +62,19 @@ test "backward lists ancestors, and says when that isn't all" with scenarios {
   })
 }
 
+test "what backward prints can be run forward, even if its sounds could run together"
+    with scenarios {
+  with_class(() => {
+    write_file("lossy.rules", "\{t s [ts] t͡s [t\u{361}] [ʰ] [\u{301}] [0] [V] [\u{ac00}] -} > 0")
+    expect run_command("compile lossy.rules -o lossy.scm") == CommandResult {}
+    listed = run_command("backward lossy.scm é -n 3").stdout
+    count = 1 + 2 * 11 + 3 * 11 * 11
+    expect listed.lines().size == count and Set.of(listed.lines()).size == count
+    expect run_command("forward lossy.scm", input: listed) == printed("é\n".repeat(count))
+    expect run_command("forward lossy.scm -- -é") == printed("é\n")
+  })
+}
+
 test "show prints each rule's tables" with scenarios {
   with_class(() => {
     write_file("cy.rules", "0 > e / # _ s")

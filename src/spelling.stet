@@ -93,10 +93,28 @@ pub fn parse_word(text: Str) -> Word {
 
 // Writes a sound so that it reads back as itself, with brackets only where it needs them.
 pub fn spell_sound(sound: Str) -> Text {
-  bare = parse_word(sound) catch _ { return "[{sound}]" }
-  if bare.size == 1 { sound } else { "[{sound}]" }
+  if is_one_sound_bare(sound) { sound } else { "[{sound}]" }
 }
 
+fn is_one_sound_bare(name: Str) -> Bool {
+  // Most names are plain letters, and don't have to be parsed.
+  if name.bytes.all(byte => byte is 'a'..='z') { return name.size == 1 }
+  sounds = parse_word(name) catch _ { return false }
+  sounds.size == 1
+}
+
+// Whether a user who types this text gets these sounds.
+pub fn reads_as(text: Str, word: [Sound]) -> Bool {
+  typed = parse_word(text) catch _ { return false }
+  typed == word
+}
+
+// The text is read back before it's given out. That it always reads back depends on Unicode's
+// tables, and is tested on every character.
 pub fn spell(word: [Sound]) -> Text {
-  if word.is_empty() { "∅" } else { word.map(sound => spell_sound(sound)).join("") }
+  claim reads_as(result, word)
+
+  text: Text = if word.is_empty() { "∅" } else { word.map(sound => spell_sound(sound)).join("") }
+  if not reads_as(text, word) { panic("a word of valid names reads back as it was spelled") }
+  text
 }

@@ -39,6 +39,8 @@ test "what isn't a sound is refused" {
   expect split("[ch") == "expected ] after the sound's name"
 }
 
+expect spell(["t", "s", "ts", "t͡s", "ʰ"]) == "ts[ts]t͡s[ʰ]"
+
 // Names that could run into their neighbors, or be taken for something else.
 const awkward_names: List<Text> = [
   "t",
