@@ -1,6 +1,7 @@
 import codec
 import random
 import ./helpers { machine_for }
+import ./machine { combine }
 import ./model { History }
 
 fn sample() -> List<u8> { encode(machine_for("kʷ > [ch] / a _ i")) }
@@ -41,6 +42,18 @@ test "a machine reads back as it was, however its file numbers the sounds" (
 test "so does one whose symbols and states take several bytes" {
   names = List.filled_by(200, index => "[s{index}]").join(" ")
   expect_round_trip(machine_for("C = {names}\nC > 0 / _ #"))
+}
+
+test "a file that another program numbered differently means the same" {
+  names: List<u8> = [3, 1, 'b', 1, 'x', 1, 'p']
+  sounds: List<u8> = [1, 2, 2, 0]  // One transducer, whose columns are p and b.
+  lookahead: List<u8> = [1, 0, 3, 0, 0, 0]
+  states: List<u8> = [1, 1, 3, 1, 1, 0, 1, 1, 0, 0, 0, 0]  // Both columns write b.
+  foreign = decode(sealed(names + sounds + lookahead + states))
+  expect foreign.run(["p", "x", "b"]) == ["b", "x", "b"]
+
+  both = decode(encode(combine([machine_for("x > p"), foreign, machine_for("b > v / # _")])))
+  expect both.run(["x", "p", "x"]) == ["v", "b", "b"]
 }
 
 test "a changed bit or a lost end is always noticed" {

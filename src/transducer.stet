@@ -25,14 +25,16 @@ pub type Transducer {
   pub readonly states: List<State>,
 }
   claim is_complete(@sounds.size, @lookahead, @states)
+  claim every sound in @sounds { spelling.is_name(sound) }  // Or a file couldn't hold it.
 
 // Returns none unless the tables are full, and every sound, hint and state that they name exists.
+// Each sound has to have a valid name.
 pub fn Transducer.of(
   take sounds: Set<Sound>,
   take lookahead: List<Outlook>,
   take states: List<State>,
 ) -> Transducer? {
-  if is_complete(sounds.size, lookahead, states) {
+  if is_complete(sounds.size, lookahead, states) and sounds.all(sound => spelling.is_name(sound)) {
     Transducer { sounds, lookahead, states }
   } else {
     none
