@@ -3,11 +3,14 @@
 // The lookahead table finds the places where the target and an environment's right side begin. The
 // main table follows the left sides, and replaces the target where both sides of one environment
 // fit.
+import ./acceptor { AnyWord }
 import ./machine { Machine }
 import ./numbering { number }
-import ./rule { Context, Rule }
+import ./rule { Context, Rule, Slot, begins_with, ends_with, has_sounds_of }
 import ./spelling { Sound, Word }
 import ./transducer { Arc, Column, Outlook, State, Transducer }
+
+part proofs/lookahead
 
 pub fn compile(rules: [Rule]) -> Machine { Machine { transducers: rules.map(compile_rule) } }
 
@@ -30,33 +33,59 @@ type Fits = List<Bool>
 data Matcher { progress: List<Progress> }
 
 fn Matcher.new(contexts: [Context]) -> Matcher {
-  Matcher {
-    progress: contexts.map(context => {
-      var progress: Progress = [true]
-      for at, slot in context.slots { progress.push(progress[at] and slot.is_optional) }
-      progress
-    }),
+  claim result.has_read(contexts, [])
+
+  Matcher { progress: contexts.map(progress_at_edge) }
+}
+
+fn progress_at_edge(context: Context) -> Progress {
+  claim is_progress(result, context, [])
+
+  var progress: Progress = [true]
+  for at, slot in context.slots {
+    invariant progress.size == at + 1
+    invariant every count in 0..=at {
+      progress[count] == ends_with([], context.slots[..count], context.touches_edge)
+    }
+
+    progress.push(progress[at] and slot.is_optional)
   }
+
+  progress
 }
 
 fn Matcher.read(edit self, contexts: [Context], sound: Sound?) {
-  for index, context in contexts {
-    // A new match can begin after any sound, unless it has to begin at the word's edge.
-    var next: Progress = [not context.touches_edge]
-    for at, slot in context.slots {
-      is_filled = @progress[index][at] and sound is some(name) and slot.sounds.has(name)
-      next.push(is_filled or (next[at] and slot.is_optional))
-    }
+  claim (old self).moves_to(contexts, sound, self)
 
-    @progress[index] = next
-  }
+  @progress =
+    List.filled_by(contexts.size, index => progress_after(@progress[index], contexts[index], sound))
 }
 
-fn Matcher.fits(self) -> Fits { @progress.map(progress => progress[progress.size - 1]) }
+fn progress_after(progress: Progress, context: Context, sound: Sound?) -> Progress {
+  claim is_move(progress, context, sound, result)
+
+  // A new match can begin after any sound, unless it has to begin at the word's edge.
+  var next: Progress = [not context.touches_edge]
+  for at, slot in context.slots {
+    is_filled = progress[at] and sound is some(name) and slot.sounds.has(name)
+    next.push(is_filled or (next[at] and slot.is_optional))
+  }
+
+  next
+}
+
+fn Matcher.fits(self) -> Fits {
+  claim @has_fits(result)
+
+  @progress.map(progress => progress[progress.size - 1])
+}
 
 // The sound that each column reads. The last is none, for any sound that the rule doesn't name.
 fn column_sounds(sounds: Set<Sound>) -> List<Sound?> {
-  var columns: List<Sound?> = sounds.map(sound => some(sound))
+  claim result.size == sounds.size + 1
+  claim every column, sound in result { sound == sounds.keys().get(column) }
+
+  var columns: List<Sound?> = sounds.keys().map(sound => some(sound))
   columns.push(none)
   columns
 }
@@ -65,6 +94,13 @@ fn column_sounds(sounds: Set<Sound>) -> List<Sound?> {
 
 // Also returns what each hint means.
 fn lookahead_table(rule: Rule, sounds: Set<Sound>) -> (List<Outlook>, List<Fits>) {
+  proved require rule.is_named_by(sounds)
+  claim every transducer: Transducer {
+    if identical(transducer.sounds, sounds) and transducer.lookahead == result.0 {
+      gives_hints(transducer, rule, result.1)
+    }
+  }
+
   columns = column_sounds(sounds)
   contexts = rule.environments.map(environment => {
     Context {
@@ -73,20 +109,64 @@ fn lookahead_table(rule: Rule, sounds: Set<Sound>) -> (List<Outlook>, List<Fits>
     }
   })
 
+  prove are_contexts_ahead(contexts, rule)
   var matchers = Set.of([Matcher(contexts)]), hints = Set<Fits>(), lookahead = List<Outlook>()
   while lookahead.size < matchers.size {
+    invariant matchers.size > 0 and matchers.keys()[0].has_read(contexts, [])
+    invariant are_outlooks_for(contexts, sounds, lookahead, matchers.keys(), hints.keys())
+    invariant if lookahead.is_empty() { hints.is_empty() } else { lookahead[0].hint == 0 }
+
+    spec known = matchers.keys()
+    spec known_hints = hints.keys()
     matcher = copy matchers.key_at(lookahead.size)
-    var next = List<Size>()
-    for sound in columns {
-      var moved = copy matcher
-      moved.read(contexts, sound)
-      next.push(number(edit matchers, moved))
+    outlook = Outlook {
+      hint: number(edit hints, matcher.fits()),
+      next: matcher.moves(contexts, columns, edit matchers),
     }
 
-    lookahead.push(Outlook { hint: number(edit hints, matcher.fits()), next })
+    proof one_more_outlook(
+      contexts,
+      sounds,
+      lookahead,
+      outlook,
+      known,
+      matchers.keys(),
+      known_hints,
+      hints.keys(),
+    )
+    lookahead.push(outlook)
   }
 
+  proof outlooks_give_hints(rule, contexts, sounds, lookahead, matchers.keys(), hints.keys())
   (lookahead, hints.into_list())
+}
+
+// Numbers the matcher that each column leads to.
+fn Matcher.moves(
+  self,
+  contexts: [Context],
+  columns: [Sound?],
+  edit matchers: Set<Matcher>,
+) -> List<Size> {
+  claim (old matchers).keys().is_prefix_of(matchers.keys())
+  claim result.size == columns.size
+  claim every column, index in result {
+    index < matchers.size and @moves_to(contexts, columns[column], matchers.keys()[index])
+  }
+
+  var next = List<Size>()
+  for at, sound in columns {
+    invariant (old matchers).keys().is_prefix_of(matchers.keys()) and next.size == at
+    invariant every column, index in next {
+      index < matchers.size and @moves_to(contexts, columns[column], matchers.keys()[index])
+    }
+
+    var moved = copy self
+    moved.read(contexts, sound)
+    next.push(number(edit matchers, moved))
+  }
+
+  next
 }
 
 // ## The main table
