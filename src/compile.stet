@@ -4,17 +4,36 @@
 // main table follows the left sides, and replaces the target where both sides of one environment
 // fit.
 import ./acceptor { AnyWord }
-import ./machine { Machine }
+import ./machine { Machine, descendant }
 import ./numbering { number }
-import ./rule { Context, Rule, Slot, begins_with, ends_with, has_sounds_of }
+import ./rule { Context, Rule, Slot, applied_in_order, begins_with, ends_with, has_sounds_of }
 import ./spelling { Sound, Word }
 import ./transducer { Arc, Column, Outlook, State, Transducer }
 
-part proofs/lookahead
+part proofs/lookahead, proofs/main_table
 
-pub fn compile(rules: [Rule]) -> Machine { Machine { transducers: rules.map(compile_rule) } }
+pub fn compile(rules: [Rule]) -> Machine {
+  // The machine changes a word just as the rules say, in the order that they're written.
+  claim every word: AnyWord {
+    descendant(result.transducers, word.sounds) == applied_in_order(rules, word.sounds)
+  } by {
+    carried_out_in_order(result.transducers, rules, word.sounds)
+  }
+
+  var transducers = List<Transducer>()
+  for at, rule in rules {
+    invariant transducers.size == at
+    invariant every done, transducer in transducers { carries_out(transducer, rules[done]) }
+
+    transducers.push(compile_rule(rule))
+  }
+
+  Machine { transducers }
+}
 
 fn compile_rule(rule: Rule) -> Transducer {
+  claim carries_out(result, rule)
+
   sounds = rule.sounds()
   (lookahead, hints) = lookahead_table(rule, sounds)
   states = main_table(rule, sounds, hints)
@@ -176,6 +195,9 @@ fn Matcher.moves(
 data Rewrite { sounds_read: Size = 0, unwritten: List<Sound?> }
 
 fn Rewrite.new(rule: Rule) -> Rewrite {
+  claim result.sounds_read == 0 and result.unwritten.size == rule.replacement.size
+  claim every matched: AnyWord { result.is_for(rule, matched.sounds) }
+
   Rewrite {
     unwritten: rule.replacement.map(piece => if piece is :fixed(sound) {
       some(sound)
@@ -187,7 +209,24 @@ fn Rewrite.new(rule: Rule) -> Rewrite {
 
 // Takes in the next sound of the target.
 fn Rewrite.read(edit self, rule: Rule, sound: Sound) {
-  for at, piece in rule.replacement.last_items(@unwritten.size) {
+  claim @sounds_read == old @sounds_read + 1 and @unwritten.size == (old @unwritten).size
+  claim every matched: AnyWord {
+    if (old self).is_for(rule, matched.sounds) and matched.sounds.get(old @sounds_read) == sound {
+      @is_for(rule, matched.sounds)
+    }
+  }
+
+  pieces = rule.replacement.last_items(@unwritten.size)
+  for at, piece in pieces {
+    invariant @sounds_read == old @sounds_read and @unwritten.size == (old @unwritten).size
+    invariant every index in 0..pieces.size {
+      if index < at and pieces[index] is :mapped(position, to) and position == @sounds_read {
+        to.has(sound) and @unwritten[index] == to.get(sound)
+      } else {
+        @unwritten[index] == (old @unwritten)[index]
+      }
+    }
+
     if piece is :mapped(position, to) and position == @sounds_read { @unwritten[at] = to[sound] }
   }
 
@@ -196,9 +235,17 @@ fn Rewrite.read(edit self, rule: Rule, sound: Sound) {
 
 // Writing each sound as soon as it's known saves the states that would have to remember it.
 fn Rewrite.write_known(edit self) -> Word {
-  count = @unwritten.find_where(sound => sound is none) else @unwritten.size
-  known = @unwritten[..count].filter_map(sound => sound)
-  @unwritten.remove_range(0, count)
+  claim (old self).writes(result, self)
+
+  var known = Word()
+  while @unwritten.get(known.size) is some(some(sound)) {
+    invariant known.size <= @unwritten.size
+    invariant every at, earlier in known { @unwritten[at] == earlier }
+
+    known.push(sound)
+  }
+
+  @unwritten.remove_range(0, known.size)
   known
 }
 
@@ -206,6 +253,8 @@ fn Rewrite.write_known(edit self) -> Word {
 data Situation { behind: Matcher, rewrite: Rewrite? = none }
 
 fn Situation.is_at_match(self, ahead: Fits) -> Bool {
+  claim result == @finds_match(ahead)
+
   for index, fits in @behind.fits() {
     if fits and ahead[index] { return true }
   }
@@ -214,13 +263,22 @@ fn Situation.is_at_match(self, ahead: Fits) -> Bool {
 }
 
 fn Situation.insertion(self, rule: Rule, ahead: Fits) -> Word {
+  claim result == @inserted(rule, ahead)
+
   if not (rule.target.is_empty() and @is_at_match(ahead)) { return [] }
   var rewrite = Rewrite(rule)
-  rewrite.write_known()
+  spec unstarted = rewrite
+  prove unstarted.is_for(rule, AnyWord { sounds: [] }.sounds)
+  output = rewrite.write_known()
+  proof writing_pays(rule, [], unstarted, output, rewrite)
+  output
 }
 
 // Returns what to write for the next sound. A sound that the rule doesn't name writes itself.
 fn Situation.replace(edit self, rule: Rule, ahead: Fits, sound: Sound?) -> Word {
+  claim @behind == old @behind
+  claim is_replacement(rule, old self, ahead, sound, result, @rewrite)
+
   under_way = @rewrite.take()
   name = sound else return []
   if rule.target.is_empty() or (under_way is none and not @is_at_match(ahead)) { return [name] }
@@ -231,31 +289,114 @@ fn Situation.replace(edit self, rule: Rule, ahead: Fits, sound: Sound?) -> Word 
   if not rule.target[rewrite.sounds_read].sounds.has(name) { return [name] }
 
   rewrite.read(rule, name)
+  spec filled = rewrite
   output = rewrite.write_known()
+  prove every matched: AnyWord {
+    if filled.is_for(rule, matched.sounds) { pays(rule, matched.sounds, filled, output, rewrite) }
+  } by {
+    writing_pays(rule, matched.sounds, filled, output, rewrite)
+  }
+
   if rewrite.sounds_read < rule.target.size { @rewrite = rewrite }
   output
 }
 
-fn main_table(rule: Rule, sounds: Set<Sound>, hints: [Fits]) -> List<State> {
-  columns = column_sounds(sounds)
-  contexts = rule.environments.map(environment => environment.before)
-  var situations = Set.of([Situation { behind: Matcher(contexts) }]), states = List<State>()
-  while states.size < situations.size {
-    situation = copy situations.key_at(states.size)
-    rows = hints.map(ahead => columns.map(sound => {
-      var next = copy situation
-      output = situation.insertion(rule, ahead) + next.replace(rule, ahead, sound)
-      next.behind.read(contexts, sound)
-      Arc { output: columns_of(output, sounds), next: number(edit situations, next) }
-    }))
+// Returns what to write for the next sound, and the situation after it.
+fn Situation.step(
+  self,
+  rule: Rule,
+  contexts: [Context],
+  ahead: Fits,
+  sound: Sound?,
+) -> (Word, Situation) {
+  claim is_step(rule, contexts, self, ahead, sound, result.0, result.1)
 
-    // The lookahead starts at the end of the word, so the hint there is its first.
-    states.push(State { rows, ending: columns_of(situation.insertion(rule, hints[0]), sounds) })
+  var next = copy self
+  inserted = @insertion(rule, ahead)
+  replaced = next.replace(rule, ahead, sound)
+  next.behind.read(contexts, sound)
+  (inserted + replaced, next)
+}
+
+fn main_table(rule: Rule, sounds: Set<Sound>, hints: [Fits]) -> List<State> {
+  proved require rule.is_named_by(sounds)
+  claim every transducer: Transducer {
+    if identical(transducer.sounds, sounds)
+        and transducer.states == result
+        and gives_hints(transducer, rule, hints) {
+      carries_out(transducer, rule)
+    }
   }
 
+  contexts = rule.environments.map(environment => environment.before)
+  prove are_contexts_behind(contexts, rule)
+  var situations = Set.of([Situation { behind: Matcher(contexts) }]), states = List<State>()
+  while states.size < situations.size {
+    invariant situations.size > 0 and situations.keys()[0].is_first(contexts)
+    invariant are_states_for(rule, contexts, sounds, hints, states, situations.keys())
+
+    spec known = situations.keys()
+    situation = copy situations.key_at(states.size)
+    state = situation.state(rule, contexts, sounds, hints, edit situations)
+    proof one_more_state(rule, contexts, sounds, hints, states, state, known, situations.keys())
+    states.push(state)
+  }
+
+  proof states_carry_out(rule, contexts, sounds, hints, states, situations.keys())
   states
 }
 
+// Numbers the situations that can follow this one, and returns the state that leads to them.
+fn Situation.state(
+  self,
+  rule: Rule,
+  contexts: [Context],
+  sounds: Set<Sound>,
+  hints: [Fits],
+  edit situations: Set<Situation>,
+) -> State {
+  claim (old situations).keys().is_prefix_of(situations.keys())
+  claim is_state_for(rule, contexts, sounds, hints, self, result, situations.keys())
+
+  var rows = List<List<Arc>>()
+  for at, ahead in hints {
+    invariant (old situations).keys().is_prefix_of(situations.keys()) and rows.size == at
+    invariant every hint, row in rows {
+      is_row_for(rule, contexts, sounds, hints[hint], self, row, situations.keys())
+    }
+
+    rows.push(@row(rule, contexts, sounds, ahead, edit situations))
+  }
+
+  // The lookahead starts at the end of the word, so the hint there is its first.
+  State { rows, ending: columns_of(@insertion(rule, hints[0]), sounds) }
+}
+
+fn Situation.row(
+  self,
+  rule: Rule,
+  contexts: [Context],
+  sounds: Set<Sound>,
+  ahead: Fits,
+  edit situations: Set<Situation>,
+) -> List<Arc> {
+  claim (old situations).keys().is_prefix_of(situations.keys())
+  claim is_row_for(rule, contexts, sounds, ahead, self, result, situations.keys())
+
+  var row = List<Arc>()
+  for at, sound in column_sounds(sounds) {
+    invariant (old situations).keys().is_prefix_of(situations.keys()) and row.size == at
+    invariant is_row_for(rule, contexts, sounds, ahead, self, row, situations.keys())
+
+    (output, next) = @step(rule, contexts, ahead, sound)
+    row.push(Arc { output: columns_of(output, sounds), next: number(edit situations, next) })
+  }
+
+  row
+}
+
 fn columns_of(word: [Sound], sounds: Set<Sound>) -> List<Column> {
+  claim named_by(result, sounds) == word
+
   word.map(sound => sounds.position(sound) else panic("a rule only writes sounds that it names"))
 }
