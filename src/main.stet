@@ -7,9 +7,10 @@ import ./ancestors { ancestors }
 import ./compile { compile }
 import ./enumeration { Enumeration, comes_before }
 import ./listing { listing }
-import ./machine { Machine, combine, descendant }
+import ./machine { Machine, combine, descendant, one_after_another }
 import ./machine_file
 import ./notation
+import ./rule { applied_in_order }
 import ./spelling { Sound, Word }
 
 // Compiles sound changes into state machines, and runs words through them in either direction.
@@ -65,6 +66,13 @@ fn run(command: Command) {
 }
 
 fn compile_file(file: cli.File, out: Path) {
+  // What's saved does what the rules that were read say.
+  claim before save(machine, _) {
+    last notation.parse returned rules and every word: AnyWord {
+      descendant(machine.transducers, word.sounds) == applied_in_order(rules, word.sounds)
+    }
+  }
+
   refuse_to_overwrite(file, out)
   text = io.read_text(file.path())
   rules = notation.parse(text) catch mistake {
@@ -78,8 +86,29 @@ fn compile_file(file: cli.File, out: Path) {
 }
 
 fn combine_files(files: [cli.File], out: Path) {
+  // The files are loaded in the order that they were named.
+  claim before load(file) {
+    files.get(load.calls.size) is some(next) and identical(file, next)
+  }
+
+  // What's saved gives the same result as the machines that were loaded, one after another.
+  claim before save(combined, _) {
+    load.calls.size == files.size and every word: Word {
+      descendant(combined.transducers, word)
+        == one_after_another(load.calls.filter_map(call => call.result), word)
+    }
+  }
+
   for file in files { refuse_to_overwrite(file, out) }
-  save(combine(files.map(load)), out)
+  var machines = List<Machine>()
+  for at, file in files {
+    invariant load.calls.size == at
+      and identical(machines, load.calls.filter_map(call => call.result))
+
+    machines.push(load(file))
+  }
+
+  save(combine(machines), out)
 }
 
 fn print_descendants(machine: Machine, words: [Text]) {
