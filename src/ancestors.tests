@@ -66,6 +66,11 @@ test "there are said to be longer ancestors only while there are" {
   expect listed("p > b", "p", 0) == ""
 }
 
+test "ancestors of one length are sorted sound by sound, by code point" {
+  expect listed(`{ʃ é z [Z] [ab] 𐌰 ａ} > a`, "a", 1) == "[Z] a [ab] z é ʃ ａ 𐌰"
+  expect listed("[ab] > a\nz > c", "ac", 2) == "ac az [ab]c [ab]z"
+}
+
 expect listed("p > b / a _ a", "ʘaba[ch]", 9) == "ʘaba[ch] ʘapa[ch]"
 expect listed("", "pa", 9) == "pa"
 

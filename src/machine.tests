@@ -24,6 +24,12 @@ test "sounds are matched by name, and not by number" {
   expect run_all(both, "pbvx") == "vvvx"
 }
 
+test "a name is the same in two files, however each student typed it" {
+  first = machine_for("x > {each("\u{e9}", "e\u{301}", "[e\u{301}]")}")
+  second = machine_for("{each("\u{e9}", "e\u{301}", "[\u{e9}]")} > i")
+  expect run_all(combine_files([first, second]), "xe") == "ie"
+}
+
 test "each file keeps its own classes" {
   both = combine_files([machine_for("V = a\np > b / V _"), machine_for("V = i\nt > d / V _")])
   expect run_all(both, "ap ip at it") == "ab ip at id"

@@ -32,6 +32,16 @@ test "forward prints a descendant for each word or line" with scenarios {
   })
 }
 
+test "forward stops at the first wrong line" with scenarios {
+  with_class(() => {
+    result = run_command("forward ana.scm", input: "apa\na*\nupu\n")
+    expect result == CommandResult {
+      ..refused(`in the word "a*": expected a sound, but found '*'`),
+      stdout: "aba\n",
+    }
+  })
+}
+
 test "files combine in the order that they're named" with scenarios {
   with_class(() => {
     expect run_command("combine ana.scm ben.scm -o class.scm") == CommandResult {}

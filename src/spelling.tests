@@ -39,6 +39,14 @@ test "what isn't a sound is refused" {
   expect split("[ch") == "expected ] after the sound's name"
 }
 
+test "no name can have the punctuation of rules" {
+  for c in `>→/_#=,∅Ø(){}[]*;!$|`.chars {
+    expect not is_name("a{c}")
+    expect parse_word("a{c}") fails _
+    expect parse_word("[a{c}]") fails _
+  }
+}
+
 expect spell(["t", "s", "ts", "t͡s", "ʰ"]) == "ts[ts]t͡s[ʰ]"
 
 // Names that could run into their neighbors, or be taken for something else.
