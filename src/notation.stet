@@ -109,6 +109,8 @@ fn read_rule(edit scanner: Scanner, classes: Classes) -> Rule {
 
   if not arrows.any(arrow => scanner.eat_token(arrow)) { fail scanner.error("expected >") }
   replacement = read_replacement(edit scanner, classes, target)
+
+  // allow(slow-guard): it's checked once for each rule, and the compiler's proof relies on it.
   Rule {
     target: target.map(members => Slot { sounds: Set.of(members) }),
     replacement,
