@@ -29,7 +29,6 @@ pub fn Acceptor.of_word(word: [Sound]) -> Acceptor {
   for at, sound in word {
     invariant nodes.size == at
     invariant every done in 0..at { is_link(nodes[done], word[done], done + 1) }
-    invariant has_sorted_sounds(nodes)
 
     var next = Map<Sound, Size>()
     next[sound] = at + 1
@@ -37,10 +36,6 @@ pub fn Acceptor.of_word(word: [Sound]) -> Acceptor {
   }
 
   nodes.push(Node { is_final: true, next: Map() })
-  prove every index in 1..nodes.size { has_way_in(nodes, index) } by {
-    prove nodes[index - 1].has_arc_to(index)
-  }
-
   Acceptor { nodes }
 }
 

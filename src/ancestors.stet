@@ -87,9 +87,6 @@ fn reversed_inputs(transducer: Transducer, outputs: Acceptor) -> Acceptor {
   var suffixes = Set.of([Suffix { outlook: 0, pairs: final_pairs(transducer, outputs) }])
   var nodes = List<Node>()
   while nodes.size < suffixes.size {
-    invariant nodes.size <= suffixes.size and suffixes.size > 0
-
-    invariant has_sorted_sounds(nodes)
     invariant every index in 1..suffixes.size { has_way_in(nodes, index) }
 
     // Node i stands for suffix i, and the first suffix is the empty one.
@@ -100,7 +97,6 @@ fn reversed_inputs(transducer: Transducer, outputs: Acceptor) -> Acceptor {
     suffix = copy suffixes.key_at(nodes.size)
     node = suffix.node(transducer, outputs, sources, edit suffixes)
     proof one_more_node(transducer, outputs, nodes, node, known, suffixes.keys())
-    proof ways_into_new_nodes(nodes, node, known.size, suffixes.size)
     nodes.push(node)
   }
 

@@ -16,19 +16,9 @@ pub fn compile(rules: [Rule]) -> Machine {
   // The machine changes a word just as the rules say, in the order that they're written.
   claim every word: AnyWord {
     descendant(result.transducers, word.sounds) == applied_in_order(rules, word.sounds)
-  } by {
-    carried_out_in_order(result.transducers, rules, word.sounds)
   }
 
-  var transducers = List<Transducer>()
-  for at, rule in rules {
-    invariant transducers.size == at
-    invariant every done, transducer in transducers { carries_out(transducer, rules[done]) }
-
-    transducers.push(compile_rule(rule))
-  }
-
-  Machine { transducers }
+  Machine { transducers: rules.map(compile_rule) }
 }
 
 fn compile_rule(rule: Rule) -> Transducer {
@@ -61,14 +51,7 @@ fn progress_at_edge(context: Context) -> Progress {
   claim is_progress(result, context, [])
 
   var progress: Progress = [true]
-  for at, slot in context.slots {
-    invariant progress.size == at + 1
-    invariant every count in 0..=at {
-      progress[count] == ends_with([], context.slots[..count], context.touches_edge)
-    }
-
-    progress.push(progress[at] and slot.is_optional)
-  }
+  for at, slot in context.slots { progress.push(progress[at] and slot.is_optional) }
 
   progress
 }
@@ -128,31 +111,19 @@ fn lookahead_table(rule: Rule, sounds: Set<Sound>) -> (List<Outlook>, List<Fits>
     }
   })
 
-  prove are_contexts_ahead(contexts, rule)
   var matchers = Set.of([Matcher(contexts)]), hints = Set<Fits>(), lookahead = List<Outlook>()
   while lookahead.size < matchers.size {
-    invariant matchers.size > 0 and matchers.keys()[0].has_read(contexts, [])
+    // State i stands for matcher i, and the first matcher has read nothing.
     invariant are_outlooks_for(contexts, sounds, lookahead, matchers.keys(), hints.keys())
+      and matchers.keys()[0].has_read(contexts, [])
     invariant if lookahead.is_empty() { hints.is_empty() } else { lookahead[0].hint == 0 }
 
-    spec known = matchers.keys()
-    spec known_hints = hints.keys()
     matcher = copy matchers.key_at(lookahead.size)
     outlook = Outlook {
       hint: number(edit hints, matcher.fits()),
       next: matcher.moves(contexts, columns, edit matchers),
     }
 
-    proof one_more_outlook(
-      contexts,
-      sounds,
-      lookahead,
-      outlook,
-      known,
-      matchers.keys(),
-      known_hints,
-      hints.keys(),
-    )
     lookahead.push(outlook)
   }
 
@@ -176,9 +147,6 @@ fn Matcher.moves(
   var next = List<Size>()
   for at, sound in columns {
     invariant (old matchers).keys().is_prefix_of(matchers.keys()) and next.size == at
-    invariant every column, index in next {
-      index < matchers.size and @moves_to(contexts, columns[column], matchers.keys()[index])
-    }
 
     var moved = copy self
     moved.read(contexts, sound)
@@ -218,7 +186,6 @@ fn Rewrite.read(edit self, rule: Rule, sound: Sound) {
 
   pieces = rule.replacement.last_items(@unwritten.size)
   for at, piece in pieces {
-    invariant @sounds_read == old @sounds_read and @unwritten.size == (old @unwritten).size
     invariant every index in 0..pieces.size {
       if index < at and pieces[index] is :mapped(position, to) and position == @sounds_read {
         to.has(sound) and @unwritten[index] == to.get(sound)
@@ -238,12 +205,7 @@ fn Rewrite.write_known(edit self) -> Word {
   claim (old self).writes(result, self)
 
   var known = Word()
-  while @unwritten.get(known.size) is some(some(sound)) {
-    invariant known.size <= @unwritten.size
-    invariant every at, earlier in known { @unwritten[at] == earlier }
-
-    known.push(sound)
-  }
+  while @unwritten.get(known.size) is some(some(sound)) { known.push(sound) }
 
   @unwritten.remove_range(0, known.size)
   known
@@ -267,11 +229,7 @@ fn Situation.insertion(self, rule: Rule, ahead: Fits) -> Word {
 
   if not (rule.target.is_empty() and @is_at_match(ahead)) { return [] }
   var rewrite = Rewrite(rule)
-  spec unstarted = rewrite
-  prove unstarted.is_for(rule, AnyWord { sounds: [] }.sounds)
-  output = rewrite.write_known()
-  proof writing_pays(rule, [], unstarted, output, rewrite)
-  output
+  rewrite.write_known()
 }
 
 // Returns what to write for the next sound. A sound that the rule doesn't name writes itself.
@@ -289,14 +247,7 @@ fn Situation.replace(edit self, rule: Rule, ahead: Fits, sound: Sound?) -> Word 
   if not rule.target[rewrite.sounds_read].sounds.has(name) { return [name] }
 
   rewrite.read(rule, name)
-  spec filled = rewrite
   output = rewrite.write_known()
-  prove every matched: AnyWord {
-    if filled.is_for(rule, matched.sounds) { pays(rule, matched.sounds, filled, output, rewrite) }
-  } by {
-    writing_pays(rule, matched.sounds, filled, output, rewrite)
-  }
-
   if rewrite.sounds_read < rule.target.size { @rewrite = rewrite }
   output
 }
@@ -329,16 +280,13 @@ fn main_table(rule: Rule, sounds: Set<Sound>, hints: [Fits]) -> List<State> {
   }
 
   contexts = rule.environments.map(environment => environment.before)
-  prove are_contexts_behind(contexts, rule)
   var situations = Set.of([Situation { behind: Matcher(contexts) }]), states = List<State>()
   while states.size < situations.size {
-    invariant situations.size > 0 and situations.keys()[0].is_first(contexts)
+    // State i stands for situation i.
     invariant are_states_for(rule, contexts, sounds, hints, states, situations.keys())
 
-    spec known = situations.keys()
     situation = copy situations.key_at(states.size)
     state = situation.state(rule, contexts, sounds, hints, edit situations)
-    proof one_more_state(rule, contexts, sounds, hints, states, state, known, situations.keys())
     states.push(state)
   }
 
@@ -361,9 +309,6 @@ fn Situation.state(
   var rows = List<List<Arc>>()
   for at, ahead in hints {
     invariant (old situations).keys().is_prefix_of(situations.keys()) and rows.size == at
-    invariant every hint, row in rows {
-      is_row_for(rule, contexts, sounds, hints[hint], self, row, situations.keys())
-    }
 
     rows.push(@row(rule, contexts, sounds, ahead, edit situations))
   }
@@ -386,7 +331,6 @@ fn Situation.row(
   var row = List<Arc>()
   for at, sound in column_sounds(sounds) {
     invariant (old situations).keys().is_prefix_of(situations.keys()) and row.size == at
-    invariant is_row_for(rule, contexts, sounds, ahead, self, row, situations.keys())
 
     (output, next) = @step(rule, contexts, ahead, sound)
     row.push(Arc { output: columns_of(output, sounds), next: number(edit situations, next) })

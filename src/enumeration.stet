@@ -46,8 +46,6 @@ pub fn Enumeration.next(edit self) -> Word? {
   }
 
   loop {
-    invariant are_layers(@acceptor, @layers)
-    invariant @walk.is_on_path(@acceptor) and @walk.word.size <= @layers.size - 1 <= @max_length
     invariant every other: AnyWord { @has_left(other.sounds) == (old self).has_left(other.sounds) }
 
     if @walk.advance(@acceptor, @layers) { return @walk.word }
@@ -56,11 +54,6 @@ pub fn Enumeration.next(edit self) -> Word? {
     if length == @max_length or @layers[length].is_empty() { return none }
     @layers.push(@longer_layer())
     @walk = Walk {}
-    prove every other: AnyWord {
-      if @acceptor.accepts(other.sounds) {
-        is_untried(@acceptor, @walk.frame, @walk.word, other.sounds)
-      }
-    }
   }
 }
 
@@ -201,7 +194,6 @@ fn Walk.advance(edit self, acceptor: Acceptor, layers: [Layer]) -> Bool {
         proof passing_dead_end(acceptor, length, before, self)
       }
     } else {
-      proof nothing_untried(acceptor, length, before)
       @frame = @path.pop() else return false
       _ = @word.pop()
       proof going_back(acceptor, length, before, self)

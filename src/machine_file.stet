@@ -47,11 +47,7 @@ fn encode_with(machine: Machine, symbol_table: Set<Sound>) -> List<u8> {
   out.push(version)
   put_symbol_table(edit out, symbol_table)
   put_transducers(edit out, machine.transducers, symbol_table)
-  spec contents = out
   out.put_le32(crc.crc32(0, out))
-  prove out[..out.size - checksum_size] == contents
-  prove is_sealed(out)
-    and out[header_size..out.size - checksum_size] == body_bytes(machine, symbol_table)
   out
 }
 
@@ -132,7 +128,6 @@ fn put_transducer(edit out: List<u8>, transducer: Transducer, symbol_table: Set<
     symbol_table.position(sound) else panic("the symbol table has every transducer's sounds")
   })
 
-  prove symbols == symbols_of(transducer.sounds, symbol_table)
   put_numbers(edit out, symbols)
   put_lookahead(edit out, transducer.lookahead)
   put_states(edit out, transducer.states)

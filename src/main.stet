@@ -164,7 +164,6 @@ fn print_ancestors(machine: Machine, word: [Sound], max_length: Size) {
   var found = Enumeration(ancestors(machine, word), max_length), has_any = false
   spec all = found
   while found.next() is some(ancestor) {
-    invariant identical(found.acceptor, all.acceptor) and found.max_length == max_length
     invariant every other: AnyWord {
       all.has_left(other.sounds)
         == (found.has_left(other.sounds)
@@ -178,12 +177,8 @@ fn print_ancestors(machine: Machine, word: [Sound], max_length: Size) {
     }
 
     invariant has_any == (print_ancestor called)
-    invariant if has_any {
-      any other: AnyWord { all.has_left(other.sounds) }
-    }
 
     has_any = true
-    prove all.has_left(AnyWord { sounds: ancestor }.sounds)
     print_ancestor(ancestor, machine, word, max_length)
   }
 

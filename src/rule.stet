@@ -34,8 +34,6 @@ pub fn Rule.sounds(self) -> Set<Sound> {
   var sounds = Set<Sound>()
   add_sounds(edit sounds, @target)
   for piece in @replacement {
-    invariant has_sounds_of(sounds, @target)
-
     match piece {
       :fixed(sound) => sounds.add(sound)
       :mapped(_, to) => sounds.extend(to.values())

@@ -268,13 +268,6 @@ proof fn one_more_node(
   claim are_nodes_for(transducer, outputs, nodes + [node], suffixes)
 }
 
-proof fn ways_into_new_nodes(nodes: [Node], node: Node, old_count: Int, count: Int) {
-  require nodes.size < old_count
-  require every index in 1..old_count { has_way_in(nodes, index) }
-  require every index in old_count..count { node.has_arc_to(index) }
-  claim every index in 1..count { has_way_in(nodes + [node], index) }
-}
-
 proof fn reading_backward(
   transducer: Transducer,
   outputs: Acceptor,

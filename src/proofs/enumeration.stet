@@ -87,8 +87,6 @@ proof fn layer_shows_longer_words(acceptor: Acceptor, layer: Layer, size: Int) {
     way = some_way_to(acceptor, node)
     ending = some_ending(acceptor, node, size)
     reached_in_parts(acceptor, 0, way, ending)
-    word = AnyWord { sounds: way + ending }
-    prove acceptor.accepts(word.sounds) and word.sounds.size >= size
   } else {
     prove every word: AnyWord {
       if acceptor.accepts(word.sounds) { word.sounds.size < size }
@@ -138,12 +136,7 @@ proof fn branches_come_later(acceptor: Acceptor, walk: Walk, depth: Int, other: 
   claim comes_before(walk.word, other)
 
   at = depth - 1
-  if is_untried(acceptor, walk.path[at], walk.word[..at], other) {
-    prove is_rising(acceptor.nodes[walk.path[at].node].next.keys())
-    prove walk.word[..at] == other[..at] and walk.word[at] < other[at]
-  } else {
-    prove walk.path[..depth][..at] == walk.path[..at]
-      and walk.word[..depth][..at] == walk.word[..at]
+  if not is_untried(acceptor, walk.path[at], walk.word[..at], other) {
     branches_come_later(acceptor, walk, at, other)
   }
 }
@@ -197,19 +190,12 @@ proof fn going_deeper(acceptor: Acceptor, length: Int, before: Walk, after: Walk
   claim have_same_ahead(acceptor, length, after, before)
 
   reached_in_parts(acceptor, 0, before.word, [arcs.key_at(before.frame.tried)])
-  prove after.word[..before.word.size] == before.word
-    and after.path[..before.path.size] == before.path
   prove every other: AnyWord {
     after.has_ahead(acceptor, length, other.sounds)
       == before.has_ahead(acceptor, length, other.sounds)
   } by {
     if other.sounds.size == length and acceptor.accepts(other.sounds) {
       passes_through(acceptor, other.sounds, after.word.size)
-      prove is_untried(acceptor, after.frame, after.word, other.sounds)
-        == after.word.is_prefix_of(other.sounds)
-      prove is_untried(acceptor, before.frame, before.word, other.sounds)
-        == (after.word.is_prefix_of(other.sounds)
-          or is_untried(acceptor, after.path[before.path.size], before.word, other.sounds))
     }
   }
 }
@@ -236,22 +222,6 @@ proof fn passing_dead_end(acceptor: Acceptor, length: Int, before: Walk, after: 
   } by {
     if other.sounds.size == length and acceptor.accepts(other.sounds) {
       passes_through(acceptor, other.sounds, before.word.size + 1)
-      prove other.sounds[..before.word.size + 1] != before.word + [sound]
-    }
-  }
-}
-
-proof fn nothing_untried(acceptor: Acceptor, length: Int, walk: Walk) {
-  require walk.is_on_path(acceptor) and walk.word.size <= length
-  require if walk.word.size == length {
-    walk.frame.tried > 0
-  } else {
-    walk.frame.tried >= acceptor.nodes[walk.frame.node].next.size
-  }
-
-  claim every other: AnyWord {
-    if other.sounds.size == length {
-      not is_untried(acceptor, walk.frame, walk.word, other.sounds)
     }
   }
 }

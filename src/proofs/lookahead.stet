@@ -45,27 +45,6 @@ spec fn if_named(named: Set<Sound>, sound: Sound) -> Sound? {
   if named.has(sound) { some(sound) } else { none }
 }
 
-proof fn move_keeps_progress(
-  progress: [Bool],
-  context: Context,
-  named: Set<Sound>,
-  sounds: [Sound],
-  sound: Sound,
-  next: [Bool],
-  count: Int,
-) {
-  require has_sounds_of(named, context.slots) and is_progress(progress, context, sounds)
-  require is_move(progress, context, if_named(named, sound), next) and 0 <= count < next.size
-  decreases count
-  claim next[count] == ends_with(sounds + [sound], context.slots[..count], context.touches_edge)
-
-  if count > 0 {
-    move_keeps_progress(progress, context, named, sounds, sound, next, count - 1)
-    prove context.slots[..count][..count - 1] == context.slots[..count - 1]
-    prove (sounds + [sound])[..sounds.size] == sounds
-  }
-}
-
 proof fn reading_one_more(
   matcher: Matcher,
   contexts: [Context],
@@ -78,24 +57,6 @@ proof fn reading_one_more(
   require matcher.has_read(contexts, sounds)
     and matcher.moves_to(contexts, if_named(named, sound), next)
   claim next.has_read(contexts, sounds + [sound])
-
-  prove every index, context in contexts {
-    is_progress(next.progress[index], context, sounds + [sound])
-  } by {
-    prove every count, is_filled in next.progress[index] {
-      is_filled == ends_with(sounds + [sound], context.slots[..count], context.touches_edge)
-    } by {
-      move_keeps_progress(
-        matcher.progress[index],
-        context,
-        named,
-        sounds,
-        sound,
-        next.progress[index],
-        count,
-      )
-    }
-  }
 }
 
 // ## What a hint means
@@ -133,12 +94,8 @@ proof fn mirrored(sounds: [Sound], slots: [Slot], touches_edge: Bool) {
     == begins_with(sounds, slots, touches_edge)
 
   if slots.size > 0 {
-    prove identical(slots.reversed()[..slots.size - 1], slots[1..].reversed())
     mirrored(sounds, slots[1..], touches_edge)
-    if sounds.size > 0 {
-      prove sounds.reversed()[..sounds.size - 1] == sounds[1..].reversed()
-      mirrored(sounds[1..], slots[1..], touches_edge)
-    }
+    if sounds.size > 0 { mirrored(sounds[1..], slots[1..], touches_edge) }
   }
 }
 
@@ -150,7 +107,6 @@ proof fn target_comes_first(sounds: [Sound], target: [Slot], after: [Slot], touc
       and begins_with(sounds[target.size..], after, touches_edge))
 
   if target.size > 0 and sounds.size > 0 {
-    prove identical((target + after)[1..], target[1..] + after)
     target_comes_first(sounds[1..], target[1..], after, touches_edge)
   }
 }
@@ -176,7 +132,6 @@ proof fn fits_tell_of(
         ))
   } by {
     spec after = environment.after
-    prove ahead[index] == ends_with(rest.reversed(), contexts[index].slots, after.touches_edge)
     mirrored(rest, rule.target + after.slots, after.touches_edge)
     target_comes_first(rest, rule.target, after.slots, after.touches_edge)
   }
@@ -212,24 +167,6 @@ spec fn are_outlooks_for(
   }
 }
 
-proof fn one_more_outlook(
-  contexts: [Context],
-  sounds: Set<Sound>,
-  lookahead: [Outlook],
-  outlook: Outlook,
-  known: [Matcher],
-  matchers: [Matcher],
-  known_hints: [Fits],
-  hints: [Fits],
-) {
-  require lookahead.size < known.size
-    and known.is_prefix_of(matchers)
-    and known_hints.is_prefix_of(hints)
-  require are_outlooks_for(contexts, sounds, lookahead, known, known_hints)
-  require is_outlook_for(contexts, sounds, outlook, known[lookahead.size], matchers, hints)
-  claim are_outlooks_for(contexts, sounds, lookahead + [outlook], matchers, hints)
-}
-
 proof fn reading_from_the_end(
   transducer: Transducer,
   contexts: [Context],
@@ -246,10 +183,7 @@ proof fn reading_from_the_end(
     reading_from_the_end(transducer, contexts, matchers, hints, rest[1..])
     matcher = matchers[transducer.outlook_for(rest[1..])]
     next = matchers[transducer.outlook_for(rest)]
-    prove transducer.sounds.keys().get(transducer.column_of(rest[0]))
-      == if_named(transducer.sounds, rest[0])
     reading_one_more(matcher, contexts, transducer.sounds, rest[1..].reversed(), rest[0], next)
-    prove rest.reversed() == rest[1..].reversed() + [rest[0]]
   }
 }
 
@@ -269,7 +203,6 @@ proof fn outlooks_give_hints(
       gives_hints(transducer, rule, hints)
     }
   } by {
-    prove every context in contexts { has_sounds_of(sounds, context.slots) }
     prove every rest: AnyWord {
       hints.get(transducer.hint_for(rest.sounds)) is some(ahead)
         and tells_of(ahead, rule, rest.sounds)

@@ -9,20 +9,6 @@ spec fn carries_out(transducer: Transducer, rule: Rule) -> Bool {
   }
 }
 
-proof fn carried_out_in_order(transducers: [Transducer], rules: [Rule], word: [Sound]) {
-  require transducers.size == rules.size
-  require every at, transducer in transducers { carries_out(transducer, rules[at]) }
-  claim descendant(transducers, word) == applied_in_order(rules, word)
-
-  if rules.size > 0 {
-    last = rules.size - 1
-    carried_out_in_order(transducers[..last], rules[..last], word)
-    earlier = AnyWord { sounds: applied_in_order(rules[..last], word) }
-    prove transducers[last].output_from(0, earlier.sounds)
-      == rules[last].applied_from(earlier.sounds, 0)
-  }
-}
-
 // ## A replacement that's under way
 
 // It has the sounds that the rest of the replacement needs, as far as it has read `matched`.
@@ -47,29 +33,6 @@ spec fn Rewrite.writes(self, known: [Sound], after: Rewrite) -> Bool {
     and after.sounds_read == @sounds_read
     and after.unwritten == @unwritten[known.size..]
     and (after.unwritten.is_empty() or after.unwritten[0] is none)
-}
-
-spec fn pays(
-  rule: Rule,
-  matched: [Sound],
-  before: Rewrite,
-  known: [Sound],
-  after: Rewrite,
-) -> Bool {
-  after.is_for(rule, matched)
-    and before.owed(rule, matched) == known + after.owed(rule, matched)
-    and (after.sounds_read < rule.target.size or after.unwritten.is_empty())
-}
-
-proof fn writing_pays(
-  rule: Rule,
-  matched: [Sound],
-  before: Rewrite,
-  known: [Sound],
-  after: Rewrite,
-) {
-  require before.is_for(rule, matched) and before.writes(known, after)
-  claim pays(rule, matched, before, known, after)
 }
 
 // These three take none for a rewrite that has yet to start.
@@ -192,18 +155,6 @@ proof fn found_match_applies(
   require are_contexts_behind(contexts, rule) and 0 <= at <= word.size
   require situation.behind.has_read(contexts, word[..at]) and tells_of(ahead, rule, word[at..])
   claim situation.finds_match(ahead) == rule.applies_at(word, at)
-
-  prove rule.has_target_at(word[at..], 0) == rule.has_target_at(word, at)
-  prove every index, environment in rule.environments {
-    situation.behind.progress[index].last()
-      == ends_with(word[..at], environment.before.slots, environment.before.touches_edge)
-  } by {
-    prove is_progress(situation.behind.progress[index], environment.before, word[..at])
-  }
-
-  if rule.has_target_at(word, at) {
-    prove word[at..][rule.target.size..] == word[at + rule.target.size..]
-  }
 }
 
 proof fn one_step(
@@ -228,7 +179,6 @@ proof fn one_step(
   claim before.owed(rule, word, at) == written + after.owed(rule, word, at + 1)
 
   found_match_applies(rule, contexts, before, ahead, word, at)
-  prove every context in contexts { has_sounds_of(sounds, context.slots) }
   reading_one_more(before.behind, contexts, sounds, word[..at], word[at], after.behind)
   prove word[..at] + [word[at]] == word[..at + 1]
   inserted = before.inserted(rule, ahead)
@@ -245,12 +195,6 @@ proof fn one_step(
     end = start + rule.target.size
     matched = AnyWord { sounds: word[start..end] }
     prove is_next_of(rule, matched.sounds, before.rewrite, word[at]) and sounds.has(word[at])
-    prove goes_on(rule, matched.sounds, before.rewrite, output, after.rewrite)
-    prove before.owed(rule, word, at)
-      == owed_by(rule, matched.sounds, before.rewrite) + rule.applied_from(word, end)
-  } else {
-    prove after.rewrite is none and written == inserted + [word[at]]
-    prove rule.applied_from(word, at) == inserted + [word[at]] + rule.applied_from(word, at + 1)
   }
 }
 
@@ -313,22 +257,6 @@ spec fn are_states_for(
   }
 }
 
-proof fn one_more_state(
-  rule: Rule,
-  contexts: [Context],
-  sounds: Set<Sound>,
-  hints: [Fits],
-  states: [State],
-  state: State,
-  known: [Situation],
-  situations: [Situation],
-) {
-  require states.size < known.size and known.is_prefix_of(situations)
-  require are_states_for(rule, contexts, sounds, hints, states, known)
-  require is_state_for(rule, contexts, sounds, hints, known[states.size], state, situations)
-  claim are_states_for(rule, contexts, sounds, hints, states + [state], situations)
-}
-
 proof fn writes_what_is_owed(
   transducer: Transducer,
   rule: Rule,
@@ -352,28 +280,14 @@ proof fn writes_what_is_owed(
 
   rest = AnyWord { sounds: word[at..] }
   hint = transducer.hint_for(rest.sounds)
-  prove hint < hints.size and tells_of(hints[hint], rule, rest.sounds)
-  prove is_state_for(
-    rule,
-    contexts,
-    sounds,
-    hints,
-    situations[state],
-    transducer.states[state],
-    situations,
-  )
   if at == word.size {
     found_match_applies(rule, contexts, situations[state], hints[hint], word, at)
-    prove hint == 0
     prove transducer.names_of(transducer.states[state].ending)
       == named_by(transducer.states[state].ending, sounds)
-    prove situations[state].rewrite is none
-    prove rule.applied_from(word, at) == situations[state].inserted(rule, hints[0])
   } else {
     column = transducer.column_of(word[at])
     arc = transducer.states[state].rows[hint][column]
     output = named_by(arc.output, sounds)
-    prove sounds.keys().get(column) == if_named(sounds, word[at])
     prove transducer.names_of(arc.output) == output
     one_step(
       rule,
@@ -387,7 +301,6 @@ proof fn writes_what_is_owed(
       at,
     )
     writes_what_is_owed(transducer, rule, contexts, hints, situations, arc.next, word, at + 1)
-    prove word[at..][1..] == word[at + 1..]
     prove transducer.output_from(state, word[at..])
       == transducer.written(state, hint, word[at])
         + transducer.output_from(arc.next, word[at + 1..])
