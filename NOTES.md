@@ -13,7 +13,7 @@
 1. A compiled file changes a word just as its rules say, in the order that they're written.
 2. A combined file gives the same result as applying its files one after another.
 3. Sounds are matched by name across files, whatever their numbers.
-4. Every ancestor listed produces the given word when run forward.
+4. Every ancestor listed produces the given word when its printed text is run forward.
 5. No ancestor within the chosen length is left out, and none is longer or listed twice.
 6. A saved machine reads back as it was, and a damaged file is refused.
 

@@ -16,7 +16,8 @@ Build it with `stet build -o tmp/soundchange`, and put that on your PATH.
     soundchange: there are ancestors longer than 4, which aren't listed
 
 - `combine` takes any number of files, with the earliest changes first. It matches their sounds by name.
-- `forward` with no words reads one from each line of standard input.
+- `forward` with no words reads one from each line of standard input. Put `--` before a word that
+  begins with `-`, here or in `backward`.
 - `backward` lists shorter ancestors first. The length counts sounds.
 - `show FILE` prints each rule's tables. `b→2` writes b and goes to state 2, `*` is any sound that
   the rule doesn't name, and `#` is the end of the word. [FORMAT.md](FORMAT.md) explains the tables and the file.
@@ -44,22 +45,35 @@ tie bar (`t͡s`), or a name in square brackets (`[ch]`, which a shell needs quot
 
 ## What's proved
 
-- A combined machine gives the same result as running its parts one after another, for every word,
-  however each part numbers its sounds.
-- Every ancestor listed produces the given word when run forward, and is within the chosen length.
-- The set of ancestors that `backward` works out lacks none. That it then lists each one within the length,
-  once and in order, is only tested.
-- A machine never refers to a sound or a state that it lacks, because that's checked whenever one is
-  compiled or loaded.
+| Proved | Where the proof stops |
+|-|-|
+| A compiled machine changes every word just as its rules say, in order. src/rule.stet states what a rule means. | It starts from rules that have been read. Reading their text, looking up classes and pairing off sets are only tested. |
+| A saved machine reads back as the same machine, with the same names for its sounds, however the file's symbol table numbers them and whatever other names it has. | It's about a file's bytes in memory. That they're laid out as FORMAT.md says is only tested. |
+| The machine that `combine` saves gives every word the same result as the files' machines do, one after another, in the order named. | Getting the bytes to and from the disk is only tested. |
+| No file is accepted unless its header and checksum are right. | That damage changes the checksum is only tested. CRC-32 misses about one random change in four billion. |
+| `backward` lists all the word's ancestors within the length, and nothing else. Each is listed once, the shorter first and then sound by sound. | It starts from the word's sounds. Splitting text into sounds is only tested. |
+| `backward` says that there are longer ancestors, or none at all, just when that's true. | The wording is only tested. |
 
-These proofs are about machines and words in memory, and runs that finish.
+These proofs are about runs that finish. They don't rule out a panic, or running out of time or memory.
+
+## What's checked at run time
+
+If one of these failed, the command would stop, and wouldn't give a wrong answer.
+
+- Each word that `forward` or `backward` prints is first read back, and has to give the same sounds.
+  Given that check, it's proved that each line from `backward`, typed back in and run forward, gives the word.
+- Whenever a machine is compiled or loaded, its tables are complete, refer to no sound or state that it
+  lacks, and have only names that a file can hold.
+- A rule that's been read has no optional sound in its target, and its replacement covers all that can match.
 
 ## What's only tested
 
-- A compiled machine does what its rules say. It's compared with a plain interpreter, on generated rules.
-- A file reads back as the same machine however its symbol table is numbered, and a damaged one is refused.
-- A printed word reads back as the same sounds.
-- The commands, their messages, and that a crash never leaves half a file.
+- The notation. Generated rules are written out, compiled, and compared with a plain interpreter. They have
+  classes, sets that replace sets and repeated sounds, with up to four places in each part and three environments.
+- How text splits into sounds. Every Unicode character is tried alone, after a letter and in brackets, to see
+  that it's refused or else has a valid name and reads back.
+- That a file with any one bit changed, or its end lost, is refused.
+- The command line, the messages, `show`, and that a crash never leaves half a file.
 
 ## Speed
 
