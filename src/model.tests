@@ -1,5 +1,4 @@
 // Generated rules, and a slow, obvious way to apply them that shares nothing with the compiler.
-import arrays
 import random { Rng }
 
 // There are few sounds, so that rules often feed and block one another.
@@ -94,7 +93,8 @@ fn random_side(edit rng: Rng) -> Side {
 
 fn random_product(edit rng: Rng) -> Product {
   pick = u8.wrap(rng.next())
-  images = arrays.map(Phone.all, _ => random_phone(edit rng))
+  var images = [Phone.a; 4]
+  for edit image in images { image = random_phone(edit rng) }
   match rng.below(3) {
     0 => :phone(images[0])
     1 => :echo(pick)
