@@ -202,6 +202,9 @@ fn sources_by_sound(transducer: Transducer, outputs: Acceptor) -> Map<Sound, Sou
   var sources = Map<Sound, Sources>()
   for at, sound in sounds {
     invariant sources.keys() == sounds[..at]
+
+    // This follows from the line above, but saves a long search.
+    invariant every done in 0..at { sources.has(sounds[done]) }
     invariant every done, found in sources { are_sources(transducer, outputs, done, found) }
 
     sources[sound] = find_sources(transducer, outputs, sound)

@@ -16,6 +16,9 @@ pub fn compile(rules: [Rule]) -> Machine {
   // The machine changes a word just as the rules say, in the order that they're written.
   claim every word: AnyWord {
     descendant(result.transducers, word.sounds) == applied_in_order(rules, word.sounds)
+  } by {
+    // The prover can find this induction, but only after a long search.
+    carried_out_in_order(result.transducers, rules, word.sounds)
   }
 
   Machine { transducers: rules.map(compile_rule) }

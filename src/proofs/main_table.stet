@@ -9,6 +9,22 @@ spec fn carries_out(transducer: Transducer, rule: Rule) -> Bool {
   }
 }
 
+proof fn carried_out_in_order(transducers: [Transducer], rules: [Rule], word: [Sound]) {
+  require transducers.size == rules.size
+  require every at, transducer in transducers { carries_out(transducer, rules[at]) }
+  claim descendant(transducers, word) == applied_in_order(rules, word)
+
+  if rules.size > 0 {
+    last = rules.size - 1
+    carried_out_in_order(transducers[..last], rules[..last], word)
+
+    // The last rule works on what the others made.
+    earlier = AnyWord { sounds: applied_in_order(rules[..last], word) }
+    prove transducers[last].output_from(0, earlier.sounds)
+      == rules[last].applied_from(earlier.sounds, 0)
+  }
+}
+
 // ## A replacement that's under way
 
 // It has the sounds that the rest of the replacement needs, as far as it has read `matched`.
