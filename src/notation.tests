@@ -71,3 +71,11 @@ test "a mistake says where it is" {
   expect mistake(`{p t k} > {b d}`) == `1|{b d}|a set of 2 sounds can't replace a set of 3`
   expect mistake(`{p p} > {b d}`) == `1|{b d}|p can't become both b and d`
 }
+
+test "a dash that's joined to the arrow isn't taken for a sound" {
+  advice = "write the arrow as >, -> or →, or put a space after this sound"
+  expect mistake("p --> b") == "1|--> b|{advice}"
+  expect mistake("p —> b") == "1|—> b|{advice}"
+  expect parse("p - -> b")[0].target == [slot(["p"]), slot(["-"])]
+  expect parse("[-]>0") == parse("- > 0")
+}
