@@ -79,3 +79,22 @@ test "a dash that's joined to the arrow isn't taken for a sound" {
   expect parse("p - -> b")[0].target == [slot(["p"]), slot(["-"])]
   expect parse("[-]>0") == parse("- > 0")
 }
+
+test "however its arrow is drawn, a rule means the same or is refused" {
+  ranges = unicode.property_ranges("Dash") else panic("Unicode has this property")
+  var strokes: List<Text> = ["", "<", "~", "="]
+  for range in ranges.chunks(2) {
+    for code in range[0]..=range[1] {
+      stroke = Char.of(u32(code)) else panic("a dash is a character")
+      strokes.push("{stroke}")
+    }
+  }
+
+  (gap, head) = (each("", " "), each(">", "→"))
+  for first in strokes {
+    for second in strokes {
+      rules = parse("p{gap}{first}{second}{head}{gap}b") catch _ { continue }
+      expect rules == parse("p > b")
+    }
+  }
+}
