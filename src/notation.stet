@@ -98,15 +98,33 @@ fn read_choice(edit scanner: Scanner, classes: Classes) -> Members {
 
 const arrows: [Str] = [">", "->", "→"]
 
-fn read_rule(edit scanner: Scanner, classes: Classes) -> Rule {
+// These can be sounds, but people also draw arrows with them, as in --> and ~>.
+fn is_stroke(c: Char) -> Bool {
+  unicode.category(c) is :dash_punctuation | :math_symbol or c == '⁓'
+}
+
+fn read_target(edit scanner: Scanner, classes: Classes) -> List<Members> {
+  if spelling.eat_nothing(edit scanner) { return [] }
+
   var target = List<Members>()
-  if not spelling.eat_nothing(edit scanner) {
-    while not stops_at(edit scanner, arrows) { target.push(read_choice(edit scanner, classes)) }
-    if target.is_empty() {
-      fail scanner.error("expected the sounds to change, or 0 to insert")
+  while not stops_at(edit scanner, arrows) {
+    start = scanner.offset()
+    target.push(read_choice(edit scanner, classes))
+    touches_arrow = arrows.any(arrow => scanner.rest.starts_with(arrow))
+    if touches_arrow and scanner.text_since(start).chars.all(is_stroke) {
+      fail scanner.error_at(start, "write the arrow as >, -> or →, or put a space after this sound")
     }
   }
 
+  if target.is_empty() {
+    fail scanner.error("expected the sounds to change, or 0 to insert")
+  }
+
+  target
+}
+
+fn read_rule(edit scanner: Scanner, classes: Classes) -> Rule {
+  target = read_target(edit scanner, classes)
   if not arrows.any(arrow => scanner.eat_token(arrow)) { fail scanner.error("expected >") }
   replacement = read_replacement(edit scanner, classes, target)
 
