@@ -98,3 +98,8 @@ test "however its arrow is drawn, a rule means the same or is refused" {
     }
   }
 }
+
+test "a comment doesn't swallow the rules below it" {
+  expect parse("// Lenition\rp > b\r") == parse("p > b")
+  expect parse("a > e // raising\u{2028}p > b") == parse("a > e\np > b")
+}
