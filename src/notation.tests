@@ -1,3 +1,6 @@
+import random
+import ./model { History }
+
 fn slot(sounds: List<Sound>) -> Slot { Slot { sounds: Set.of(sounds) } }
 
 // Returns the mistake's line number, the rest of the line from where it is, and its message.
@@ -102,4 +105,22 @@ test "however its arrow is drawn, a rule means the same or is refused" {
 test "a comment doesn't swallow the rules below it" {
   expect parse("// Lenition\rp > b\r") == parse("p > b")
   expect parse("a > e // raising\u{2028}p > b") == parse("a > e\np > b")
+}
+
+// The mandatory breaks of Unicode's line breaking algorithm (UAX #14).
+const line_ends: [Str] = ["\n", "\r\n", "\r", "\u{b}", "\u{c}", "\u{85}", "\u{2028}", "\u{2029}"]
+
+test "comments and line ends change neither the rules nor the line numbers" (
+  history: History,
+  seed: u32,
+) {
+  plain = model.rules_file(history)
+  var rng = random.new(seed), dressed = ""
+  for line in plain.lines() {
+    comment = if rng.chance(0.5) { "// V = a > b" } else { "" }
+    dressed.add("{line}{comment}{line_ends[rng.below(line_ends.size)]}")
+  }
+
+  expect parse(dressed) == parse(plain)
+  expect mistake("{dressed}p b") == "{plain.lines().size + 1}||expected >"
 }
