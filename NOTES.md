@@ -29,6 +29,7 @@
 - Invisible characters, such as a zero-width space or a variation selector, are refused in a sound.
 - `->` and `→` mean `>`, `Ø` means `0`, and `___` means `_`. Commas between a set's members are optional.
 - A dash or a mathematical sign is refused if it touches the arrow, as in `-->`. With a space, it's a sound.
+- A line of rules ends at any of Unicode's line breaks, even a CR alone. A line of words ends at LF or CR LF.
 - A file with no rules changes nothing.
 - An ancestor is any sequence of sounds, pronounceable or not. Those of one length are sorted sound by
   sound, by code point.

@@ -22,8 +22,8 @@ const digits = ascii_set("0123456789")
 
 pub fn parse(text: Str) -> List<Rule> {
   var rules = List<Rule>(), classes = Classes()
-  decomposed = unicode.nfd(text.trim_prefix("\u{feff}"))
-  for index, line in decomposed.lines() {
+  normalized = unicode.nfd(text.trim_prefix("\u{feff}")).replace("\r\n", "\n")
+  for index, line in unicode.split_where(normalized, is_line_break) {
     var scanner = scan.new(line.cut_text("//").0)
     if scanner.skip_to_token() is none { continue }
     {
@@ -38,6 +38,11 @@ pub fn parse(text: Str) -> List<Rule> {
   }
 
   rules
+}
+
+// An editor may show a new line after any of these, so each has to end a comment.
+fn is_line_break(c: Char) -> Bool {
+  c is '\n' | '\r' | '\u{b}' | '\u{c}' | '\u{85}' | '\u{2028}' | '\u{2029}'
 }
 
 // Whether the line has ended, or one of these tokens is next.
