@@ -124,3 +124,10 @@ test "comments and line ends change neither the rules nor the line numbers" (
   expect parse(dressed) == parse(plain)
   expect mistake("{dressed}p b") == "{plain.lines().size + 1}||expected >"
 }
+
+test "a tone number isn't taken for a position" {
+  expect mistake("a > a1 / _ ʔ")
+    == "1|1 / _ ʔ|put a space before a position, or brackets around a name, as in [h2]"
+  expect parse("a > [a1]")[0].replacement == [:fixed("a1")]
+  expect parse("a>1a 1")[0].replacement.size == 3
+}
