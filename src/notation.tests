@@ -131,3 +131,22 @@ test "a tone number isn't taken for a position" {
   expect parse("a > [a1]")[0].replacement == [:fixed("a1")]
   expect parse("a>1a 1")[0].replacement.size == 3
 }
+
+test "wherever it stands, a name with a digit means what it does in brackets, or is refused" {
+  name = each("a", "h", "aː", "t͡s") + each("0", "1", "2", "3", "01", "55")
+  rule = each(
+    "@ > a",
+    "a @ > a",
+    "p t k > @",
+    "p t k > @ a",
+    "p t k > 1 @ / _ a",
+    `{p t} k s > {@ b}`,
+    "p > b / @ _",
+    "p > b / _ (@)",
+    "V = a @\nV > 0",
+  )
+
+  bracketed = parse(rule.replace("@", "[{name}]"))
+  bare = parse(rule.replace("@", name)) catch _ { return }
+  expect bare == bracketed
+}
