@@ -25,6 +25,7 @@
 - `a`, `á` and `aː` are three unrelated sounds. Names are compared in Unicode's NFC.
 - Stress marks, `.` and `-` are sounds of their own, so a rule has to allow for them, as in `V (ˈ) _`.
 - A word can't have spaces. Capitals from A to Z and digits need brackets, as in `[H2]`.
+- In a replacement, a position needs a space after a sound or a set: `a > j 1`, and not `a > j1`.
 - No sound's name has any of `> → / _ # = , ∅ Ø ( ) { } [ ] * ; ! $ |`.
 - Invisible characters, such as a zero-width space or a variation selector, are refused in a sound.
 - `->` and `→` mean `>`, `Ø` means `0`, and `___` means `_`. Commas between a set's members are optional.

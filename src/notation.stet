@@ -163,6 +163,12 @@ fn read_replacement(edit scanner: Scanner, classes: Classes, target: [Members]) 
 
     offset = scanner.offset()
     members = read_choice(edit scanner, classes)
+
+    // Otherwise a1, for a with a tone, would silently become a and the target's first sound.
+    if scanner.peek_byte() is some('0'..='9') {
+      fail scanner.error("put a space before a position, or brackets around a name, as in [h2]")
+    }
+
     if members is [sound] {
       items.push(:piece(:fixed(sound)))
     } else {
