@@ -116,6 +116,14 @@ test "a mistake in the rules is pointed out, and the old machine is kept" with s
   })
 }
 
+test "a line that's quoted from a file can't control the terminal" with scenarios {
+  with_class(() => {
+    write_file("hiding.rules", "p > * // \u{1b}[8m")
+    expect run_command("compile hiding.rules -o hiding.scm")
+      == refused("hiding.rules:1: expected a sound, but found '*'\n  p > * // \u{fffd}[8m\n      ^")
+  })
+}
+
 test "an invisible mark is refused, and isn't compiled into a file that can't be read"
     with scenarios {
   with_class(() => {
