@@ -1,4 +1,5 @@
 // Reads a file of rules. README.md describes the notation.
+import printf
 import scan { Scanner }
 import unicode
 import ./rule { Context, Environment, Piece, Rule, Slot }
@@ -10,7 +11,7 @@ pub data Mistake { line_number: Int, line: Text, offset: Size, message: Text }
 pub fn Mistake.excerpt(self) -> Text {
   line = @line.replace("\t", " ")
   indent = " ".repeat(unicode.display_width(line[..@offset]))
-  "  {unicode.nfc(line)}\n  {indent}^"
+  "  {printf.replace_control_chars(unicode.nfc(line))}\n  {indent}^"
 }
 
 // The sounds of a class or a set. Their order matters when one set replaces another.
