@@ -150,3 +150,5 @@ test "wherever it stands, a name with a digit means what it does in brackets, or
   bare = parse(rule.replace("@", name)) catch _ { return }
   expect bare == bracketed
 }
+
+expect mistake("p\u{a0}> b") == "1|\u{a0}> b|expected a sound, but found U+00A0"
