@@ -39,6 +39,16 @@ test "what isn't a sound is refused" {
   expect split("[ch") == "expected ] after the sound's name"
 }
 
+test "a blank that isn't the ordinary space is named by its code" {
+  for code in 0..=0xffff {
+    c = Char.of(u32(code)) else continue
+    if c.is_space() and c != ' ' {
+      found = unicode.nfd("{c}").char_list()[0]
+      expect split("a{c}").ends_with("found U+{Int(found).hex(4).upper_ascii()}")
+    }
+  }
+}
+
 test "no name can have the punctuation of rules" {
   for c in `>→/_#=,∅Ø(){}[]*;!$|`.chars {
     expect not is_name("a{c}")
