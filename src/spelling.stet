@@ -76,7 +76,7 @@ fn describe(c: Char) -> Text {
     "the capital {c}"
   } else if can_be_in_name(c) or is_reserved(c) {
     "'{c}'"
-  } else if c.is_space() {
+  } else if c == ' ' {
     "a space"
   } else {
     "U+{Int(c).hex(4).upper_ascii()}"
