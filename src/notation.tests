@@ -132,7 +132,7 @@ test "a tone number isn't taken for a position" {
   expect parse("a>1a 1")[0].replacement.size == 3
 }
 
-test "wherever it stands, a name with a digit means what it does in brackets, or is refused" {
+test "wherever it stands, a name with a digit needs brackets" {
   name = each("a", "h", "aː", "t͡s") + each("0", "1", "2", "3", "01", "55")
   rule = each(
     "@ > a",
@@ -146,9 +146,8 @@ test "wherever it stands, a name with a digit means what it does in brackets, or
     "V = a @\nV > 0",
   )
 
-  bracketed = parse(rule.replace("@", "[{name}]"))
-  bare = parse(rule.replace("@", name)) catch _ { return }
-  expect bare == bracketed
+  expect parse(rule.replace("@", "[{name}]"))[0].sounds().has(name)
+  expect parse(rule.replace("@", name)) fails _
 }
 
 expect mistake("p\u{a0}> b") == "1|\u{a0}> b|expected a sound, but found U+00A0"
