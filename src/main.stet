@@ -66,6 +66,12 @@ fn run(command: Command) {
 }
 
 fn compile_file(file: cli.File, out: Path) {
+  // It doesn't succeed without saving.
+  claim if succeeds { save returned _ }
+
+  // The rules are read from all of the file's text.
+  claim before notation.parse(parsed) { last io.read_text returned text and parsed == text }
+
   // What's saved does what the rules that were read say.
   claim before save(machine, _) {
     last notation.parse returned rules and every word: AnyWord {
@@ -86,6 +92,9 @@ fn compile_file(file: cli.File, out: Path) {
 }
 
 fn combine_files(files: [cli.File], out: Path) {
+  // It doesn't succeed without saving.
+  claim if succeeds { save returned _ }
+
   // The files are loaded in the order that they were named.
   claim before load(file) {
     files.get(load.calls.size) is some(next) and identical(file, next)
@@ -229,6 +238,11 @@ fn refuse_to_overwrite(input: cli.File, out: Path) {
 }
 
 fn load(file: cli.File) -> Machine {
+  // The machine is just what the bytes that were read decode to, so a damaged file gives none.
+  claim if succeeds {
+    last io.read returned contents and identical(result, machine_file.decode(contents))
+  }
+
   contents = io.read(file.path())
   machine_file.decode(contents) catch defect {
     fail Refusal { message: "{file.text()}: {defect.message}" }
@@ -236,5 +250,11 @@ fn load(file: cli.File) -> Machine {
 }
 
 fn save(machine: Machine, out: Path) {
-  io.save_or_print(out, add => add(machine_file.encode(machine)))
+  // The bytes that are made for the file read back as this machine.
+  claim if succeeds {
+    last machine_file.encode returned contents and identical(machine_file.decode(contents), machine)
+  }
+
+  contents = machine_file.encode(machine)
+  io.save_or_print(out, add => add(contents))
 }
