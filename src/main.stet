@@ -55,9 +55,17 @@ fn main() -> u8 {
 }
 
 fn run(command: Command) {
+  // The search is for the word and the length that were asked for.
+  claim before print_ancestors(_, word, max_length) {
+    command is :backward(_, text, search)
+      and spelling.parse_word(text) == word
+      and max_length == search.max_length
+  }
+
   match command {
     :compile(rules, output) => compile_file(rules, output.out.path())
     :combine(files, output) => combine_files(files, output.out.path())
+    :forward(file, []) => print_descendants_of_input(load(file))
     :forward(file, words) => print_descendants(load(file), words)
     :backward(file, word, search) =>
       print_ancestors(load(file), parse_word(word), search.max_length)
@@ -121,8 +129,19 @@ fn combine_files(files: [cli.File], out: Path) {
 }
 
 fn print_descendants(machine: Machine, words: [Text]) {
-  if words.is_empty() { return print_descendants_of_input(machine) }
-  for word in words.map(text => parse_word(text)) { print_descendant(machine, word) }
+  // Line i is the descendant of word i, and every word gets its line.
+  claim before Console.print(line) {
+    words.get(Console.print.calls.size) is some(text)
+      and spelling.parse_word(line) == descendant(machine.transducers, spelling.parse_word(text))
+  }
+
+  claim if succeeds { Console.print.calls.size == words.size }
+
+  for at, word in words.map(text => parse_word(text)) {
+    invariant Console.print.calls.size == at
+
+    print_descendant(machine, word)
+  }
 }
 
 // A blank line stays blank, so that the output lines up with the input.
@@ -134,6 +153,7 @@ fn print_descendants_of_input(machine: Machine) {
 }
 
 fn print_descendant(machine: Machine, word: [Sound]) {
+  claim Console.print.calls.size == 1
   claim before Console.print(line) {
     spelling.parse_word(line) == descendant(machine.transducers, word)
   }
@@ -226,6 +246,8 @@ fn print_word(word: [Sound]) {
 fn print_tables(machine: Machine) { io.with_stdout(add => add(listing(machine))) }
 
 fn parse_word(text: Str) -> Word {
+  claim if succeeds { result == spelling.parse_word(text) }
+
   spelling.parse_word(text) catch e {
     fail Refusal { message: "in the word \"{text}\": {e.message}" }
   }
