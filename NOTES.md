@@ -1,6 +1,17 @@
 # Notes
 
 ## Open questions
+- How many rules must `backward` handle? A class's file of 200 can be too slow (README.md, Speed).
+  Cutting the search off at `--max-length` should help short searches, but then it couldn't always say
+  whether there are longer ancestors, or none. Here it always says, and may take too long.
+- Should a command give up when a word or a table gets huge? SPEC.md gives no limit, so here it runs
+  until memory runs out.
+- Should `L G > G L` swap two sounds? Here sets pair off in order, so with `L = l r` and `G = j w` it
+  turns `lw` into `jr`, and a swap is `L G > 2 1`. If a class on both sides stood for the sound that
+  it matched, `Voiced Voiceless > Voiceless Voiceless` could no longer devoice.
+- Should features and wildcards be refused? Here `[+voice]` is just a sound's name, and `+`, `?`, `%`
+  and `.` are sounds, so a rule with `[+voice]`, `C+` or `...` compiles and doesn't match. Refusing them
+  would take away `+` as a boundary and `?` as a glottal stop.
 - Does a rule see its own changes? SPEC.md doesn't say. Here it doesn't: every environment is tested
   on the word as it was before the rule, so `a > b / b _` turns `baa` into `bba`, and not `bbb`.
 - What does a file do with a sound that its author never named? Here the sound passes through
@@ -21,6 +32,7 @@
 - Of two matches that overlap, the left one wins. An insertion fills each gap at most once.
 - Sets on the two sides of `>` pair off in order. If the sides have different numbers of sets, each new
   set replaces the one old set of its size, and the rule is refused if there isn't exactly one.
+- A sound that's in a set twice, as when two of its classes overlap, counts twice toward the set's size.
 - A class has to be defined above its use. Defining it again changes only the rules below.
 - `a`, `á` and `aː` are three unrelated sounds. Names are compared in Unicode's NFC.
 - Stress marks, `.` and `-` are sounds of their own, so a rule has to allow for them, as in `V (ˈ) _`.
@@ -36,5 +48,5 @@
   sound, by code point.
 - `backward` says on standard error if there are longer ancestors, or none at all, and still exits with 0.
 - A wrong file, rule or word exits with 1, and a wrong command line with 2. `forward` stops at the first
-  wrong line of its input.
+  wrong line of its input, and leaves a blank line blank.
 - `-o` replaces an existing file, unless that's one of the command's inputs.

@@ -49,12 +49,14 @@ tie bar (`t͡s`), or a name in square brackets (`[ch]`, which a shell needs quot
 |-|-|
 | A compiled machine changes every word just as its rules say, in order. src/rule.stet states what a rule means. | It starts from rules that have been read. Reading their text, looking up classes and pairing off sets are only tested. |
 | A saved machine reads back as the same machine, with the same names for its sounds, however the file's symbol table numbers them and whatever other names it has. | It's about a file's bytes in memory. That they're laid out as FORMAT.md says is only tested. |
-| The machine that `combine` saves gives every word the same result as the files' machines do, one after another, in the order named. | Getting the bytes to and from the disk is only tested. |
+| The machine that `combine` saves gives every word the same result as the files' machines do, one after another, in the order named. | It runs from the bytes that are read to the bytes that are made for saving. Getting them to and from the right files is only tested. |
 | No file is accepted unless its header and checksum are right. | That damage changes the checksum is only tested. CRC-32 misses about one random change in four billion. |
+| Given words as arguments, `forward` prints each one's descendant, one to a line and in order, unless it refuses the file or a word. | Splitting text into sounds, and reading words from standard input, are only tested. |
 | `backward` lists all the word's ancestors within the length, and nothing else. Each is listed once, the shorter first and then sound by sound. | It starts from the word's sounds. Splitting text into sounds is only tested. |
 | `backward` says that there are longer ancestors, or none at all, just when that's true. | The wording is only tested. |
 
 These proofs are about runs that finish. They don't rule out a panic, or running out of time or memory.
+That a command accepts good input, and doesn't refuse it, is only tested.
 
 ## What's checked at run time
 
@@ -77,7 +79,14 @@ If one of these failed, the command would stop, and wouldn't give a wrong answer
 
 ## Speed
 
-`backward` works out the ancestors of every length before it lists any, and that gets exponentially
-harder as deleting rules feed one another. The examples take milliseconds. With random rules, of
-which over a quarter delete a sound, 100 take about a second and 300 are out of reach, even with a small
-`--max-length`. The other commands aren't affected.
+Nothing limits a command's time or memory, and three things grow exponentially.
+
+- `backward` works out the ancestors of every length before it lists any, so a small `--max-length`
+  doesn't help. That gets harder as deleting rules feed one another. The examples take milliseconds.
+  With random rules of the everyday kinds, of which a fifth delete a sound, 150 take about a second,
+  and 200 take 20 seconds or more.
+- `compile` needs a state for each run of sounds that a rule has to hold back, to reorder or repeat it.
+  With 18 consonants and 8 vowels, `C V C > 3 2 1` is instant, but `C V C C V C > 6 2 3 4 5 1` takes
+  13 seconds and 1.8 GB of memory.
+- In `forward`, each insertion with no environment doubles the word. After 24 of them, a word of one
+  sound takes 7 seconds and 2.6 GB.
