@@ -56,7 +56,8 @@ tie bar (`t͡s`), or a name in square brackets (`[ch]`, which a shell needs quot
 | `backward` says that there are longer ancestors, or none at all, just when that's true. | The wording is only tested. |
 
 These proofs are about runs that finish. They don't rule out a panic, or running out of time or memory.
-That a command accepts good input, and doesn't refuse it, is only tested.
+That the command line starts the right command on the right files and words, and that good input isn't
+refused, are only tested.
 
 ## What's checked at run time
 
