@@ -151,3 +151,12 @@ test "wherever it stands, a name with a digit needs brackets" {
 }
 
 expect mistake("p\u{a0}> b") == "1|\u{a0}> b|expected a sound, but found U+00A0"
+
+const swap_advice = "to reorder sounds, write their positions, as in V C > 2 1"
+
+test "a swap that's written with classes is refused" {
+  classes = "V = a e i o u\nC = p t k s n\n"
+  expect mistake("{classes}V C > C V / _ #") == "3|C V / _ #|{swap_advice}"
+  expect mistake("{classes}C V C > C C V") == "3|C V|{swap_advice}"
+  expect mistake("{classes}V C \{r} > C V r") == "3|C V r|{swap_advice}"
+}
