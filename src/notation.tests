@@ -1,4 +1,5 @@
 import random
+import ./helpers { machine_for, run_all }
 import ./model { History }
 
 fn slot(sounds: List<Sound>) -> Slot { Slot { sounds: Set.of(sounds) } }
@@ -159,4 +160,42 @@ test "a swap that's written with classes is refused" {
   expect mistake("{classes}V C > C V / _ #") == "3|C V / _ #|{swap_advice}"
   expect mistake("{classes}C V C > C C V") == "3|C V|{swap_advice}"
   expect mistake("{classes}V C \{r} > C V r") == "3|C V r|{swap_advice}"
+}
+
+// Their sizes are alike and unlike, and two differ only in the order of their sounds.
+const some_sets: [Str] = ["a e", "e a", "p t", "p t k", "n"]
+
+fn written_set(index: Int, as_class: Bool) -> Text {
+  if as_class { "K{index}" } else { "\{{some_sets[index]}}" }
+}
+
+test "sets that come back after the arrow keep their sounds, or the rule is refused" (seed: u32) {
+  var rng = random.new(seed), classes = ""
+  for index, members in some_sets { classes.add("K{index} = {members}\n") }
+
+  for _ in 0..20 {
+    count = rng.between(1, 4)
+    before = List.filled_by(count, _ => rng.below(some_sets.size))
+    var after = copy before
+    rng.shuffle(edit after)
+    gap = if rng.chance(0.5) { " " } else { " s " }
+    target = before.map(index => written_set(index, rng.chance(0.5))).join(gap)
+    replacement = after.map(index => written_set(index, rng.chance(0.5))).join(gap)
+    rules = "{classes}{target} > {replacement}"
+    if after == before {
+      word = before.map(index => some_sets[index].last_bytes(1)).join(gap.trim())
+      expect run_all(machine_for(rules), word) == word
+    } else {
+      expect mistake(rules).ends_with(swap_advice)
+    }
+  }
+}
+
+test "sets that aren't just reordered still pair off" {
+  classes = "Voiced = b d\nVoiceless = p t\n"
+  expect run_all(machine_for("{classes}Voiced Voiceless > Voiceless Voiceless"), "abta") == "apta"
+  expect run_all(machine_for(`{a e} {p t} > {t p} {a e}`), "ap") == "ta"
+  expect run_all(machine_for(`{a e} {p t} {p t} > {p t} {a e} {a e}`), "apt") == "pae"
+  expect run_all(machine_for(`{a e} r > r {a e}`), "er") == "re"
+  expect run_all(machine_for("a r > r a"), "ar") == "ra"
 }
