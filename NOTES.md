@@ -6,9 +6,6 @@
   whether there are longer ancestors, or none. Here it always says, and may take too long.
 - Should a command give up when a word or a table gets huge? SPEC.md gives no limit, so here it runs
   until memory runs out.
-- Should `L G > G L` swap two sounds? Here sets pair off in order, so with `L = l r` and `G = j w` it
-  turns `lw` into `jr`, and a swap is `L G > 2 1`. If a class on both sides stood for the sound that
-  it matched, `Voiced Voiceless > Voiceless Voiceless` could no longer devoice.
 - Should features and wildcards be refused? Here `[+voice]` is just a sound's name, and `+`, `?`, `%`
   and `.` are sounds, so a rule with `[+voice]`, `C+` or `...` compiles and doesn't match. Refusing them
   would take away `+` as a boundary and `?` as a glottal stop.
@@ -32,6 +29,9 @@
 - Of two matches that overlap, the left one wins. An insertion fills each gap at most once.
 - Sets on the two sides of `>` pair off in order. If the sides have different numbers of sets, each new
   set replaces the one old set of its size, and the rule is refused if there isn't exactly one.
+- A rule is refused if its new sets are its old ones in another order, as in `V C > C V`. Two sets are the
+  same if they list the same sounds in the same order. A class or braces with one sound count as a set,
+  but the rule is also refused if the larger sets alone are reordered.
 - A sound that's in a set twice, as when two of its classes overlap, counts twice toward the set's size.
 - A class has to be defined above its use. Defining it again changes only the rules below.
 - `a`, `á` and `aː` are three unrelated sounds. Names are compared in Unicode's NFC.

@@ -67,7 +67,17 @@ fn Change.outputs(self) -> List<Output> {
     }
   }
 
-  outputs
+  if @is_swap(outputs) { outputs.filter(output => output is not :shift(..)) } else { outputs }
+}
+
+// Whether it would write the target's sets in another order, which the notation refuses.
+fn Change.is_swap(self, outputs: [Output]) -> Bool {
+  before = @target.map(choice => choice.members()).filter(set => set.size > 1)
+  after =
+    outputs.filter_map(output => if output is :shift(_, images, _) { some(images) } else { none })
+  before != after
+    and before.size == after.size
+    and before.all(set => before.count(other => other == set) == after.count(other => other == set))
 }
 
 // ## Drawing large rules

@@ -94,12 +94,19 @@ fn read_members(edit scanner: Scanner, classes: Classes) -> Members {
   }
 }
 
-// Reads one sound, the name of a class, or a set in braces.
-fn read_choice(edit scanner: Scanner, classes: Classes) -> Members {
-  if not scanner.eat_token("\{") { return read_named(edit scanner, classes) }
+// One sound, the name of a class, or a set in braces.
+data Choice { members: Members, is_written_as_set: Bool, offset: Size }
+
+fn read_choice(edit scanner: Scanner, classes: Classes) -> Choice {
+  is_written_as_set = scanner.skip_to_token() is some('{' | 'A'..='Z')
+  offset = scanner.offset()
+  if not scanner.eat("\{") {
+    return Choice { members: read_named(edit scanner, classes), is_written_as_set, offset }
+  }
+
   members = read_members(edit scanner, classes)
   scanner.expect_token("}")
-  members
+  Choice { members, is_written_as_set, offset }
 }
 
 const arrows: [Str] = [">", "->", "→"]
@@ -109,10 +116,10 @@ fn is_stroke(c: Char) -> Bool {
   unicode.category(c) is :dash_punctuation | :math_symbol or c == '⁓'
 }
 
-fn read_target(edit scanner: Scanner, classes: Classes) -> List<Members> {
+fn read_target(edit scanner: Scanner, classes: Classes) -> List<Choice> {
   if spelling.eat_nothing(edit scanner) { return [] }
 
-  var target = List<Members>()
+  var target = List<Choice>()
   while not stops_at(edit scanner, arrows) {
     start = scanner.offset()
     target.push(read_choice(edit scanner, classes))
@@ -136,7 +143,7 @@ fn read_rule(edit scanner: Scanner, classes: Classes) -> Rule {
 
   // allow(slow-guard): it's checked once for each rule, and the compiler's proof relies on it.
   Rule {
-    target: target.map(members => Slot { sounds: Set.of(members) }),
+    target: target.map(choice => Slot { sounds: Set.of(choice.members) }),
     replacement,
     environments: read_environments(edit scanner, classes),
   }
@@ -148,34 +155,38 @@ data NewSet { members: Members, index: Size, offset: Size }
 // What a set replaces isn't known until the whole replacement has been read.
 type Item = piece(Piece) | set(NewSet)
 
-fn read_replacement(edit scanner: Scanner, classes: Classes, target: [Members]) -> List<Piece> {
+fn read_replacement(edit scanner: Scanner, classes: Classes, target: [Choice]) -> List<Piece> {
   if stops_at(edit scanner, ["/"]) {
     fail scanner.error("expected the new sounds, or 0 to delete")
   }
 
   if spelling.eat_nothing(edit scanner) { return [] }
 
-  var items = List<Item>(), set_count: Size = 0
+  var items = List<Item>(), choices = List<Choice>(), set_count: Size = 0
   while not stops_at(edit scanner, ["/"]) {
     if scanner.peek_byte() is some('0'..='9') {
       items.push(:piece(read_position(edit scanner, target)))
       continue
     }
 
-    offset = scanner.offset()
-    members = read_choice(edit scanner, classes)
+    choice = read_choice(edit scanner, classes)
+    choices.push(choice)
 
     // Otherwise a1, for a with a tone, would silently become a and the target's first sound.
     if scanner.peek_byte() is some('0'..='9') {
       fail scanner.error("put a space before a position, or brackets around a name, as in [h2]")
     }
 
-    if members is [sound] {
+    if choice.members is [sound] {
       items.push(:piece(:fixed(sound)))
     } else {
-      items.push(:set(NewSet { members, index: set_count, offset }))
+      items.push(:set(NewSet { members: choice.members, index: set_count, offset: choice.offset }))
       set_count += 1
     }
+  }
+
+  if find_swap(target, choices) is some(offset) {
+    fail scanner.error_at(offset, "to reorder sounds, write their positions, as in V C > 2 1")
   }
 
   items.map(item => match item {
@@ -186,12 +197,31 @@ fn read_replacement(edit scanner: Scanner, classes: Classes, target: [Members]) 
   })
 }
 
+// Paired off, V C > C V would turn each vowel into a consonant, and wouldn't move it.
+fn find_swap(target: [Choice], replacement: [Choice]) -> Size? {
+  // A set of one sound is still a set, but it can't hide a swap of the others.
+  first_moved(target, replacement, choice => choice.is_written_as_set)
+    else first_moved(target, replacement, choice => choice.members.size > 1)
+}
+
+// If both sides have the same sets in different orders, returns the offset where they first differ.
+fn first_moved(target: [Choice], replacement: [Choice], is_set: fn(Choice) -> Bool) -> Size? {
+  before = target.filter(is_set).map(set => set.members)
+  after = replacement.filter(is_set)
+  if before.sorted() != after.map(set => set.members).sorted() { return none }
+  for at, set in after {
+    if set.members != before[at] { return set.offset }
+  }
+
+  none
+}
+
 // Reads a number, which repeats the sound that matched at that position of the target.
-fn read_position(edit scanner: Scanner, target: [Members]) -> Piece {
+fn read_position(edit scanner: Scanner, target: [Choice]) -> Piece {
   start = scanner.offset()
   written = scanner.eat_while(digits)
   if written.to_int() is some(number) and 1 <= number <= target.size {
-    return :mapped(number - 1, Map.of(target[number - 1], sound => (sound, sound)))
+    return :mapped(number - 1, Map.of(target[number - 1].members, sound => (sound, sound)))
   }
 
   fail scanner.error_at(start, "there's no sound number {written} before the >")
@@ -199,21 +229,21 @@ fn read_position(edit scanner: Scanner, target: [Members]) -> Piece {
 
 type Mismatch { message: Text }
 
-fn NewSet.piece(self, target: [Members], set_count: Size) -> Piece {
+fn NewSet.piece(self, target: [Choice], set_count: Size) -> Piece {
   position = @partner(target, set_count)
-  :mapped(position, pair_up(target[position], @members))
+  :mapped(position, pair_up(target[position].members, @members))
 }
 
 // Sets pair off in order if both sides have as many. Otherwise only a size can tell which is meant.
-fn NewSet.partner(self, target: [Members], set_count: Size) -> Size {
+fn NewSet.partner(self, target: [Choice], set_count: Size) -> Size {
   var sets = List<Size>()
-  for position, members in target {
-    if members.size > 1 { sets.push(position) }
+  for position, choice in target {
+    if choice.members.size > 1 { sets.push(position) }
   }
 
   if sets.size == set_count { return sets[@index] }
   size = @members.size
-  match sets.filter(position => target[position].size == size) {
+  match sets.filter(position => target[position].members.size == size) {
     [position] => position
     [] => fail Mismatch { message: "there's no set of {size} sounds for this one to replace" }
     else => fail Mismatch { message: "this could replace more than one of the sets before the >" }
@@ -261,7 +291,7 @@ fn read_slots(edit scanner: Scanner, classes: Classes) -> List<Slot> {
   var slots = List<Slot>()
   while not stops_at(edit scanner, ["_", "#", ","]) {
     is_optional = scanner.eat("(")
-    slots.push(Slot { sounds: Set.of(read_choice(edit scanner, classes)), is_optional })
+    slots.push(Slot { sounds: Set.of(read_choice(edit scanner, classes).members), is_optional })
     if is_optional { scanner.expect_token(")") }
   }
 
