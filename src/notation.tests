@@ -199,3 +199,13 @@ test "sets that aren't just reordered still pair off" {
   expect run_all(machine_for(`{a e} r > r {a e}`), "er") == "re"
   expect run_all(machine_for("a r > r a"), "ar") == "ra"
 }
+
+const feature_advice = "a feature isn't understood. Use a class, as in Voiced = b d g"
+const wildcard_advice = "a wildcard isn't understood. Write each optional sound, as in C (C) (C)"
+
+test "features and wildcards aren't taken for sounds" {
+  expect mistake("V = a e\n[-voice] > [+voice] / V _ V")
+    == "2|[-voice] > [+voice] / V _ V|{feature_advice}"
+  expect mistake("C = p t k\na > e / _ C+ i") == "2|+ i|{wildcard_advice}"
+  expect mistake("a > e / _ ... i") == "1|... i|{wildcard_advice}"
+}
