@@ -209,3 +209,46 @@ test "features and wildcards aren't taken for sounds" {
   expect mistake("C = p t k\na > e / _ C+ i") == "2|+ i|{wildcard_advice}"
   expect mistake("a > e / _ ... i") == "1|... i|{wildcard_advice}"
 }
+
+// Each place where a sound can stand, with @ for the sound.
+const places: [Str] = [
+  "@ > a",
+  "a@ > a",
+  "@>a",
+  "a > @",
+  "a > 1 @/ _ a",
+  `{p @} > b`,
+  `{p t} > {@,b}`,
+  "a > e / @ _",
+  "a > e / # @_ i",
+  "a > e / _ i, _ (@) #",
+  "V = a @\nV > 0",
+  "V = @, a\nV > 0",
+]
+
+test "wherever it stands, a feature is refused" {
+  feature = "[" + each("+", "-", "−", "±") + each("", "voice", " voice", "high, -back") + "]"
+  rule = each(places).replace("@", feature)
+  expect mistake(rule) == "1|{rule.lines()[0][rule.find('[') else 0..]}|{feature_advice}"
+  expect mistake("{feature} = b d g").ends_with(feature_advice)
+}
+
+test "wherever it stands, a wildcard is refused" {
+  repeated = ["C", "Stop2", `{p t}`, "(p)", "(C)"].flat_map(part => ["{part}+", "{part}?"])
+  wildcard = each(repeated + ["..", "...", "....", "…", "[...]", "[a…]", "t\u{361}.."])
+  rule = each(places).replace("@", wildcard)
+  expect mistake("C = p t\nStop2 = p t\n{rule}").ends_with(wildcard_advice)
+}
+
+test "wherever it stands, a sign that isn't a feature or a wildcard is a sound" {
+  name = each("+", "?", ".", "a+", "a-b", "C+", "C?", "a.b")
+  rule = each(places).replace("@", if name.size == 1 { "{name} " } else { "[{name}]" })
+  expect parse("{rule} // [+voice] C+ ...")[0].sounds().has(name)
+}
+
+test "boundaries and glottal stops still match" {
+  classes = "V = a e i o\nC = p t\n"
+  expect run_all(machine_for("{classes}a > e / _ C + i"), "at+i ati") == "et+i ati"
+  expect run_all(machine_for("{classes}t > d / V._V, V.C_"), "a.ta a.pt ata") == "a.da a.pd ata"
+  expect run_all(machine_for("a+i > e\n[ch]? > k\n. . > 0"), "pa+i [ch]? a..[+b]") == "pe k a[+b]"
+}
