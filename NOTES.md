@@ -6,9 +6,6 @@
   whether there are longer ancestors, or none. Here it always says, and may take too long.
 - Should a command give up when a word or a table gets huge? SPEC.md gives no limit, so here it runs
   until memory runs out.
-- Should features and wildcards be refused? Here `[+voice]` is just a sound's name, and `+`, `?`, `%`
-  and `.` are sounds, so a rule with `[+voice]`, `C+` or `...` compiles and doesn't match. Refusing them
-  would take away `+` as a boundary and `?` as a glottal stop.
 - Does a rule see its own changes? SPEC.md doesn't say. Here it doesn't: every environment is tested
   on the word as it was before the rule, so `a > b / b _` turns `baa` into `bba`, and not `bbb`.
 - What does a file do with a sound that its author never named? Here the sound passes through
@@ -36,6 +33,9 @@
 - A class has to be defined above its use. Defining it again changes only the rules below.
 - `a`, `á` and `aː` are three unrelated sounds. Names are compared in Unicode's NFC.
 - Stress marks, `.` and `-` are sounds of their own, so a rule has to allow for them, as in `V (ˈ) _`.
+- Rules and classes can't have a feature, which is a name in brackets that begins with `+`, `-`, `−` or `±`,
+  even `[+]`. Nor can they have a wildcard, which is `+` or `?` straight after a class's name, `}` or `)`,
+  or else `..` or `…`, even in brackets. Words and machine files may have all of these as sounds.
 - A word can't have spaces. Capitals from A to Z and digits need brackets, as in `[H2]`.
 - In a replacement, a position needs a space after a sound or a set: `a > j 1`, and not `a > j1`.
 - No sound's name has any of `> → / _ # = , ∅ Ø ( ) { } [ ] * ; ! $ |`.

@@ -41,7 +41,8 @@ Build it with `stet build -o tmp/soundchange`, and put that on your PATH.
 Rules apply from top to bottom. Each makes all its changes at once, so it doesn't see its own results.
 
 Sets on the two sides of `>` pair off in order, so they can't move a sound. `V C > C V` is refused, and
-is written `V C > 2 1`.
+is written `V C > 2 1`. Features such as `[+voice]` and wildcards such as `C+`, `(C)?` and `...` are
+refused too, so use a class or optional sounds. Elsewhere `+`, `?` and `.` are sounds, as in `C + i` and `V.C`.
 
 In rules and words alike, a sound is a letter with its diacritics (`a`, `aː`, `kʷ`, `h₂`), letters under a
 tie bar (`t͡s`), or a name in square brackets (`[ch]`, which a shell needs quoted). `0` or `∅` is the empty word.

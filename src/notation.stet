@@ -28,6 +28,7 @@ pub fn parse(text: Str) -> List<Rule> {
     var scanner = scan.new(line.cut_text("//").0)
     if scanner.skip_to_token() is none { continue }
     {
+      refuse_other_notations(scanner)
       if scanner.rest.contains("=") {
         define_class(edit scanner, edit classes)
       } else {
@@ -44,6 +45,26 @@ pub fn parse(text: Str) -> List<Rule> {
 // An editor may show a new line after any of these, so each has to end a comment.
 fn is_line_break(c: Char) -> Bool {
   c is '\n' | '\r' | '\u{b}' | '\u{c}' | '\u{85}' | '\u{2028}' | '\u{2029}'
+}
+
+// Features and wildcards would be read as sounds, and so would never match.
+fn refuse_other_notations(take scanner: Scanner) {
+  var is_in_brackets = false, follows_set = false
+  while scanner.peek() is some(c) {
+    if ["[+", "[-", "[−", "[±"].any(start => scanner.rest.starts_with(start)) {
+      fail scanner.error("a feature isn't understood. Use a class, as in Voiced = b d g")
+    }
+
+    if scanner.rest.starts_with("..") or c == '…' or (follows_set and c is '+' | '?') {
+      fail scanner.error("a wildcard isn't understood. Write each optional sound, as in C (C) (C)")
+    }
+
+    if c is '[' | ']' { is_in_brackets = c == '[' }
+    starts_class = c is 'A'..='Z' and not is_in_brackets
+    follows_set = starts_class or c is '}' | ')'
+    _ = scanner.next()
+    if starts_class { scanner.skip_while(class_name_tail) }
+  }
 }
 
 // Whether the line has ended, or one of these tokens is next.

@@ -81,7 +81,7 @@ test "a dash that's joined to the arrow isn't taken for a sound" {
   expect mistake("p --> b") == "1|--> b|{advice}"
   expect mistake("p —> b") == "1|—> b|{advice}"
   expect parse("p - -> b")[0].target == [slot(["p"]), slot(["-"])]
-  expect parse("[-]>0") == parse("- > 0")
+  expect parse("[~]>0") == parse("~ > 0")
 }
 
 test "however its arrow is drawn, a rule means the same or is refused" {
