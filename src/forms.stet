@@ -1,0 +1,212 @@
+// The forms that short words can have once some of the rules have applied.
+//
+// They're only used to rule candidates out. So what's proved is that none is missing, and one too
+// many would only cost time.
+import ./acceptor { AnyWord }
+import ./automaton { AnyColumns, Automaton }
+import ./budget { Budget }
+import ./network { Fork, Move, Network, ending_here, ends_from, ends_from_any, moving_first }
+import ./numbering { number }
+import ./spelling { Sound }
+import ./transducer { Column, Transducer }
+
+part proofs/forms
+
+// The automaton has a column for each of the sounds, and then one for any other sound.
+pub type Forms { pub readonly sounds: Set<Sound>, automaton: Automaton }
+
+// Every word of up to `max_length` sounds, before any rule has applied.
+pub fn Forms.up_to(max_length: Size, take sounds: Set<Sound>, edit budget: Budget) -> Forms {
+  claim if succeeds { identical(result.sounds, old sounds) }
+  claim every word: AnyWord {
+    if succeeds and word.sounds.size <= max_length { result.has(word.sounds) }
+  } by {
+    spec columns = AnyColumns { columns: columns_in(result.sounds, word.sounds) }
+    prove result.automaton.accepts_from(0, columns.columns)
+  }
+
+  automaton = Automaton.up_to(max_length, sounds.size + 1, edit budget)
+  Forms { sounds, automaton }
+}
+
+// What the transducer makes of these forms.
+pub fn Forms.after(self, transducer: Transducer, edit budget: Budget) -> Forms {
+  proved require @sounds.has_all(transducer.sounds)
+  claim if succeeds { identical(result.sounds, @sounds) }
+  claim every word: AnyWord {
+    if succeeds and @has(word.sounds) { result.has(transducer.output_from(0, word.sounds)) }
+  } by {
+    spec output = AnyColumns {
+      columns: columns_in(@sounds, transducer.output_from(0, word.sounds)),
+    }
+
+    prove result.automaton.accepts_from(0, output.columns)
+  }
+
+  outputs = @outputs(transducer, edit budget).automaton(@sounds.size + 1, edit budget)
+  Forms { sounds: @sounds, automaton: outputs.merged(edit budget) }
+}
+
+fn Forms.column(self, sound: Sound) -> Column {
+  claim result == column_in(@sounds, sound)
+
+  @sounds.position(sound) else @sounds.size
+}
+
+// How far a form has been read: its row, and the states of the transducer's two tables. The
+// lookahead's is a guess about the rest of the form, and a wrong guess leads nowhere.
+data Place { row: Size, state: Size, outlook: Size }
+
+// One way that a form goes through the transducer. It has no place once the form has ended.
+data Thread { unwritten: List<Column>, place: Place? }
+
+// A network of what the transducer writes for these forms, with a fork for each thread.
+fn Forms.outputs(self, transducer: Transducer, edit budget: Budget) -> Network {
+  proved require @sounds.has_all(transducer.sounds)
+  claim every word: AnyWord {
+    if succeeds and @has(word.sounds) {
+      ends_from_any(
+        result.forks,
+        result.starts,
+        columns_in(@sounds, transducer.output_from(0, word.sounds)),
+      )
+    }
+  }
+
+  var threads = Set<Thread>(), starts = List<Size>(), forks = List<Fork>()
+  for outlook in 0..transducer.lookahead.size {
+    invariant starts.size == outlook and are_starts(starts, threads.keys())
+
+    starts.push(number(edit threads, Thread {
+      unwritten: [],
+      place: Place { row: 0, state: 0, outlook },
+    }))
+  }
+
+  reader = Reader(self, transducer)
+  while forks.size < threads.size {
+    // Fork i stands for thread i.
+    invariant are_starts(starts, threads.keys())
+      and are_forks_for(self, transducer, forks, threads.keys())
+
+    spec known = threads.keys()
+    thread = copy threads.key_at(forks.size)
+    next = reader.followers(thread, edit budget)
+    budget.spend(:entry, next.size)
+    fork = Fork { is_final: thread.is_finished(), moves: moves_into(next, edit threads) }
+    proof one_more_fork(self, transducer, forks, next, fork, known, threads.keys())
+    forks.push(fork)
+  }
+
+  proof forks_write_outputs(self, transducer, starts, forks, threads.keys())
+  Network { starts, forks }
+}
+
+fn Thread.is_finished(self) -> Bool { @unwritten.is_empty() and @place is none }
+
+// Each move writes the first of a thread's unwritten sounds, if it has any.
+fn moves_into(next: [Thread], edit threads: Set<Thread>) -> List<Move> {
+  claim (old threads).keys().is_prefix_of(threads.keys())
+  claim are_moves_into(result, next, threads.keys())
+
+  var moves = List<Move>()
+  for at, thread in next {
+    invariant (old threads).keys().is_prefix_of(threads.keys()) and moves.size == at
+    invariant every done in 0..at { is_move_into(moves[done], next[done], threads.keys()) }
+
+    unwritten = copy thread.unwritten[min(1, thread.unwritten.size)..]
+    to = number(edit threads, Thread { unwritten, place: thread.place })
+    moves.push(Move { column: thread.unwritten.first(), to })
+  }
+
+  moves
+}
+
+// A transducer that's reading forms. `columns` has its column for each of theirs.
+data Reader {
+  forms: read Forms,
+  transducer: read Transducer,
+  columns: List<Column>,
+  dead_end: Size?,
+}
+
+fn Reader.new(forms: Forms, transducer: Transducer) -> Reader {
+  claim identical(result.forms, forms) and identical(result.transducer, transducer)
+  claim if forms.sounds.has_all(transducer.sounds) { result.is_ready() }
+
+  var columns = forms.sounds.keys().map(sound => transducer.column(sound))
+  columns.push(transducer.sounds.size)
+  Reader { forms, transducer, columns, dead_end: forms.automaton.dead_end() }
+}
+
+// A thread goes on as it is until it has written everything, and then reads a sound or ends.
+fn Reader.followers(self, thread: Thread, edit budget: Budget) -> List<Thread> {
+  proved require @is_ready()
+  claim if succeeds { are_followers(@forms, @transducer, thread, result) }
+
+  if not thread.unwritten.is_empty() { return [thread] }
+  place = thread.place else return []
+  row = @forms.automaton.rows[place.row]
+  budget.spend(:lookup, @transducer.lookahead.size, each: row.next.size)
+
+  var next = List<Thread>()
+  for column, to in row.next {
+    invariant every done in 0..column, outlook in 0..@transducer.lookahead.size {
+      @has_tried(place, done, outlook, next)
+    }
+
+    if to == @dead_end { continue }
+    for outlook, later in @transducer.lookahead {
+      invariant every done in 0..column, other in 0..@transducer.lookahead.size {
+        @has_tried(place, done, other, next)
+      }
+
+      invariant every done in 0..outlook { @has_tried(place, column, done, next) }
+
+      if later.next[@columns[column]] == place.outlook { next.push(@read(place, column, outlook)) }
+    }
+  }
+
+  // The lookahead starts at the end of the word.
+  if row.is_final and place.outlook == 0 {
+    next.push(Thread { unwritten: @written(@transducer.states[place.state].ending), place: none })
+  }
+
+  proof tried_all_followers(self, thread, place, next)
+  next
+}
+
+// Reads one of the forms' columns, and guesses the lookahead's state after it.
+fn Reader.read(self, place: Place, column: Column, outlook: Size) -> Thread {
+  claim @is_reading(place, column, outlook, result)
+
+  hint = @transducer.lookahead[place.outlook].hint
+  arc = @transducer.states[place.state].rows[hint][@columns[column]]
+  var unwritten = @written(arc.output)
+  if @columns[column] == @transducer.sounds.size { unwritten.push(column) }
+  row = @forms.automaton.rows[place.row].next[column]
+  Thread { unwritten, place: Place { row, state: arc.next, outlook } }
+}
+
+fn Reader.written(self, output: [Column]) -> List<Column> {
+  proved require every named in output { named < @transducer.sounds.size }
+  claim result == columns_in(@forms.sounds, @transducer.names_of(output))
+
+  output.map(named => @forms.column(@transducer.sounds.key_at(named)))
+}
+
+// ## What forms mean
+
+pub spec fn Forms.has(self, word: [Sound]) -> Bool { @has_from(0, word) }
+
+spec fn Forms.has_from(self, row: Int, rest: [Sound]) -> Bool {
+  @automaton.accepts_from(row, columns_in(@sounds, rest))
+}
+
+spec fn column_in(sounds: Set<Sound>, sound: Sound) -> Column {
+  sounds.position(sound) else sounds.size
+}
+
+spec fn columns_in(sounds: Set<Sound>, word: [Sound]) -> [Column] {
+  word.map(sound => column_in(sounds, sound))
+}

@@ -1,0 +1,33 @@
+import ./budget { OutOfSteps }
+import ./helpers { machine_for }
+import ./model { History }
+
+fn Forms.accepts(self, word: [Sound]) -> Bool {
+  var row = 0
+  for sound in word { row = @automaton.rows[row].next[@column(sound)] }
+  @automaton.rows[row].is_final
+}
+
+fn forms_after(rules: Str, max_length: Size, steps: Size) -> Forms {
+  var budget = Budget(steps)
+  var forms = Forms.up_to(max_length, Set.of(["a", "p", "t", "ts"]), edit budget)
+  for transducer in machine_for(rules).transducers { forms = forms.after(transducer, edit budget) }
+
+  forms
+}
+
+test "the forms are just the descendants of the short words" (history: History) {
+  forms = forms_after(model.rules_file(history), 2, 1_000_000_000)
+  descendants = Set.of(model.words_up_to(2).map(word => model.descendant(history, word)))
+  for word in descendants { expect forms.accepts(word) }
+  for word in model.words_up_to(4) { expect forms.accepts(word) == descendants.has(word) }
+}
+
+test "the automaton doesn't grow with the number of rules" {
+  rules = "0 > t / a _\nt > 0\n".repeat(30)
+  expect forms_after(rules, 5, 1_000_000).automaton.rows.size == 7
+}
+
+test "forms that keep growing run out of steps" {
+  expect forms_after("0 > a\n".repeat(40), 3, 1_000_000) fails OutOfSteps {}
+}
