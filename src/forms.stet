@@ -2,8 +2,8 @@
 //
 // They're only used to rule candidates out. So what's proved is that none is missing, and one too
 // many would only cost time.
-import ./acceptor { AnyWord }
-import ./automaton { AnyColumns, Automaton }
+import ./acceptor { Acceptor, AnyWord, Node, has_sorted_sounds, has_way_in, is_rising }
+import ./automaton { AnyColumns, Automaton, Row }
 import ./budget { Budget }
 import ./network { Fork, Move, Network, ending_here, ends_from, ends_from_any, moving_first }
 import ./numbering { number }
@@ -45,6 +45,84 @@ pub fn Forms.after(self, transducer: Transducer, edit budget: Budget) -> Forms {
 
   outputs = @outputs(transducer, edit budget).automaton(@sounds.size + 1, edit budget)
   Forms { sounds: @sounds, automaton: outputs.merged(edit budget) }
+}
+
+// The words that are among these forms.
+pub fn Forms.filter(self, words: Acceptor, edit budget: Budget) -> Acceptor {
+  claim every word: AnyWord {
+    if succeeds {
+      result.accepts(word.sounds) == (words.accepts(word.sounds) and @has(word.sounds))
+    }
+  }
+
+  dead_end = @automaton.dead_end()
+  var pairs = Set.of([Pair { node: 0, row: 0 }]), nodes = List<Node>()
+  while nodes.size < pairs.size {
+    invariant every index in 1..pairs.size { has_way_in(nodes, index) }
+    invariant has_sorted_sounds(nodes)
+
+    // Node i stands for pair i.
+    invariant are_nodes_for(self, words, dead_end, nodes, pairs.keys())
+      and pairs.keys()[0] == Pair { node: 0, row: 0 }
+
+    spec known = pairs.keys()
+    pair = pairs.key_at(nodes.size)
+    budget.spend(:entry, words.nodes[pair.node].next.size)
+    node = @shared_node(words, dead_end, pair, edit pairs)
+    proof one_more_node(self, words, dead_end, nodes, node, known, pairs.keys())
+    nodes.push(node)
+  }
+
+  found = Acceptor(nodes)
+  prove every word: AnyWord {
+    found.accepts(word.sounds) == (words.accepts(word.sounds) and @has(word.sounds))
+  } by {
+    accepts_shared_words(self, words, dead_end, found, pairs.keys(), 0, word.sounds)
+  }
+
+  found
+}
+
+// Where a word leads in an acceptor, and in the forms.
+data Pair { node: Size, row: Size }
+
+// Numbers the pairs that are one sound further on, and returns the node that leads to them.
+fn Forms.shared_node(
+  self,
+  words: Acceptor,
+  dead_end: Size?,
+  pair: Pair,
+  edit pairs: Set<Pair>,
+) -> Node {
+  claim (old pairs).keys().is_prefix_of(pairs.keys())
+  claim is_rising(result.next.keys())
+  claim every index in (old pairs).size..pairs.size { result.has_arc_to(index) }
+  claim is_node_for(self, words, dead_end, pair, result, pairs.keys())
+
+  node = words.nodes[pair.node]
+  row = @automaton.rows[pair.row]
+  var next = Map<Sound, Size>()
+  for sound, to in node.next {
+    invariant (old pairs).keys().is_prefix_of(pairs.keys())
+    invariant every done, index in next { is_arc_for(self, node, row, done, index, pairs.keys()) }
+    invariant is_rising(next.keys())
+    invariant every done, _ in next {
+      every later, _ in _rest { done < later }
+    }
+
+    invariant every index in (old pairs).size..pairs.size {
+      any _, end in next { end == index }
+    }
+
+    invariant every done, _ in node.next {
+      _rest.has(done) or next.has(done) or row.next.get(column_in(@sounds, done)) == dead_end
+    }
+
+    further = Pair { node: to, row: row.next[@column(sound)] }
+    if further.row != dead_end { next[sound] = number(edit pairs, further) }
+  }
+
+  Node { is_final: node.is_final and row.is_final, next }
 }
 
 fn Forms.column(self, sound: Sound) -> Column {

@@ -31,3 +31,12 @@ test "the automaton doesn't grow with the number of rules" {
 test "forms that keep growing run out of steps" {
   expect forms_after("0 > a\n".repeat(40), 3, 1_000_000) fails OutOfSteps {}
 }
+
+test "filtering keeps just the words that are among the forms" (history: History) {
+  forms = forms_after(model.rules_file(history), 2, 1_000_000_000)
+  var budget = Budget(1_000_000)
+  for word in model.words_up_to(3) {
+    kept = forms.filter(Acceptor.of_word(word), edit budget)
+    expect (kept.follow(0, word) is some(end) and kept.nodes[end].is_final) == forms.accepts(word)
+  }
+}
