@@ -1,28 +1,25 @@
 # Notes
 
 ## Open questions
-- How many rules must `backward` handle? A class's file of 200 can be too slow (README.md, Speed).
-  Cutting the search off at `--max-length` should help short searches, but then it couldn't always say
-  whether there are longer ancestors, or none. Here it always says, and may take too long.
-- Should a command give up when a word or a table gets huge? SPEC.md gives no limit, so here it runs
-  until memory runs out.
-- Does a rule see its own changes? SPEC.md doesn't say. Here it doesn't: every environment is tested
-  on the word as it was before the rule, so `a > b / b _` turns `baa` into `bba`, and not `bbb`.
-- What does a file do with a sound that its author never named? Here the sound passes through
-  unchanged, and belongs to none of that file's classes. So one student's `V` doesn't grow to hold
-  another's vowels, which would make a combined file differ from its parts.
-- Should a combined file be one table of states? Here it's a chain of each rule's transducer, under
-  one symbol table. One table gives the same answers, but grows exponentially with the rules.
+- Is a class of one sound a set, when a swap is refused? The ticket says "whatever their sizes", so here
+  it is. With `N = n`, `V N > N V` is refused, though it would give the right word until `N` grew.
 
 ## Rules that must always hold
 1. A compiled file changes a word just as its rules say, in the order that they're written.
 2. A combined file gives the same result as applying its files one after another.
 3. Sounds are matched by name across files, whatever their numbers.
 4. Every ancestor listed produces the given word when its printed text is run forward.
-5. No ancestor within the chosen length is left out, and none is longer or listed twice.
-6. A saved machine reads back as it was, and a damaged file is refused.
+5. No ancestor within the chosen length is left out, and none is longer, out of order or listed twice.
+6. What `backward` says about longer ancestors is never false. With no note, the list has every ancestor.
+7. A saved machine reads back as it was, and a damaged file is refused.
 
 ## Other rules
+- Nothing limits the size of a word or a table, so a command runs until memory runs out.
+- A rule doesn't see its own changes. Every environment is tested on the word as it was before the rule,
+  so `a > b / b _` turns `baa` into `bba`, and not `bbb`.
+- A sound that a file never named passes through it unchanged, and belongs to none of its classes. So one
+  student's `V` doesn't grow to hold another's vowels.
+- A combined file is a chain of each rule's transducer, under one symbol table, and not one table of states.
 - Of two matches that overlap, the left one wins. An insertion fills each gap at most once.
 - Sets on the two sides of `>` pair off in order. If the sides have different numbers of sets, each new
   set replaces the one old set of its size, and the rule is refused if there isn't exactly one.
@@ -46,7 +43,9 @@
 - A file with no rules changes nothing.
 - An ancestor is any sequence of sounds, pronounceable or not. Those of one length are sorted sound by
   sound, by code point.
-- `backward` says on standard error if there are longer ancestors, or none at all, and still exits with 0.
+- `backward` says on standard error if there are longer ancestors, or none at all, or that longer ones
+  weren't looked for, and still exits with 0. It only leaves them unlooked for if finding them all would take
+  over half a second. That's counted in steps, so the same file, word and length always give the same note.
 - A wrong file, rule or word exits with 1, and a wrong command line with 2. `forward` stops at the first
   wrong line of its input, and leaves a blank line blank.
 - `-o` replaces an existing file, unless that's one of the command's inputs.

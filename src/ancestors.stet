@@ -1,10 +1,14 @@
 // Runs a machine backward.
 //
-// The rules are undone one at a time, on an automaton of all the candidates. No length is imposed
-// until the end, since a short ancestor may pass through longer forms on its way to the word.
+// The rules are undone one at a time, on an automaton of all the candidates. With many rules, that
+// can grow too large. It can't just be cut off at the length, since a short ancestor may pass
+// through longer forms on its way to the word. So a second search keeps only the candidates that
+// some short word would become.
 import ./acceptor {
   Acceptor, AnyWord, Node, has_sorted_sounds, has_way_in, is_rising, reached_in_parts,
 }
+import ./budget { Budget, OutOfSteps }
+import ./forms { Forms }
 import ./machine { Machine, descendant, joined_in_order }
 import ./numbering { number }
 import ./spelling { Sound }
@@ -12,18 +16,122 @@ import ./transducer { Transducer }
 
 part proofs/ancestors
 
-// All the words that the machine turns into `word`.
-pub fn ancestors(machine: Machine, word: [Sound]) -> Acceptor {
-  claim holds_ancestors(result, machine.transducers, word)
+// Unless `has_every_length`, some ancestors beyond the chosen length may be missing.
+pub data Ancestors { words: Acceptor, has_every_length: Bool }
 
-  var candidates = Acceptor.of_word(word)
-  for at, transducer in reverse machine.transducers {
+pub type Steps = Size where it > 0
+
+// About three quarters of a second. A search of every length that takes half a second has to fit in
+// it, and a short search of a class's file has to be answered within about one.
+const first_turn: Steps = 340_000_000
+
+// The words that the machine turns into `word`.
+//
+// Either search can be far slower than the other, so they take turns until one finishes. Each goes
+// on from the last rule that it finished, and every round is twice as long as the one before.
+pub fn ancestors(
+  machine: Machine,
+  word: [Sound],
+  max_length: Size,
+  first_steps: Steps = first_turn,
+) -> Ancestors {
+  claim if result.has_every_length { holds_ancestors(result.words, machine.transducers, word) }
+  claim holds_short_ancestors(result.words, machine.transducers, word, max_length)
+
+  transducers = machine.transducers
+  var candidates = Acceptor.of_word(word), rules_left: Size = transducers.size
+  var forms = List<Forms>(), steps = first_steps
+  loop {
     // The candidates are the word's ancestors under the rules that have been undone.
-    invariant holds_ancestors(candidates, machine.transducers[at..], word)
+    invariant rules_left <= transducers.size
+      and holds_ancestors(candidates, transducers[rules_left..], word)
+    invariant are_forms_of(forms, transducers, max_length)
+
+    var budget = Budget(steps)
+    while rules_left > 0 {
+      invariant rules_left <= transducers.size
+        and holds_ancestors(candidates, transducers[rules_left..], word)
+
+      spec later = candidates
+      transducer = transducers[rules_left - 1]
+      candidates = inputs(transducer, candidates, edit budget) catch OutOfSteps(_) { break }
+      rules_left -= 1
+      proof one_rule_earlier(transducers[rules_left..], later, candidates, word)
+    }
+
+    if rules_left == 0 {
+      return Ancestors { words: candidates, has_every_length: true }
+    }
+
+    budget = Budget(short_turn(steps, max_length))
+    {
+      add_forms(edit forms, transducers, rules_left, max_length, edit budget)
+      words = short_inputs(transducers[..rules_left], candidates, forms, edit budget)
+      proof all_rules_undone(transducers, rules_left, forms, candidates, words, word, max_length)
+      return Ancestors { words, has_every_length: false }
+    } catch OutOfSteps(_) {
+      steps *= 2
+    }
+  }
+}
+
+// The longer the words, the less likely the short search is to finish first, and the less it may
+// hold the other up. It gets a double turn up to 8 sounds, and an equal one at 16.
+fn short_turn(steps: Steps, max_length: Size) -> Size { steps * 16 / max(max_length, 8) }
+
+// Goes on until it has the forms of short words after the first `rule_count` rules.
+fn add_forms(
+  edit forms: List<Forms>,
+  transducers: [Transducer],
+  rule_count: Size,
+  max_length: Size,
+  edit budget: Budget,
+) {
+  proved require are_forms_of(forms, transducers, max_length) and rule_count <= transducers.size
+  claim are_forms_of(forms, transducers, max_length)
+  claim if succeeds { forms.size > rule_count }
+
+  if forms.is_empty() {
+    forms.push(Forms.up_to(max_length, sounds_of(transducers), edit budget))
+  }
+
+  while forms.size <= rule_count {
+    invariant forms.size > 0 and are_forms_of(forms, transducers, max_length)
+
+    done = forms.size - 1
+    next = forms[done].after(transducers[done], edit budget)
+    proof one_rule_later(forms, next, transducers, max_length)
+    forms.push(next)
+  }
+}
+
+fn sounds_of(transducers: [Transducer]) -> Set<Sound> {
+  claim every transducer in transducers { result.has_all(transducer.sounds) }
+
+  var sounds = Set<Sound>()
+  for transducer in transducers { sounds.add_all(transducer.sounds) }
+
+  sounds
+}
+
+// Accepts the words that the transducers turn into one of `outputs` by way of these forms.
+fn short_inputs(
+  transducers: [Transducer],
+  outputs: Acceptor,
+  forms: [Forms],
+  edit budget: Budget,
+) -> Acceptor {
+  proved require forms.size > transducers.size
+  claim if succeeds { are_inputs_by(result, transducers, forms[1..], outputs) }
+
+  var candidates = outputs
+  for at, transducer in reverse transducers {
+    invariant are_inputs_by(candidates, transducers[at..], forms[at + 1..], outputs)
 
     spec later = candidates
-    candidates = inputs(transducer, candidates)
-    proof one_rule_earlier(machine.transducers[at..], later, candidates, word)
+    kept = forms[at + 1].filter(candidates, edit budget)
+    candidates = inputs(transducer, kept, edit budget)
+    proof one_form_earlier(transducers[at..], forms[at + 1..], outputs, later, kept, candidates)
   }
 
   candidates
@@ -40,27 +148,47 @@ pub spec fn holds_ancestors(
   }
 }
 
+// It accepts only words that become `word`, and among them all those within the length.
+pub spec fn holds_short_ancestors(
+  candidates: Acceptor,
+  transducers: [Transducer],
+  word: [Sound],
+  max_length: Int,
+) -> Bool {
+  every other: AnyWord {
+    if descendant(transducers, other.sounds) == word {
+      candidates.accepts(other.sounds) or other.sounds.size > max_length
+    } else {
+      not candidates.accepts(other.sounds)
+    }
+  }
+}
+
 // Accepts the words that the transducer turns into one of `outputs`.
-fn inputs(transducer: Transducer, outputs: Acceptor) -> Acceptor {
+fn inputs(transducer: Transducer, outputs: Acceptor, edit budget: Budget) -> Acceptor {
   claim every word: AnyWord {
-    result.accepts(word.sounds) == outputs.accepts(transducer.output_from(0, word.sounds))
+    if succeeds {
+      result.accepts(word.sounds) == outputs.accepts(transducer.output_from(0, word.sounds))
+    }
   }
 
   // Two reversals leave the smallest automaton there is (Brzozowski's method), which keeps it from
   // growing with every rule.
-  reversed(reversed_inputs(transducer, outputs))
+  reversed(reversed_inputs(transducer, outputs, edit budget), edit budget)
 }
 
-fn reversed(words: Acceptor) -> Acceptor {
+fn reversed(words: Acceptor, edit budget: Budget) -> Acceptor {
   claim every word: AnyWord {
-    result.accepts(word.sounds) == words.accepts(word.sounds.reversed())
+    if succeeds {
+      result.accepts(word.sounds) == words.accepts(word.sounds.reversed())
+    }
   } by {
     spec backward = AnyWord { sounds: word.sounds.reversed() }
     changes_nothing(backward.sounds)
     prove result.accepts(backward.sounds.reversed()) == words.accepts(backward.sounds)
   }
 
-  reversed_inputs(Transducer.unchanging(), words)
+  reversed_inputs(Transducer.unchanging(), words, edit budget)
 }
 
 // A state of the transducer, and the node that its output has reached.
@@ -77,13 +205,15 @@ type Sources = Map<(Size, Pair), List<Pair>>
 
 // Accepts the words that the transducer turns into one of `outputs`, each from its last sound to
 // its first.
-fn reversed_inputs(transducer: Transducer, outputs: Acceptor) -> Acceptor {
+fn reversed_inputs(transducer: Transducer, outputs: Acceptor, edit budget: Budget) -> Acceptor {
   claim every word: AnyWord {
-    result.accepts(word.sounds.reversed())
-      == outputs.accepts(transducer.output_from(0, word.sounds))
+    if succeeds {
+      result.accepts(word.sounds.reversed())
+        == outputs.accepts(transducer.output_from(0, word.sounds))
+    }
   }
 
-  sources = sources_by_sound(transducer, outputs)
+  sources = sources_by_sound(transducer, outputs, edit budget)
   var suffixes = Set.of([Suffix { outlook: 0, pairs: final_pairs(transducer, outputs) }])
   var nodes = List<Node>()
   while nodes.size < suffixes.size {
@@ -95,7 +225,7 @@ fn reversed_inputs(transducer: Transducer, outputs: Acceptor) -> Acceptor {
 
     spec known = suffixes.keys()
     suffix = copy suffixes.key_at(nodes.size)
-    node = suffix.node(transducer, outputs, sources, edit suffixes)
+    node = suffix.node(transducer, outputs, sources, edit suffixes, edit budget)
     proof one_more_node(transducer, outputs, nodes, node, known, suffixes.keys())
     nodes.push(node)
   }
@@ -112,13 +242,19 @@ fn Suffix.node(
   outputs: Acceptor,
   sources: Map<Sound, Sources>,
   edit suffixes: Set<Suffix>,
+  edit budget: Budget,
 ) -> Node {
   proved require are_all_sources(transducer, outputs, sources)
   proved require is_rising(sources.keys())
   claim (old suffixes).keys().is_prefix_of(suffixes.keys())
-  claim is_rising(result.next.keys())
-  claim every index in (old suffixes).size..suffixes.size { result.has_arc_to(index) }
-  claim is_node_for(transducer, outputs, self, result, suffixes.keys())
+  claim if succeeds { is_rising(result.next.keys()) }
+  claim if succeeds {
+    every index in (old suffixes).size..suffixes.size { result.has_arc_to(index) }
+  }
+
+  claim if succeeds {
+    is_node_for(transducer, outputs, self, result, suffixes.keys())
+  }
 
   var next = Map<Sound, Size>()
   for sound, sound_sources in sources {
@@ -141,6 +277,8 @@ fn Suffix.node(
     }
 
     longer = @prepend(transducer, sound, sound_sources)
+    budget.spend(:lookup, @pairs.size)
+    budget.spend(:entry, longer.pairs.size)
     proof prepending_extends(transducer, outputs, self, sound, sound_sources, longer)
     if not longer.pairs.is_empty() { next[sound] = number(edit suffixes, longer) }
   }
@@ -192,13 +330,18 @@ fn final_pairs(transducer: Transducer, outputs: Acceptor) -> List<Pair> {
   pairs
 }
 
-fn sources_by_sound(transducer: Transducer, outputs: Acceptor) -> Map<Sound, Sources> {
-  claim are_all_sources(transducer, outputs, result)
-  claim is_rising(result.keys())
+fn sources_by_sound(
+  transducer: Transducer,
+  outputs: Acceptor,
+  edit budget: Budget,
+) -> Map<Sound, Sources> {
+  claim if succeeds { are_all_sources(transducer, outputs, result) }
+  claim if succeeds { is_rising(result.keys()) }
 
   // Any other sound would pass through the transducer, and no output has it.
   sounds = outputs.sounds().union(transducer.sounds).keys().sorted()
   prove is_rising(sounds)
+  row_count = transducer.states.size * transducer.states[0].rows.size
   var sources = Map<Sound, Sources>()
   for at, sound in sounds {
     invariant sources.keys() == sounds[..at]
@@ -207,6 +350,7 @@ fn sources_by_sound(transducer: Transducer, outputs: Acceptor) -> Map<Sound, Sou
     invariant every done in 0..at { sources.has(sounds[done]) }
     invariant every done, found in sources { are_sources(transducer, outputs, done, found) }
 
+    budget.spend(:move, outputs.nodes.size, each: row_count)
     sources[sound] = find_sources(transducer, outputs, sound)
   }
 

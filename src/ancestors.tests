@@ -4,6 +4,12 @@ import ./helpers { machine_for }
 import ./model { History, Phone }
 import ./spelling { Word }
 
+fn all_ancestors(machine: Machine, word: [Sound]) -> Acceptor {
+  found = ancestors(machine, word, 0)
+  expect found.has_every_length
+  found.words
+}
+
 fn is_among(candidates: Acceptor, word: [Sound]) -> Bool {
   candidates.follow(0, word) is some(end) and candidates.nodes[end].is_final
 }
@@ -19,7 +25,7 @@ test "the ancestors are just the words that the model turns into the word" (
 
   // The first may have no ancestors, and the others have some.
   for word in [start, model.descendant(history, start), model.descendant(history, start + ["x"])] {
-    found = ancestors(machine, word)
+    found = all_ancestors(machine, word)
     for candidate in model.words_up_to(4) {
       expect is_among(found, candidate) == (model.descendant(history, candidate) == word)
     }
@@ -28,7 +34,7 @@ test "the ancestors are just the words that the model turns into the word" (
 
 test "the automaton doesn't grow with the number of rules" {
   machine = machine_for("h > 0\np > b / a _ a\nb > p\n".repeat(30))
-  expect ancestors(machine, ["a", "p", "a"]).nodes.size == 4
+  expect all_ancestors(machine, ["a", "p", "a"]).nodes.size == 4
 }
 
 fn all_of(edit words: Enumeration) -> List<Word> {
@@ -39,7 +45,7 @@ fn all_of(edit words: Enumeration) -> List<Word> {
 
 // Ends with "..." if there are longer ancestors.
 fn listed(rules: Str, word: Str, max_length: Size) -> Text {
-  var words = Enumeration(ancestors(machine_for(rules), spelling.parse_word(word)), max_length)
+  var words = Enumeration(all_ancestors(machine_for(rules), spelling.parse_word(word)), max_length)
   var found = all_of(edit words).map(ancestor => spelling.spell(ancestor))
   if words.has_longer() { found.push("...") }
   found.join(" ")
@@ -76,7 +82,7 @@ expect listed("", "pa", 9) == "pa"
 
 test "the list is what trying every word gives, in order" (history: History, phones: ShortWord) {
   word = model.descendant(history, phones.map(phone => "{phone.name}"))
-  candidates = ancestors(machine_for(model.rules_file(history)), word)
+  candidates = all_ancestors(machine_for(model.rules_file(history)), word)
   expected = model.words_up_to(4).filter(candidate => model.descendant(history, candidate) == word)
   for max_length in 0..=4 {
     var words = Enumeration(candidates, max_length)
@@ -100,7 +106,7 @@ test "a long word is listed among its descendant's ancestors, under large rules"
   change = model.random_change(edit rng)
   start = change.example(edit rng)
   word = change.apply(start)
-  candidates = ancestors(machine_for(change.written()), word)
+  candidates = all_ancestors(machine_for(change.written()), word)
   expect is_among(candidates, start)
 
   var words = Enumeration(candidates, start.size), found = List<Word>()
@@ -113,4 +119,53 @@ test "a long word is listed among its descendant's ancestors, under large rules"
   // A list that was cut off here may stop before it.
   is_due = found.size < 200 or (start.size, start[..]) <= (found[199].size, found[199][..])
   expect found.has(start) == is_due
+}
+
+fn words_within(words: Acceptor, max_length: Size) -> List<Word> {
+  var enumeration = Enumeration(words, max_length)
+  all_of(edit enumeration)
+}
+
+test "wherever the short search takes over, it finds the same list" (
+  history: History,
+  phones: ShortWord,
+) {
+  transducers = machine_for(model.rules_file(history)).transducers
+  word = model.descendant(history, phones.map(phone => "{phone.name}"))
+  expected = model.words_up_to(3).filter(candidate => model.descendant(history, candidate) == word)
+  for rules_left in 0..=transducers.size {
+    later = all_ancestors(Machine { transducers: copy transducers[rules_left..] }, word)
+    var forms = List<Forms>(), budget = Budget(1_000_000_000_000)
+    add_forms(edit forms, transducers, rules_left, 3, edit budget)
+    found = short_inputs(transducers[..rules_left], later, forms, edit budget)
+    expect words_within(found, 3) == expected
+  }
+}
+
+test "however often the searches are interrupted, the list is the same" {
+  machine = machine_for("""
+    V = a e
+    C = p t s
+    0 > e / # _ s C
+    V > 0 / V C _ C V
+    C > 0 / _ C
+    a > j a / _ C
+    V > 0 / _ #
+    j > 0
+    """)
+
+  word = spelling.parse_word(each("0", "ap", "esat", "pj"))
+  max_length = each(0..=5)
+  found = ancestors(machine, word, max_length, first_steps: each(1, 700, 30_000))
+  expect words_within(found.words, max_length)
+    == words_within(all_ancestors(machine, word), max_length)
+}
+
+test "either search can be the one that finishes, after many rounds" {
+  machine = machine_for("a a > a\n".repeat(6))
+  short = ancestors(machine, ["a"], 2, first_steps: 1)
+  expect not short.has_every_length and words_within(short.words, 2) == [["a"], ["a", "a"]]
+
+  long = ancestors(machine, ["a"], 1_000_000_000_000, first_steps: 1)
+  expect long.has_every_length and words_within(long.words, 1000).size == 64
 }

@@ -36,6 +36,7 @@ pub fn Automaton.merged(take self, edit budget: Budget) -> Automaton {
   loop {
     invariant has_words_of(automaton, old self)
 
+    budget.spend(:row, automaton.rows.size)
     var distinct = Set<Row>(), numbers = List<Size>()
     for at, row in automaton.rows {
       invariant numbers.size == at and if at == 0 { distinct.is_empty() } else { numbers[0] == 0 }

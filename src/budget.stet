@@ -1,10 +1,11 @@
 // Limits work by counting it. A clock would give different answers on different computers.
 
-// A step takes two or three nanoseconds.
+// A step takes about two nanoseconds.
 pub table Work | steps: Size {
   lookup       | 1   // reading an entry of a table
   move         | 2   // following a move or an arc
   entry        | 12  // making an entry of a table, which is then sorted or hashed
+  row          | 50  // making a row of a table, apart from its entries
 }
 
 pub type Budget { steps_left: Size }

@@ -170,6 +170,7 @@ fn Forms.outputs(self, transducer: Transducer, edit budget: Budget) -> Network {
     spec known = threads.keys()
     thread = copy threads.key_at(forks.size)
     next = reader.followers(thread, edit budget)
+    budget.spend(:row, 1)
     budget.spend(:entry, next.size)
     fork = Fork { is_final: thread.is_finished(), moves: moves_into(next, edit threads) }
     proof one_more_fork(self, transducer, forks, next, fork, known, threads.keys())

@@ -3,7 +3,7 @@ import cli
 import io
 import system
 import ./acceptor { AnyWord }
-import ./ancestors { ancestors }
+import ./ancestors { Ancestors, ancestors }
 import ./compile { compile }
 import ./enumeration { Enumeration, comes_before }
 import ./listing { listing }
@@ -182,15 +182,17 @@ fn print_ancestors(machine: Machine, word: [Sound], max_length: Size) {
     every print_ancestor(ancestor: earlier) returned _ { comes_before(earlier, listed) }
   }
 
-  // Each of the two notes is given just when it's true.
-  claim (note_longer_ancestors called) == any other: AnyWord {
+  // What a note says is true. If longer ancestors were looked for, a note that's true is given.
+  spec has_longer = any other: AnyWord {
     descendant(machine.transducers, other.sounds) == word and other.sounds.size > max_length
   }
 
-  claim (note_no_ancestors called)
-    == every other: AnyWord { descendant(machine.transducers, other.sounds) != word }
+  spec has_none = every other: AnyWord { descendant(machine.transducers, other.sounds) != word }
+  claim (note_longer_ancestors called) == (has_longer and note_not_looked_for never called)
+  claim (note_no_ancestors called) == (has_none and note_not_looked_for never called)
 
-  var found = Enumeration(ancestors(machine, word), max_length), has_any = false
+  Ancestors { words, has_every_length } = ancestors(machine, word, max_length)
+  var found = Enumeration(words, max_length), has_any = false
   spec all = found
   while found.next() is some(ancestor) {
     invariant every other: AnyWord {
@@ -213,6 +215,8 @@ fn print_ancestors(machine: Machine, word: [Sound], max_length: Size) {
 
   if found.has_longer() {
     note_longer_ancestors(max_length)
+  } else if not has_every_length {
+    note_not_looked_for()
   } else if not has_any {
     note_no_ancestors()
   }
@@ -221,6 +225,8 @@ fn print_ancestors(machine: Machine, word: [Sound], max_length: Size) {
 fn note_longer_ancestors(max_length: Size) {
   Log.line("soundchange: there are ancestors longer than {max_length}, which aren't listed")
 }
+
+fn note_not_looked_for() { Log.line("soundchange: longer ancestors weren't looked for") }
 
 fn note_no_ancestors() {
   Log.line("soundchange: this word has no ancestors of any length")

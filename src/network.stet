@@ -45,6 +45,7 @@ data Fan { is_final: Bool, targets: List<List<Size>> }
 fn fan_out(forks: [Fork], subset: [Size], width: Size, edit budget: Budget) -> Fan {
   claim if succeeds { is_fan_of(forks, subset, result) }
 
+  budget.spend(:row, 1)
   budget.spend(:entry, width)
   var fan = Fan { is_final: false, targets: List.filled(width, List<Size>()) }
   var reached = Set.of(subset), done = 0

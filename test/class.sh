@@ -24,6 +24,27 @@ test "$("$PROGRAM" forward twice.scm < ancestors | LC_ALL=C sort -u)" = pɔr
 backward twice.scm pɔr -n 7
 test "$(wc -l < ancestors)" -eq 367567
 
+# An empty list doesn't pass for a word with no ancestors.
+backward twice.scm pɔr -n 0
+test ! -s ancestors
+test "$(cat note)" = "soundchange: longer ancestors weren't looked for"
+
+# Compiles this line of rules, and then so many of the last rules in twice.rules.
+compile_last() {
+  { grep = "$french"; echo "$1"; grep '>' twice.rules | tail -n "$2"; } > last.rules
+  "$PROGRAM" compile last.rules -o last.scm
+}
+
+# A search of every length that takes half a second isn't given up, so its note is exact.
+compile_last '{V C} > q' 52
+backward last.scm pɔr -n 1
+test "$(cat note)" = 'soundchange: this word has no ancestors of any length'
+
+# One that takes a few turns still finishes, if the length is too great for the short search.
+compile_last '{V C} > q' 56
+backward last.scm pɔr -n 1000000000000
+test "$(cat note)" = 'soundchange: this word has no ancestors of any length'
+
 # Whichever rules a class writes, a short search finds just what running every short word does.
 sounds="$(sed -n 's/^[VC] = //p' "$french") h"
 for a in $sounds; do

@@ -340,3 +340,149 @@ proof fn one_rule_earlier(
     joined_in_order(transducers[..1], transducers[1..], other.sounds)
   }
 }
+
+// ## The short search
+
+// Item i has whatever the first i rules make of a short word, and a column for each rule's sounds.
+spec fn are_forms_of(forms: [Forms], transducers: [Transducer], max_length: Int) -> Bool {
+  forms.size <= transducers.size + 1 and every count, made in forms {
+    (every transducer in transducers { made.sounds.has_all(transducer.sounds) })
+      and has_short_descendants(made, transducers[..count], max_length)
+  }
+}
+
+spec fn has_short_descendants(forms: Forms, transducers: [Transducer], max_length: Int) -> Bool {
+  every word: AnyWord {
+    if word.sounds.size <= max_length { forms.has(descendant(transducers, word.sounds)) }
+  }
+}
+
+proof fn one_rule_later(forms: [Forms], next: Forms, transducers: [Transducer], max_length: Int) {
+  require are_forms_of(forms, transducers, max_length) and 0 < forms.size <= transducers.size
+
+  spec done = forms.size - 1
+
+  require identical(next.sounds, forms[done].sounds)
+  require every word: AnyWord {
+    if forms[done].has(word.sounds) { next.has(transducers[done].output_from(0, word.sounds)) }
+  }
+
+  claim are_forms_of(forms + [next], transducers, max_length)
+
+  prove every word: AnyWord {
+    if word.sounds.size <= max_length { next.has(descendant(transducers[..done + 1], word.sounds)) }
+  } by {
+    form = AnyWord { sounds: descendant(transducers[..done], word.sounds) }
+    prove forms[done].has(form.sounds)
+  }
+}
+
+// Whether each transducer writes one of its forms, and the last writes one of `outputs`.
+spec fn gets_through(
+  transducers: [Transducer],
+  forms: [Forms],
+  outputs: Acceptor,
+  word: [Sound],
+) -> Bool {
+  transducer = transducers.first() else return outputs.accepts(word)
+  form = transducer.output_from(0, word)
+  forms.size > 0
+    and forms[0].has(form)
+    and gets_through(transducers[1..], forms[1..], outputs, form)
+}
+
+spec fn are_inputs_by(
+  candidates: Acceptor,
+  transducers: [Transducer],
+  forms: [Forms],
+  outputs: Acceptor,
+) -> Bool {
+  every word: AnyWord {
+    candidates.accepts(word.sounds) == gets_through(transducers, forms, outputs, word.sounds)
+  }
+}
+
+proof fn one_form_earlier(
+  transducers: [Transducer],
+  forms: [Forms],
+  outputs: Acceptor,
+  later: Acceptor,
+  kept: Acceptor,
+  earlier: Acceptor,
+) {
+  require transducers.size > 0 and forms.size > 0
+  require are_inputs_by(later, transducers[1..], forms[1..], outputs)
+  require every word: AnyWord {
+    kept.accepts(word.sounds) == (later.accepts(word.sounds) and forms[0].has(word.sounds))
+  }
+
+  require every word: AnyWord {
+    earlier.accepts(word.sounds) == kept.accepts(transducers[0].output_from(0, word.sounds))
+  }
+
+  claim are_inputs_by(earlier, transducers, forms, outputs)
+
+  prove every word: AnyWord {
+    earlier.accepts(word.sounds) == gets_through(transducers, forms, outputs, word.sounds)
+  } by {
+    form = AnyWord { sounds: transducers[0].output_from(0, word.sounds) }
+    prove kept.accepts(form.sounds) == (later.accepts(form.sounds) and forms[0].has(form.sounds))
+  }
+}
+
+// From rule `at` on, the forms can only stop a word that's too long.
+proof fn short_words_get_through(
+  transducers: [Transducer],
+  at: Int,
+  count: Int,
+  forms: [Forms],
+  outputs: Acceptor,
+  word: AnyWord,
+  max_length: Int,
+) {
+  require are_forms_of(forms, transducers, max_length) and 0 <= at <= count < forms.size
+  decreases count - at
+
+  spec is_through = gets_through(
+    transducers[at..count],
+    forms[at + 1..],
+    outputs,
+    descendant(transducers[..at], word.sounds),
+  )
+  spec is_output = outputs.accepts(descendant(transducers[..count], word.sounds))
+  claim if is_through { is_output }
+  claim if is_output and word.sounds.size <= max_length { is_through }
+
+  if at < count {
+    short_words_get_through(transducers, at + 1, count, forms, outputs, word, max_length)
+    prove has_short_descendants(forms[at + 1], transducers[..at + 1], max_length)
+  }
+}
+
+proof fn all_rules_undone(
+  transducers: [Transducer],
+  count: Int,
+  forms: [Forms],
+  later: Acceptor,
+  candidates: Acceptor,
+  word: [Sound],
+  max_length: Int,
+) {
+  require are_forms_of(forms, transducers, max_length) and 0 <= count < forms.size
+  require holds_ancestors(later, transducers[count..], word)
+  require are_inputs_by(candidates, transducers[..count], forms[1..], later)
+  claim holds_short_ancestors(candidates, transducers, word, max_length)
+
+  prove every other: AnyWord {
+    if descendant(transducers, other.sounds) == word {
+      candidates.accepts(other.sounds) or other.sounds.size > max_length
+    } else {
+      not candidates.accepts(other.sounds)
+    }
+  } by {
+    short_words_get_through(transducers, 0, count, forms, later, other, max_length)
+    joined_in_order(transducers[..count], transducers[count..], other.sounds)
+    form = AnyWord { sounds: descendant(transducers[..count], other.sounds) }
+    prove later.accepts(form.sounds) == (descendant(transducers, other.sounds) == word)
+  }
+}
