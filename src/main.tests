@@ -1,4 +1,5 @@
 // These tests run the real main on a simulated machine.
+import codec
 import server/scenarios {
   CommandResult, check_all_or_nothing, check_concurrent, read_file, read_file_bytes, run_command,
   write_file,
@@ -166,4 +167,58 @@ test "whatever fails, a machine file is the old one or the new one" with scenari
 test "a file can be used or written while another run replaces it" with scenarios {
   other = each("forward ana.scm lupe", "compile ana.rules -o ana.scm")
   with_class(() => check_concurrent("combine ben.scm -o ana.scm", other))
+}
+
+test "a swap, a feature or a wildcard is pointed out, and no file is written" with scenarios {
+  (rule, column, advice) = each(
+    ("V C > C V / _ #", 6, "position"),
+    ("[-voice] > [+voice] / V _ V", 0, "feature"),
+    ("a > e / _ C+ i", 11, "wildcard"),
+    ("a > e / _ ... i", 10, "wildcard"),
+  )
+
+  with_class(() => {
+    write_file("a.rules", "V = a e i o u\nC = p t k s n\n{rule}\n")
+    result = run_command("compile a.rules -o a.scm")
+    expect result.exit_code == 1 and result.stdout == "" and result.stderr.contains(advice)
+    expect result.stderr.starts_with("soundchange: a.rules:3: ")
+    expect result.stderr.ends_with("\n  {rule}\n  {" ".repeat(column)}^\n")
+    expect read_file_bytes("a.scm") is none
+  })
+}
+
+test "rules that only look like swaps or wildcards still apply" with scenarios {
+  with_class(() => {
+    write_file(
+      "ok.rules",
+      """
+        V = a e i o
+        Voiced = b d
+        Voiceless = p t
+        C = p t b d
+        Voiced Voiceless > Voiceless Voiceless
+        a > e / _ C + i
+        ? > 0 / _ #
+        C r > 2 1
+        o > u / _.C
+        a+i > e
+        """,
+    )
+
+    expect run_command("compile ok.rules -o ok.scm") == CommandResult {}
+    expect run_command("forward ok.scm abta at+i ati pa? adra o.ta pa+i")
+      == printed("apta\net+i\nati\npa\narda\nu.ta\npe\n")
+  })
+}
+
+test "a file that was saved with a feature or a wildcard for a sound still runs" with scenarios {
+  // This was compiled from [+v] > … before such rules were refused.
+  hex = "53434d460102022b7603e280a6010200010200030100000103010000"
+    + "010203010000010100000003010100010100000000a8217766"
+  saved = codec.from_hex(hex) else panic("it's hex")
+  with_class(() => {
+    write_file("old.scm", saved)
+    expect run_command("forward old.scm a[+v]") == printed("a…\n")
+    expect run_command("backward old.scm … -n 1") == printed("[+v]\n…\n")
+  })
 }
