@@ -45,7 +45,8 @@
   sound, by code point.
 - `backward` says on standard error if there are longer ancestors, or none at all, or that longer ones
   weren't looked for, and still exits with 0. It only leaves them unlooked for if finding them all would take
-  over half a second. That's counted in steps, so the same file, word and length always give the same note.
+  more than about half a second. That's counted in steps, so the same file, word and length always give
+  the same note.
 - A wrong file, rule or word exits with 1, and a wrong command line with 2. `forward` stops at the first
   wrong line of its input, and leaves a blank line blank.
 - `-o` replaces an existing file, unless that's one of the command's inputs.

@@ -18,7 +18,9 @@ Build it with `stet build -o tmp/soundchange`, and put that on your PATH.
 - `combine` takes any number of files, with the earliest changes first. It matches their sounds by name.
 - `forward` with no words reads one from each line of standard input. Put `--` before a word that
   begins with `-`, here or in `backward`.
-- `backward` lists shorter ancestors first. The length counts sounds.
+- `backward` lists shorter ancestors first. The length counts sounds. On standard error it says if there
+  are longer ancestors, or none at all. If finding out would cost too much, it says "longer ancestors
+  weren't looked for". With no note, the list has every ancestor of any length.
 - `show FILE` prints each rule's tables. `b→2` writes b and goes to state 2, `*` is any sound that
   the rule doesn't name, and `#` is the end of the word. [FORMAT.md](FORMAT.md) explains the tables and the file.
 
@@ -57,7 +59,7 @@ tie bar (`t͡s`), or a name in square brackets (`[ch]`, which a shell needs quot
 | No file is accepted unless its header and checksum are right. | That damage changes the checksum is only tested. CRC-32 misses about one random change in four billion. |
 | Given words as arguments, `forward` prints each one's descendant, one to a line and in order, unless it refuses the file or a word. | Splitting text into sounds, and reading words from standard input, are only tested. |
 | `backward` lists all the word's ancestors within the length, and nothing else. Each is listed once, the shorter first and then sound by sound. | It starts from the word's sounds. Splitting text into sounds is only tested. |
-| `backward` says that there are longer ancestors, or none at all, just when that's true. | The wording is only tested. |
+| Unless `backward` says that longer ancestors weren't looked for, it says that there are some, or that there's no ancestor at all, just when that's true. It never gives one of those two notes falsely. | The wording is only tested, and so is that a quick search does look for them. |
 
 These proofs are about runs that finish. They don't rule out a panic, or running out of time or memory.
 That the command line starts the right command on the right files and words, and that good input isn't
@@ -75,6 +77,8 @@ If one of these failed, the command would stop, and wouldn't give a wrong answer
 
 ## What's only tested
 
+- That `backward` answers in good time, on files of 84 and 200 rules.
+- That swaps, features and wildcards are refused, and that rules which only resemble them aren't.
 - The notation. Generated rules are written out, compiled, and compared with a plain interpreter. They have
   classes, sets that replace sets and repeated sounds, with up to four places in each part and three environments.
 - How text splits into sounds. Every Unicode character is tried alone, after a letter and in brackets, to see
@@ -86,10 +90,20 @@ If one of these failed, the command would stop, and wouldn't give a wrong answer
 
 Nothing limits a command's time or memory, and three things grow exponentially.
 
-- `backward` works out the ancestors of every length before it lists any, so a small `--max-length`
-  doesn't help. That gets harder as deleting rules feed one another. The examples take milliseconds.
-  With random rules of the everyday kinds, of which a fifth delete a sound, 150 take about a second,
-  and 200 take 20 seconds or more.
+- `backward` first tries to work out the ancestors of every length, which takes milliseconds on the
+  examples, but gets much harder as deleting rules feed one another. If that isn't done in about three
+  quarters of a second, it takes turns with a search of only the words within the length. That one gets
+  several times harder with each sound of `--max-length`. These are whole runs, with printing:
+
+  | Rules | `-n 3` or `4` | `-n 5` | `-n 7` | `-n 8` |
+  |-|-|-|-|-|
+  | 84: test/french.rules twice, for `pɔr` | 0.7 to 1.2 s | 0.7 to 1.2 s | 1.2 to 1.8 s, for 367,567 lines | 9 s, for 7.6 million |
+  | 200 random everyday ones | 1.5 s | 1.7 s | 1.5 to 4 s | |
+  | 400 of them | 1.5 s | 2.6 s | 20 s and 280 MB | |
+
+  So what's still slow is a large file with a long length, and nothing is printed until a search ends.
+  On the 84 rules, `-n 9` prints its first line after 8 seconds, and `-n 10` after 44. If the short search
+  takes its turns in vain, the other is held up, typically by up to as long again as it takes alone.
 - `compile` needs a state for each run of sounds that a rule has to hold back, to reorder or repeat it.
   With 18 consonants and 8 vowels, `C V C > 3 2 1` is instant, but `C V C C V C > 6 2 3 4 5 1` takes
   13 seconds and 1.8 GB of memory.
