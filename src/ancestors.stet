@@ -45,13 +45,9 @@ pub fn ancestors(
     // The candidates are the word's ancestors under the rules that have been undone.
     invariant rules_left <= transducers.size
       and holds_ancestors(candidates, transducers[rules_left..], word)
-    invariant are_forms_of(forms, transducers, max_length)
 
     var budget = Budget(steps)
     while rules_left > 0 {
-      invariant rules_left <= transducers.size
-        and holds_ancestors(candidates, transducers[rules_left..], word)
-
       spec later = candidates
       transducer = transducers[rules_left - 1]
       candidates = inputs(transducer, candidates, edit budget) catch OutOfSteps(_) { break }
@@ -100,7 +96,6 @@ fn add_forms(
 
     done = forms.size - 1
     next = forms[done].after(transducers[done], edit budget)
-    proof one_rule_later(forms, next, transducers, max_length)
     forms.push(next)
   }
 }
@@ -126,6 +121,7 @@ fn short_inputs(
 
   var candidates = outputs
   for at, transducer in reverse transducers {
+    // The candidates get through the rules that have been undone, and through each one's forms.
     invariant are_inputs_by(candidates, transducers[at..], forms[at + 1..], outputs)
 
     spec later = candidates

@@ -34,8 +34,6 @@ pub fn Automaton.merged(take self, edit budget: Budget) -> Automaton {
 
   var automaton = self
   loop {
-    invariant has_words_of(automaton, old self)
-
     budget.spend(:row, automaton.rows.size)
     var distinct = Set<Row>(), numbers = List<Size>()
     for at, row in automaton.rows {
@@ -72,8 +70,6 @@ fn Row.renumbered(self, numbers: [Size]) -> Row {
 pub fn Automaton.dead_end(self) -> Size? {
   claim every word: AnyColumns {
     if result is some(at) { not @accepts_from(at, word.columns) }
-  } by {
-    if result is some(end) { nothing_leaves(self, end, word.columns) }
   }
 
   for at, row in @rows {
@@ -138,13 +134,4 @@ proof fn renumbering_keeps_words(
   if rest.size > 0 {
     renumbering_keeps_words(automaton, new, numbers, automaton.rows[at].next[rest[0]], rest[1..])
   }
-}
-
-proof fn nothing_leaves(automaton: Automaton, at: Int, rest: [Column]) {
-  require automaton.rows.get(at) is some(row)
-    and not row.is_final
-    and every to in row.next { to == at }
-  claim not automaton.accepts_from(at, rest)
-
-  if rest.size > 0 { nothing_leaves(automaton, at, rest[1..]) }
 }

@@ -5,7 +5,7 @@
 import ./acceptor { Acceptor, AnyWord, Node, has_sorted_sounds, has_way_in, is_rising }
 import ./automaton { AnyColumns, Automaton, Row }
 import ./budget { Budget }
-import ./network { Fork, Move, Network, ending_here, ends_from, ends_from_any, moving_first }
+import ./network { Fork, Move, Network, ends_from, ends_from_any, moving_first }
 import ./numbering { number }
 import ./spelling { Sound }
 import ./transducer { Column, Transducer }
@@ -20,9 +20,6 @@ pub fn Forms.up_to(max_length: Size, take sounds: Set<Sound>, edit budget: Budge
   claim if succeeds { identical(result.sounds, old sounds) }
   claim every word: AnyWord {
     if succeeds and word.sounds.size <= max_length { result.has(word.sounds) }
-  } by {
-    spec columns = AnyColumns { columns: columns_in(result.sounds, word.sounds) }
-    prove result.automaton.accepts_from(0, columns.columns)
   }
 
   automaton = Automaton.up_to(max_length, sounds.size + 1, edit budget)
@@ -35,12 +32,6 @@ pub fn Forms.after(self, transducer: Transducer, edit budget: Budget) -> Forms {
   claim if succeeds { identical(result.sounds, @sounds) }
   claim every word: AnyWord {
     if succeeds and @has(word.sounds) { result.has(transducer.output_from(0, word.sounds)) }
-  } by {
-    spec output = AnyColumns {
-      columns: columns_in(@sounds, transducer.output_from(0, word.sounds)),
-    }
-
-    prove result.automaton.accepts_from(0, output.columns)
   }
 
   outputs = @outputs(transducer, edit budget).automaton(@sounds.size + 1, edit budget)
@@ -59,7 +50,6 @@ pub fn Forms.filter(self, words: Acceptor, edit budget: Budget) -> Acceptor {
   var pairs = Set.of([Pair { node: 0, row: 0 }]), nodes = List<Node>()
   while nodes.size < pairs.size {
     invariant every index in 1..pairs.size { has_way_in(nodes, index) }
-    invariant has_sorted_sounds(nodes)
 
     // Node i stands for pair i.
     invariant are_nodes_for(self, words, dead_end, nodes, pairs.keys())
@@ -167,13 +157,11 @@ fn Forms.outputs(self, transducer: Transducer, edit budget: Budget) -> Network {
     invariant are_starts(starts, threads.keys())
       and are_forks_for(self, transducer, forks, threads.keys())
 
-    spec known = threads.keys()
     thread = copy threads.key_at(forks.size)
     next = reader.followers(thread, edit budget)
     budget.spend(:row, 1)
     budget.spend(:entry, next.size)
     fork = Fork { is_final: thread.is_finished(), moves: moves_into(next, edit threads) }
-    proof one_more_fork(self, transducer, forks, next, fork, known, threads.keys())
     forks.push(fork)
   }
 
@@ -189,10 +177,7 @@ fn moves_into(next: [Thread], edit threads: Set<Thread>) -> List<Move> {
   claim are_moves_into(result, next, threads.keys())
 
   var moves = List<Move>()
-  for at, thread in next {
-    invariant (old threads).keys().is_prefix_of(threads.keys()) and moves.size == at
-    invariant every done in 0..at { is_move_into(moves[done], next[done], threads.keys()) }
-
+  for thread in next {
     unwritten = copy thread.unwritten[min(1, thread.unwritten.size)..]
     to = number(edit threads, Thread { unwritten, place: thread.place })
     moves.push(Move { column: thread.unwritten.first(), to })
@@ -230,10 +215,6 @@ fn Reader.followers(self, thread: Thread, edit budget: Budget) -> List<Thread> {
 
   var next = List<Thread>()
   for column, to in row.next {
-    invariant every done in 0..column, outlook in 0..@transducer.lookahead.size {
-      @has_tried(place, done, outlook, next)
-    }
-
     if to == @dead_end { continue }
     for outlook, later in @transducer.lookahead {
       invariant every done in 0..column, other in 0..@transducer.lookahead.size {

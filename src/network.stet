@@ -70,10 +70,7 @@ fn Fan.take_in(edit self, fork: Fork, edit reached: Set<Size>) {
   claim @is_final == (old @is_final or fork.is_final)
 
   if fork.is_final { @is_final = true }
-  for at, move in fork.moves {
-    invariant (old reached).keys().is_prefix_of(reached.keys())
-    invariant @has_all_of(old self) and @has_moves(fork.moves[..at], reached)
-
+  for move in fork.moves {
     if move.column is some(column) { @targets[column].push(move.to) } else { reached.add(move.to) }
   }
 }
@@ -84,10 +81,7 @@ fn Fan.row(self, edit subsets: Set<List<Size>>) -> Row {
   claim is_row_of(self, result, subsets.keys())
 
   var next = List<Size>()
-  for column, targets in @targets {
-    invariant (old subsets).keys().is_prefix_of(subsets.keys()) and next.size == column
-    invariant every done in 0..column { has_subset(subsets.keys(), next[done], @targets[done]) }
-
+  for targets in @targets {
     // Equal sets have to be equal lists, so that they become one row.
     var subset = targets.sorted()
     subset.dedup()

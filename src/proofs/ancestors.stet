@@ -357,26 +357,6 @@ spec fn has_short_descendants(forms: Forms, transducers: [Transducer], max_lengt
   }
 }
 
-proof fn one_rule_later(forms: [Forms], next: Forms, transducers: [Transducer], max_length: Int) {
-  require are_forms_of(forms, transducers, max_length) and 0 < forms.size <= transducers.size
-
-  spec done = forms.size - 1
-
-  require identical(next.sounds, forms[done].sounds)
-  require every word: AnyWord {
-    if forms[done].has(word.sounds) { next.has(transducers[done].output_from(0, word.sounds)) }
-  }
-
-  claim are_forms_of(forms + [next], transducers, max_length)
-
-  prove every word: AnyWord {
-    if word.sounds.size <= max_length { next.has(descendant(transducers[..done + 1], word.sounds)) }
-  } by {
-    form = AnyWord { sounds: descendant(transducers[..done], word.sounds) }
-    prove forms[done].has(form.sounds)
-  }
-}
-
 // Whether each transducer writes one of its forms, and the last writes one of `outputs`.
 spec fn gets_through(
   transducers: [Transducer],
@@ -421,13 +401,6 @@ proof fn one_form_earlier(
   }
 
   claim are_inputs_by(earlier, transducers, forms, outputs)
-
-  prove every word: AnyWord {
-    earlier.accepts(word.sounds) == gets_through(transducers, forms, outputs, word.sounds)
-  } by {
-    form = AnyWord { sounds: transducers[0].output_from(0, word.sounds) }
-    prove kept.accepts(form.sounds) == (later.accepts(form.sounds) and forms[0].has(form.sounds))
-  }
 }
 
 // From rule `at` on, the forms can only stop a word that's too long.
@@ -455,7 +428,6 @@ proof fn short_words_get_through(
 
   if at < count {
     short_words_get_through(transducers, at + 1, count, forms, outputs, word, max_length)
-    prove has_short_descendants(forms[at + 1], transducers[..at + 1], max_length)
   }
 }
 
@@ -482,7 +454,5 @@ proof fn all_rules_undone(
   } by {
     short_words_get_through(transducers, 0, count, forms, later, other, max_length)
     joined_in_order(transducers[..count], transducers[count..], other.sounds)
-    form = AnyWord { sounds: descendant(transducers[..count], other.sounds) }
-    prove later.accepts(form.sounds) == (descendant(transducers, other.sounds) == word)
   }
 }

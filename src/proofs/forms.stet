@@ -112,7 +112,6 @@ proof fn reading_follows(
   hint = transducer.hint_for(rest)
   written = transducer.written(place.state, hint, rest[0])
   state = transducer.next_state(place.state, hint, rest[0])
-  prove reader.columns[column_in(sounds, rest[0])] == transducer.column_of(rest[0])
   prove columns_in(sounds, rest)[1..] == columns_in(sounds, rest[1..])
   prove follower.unwritten == columns_in(sounds, written)
   prove columns_in(sounds, transducer.output_from(place.state, rest))
@@ -212,32 +211,6 @@ spec fn are_forks_for(
   }
 }
 
-proof fn one_more_fork(
-  forms: Forms,
-  transducer: Transducer,
-  forks: [Fork],
-  next: [Thread],
-  fork: Fork,
-  known: [Thread],
-  threads: [Thread],
-) {
-  require forks.size < known.size and known.is_prefix_of(threads)
-  require are_forks_for(forms, transducer, forks, known)
-  require fork.is_final == known[forks.size].is_finished()
-  require are_followers(forms, transducer, known[forks.size], next)
-  require are_moves_into(fork.moves, next, threads)
-  claim are_forks_for(forms, transducer, forks + [fork], threads)
-
-  followers = Followers { threads: next }
-  prove are_moves_into(fork.moves, followers.threads, threads)
-  prove is_fork_for(forms, transducer, known[forks.size], fork, threads)
-  prove every index, earlier in forks {
-    is_fork_for(forms, transducer, threads[index], earlier, threads)
-  } by {
-    prove is_fork_for(forms, transducer, known[index], earlier, known)
-  }
-}
-
 proof fn fork_writes_output(
   forms: Forms,
   transducer: Transducer,
@@ -252,15 +225,8 @@ proof fn fork_writes_output(
   claim ends_from(forks, at, output_of(forms, transducer, threads[at], rest))
 
   thread = threads[at]
-  prove is_fork_for(forms, transducer, thread, forks[at], threads)
-  if thread.is_finished() {
-    ending_here(forks, at)
-  } else {
+  if not thread.is_finished() {
     later = if rest.is_empty() or not thread.unwritten.is_empty() { rest } else { rest[1..] }
-    word = AnyWord { sounds: rest }
-    prove any move in forks[at].moves {
-      is_progress(forms, transducer, threads, thread, move, word.sounds)
-    }
 
     if forks[at].moves.first_where(
       move => is_progress(forms, transducer, threads, thread, move, rest)
@@ -387,8 +353,6 @@ proof fn accepts_shared_words(
   prove is_node_for(forms, words, dead_end, pairs[at], found.nodes[at], pairs)
 
   if rest.first() is some(sound) {
-    later = AnyColumns { columns: columns_in(forms.sounds, rest[1..]) }
-    prove columns_in(forms.sounds, rest)[1..] == later.columns
     if found.nodes[at].next.get(sound) is some(next) {
       accepts_shared_words(forms, words, dead_end, found, pairs, next, rest[1..])
     }

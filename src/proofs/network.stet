@@ -3,13 +3,6 @@ part of network
 
 // ## Building up a way through the network
 
-pub proof fn ending_here(forks: [Fork], at: Int) {
-  require forks.get(at) is some(fork) and fork.is_final
-  claim ends_from(forks, at, [])
-
-  ending_within(forks, at, [], Skips { count: 0 })
-}
-
 pub proof fn moving_first(forks: [Fork], at: Int, move: Move, rest: [Column]) {
   require forks.get(at) is some(fork) and fork.moves.has(move)
   require ends_from(forks, move.to, rest)
@@ -85,23 +78,12 @@ proof fn skipping_stays_in_fan(
   decreases skips
   claim fan.ends(forks, columns)
 
-  prove is_taken_in(forks, at, fan, reached)
   prove every move in forks[at].moves {
     if move.column is none and skips > 0 and ends_within(forks, move.to, columns, skips - 1) {
       fan.ends(forks, columns)
     }
   } by {
     skipping_stays_in_fan(forks, fan, reached, move.to, columns, skips - 1)
-  }
-
-  prove every move in forks[at].moves {
-    if columns.size > 0
-        and move.column == columns[0]
-        and ends_within(forks, move.to, columns[1..], skips) {
-      fan.ends(forks, columns)
-    }
-  } by {
-    ending_within(forks, move.to, columns[1..], Skips { count: skips })
   }
 }
 
@@ -160,10 +142,6 @@ proof fn one_more_row(
   require are_rows_for(forks, rows, known)
   require is_fan_of(forks, known[rows.size], fan) and is_row_of(fan, row, subsets)
   claim are_rows_for(forks, rows + [row], subsets)
-
-  prove every word: AnyColumns {
-    if fan.ends(forks, word.columns) { row_ends(forks, row, subsets, word.columns) }
-  }
 }
 
 proof fn accepts_words(
@@ -177,8 +155,6 @@ proof fn accepts_words(
   require 0 <= at < subsets.size and ends_from_any(forks, subsets[at], word.columns)
   decreases word.columns.size
   claim automaton.accepts_from(at, word.columns)
-
-  prove row_ends(forks, automaton.rows[at], subsets, word.columns)
 
   if word.columns.first() is some(column) {
     accepts_words(forks, automaton, subsets, automaton.rows[at].next[column], AnyColumns {
