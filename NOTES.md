@@ -1,8 +1,7 @@
 # Notes
 
 ## Open questions
-- Is a class of one sound a set, when a swap is refused? The ticket says "whatever their sizes", so here
-  it is. With `N = n`, `V N > N V` is refused, though it would give the right word until `N` grew.
+None.
 
 ## Rules that must always hold
 1. A compiled file changes a word just as its rules say, in the order that they're written.
@@ -10,8 +9,12 @@
 3. Sounds are matched by name across files, whatever their numbers.
 4. Every ancestor listed produces the given word when its printed text is run forward.
 5. No ancestor within the chosen length is left out, and none is longer, out of order or listed twice.
-6. What `backward` says about longer ancestors is never false. With no note, the list has every ancestor.
+   With `--proto`, only the ancestors that fit count, here and in the next rule.
+6. What `backward` says about longer ancestors, or none, is never false. With no note, the list has every
+   ancestor.
 7. A saved machine reads back as it was, and a damaged file is refused.
+8. With `--proto`, `backward` prints exactly those lines of the plain list that `fits` says fit, once each
+   and in the same order.
 
 ## Other rules
 - Nothing limits the size of a word or a table, so a command runs until memory runs out.
@@ -47,6 +50,14 @@
   weren't looked for, and still exits with 0. It only leaves them unlooked for if finding them all would take
   more than about half a second. That's counted in steps, so the same file, word and length always give
   the same note.
-- A wrong file, rule or word exits with 1, and a wrong command line with 2. `forward` stops at the first
-  wrong line of its input, and leaves a blank line blank.
+- A description of a proto-language has classes, sets, optional sounds, comments, line breaks and spelling
+  as rules do, with the same refusals. `syllable:` and `never:` are in small letters, with no space before
+  the colon. A line has one sequence, so a comma outside braces is refused.
+- A description is refused for any other kind of line, a `#` in the middle of a line, a line whose sounds
+  are all optional, or having no `syllable:` or `never:` line.
+- The empty word has no syllables, so it fits only a description with no `syllable:` line.
+- For `no syllable has X`, a sound counts if any `syllable:` line has it, even as an optional one. Being in
+  a class that no such line uses doesn't count.
+- A wrong file, rule or word exits with 1, and a wrong command line with 2. `forward` and `fits` stop at the
+  first wrong line of their input, and leave a blank line blank. A word that doesn't fit isn't wrong.
 - `-o` replaces an existing file, unless that's one of the command's inputs.
