@@ -1,7 +1,8 @@
-// Reads a file of rules. README.md describes the notation.
+// Reads a file of rules, or a description of a proto-language. README.md describes the notation.
 import printf
 import scan { Scanner }
 import unicode
+import ./proto { Ban, Pattern, Proto }
 import ./rule { Context, Environment, Piece, Rule, Slot }
 import ./spelling { Sound }
 
@@ -23,23 +24,48 @@ const digits = ascii_set("0123456789")
 
 pub fn parse(text: Str) -> List<Rule> {
   var rules = List<Rule>(), classes = Classes()
+  read_lines(text, (edit scanner, _) => {
+    if scanner.rest.contains("=") {
+      define_class(edit scanner, edit classes)
+    } else {
+      rules.push(read_rule(edit scanner, classes))
+    }
+  })
+
+  rules
+}
+
+// Returns none if it has no `syllable:` or `never:` line, and so describes nothing.
+pub fn parse_proto(text: Str) -> Proto? {
+  var syllables = List<Pattern>(), bans = List<Ban>(), classes = Classes()
+  read_lines(text, (edit scanner, line_number) => {
+    if scanner.eat("syllable:") {
+      syllables.push(read_pattern(edit scanner, classes))
+    } else if scanner.eat("never:") {
+      bans.push(Ban { pattern: read_pattern(edit scanner, classes), line_number })
+    } else if scanner.rest.contains("=") {
+      define_class(edit scanner, edit classes)
+    } else {
+      fail scanner.error("expected a class, or a line that begins with syllable: or never:")
+    }
+  })
+
+  if syllables.is_empty() and bans.is_empty() { none } else { Proto { syllables, bans } }
+}
+
+// Passes on each line that isn't blank, without its comment, and with its number.
+fn read_lines(text: Str, read_line: fn(edit Scanner, Int) fails scan.ParseError) {
   normalized = unicode.nfd(text.trim_prefix("\u{feff}")).replace("\r\n", "\n")
   for index, line in unicode.split_where(normalized, is_line_break) {
     var scanner = scan.new(line.cut_text("//").0)
     if scanner.skip_to_token() is none { continue }
     {
       refuse_other_notations(scanner)
-      if scanner.rest.contains("=") {
-        define_class(edit scanner, edit classes)
-      } else {
-        rules.push(read_rule(edit scanner, classes))
-      }
+      read_line(edit scanner, index + 1)
     } catch e {
       fail Mistake { line_number: index + 1, line, offset: e.offset, message: e.message }
     }
   }
-
-  rules
 }
 
 // An editor may show a new line after any of these, so each has to end a comment.
@@ -317,4 +343,23 @@ fn read_slots(edit scanner: Scanner, classes: Classes) -> List<Slot> {
   }
 
   slots
+}
+
+fn read_pattern(edit scanner: Scanner, classes: Classes) -> Pattern {
+  _ = scanner.skip_to_token()
+  start = scanner.offset()
+  starts_word = scanner.eat("#")
+  slots = read_slots(edit scanner, classes)
+  end = scanner.offset()
+  ends_word = scanner.eat("#")
+  if ends_word and scanner.skip_to_token() is not none {
+    fail scanner.error_at(end, "# can only stand before the first sound or after the last")
+  }
+
+  scanner.expect_end()
+  if slots.all(slot => slot.is_optional) {
+    fail scanner.error_at(start, "expected at least one sound that isn't optional")
+  }
+
+  Pattern { slots, starts_word, ends_word }
 }

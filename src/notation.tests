@@ -252,3 +252,58 @@ test "boundaries and glottal stops still match" {
   expect run_all(machine_for("{classes}t > d / V._V, V.C_"), "a.ta a.pt ata") == "a.da a.pd ata"
   expect run_all(machine_for("a+i > e\n[ch]? > k\n. . > 0"), "pa+i [ch]? a..[+b]") == "pe k a[+b]"
 }
+
+// ## Descriptions of a proto-language
+
+fn proto_mistake(text: Str) -> Text {
+  _ = parse_proto(text) catch e { return "{e.line_number}|{e.line[e.offset..]}|{e.message}" }
+  "no mistake"
+}
+
+test "a description has syllables and bans, and every line counts toward a ban's number" {
+  vowel = slot(["a", "é"])
+  onset = Slot { ..slot(["p", "ch"]), is_optional: true }
+  expected = Proto {
+    syllables: [Pattern { slots: [onset, vowel] }, Pattern { slots: [vowel], starts_word: true }],
+    bans: [Ban { pattern: Pattern { slots: [vowel, vowel], ends_word: true }, line_number: 6 }],
+  }
+
+  spaced = "// Latin\n\nV = a é\nsyllable: (\{p [ch]}) V\nsyllable: # V\nnever: V V #\n"
+  tight = "\u{feff}\r\n\rV=a,e\u{301}\r\n\tsyllable:(\{p,[ch]})V // x = y\nsyllable:#V\nnever:VV# "
+  expect parse_proto(each(spaced, tight)) == expected
+}
+
+test "a file with no syllable: or never: line describes nothing" {
+  expect parse_proto(each("", "V = a i", "// never: a")) is none
+}
+
+test "a description's mistake says where it is" {
+  for line in ["p > b", "never a", "never : a", "Never: a", "syllables: a", "a"] {
+    expect proto_mistake("never: x\n  {line}")
+      == "2|{line}|expected a class, or a line that begins with syllable: or never:"
+  }
+
+  for kind in ["syllable:", "never:"] {
+    edge = "# can only stand before the first sound or after the last"
+    expect proto_mistake("{kind} a # b") == "1|# b|{edge}"
+    expect proto_mistake("{kind} (a) # b") == "1|# b|{edge}"
+    expect proto_mistake("{kind} # # a") == "1|# a|{edge}"
+    expect proto_mistake("{kind} a ##") == "1|##|{edge}"
+    for sounds in ["", "#", "# #", "(a)", "# (a) (b) #"] {
+      expect proto_mistake("{kind} {sounds}")
+        == "1|{sounds}|expected at least one sound that isn't optional"
+    }
+
+    expect proto_mistake("{kind} a, b") == "1|, b|expected the end"
+    expect proto_mistake("{kind} a _ b") == "1|_ b|expected the end"
+    expect proto_mistake("{kind} a > b") == "1|> b|expected a sound, but found '>'"
+    expect proto_mistake("{kind} a = b") == "1|= b|expected a sound, but found '='"
+  }
+}
+
+test "a description refuses what an environment does, in the same words" {
+  sounds = each("V", "C+", "(C)?", "a ... a", "[+voice]", `{ai}`, `{}`, "(a b)", "0", "a\u{200b}")
+  refusal = mistake("C = p t\np > b / _ {sounds}")
+  expect refusal != "no mistake"
+  expect proto_mistake("C = p t\n{each("syllable:", "never:")} {sounds}") == refusal
+}
