@@ -1,9 +1,14 @@
 import ./compile { compile }
 import ./machine { Machine }
 import ./notation
+import ./proto { Proto }
 import ./spelling
 
 pub fn machine_for(rules: Str) -> Machine { compile(notation.parse(rules)) }
+
+pub fn proto_for(description: Str) -> Proto {
+  notation.parse_proto(description) else panic("it has a syllable: or never: line")
+}
 
 // Runs each of the words, which have spaces between them.
 pub fn run_all(machine: Machine, words: Str) -> Text {

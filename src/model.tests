@@ -276,3 +276,107 @@ pub fn descendant(history: [Change], ancestor: [Text]) -> List<Text> {
   for change in history { word = change.apply(word) }
   word
 }
+
+// ## Descriptions of a proto-language
+
+pub type FewPlaces = List<Place> where it.size <= 2
+
+// It has a sound that isn't optional, as the notation demands.
+pub data Shape {
+  is_ban: Bool,
+  before: FewPlaces,
+  core: Choice,
+  after: FewPlaces,
+  starts_word: Bool,
+  ends_word: Bool,
+}
+
+pub type Description = List<Shape> where 1 <= it.size <= 4
+
+fn Shape.places(self) -> List<Place> {
+  @before + [Place { choice: @core, is_optional: false }] + @after
+}
+
+// Its own line is the last, below those of its classes.
+fn Shape.written(self) -> Text {
+  var classes = Classes {}
+  sounds = Side { places: [], at_edge: @starts_word }.edge()
+    + @places()
+      .map(place => Side { places: [place], at_edge: false }.written(edit classes))
+      .join(" ")
+
+  kind = if @is_ban { "never" } else { "syllable" }
+  "{classes.lines.join("")}{kind}: {sounds} {if @ends_word { "#" } else { "" }}\n"
+}
+
+pub fn proto_file(description: [Shape]) -> Text {
+  description.map(shape => shape.written()).join("")
+}
+
+// With a few wide syllables and narrow bans, some words fit and some don't.
+pub fn random_description(edit rng: Rng) -> Description {
+  count = rng.between(1, 4)
+  List.filled_by(count, _ => {
+    is_ban = rng.chance(0.4)
+    (before, after) = (random_side(edit rng), random_side(edit rng))
+    Shape {
+      is_ban,
+      before: copy before.places.first_items(rng.between(0, 2)),
+      core: random_choice(edit rng),
+      after: copy after.places.first_items(rng.between(if is_ban { 1 } else { 0 }, 2)),
+      starts_word: before.at_edge,
+      ends_word: after.at_edge,
+    }
+  })
+}
+
+fn Shape.matches(self, word: [Text], start: Int, end: Int) -> Bool {
+  (start == 0 or not @starts_word)
+    and (end == word.size or not @ends_word)
+    and begins_with(word[start..end], @places(), true)
+}
+
+fn Shape.is_in(self, word: [Text]) -> Bool {
+  for start in 0..=word.size {
+    for end in start..=word.size {
+      if @matches(word, start, end) { return true }
+    }
+  }
+
+  false
+}
+
+// Tries every cut of the sounds from `start` on.
+fn divides_from(syllables: [Shape], word: [Text], start: Int) -> Bool {
+  for end in start + 1..=word.size {
+    if syllables.any(syllable => syllable.matches(word, start, end))
+        and (end == word.size or divides_from(syllables, word, end)) {
+      return true
+    }
+  }
+
+  false
+}
+
+// What `fits` says after the word.
+pub fn verdict(description: [Shape], word: [Text]) -> Text {
+  syllables = description.filter(shape => not shape.is_ban)
+  places = syllables.flat_map(syllable => syllable.places())
+  for sound in word {
+    if syllables.size > 0 and not places.any(place => place.choice.accepts(sound)) {
+      return if sound == "ts" { "no syllable has [ts]" } else { "no syllable has {sound}" }
+    }
+  }
+
+  for at, shape in description {
+    if shape.is_ban and shape.is_in(word) {
+      return "ruled out by line {proto_file(description[..at + 1]).count("\n")}"
+    }
+  }
+
+  if syllables.is_empty() or divides_from(syllables, word, 0) {
+    "fits"
+  } else {
+    "doesn't divide into syllables"
+  }
+}
