@@ -9,17 +9,19 @@ import ./enumeration { Enumeration, comes_before }
 import ./listing { listing }
 import ./machine { Machine, combine, descendant, one_after_another }
 import ./machine_file
-import ./notation
+import ./notation { Mistake }
+import ./proto { Proto }
 import ./rule { applied_in_order }
 import ./spelling { Sound, Word }
 
 // Compiles sound changes into state machines, and runs words through them in either direction.
 type Command =
-  | compile(rules: cli.File, Output)                 // compile rules such as p > b / a _ a
-  | combine(machines: Files, Output)                 // join machines, with the earliest first
-  | forward(machine: cli.File, words: List<Text>)    // print each word's descendant
+  | compile(rules: cli.File, Output)  // compile rules such as p > b / a _ a
+  | combine(machines: Files, Output)  // join machines, with the earliest first
+  | forward(machine: cli.File, words: List<Text>)  // print each word's descendant
   | backward(machine: cli.File, word: Text, Search)  // list a word's possible ancestors
-  | show(machine: cli.File)                          // print a machine's tables
+  | fits(proto: cli.File, words: List<Text>)  // say whether a proto-language allows each word
+  | show(machine: cli.File)  // print a machine's tables
 
 type Files = List<cli.File> where it.size > 0
 
@@ -65,10 +67,18 @@ fn run(command: Command) {
   match command {
     :compile(rules, output) => compile_file(rules, output.out.path())
     :combine(files, output) => combine_files(files, output.out.path())
-    :forward(file, []) => print_descendants_of_input(load(file))
+    :forward(file, []) => {
+      machine = load(file)
+      answer_input(word => print_descendant(machine, word))
+    }
     :forward(file, words) => print_descendants(load(file), words)
     :backward(file, word, search) =>
       print_ancestors(load(file), parse_word(word), search.max_length)
+    :fits(file, []) => {
+      proto = load_proto(file)
+      answer_input(word => print_verdict(proto, word))
+    }
+    :fits(file, words) => print_verdicts(load_proto(file), words)
     :show(file) => print_tables(load(file))
   }
 }
@@ -89,14 +99,15 @@ fn compile_file(file: cli.File, out: Path) {
 
   refuse_to_overwrite(file, out)
   text = io.read_text(file.path())
-  rules = notation.parse(text) catch mistake {
-    fail Refusal {
-      message: "{file.text()}:{mistake.line_number}: {mistake.message}",
-      excerpt: mistake.excerpt(),
-    }
-  }
-
+  rules = notation.parse(text) catch mistake { fail refusal_of(mistake, file) }
   save(compile(rules), out)
+}
+
+fn refusal_of(mistake: Mistake, file: cli.File) -> Refusal {
+  Refusal {
+    message: "{file.text()}:{mistake.line_number}: {mistake.message}",
+    excerpt: mistake.excerpt(),
+  }
 }
 
 fn combine_files(files: [cli.File], out: Path) {
@@ -145,10 +156,10 @@ fn print_descendants(machine: Machine, words: [Text]) {
 }
 
 // A blank line stays blank, so that the output lines up with the input.
-fn print_descendants_of_input(machine: Machine) {
+fn answer_input(print_answer: fn([Sound])) {
   io.each_stdin_line(line => {
     text = line.trim().utf8() else fail Refusal { message: "standard input isn't UTF-8" }
-    if text.is_empty() { Console.print("") } else { print_descendant(machine, parse_word(text)) }
+    if text.is_empty() { Console.print("") } else { print_answer(parse_word(text)) }
   })
 }
 
@@ -159,6 +170,27 @@ fn print_descendant(machine: Machine, word: [Sound]) {
   }
 
   print_word(machine.run(word))
+}
+
+fn print_verdicts(proto: Proto, words: [Text]) {
+  // Verdict i is on word i, and every word gets one.
+  claim before print_verdict(judge, word) {
+    identical(judge, proto)
+      and words.get(print_verdict.calls.size) is some(text)
+      and word == spelling.parse_word(text)
+  }
+
+  claim if succeeds { print_verdict.calls.size == words.size }
+
+  for at, word in words.map(text => parse_word(text)) {
+    invariant print_verdict.calls.size == at
+
+    print_verdict(proto, word)
+  }
+}
+
+fn print_verdict(proto: Proto, word: [Sound]) {
+  Console.print("{spelling.spell(word)}: {proto.verdict(word).message()}")
 }
 
 fn print_ancestors(machine: Machine, word: [Sound], max_length: Size) {
@@ -275,6 +307,12 @@ fn load(file: cli.File) -> Machine {
   machine_file.decode(contents) catch defect {
     fail Refusal { message: "{file.text()}: {defect.message}" }
   }
+}
+
+fn load_proto(file: cli.File) -> Proto {
+  text = io.read_text(file.path())
+  proto = notation.parse_proto(text) catch mistake { fail refusal_of(mistake, file) }
+  proto else fail Refusal { message: "{file.text()}: it has no syllable: or never: line" }
 }
 
 fn save(machine: Machine, out: Path) {

@@ -222,3 +222,81 @@ test "a file that was saved with a feature or a wildcard for a sound still runs"
     expect run_command("backward old.scm … -n 1") == printed("[+v]\n…\n")
   })
 }
+
+// ## Describing the proto-language
+
+const latin_proto: [u8] = embed "../examples/latin.proto"
+
+test "fits gives each word's first reason" with scenarios {
+  with_class(() => {
+    write_file("latin.proto", latin_proto)
+    expect run_command("fits latin.proto lupum skolam askra anstra lhupu amta atlap pta fɔkθ 0")
+      == printed("""
+        lupum: fits
+        skolam: fits
+        askra: fits
+        anstra: doesn't divide into syllables
+        lhupu: ruled out by line 10
+        amta: ruled out by line 12
+        atlap: ruled out by line 8
+        pta: doesn't divide into syllables
+        fɔkθ: no syllable has ɔ
+        ∅: doesn't divide into syllables
+
+        """)
+
+    expect run_command("fits latin.proto [kʷ][a] a[ch] e\u{301}")
+      == printed("kʷa: fits\na[ch]: no syllable has [ch]\né: no syllable has é\n")
+  })
+}
+
+test "fits reads words as forward does" with scenarios {
+  with_class(() => {
+    write_file(
+      "only.proto",
+      """
+        // No syllables, so any sounds will do.
+
+        Stop = p t k
+        never: # ŋ
+        never: Stop (r) Stop #
+        """,
+    )
+
+    expect run_command("fits only.proto", input: "ŋa\naŋ\n\naprt\napt\napta\nŋakt\n0\n")
+      == printed("""
+        ŋa: ruled out by line 4
+        aŋ: fits
+
+        aprt: ruled out by line 5
+        apt: ruled out by line 5
+        apta: fits
+        ŋakt: ruled out by line 4
+        ∅: fits
+
+        """)
+
+    wrong = refused(`in the word "a*": expected a sound, but found '*'`)
+    expect run_command("fits only.proto pa a* ta") == wrong
+    expect run_command("fits only.proto", input: " pa \r\na*\nta\n")
+      == CommandResult { ..wrong, stdout: "pa: fits\n" }
+    expect run_command("fits only.proto -- -a") == printed("-a: fits\n")
+  })
+}
+
+test "a wrong description is pointed out, and no words are printed" with scenarios {
+  command = each("fits bad.proto pa", "fits bad.proto")
+  with_class(() => {
+    expect run_command(command, input: "pa\n") == refused("bad.proto: no such file or folder")
+    write_file("bad.proto", "V = a i\nC = p t\nsyllable: C V\nsyllable: (C) (V) #\n")
+    expect run_command(command, input: "pa\n") == refused("""
+      bad.proto:4: expected at least one sound that isn't optional
+        syllable: (C) (V) #
+                  ^
+      """)
+
+    write_file("bad.proto", "V = a i\n// never: V V\n")
+    expect run_command(command, input: "pa\n")
+      == refused("bad.proto: it has no syllable: or never: line")
+  })
+}
