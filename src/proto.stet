@@ -112,6 +112,17 @@ pub fn Reading.fits(self, proto: Proto) -> Bool {
   (proto.syllables.is_empty() or @syllables.any(is_complete)) and not @has_matched.has(true)
 }
 
+// Whether it's already plain that no word which begins this way can fit.
+pub fn Reading.is_hopeless(self, proto: Proto) -> Bool {
+  for index, ban in proto.bans {
+    if @has_matched[index] and not ban.pattern.ends_word { return true }
+  }
+
+  @has_begun
+    and not proto.syllables.is_empty()
+    and not @syllables.any(progress => progress.has(true))
+}
+
 // ## What a description means
 
 // Whether the word fits.
