@@ -8,9 +8,11 @@ import ./acceptor {
   Acceptor, AnyWord, Node, has_sorted_sounds, has_way_in, is_rising, reached_in_parts,
 }
 import ./budget { Budget, OutOfSteps }
+import ./fitting { fitting }
 import ./forms { Forms }
 import ./machine { Machine, descendant, joined_in_order }
 import ./numbering { number }
+import ./proto { Proto, is_allowed }
 import ./spelling { Sound }
 import ./transducer { Transducer }
 
@@ -25,16 +27,64 @@ pub type Steps = Size where it > 0
 // it, and a short search of a class's file has to be answered within about one.
 const first_turn: Steps = 340_000_000
 
-// The words that the machine turns into `word`.
-//
-// Either search can be far slower than the other, so they take turns until one finishes. Each goes
-// on from the last rule that it finished, and every round is twice as long as the one before.
+// The words that the machine turns into `word`. If there's a description, just those that fit it.
 pub fn ancestors(
   machine: Machine,
   word: [Sound],
   max_length: Size,
+  proto: Proto? = none,
   first_steps: Steps = first_turn,
 ) -> Ancestors {
+  claim every other: AnyWord {
+    if descendant(machine.transducers, other.sounds) == word and is_allowed(proto, other.sounds) {
+      result.words.accepts(other.sounds)
+        or (other.sounds.size > max_length and not result.has_every_length)
+    } else {
+      not result.words.accepts(other.sounds)
+    }
+  }
+
+  found = search(machine, word, max_length, first_steps)
+  if proto is some(described) { found.that_fit(described, max_length, first_steps) } else { found }
+}
+
+// A description that has to remember many sounds can make this costly too. So trying every length
+// takes turns with trying only the words that would be listed.
+fn Ancestors.that_fit(self, proto: Proto, max_length: Size, first_steps: Steps) -> Ancestors {
+  claim @has_every_length or not result.has_every_length
+  claim every word: AnyWord {
+    if @words.accepts(word.sounds) and proto.allows(word.sounds) {
+      result.words.accepts(word.sounds)
+        or (word.sounds.size > max_length and not result.has_every_length)
+    } else {
+      not result.words.accepts(word.sounds)
+    }
+  }
+
+  var steps = first_steps
+  loop {
+    var budget = Budget(steps)
+    {
+      words = fitting(@words, proto, edit budget)
+      return Ancestors { words, has_every_length: @has_every_length }
+    } catch OutOfSteps(_) {}
+
+    budget = Budget(short_turn(steps, max_length))
+    {
+      short = Forms.up_to(max_length, Set(), edit budget).filter(@words, edit budget)
+
+      // The reversals drop each path that's cut off before a word ends.
+      trimmed = reversed(reversed(short, edit budget), edit budget)
+      return Ancestors { words: fitting(trimmed, proto, edit budget), has_every_length: false }
+    } catch OutOfSteps(_) {
+      steps *= 2
+    }
+  }
+}
+
+// Either search can be far slower than the other, so they take turns until one finishes. Each goes
+// on from the last rule that it finished, and every round is twice as long as the one before.
+fn search(machine: Machine, word: [Sound], max_length: Size, first_steps: Steps) -> Ancestors {
   claim if result.has_every_length { holds_ancestors(result.words, machine.transducers, word) }
   claim holds_short_ancestors(result.words, machine.transducers, word, max_length)
 
@@ -134,18 +184,14 @@ fn short_inputs(
 }
 
 // It accepts every word that becomes `word`, and no other.
-pub spec fn holds_ancestors(
-  candidates: Acceptor,
-  transducers: [Transducer],
-  word: [Sound],
-) -> Bool {
+spec fn holds_ancestors(candidates: Acceptor, transducers: [Transducer], word: [Sound]) -> Bool {
   every other: AnyWord {
     candidates.accepts(other.sounds) == (descendant(transducers, other.sounds) == word)
   }
 }
 
 // It accepts only words that become `word`, and among them all those within the length.
-pub spec fn holds_short_ancestors(
+spec fn holds_short_ancestors(
   candidates: Acceptor,
   transducers: [Transducer],
   word: [Sound],

@@ -1,6 +1,6 @@
 import random
 import ./enumeration { Enumeration }
-import ./helpers { machine_for }
+import ./helpers { machine_for, proto_for }
 import ./model { History, Phone }
 import ./spelling { Word }
 
@@ -168,4 +168,35 @@ test "either search can be the one that finishes, after many rounds" {
 
   long = ancestors(machine, ["a"], 1_000_000_000_000, first_steps: 1)
   expect long.has_every_length and words_within(long.words, 1000).size == 64
+}
+
+// ## With a description of the proto-language
+
+test "however the searches are interrupted, the list is the ancestors that fit in the model" (
+  history: History,
+  phones: ShortWord,
+  seed: u32,
+) {
+  var rng = random.new(seed)
+  description = model.random_description(edit rng)
+  proto = proto_for(model.proto_file(description))
+  machine = machine_for(model.rules_file(history))
+  fit = model.words_up_to(4).filter(candidate => model.verdict(description, candidate) == "fits")
+  for start in [phones.map(phone => "{phone.name}"), rng.choice(fit) else []] {
+    word = model.descendant(history, start)
+    expected = fit.filter(candidate => model.descendant(history, candidate) == word)
+    for first_steps in [1, first_turn] {
+      found = ancestors(machine, word, 2, proto, first_steps)
+      listed = words_within(found.words, 4)
+      if found.has_every_length { expect listed == expected }
+      expect listed.all(ancestor => expected.has(ancestor))
+      expect words_within(found.words, 2) == expected.filter(ancestor => ancestor.size <= 2)
+    }
+  }
+}
+
+test "a description that's too vast to follow at every length still gives the short list" {
+  vast = proto_for("X = a t\nnever: a {"X ".repeat(30)} t")
+  cut = ancestors(machine_for(`{a t} > 0`), [], 5, vast, first_steps: 100_000)
+  expect not cut.has_every_length and words_within(cut.words, 5).size == 63
 }

@@ -10,7 +10,7 @@ import ./listing { listing }
 import ./machine { Machine, combine, descendant, one_after_another }
 import ./machine_file
 import ./notation { Mistake }
-import ./proto { Proto }
+import ./proto { Proto, is_allowed }
 import ./rule { applied_in_order }
 import ./spelling { Sound, Word }
 
@@ -31,10 +31,11 @@ data Output {
 
 data Search {
   max_length: Size,  // the most sounds that an ancestor may have
+  proto: cli.File?,  // list only those that fit this description of the proto-language
 }
 
 Command is cli.Cli
-Search is cli.Cli { max_length as "-n --max-length N" }
+Search is cli.Cli { max_length as "-n --max-length N", proto as "--proto PROTO" }
 Output is cli.Cli { out as "-o --out FILE" }
 
 // Something is wrong with what the user gave. An excerpt is printed below the message.
@@ -57,11 +58,13 @@ fn main() -> u8 {
 }
 
 fn run(command: Command) {
-  // The search is for the word and the length that were asked for.
-  claim before print_ancestors(_, word, max_length) {
+  // The search is for the word and the length that were asked for, and has a description just if
+  // one was named.
+  claim before print_ancestors(_, word, max_length, proto) {
     command is :backward(_, text, search)
       and spelling.parse_word(text) == word
       and max_length == search.max_length
+      and (proto is none) == (search.proto is none)
   }
 
   match command {
@@ -72,8 +75,11 @@ fn run(command: Command) {
       answer_input(word => print_descendant(machine, word))
     }
     :forward(file, words) => print_descendants(load(file), words)
-    :backward(file, word, search) =>
-      print_ancestors(load(file), parse_word(word), search.max_length)
+    :backward(file, word, search) => {
+      machine = load(file)
+      proto = search.proto.map(named => load_proto(named))
+      print_ancestors(machine, parse_word(word), search.max_length, proto)
+    }
     :fits(file, []) => {
       proto = load_proto(file)
       answer_input(word => print_verdict(proto, word))
@@ -193,18 +199,26 @@ fn print_verdict(proto: Proto, word: [Sound]) {
   Console.print("{spelling.spell(word)}: {proto.verdict(word).message()}")
 }
 
-fn print_ancestors(machine: Machine, word: [Sound], max_length: Size) {
+// Whether it's an ancestor of the word, and fits the description if there is one.
+spec fn is_sought(other: [Sound], machine: Machine, word: [Sound], proto: Proto?) -> Bool {
+  descendant(machine.transducers, other) == word and is_allowed(proto, other)
+}
+
+fn print_ancestors(machine: Machine, word: [Sound], max_length: Size, proto: Proto?) {
   // Each line that's printed, if it's typed back in and run forward, produces the word.
   claim before Console.print(line) {
     descendant(machine.transducers, spelling.parse_word(line)) == word
   }
 
+  // And it fits.
+  claim before Console.print(line) { is_allowed(proto, spelling.parse_word(line)) }
+
   // Each ancestor is one line, and nothing else is printed.
   claim Console.print.calls.size == print_ancestor.calls.size
 
-  // No ancestor within the length is left out.
+  // No ancestor that fits and is within the length is left out.
   claim every other: AnyWord {
-    if descendant(machine.transducers, other.sounds) == word and other.sounds.size <= max_length {
+    if is_sought(other.sounds, machine, word, proto) and other.sounds.size <= max_length {
       any print_ancestor(ancestor: listed) returned _ { listed == other.sounds }
     }
   }
@@ -216,14 +230,14 @@ fn print_ancestors(machine: Machine, word: [Sound], max_length: Size) {
 
   // What a note says is true. If longer ancestors were looked for, a note that's true is given.
   spec has_longer = any other: AnyWord {
-    descendant(machine.transducers, other.sounds) == word and other.sounds.size > max_length
+    is_sought(other.sounds, machine, word, proto) and other.sounds.size > max_length
   }
 
-  spec has_none = every other: AnyWord { descendant(machine.transducers, other.sounds) != word }
+  spec has_none = every other: AnyWord { not is_sought(other.sounds, machine, word, proto) }
   claim (note_longer_ancestors called) == (has_longer and note_not_looked_for never called)
   claim (note_no_ancestors called) == (has_none and note_not_looked_for never called)
 
-  Ancestors { words, has_every_length } = ancestors(machine, word, max_length)
+  Ancestors { words, has_every_length } = ancestors(machine, word, max_length, proto)
   var found = Enumeration(words, max_length), has_any = false
   spec all = found
   while found.next() is some(ancestor) {
@@ -250,7 +264,7 @@ fn print_ancestors(machine: Machine, word: [Sound], max_length: Size) {
   } else if not has_every_length {
     note_not_looked_for()
   } else if not has_any {
-    note_no_ancestors()
+    note_no_ancestors(proto)
   }
 }
 
@@ -260,8 +274,12 @@ fn note_longer_ancestors(max_length: Size) {
 
 fn note_not_looked_for() { Log.line("soundchange: longer ancestors weren't looked for") }
 
-fn note_no_ancestors() {
-  Log.line("soundchange: this word has no ancestors of any length")
+fn note_no_ancestors(proto: Proto?) {
+  if proto is none {
+    Log.line("soundchange: this word has no ancestors of any length")
+  } else {
+    Log.line("soundchange: this word has no ancestors that fit")
+  }
 }
 
 fn print_ancestor(ancestor: [Sound], machine: Machine, word: [Sound], max_length: Size) {

@@ -285,7 +285,8 @@ test "fits reads words as forward does" with scenarios {
 }
 
 test "a wrong description is pointed out, and no words are printed" with scenarios {
-  command = each("fits bad.proto pa", "fits bad.proto")
+  command =
+    each("fits bad.proto pa", "fits bad.proto", "backward ana.scm pa -n 2 --proto bad.proto")
   with_class(() => {
     expect run_command(command, input: "pa\n") == refused("bad.proto: no such file or folder")
     write_file("bad.proto", "V = a i\nC = p t\nsyllable: C V\nsyllable: (C) (V) #\n")
@@ -298,5 +299,49 @@ test "a wrong description is pointed out, and no words are printed" with scenari
     write_file("bad.proto", "V = a i\n// never: V V\n")
     expect run_command(command, input: "pa\n")
       == refused("bad.proto: it has no syllable: or never: line")
+  })
+}
+
+const latin_rules: [u8] = embed "../examples/vulgar-latin.rules"
+const spanish_rules: [u8] = embed "../examples/spanish.rules"
+
+fn noted(stdout: Str, note: Str) -> CommandResult {
+  CommandResult { stdout, stderr: "soundchange: {note}\n" }
+}
+
+test "backward lists just the ancestors that are shaped like Latin" with scenarios {
+  with_class(() => {
+    write_file("latin.proto", latin_proto)
+    write_file("class.rules", concat([latin_rules, spanish_rules]))
+    expect run_command("compile class.rules -o class.scm") == CommandResult {}
+    expect run_command("backward class.scm not͡ʃe -n 5 --proto latin.proto") == noted(
+      "nokte\nnokteː\nnokti\nnoːkte\nnoːkteː\nnoːkti\nnukte\nnukteː\nnukti\n",
+      "there are ancestors longer than 5, which aren't listed",
+    )
+
+    expect run_command("backward class.scm pat -n 4 --proto latin.proto")
+      == noted("", "this word has no ancestors that fit")
+  })
+}
+
+test "the notes speak only of ancestors that fit" with scenarios {
+  with_class(() => {
+    // The word has endless ancestors, and doesn't fit itself. Nor does the form between the rules.
+    write_file("cy.rules", "h > 0\nt > d")
+    write_file("cy.proto", "syllable: # t a h (h) #")
+    expect run_command("compile cy.rules -o cy.scm") == CommandResult {}
+    backward = "backward cy.scm --proto cy.proto"
+    expect run_command("{backward} da -n 2")
+      == noted("", "there are ancestors longer than 2, which aren't listed")
+    expect run_command("{backward} da -n 3")
+      == noted("tah\n", "there are ancestors longer than 3, which aren't listed")
+    expect run_command("{backward} da -n 4") == printed("tah\ntahh\n")
+    expect run_command("{backward} da -n 1000000000000") == printed("tah\ntahh\n")
+    expect run_command("{backward} ad -n 4") == noted("", "this word has no ancestors that fit")
+    expect run_command("{backward} ta -n 4") == noted("", "this word has no ancestors that fit")
+
+    write_file("cy.proto", "never: h h")
+    expect run_command("{backward} 0 -n 9") == printed("∅\nh\n")
+    expect run_command("{backward} ʘ -n 9") == printed("ʘ\nhʘ\nʘh\nhʘh\n")
   })
 }

@@ -131,6 +131,11 @@ pub spec fn Proto.allows(self, word: [Sound]) -> Bool {
     and every ban in @bans { not ban.pattern.occurs_in(word) }
 }
 
+// With no description, any word will do.
+pub spec fn is_allowed(proto: Proto?, word: [Sound]) -> Bool {
+  if proto is some(described) { described.allows(word) } else { true }
+}
+
 // Whether the sounds before `end` can be cut into one or more syllables.
 spec fn divides_up_to(syllables: [Pattern], word: [Sound], end: Int) -> Bool {
   decreases end

@@ -18,3 +18,12 @@ paste words expected | while read -r latin spanish; do
   grep -qxF "$latin" ancestors
   test "$("$PROGRAM" forward both.scm < ancestors | LC_ALL=C sort -u)" = "$spanish"
 done
+
+# With a description, the list is just the lines of the plain one that fit.
+for word in $(cat expected); do
+  "$PROGRAM" backward both.scm "$word" -n 7 | "$PROGRAM" fits "$examples/latin.proto" > verdicts
+  "$PROGRAM" backward both.scm "$word" -n 7 --proto "$examples/latin.proto" > ancestors
+  sed -n 's/: fits$//p' verdicts | diff - ancestors
+done
+test "$("$PROGRAM" backward both.scm not͡ʃe -n 6 | wc -l)" -eq 864
+test "$("$PROGRAM" backward both.scm not͡ʃe -n 6 --proto "$examples/latin.proto" | wc -l)" -eq 18
