@@ -49,7 +49,8 @@ None.
 - `backward` says on standard error if there are longer ancestors, or none at all, or that longer ones
   weren't looked for, and still exits with 0. It only leaves them unlooked for if finding them all would take
   more than about half a second. That's counted in steps, so the same file, word and length always give
-  the same note.
+  the same note. With `--proto` that may be the cost of the ancestors that don't fit, or of a very intricate
+  description, so the note can be given even if no longer word could fit.
 - A description of a proto-language has classes, sets, optional sounds, comments, line breaks and spelling
   as rules do, with the same refusals. `syllable:` and `never:` are in small letters, with no space before
   the colon. A line has one sequence, so a comma outside braces is refused.

@@ -3,7 +3,8 @@
 // The rules are undone one at a time, on an automaton of all the candidates. With many rules, that
 // can grow too large. It can't just be cut off at the length, since a short ancestor may pass
 // through longer forms on its way to the word. So a second search keeps only the candidates that
-// some short word would become.
+// some short word would become. With a description of the proto-language, a third keeps only those
+// that a short word which fits would become.
 import ./acceptor {
   Acceptor, AnyWord, Node, has_sorted_sounds, has_way_in, is_rising, reached_in_parts,
 }
@@ -44,7 +45,7 @@ pub fn ancestors(
     }
   }
 
-  found = search(machine, word, max_length, first_steps)
+  found = search(machine, word, Scope { max_length, proto }, first_steps)
   if proto is some(described) { found.that_fit(described, max_length, first_steps) } else { found }
 }
 
@@ -82,19 +83,29 @@ fn Ancestors.that_fit(self, proto: Proto, max_length: Size, first_steps: Steps) 
   }
 }
 
-// Either search can be far slower than the other, so they take turns until one finishes. Each goes
-// on from the last rule that it finished, and every round is twice as long as the one before.
-fn search(machine: Machine, word: [Sound], max_length: Size, first_steps: Steps) -> Ancestors {
+// The words that a short search mustn't miss.
+data Scope { max_length: Size, proto: Proto? = none }
+
+spec fn Scope.has(self, word: [Sound]) -> Bool {
+  word.size <= @max_length and is_allowed(@proto, word)
+}
+
+// Any of the searches can be far slower than another, so they take turns until one finishes. Each
+// goes on from the last rule that it finished, and every round is twice as long as the one before.
+fn search(machine: Machine, word: [Sound], scope: Scope, first_steps: Steps) -> Ancestors {
   claim if result.has_every_length { holds_ancestors(result.words, machine.transducers, word) }
-  claim holds_short_ancestors(result.words, machine.transducers, word, max_length)
+  claim holds_short_ancestors(result.words, machine.transducers, word, scope)
 
   transducers = machine.transducers
   var candidates = Acceptor.of_word(word), rules_left: Size = transducers.size
-  var forms = List<Forms>(), steps = first_steps
+  any_short = Scope { max_length: scope.max_length }
+  var forms = List<Forms>(), fitting_forms = List<Forms>(), steps = first_steps
   loop {
     // The candidates are the word's ancestors under the rules that have been undone.
     invariant rules_left <= transducers.size
       and holds_ancestors(candidates, transducers[rules_left..], word)
+    invariant are_forms_of(forms, transducers, any_short)
+      and are_forms_of(fitting_forms, transducers, scope)
 
     var budget = Budget(steps)
     while rules_left > 0 {
@@ -109,15 +120,54 @@ fn search(machine: Machine, word: [Sound], max_length: Size, first_steps: Steps)
       return Ancestors { words: candidates, has_every_length: true }
     }
 
-    budget = Budget(short_turn(steps, max_length))
-    {
-      add_forms(edit forms, transducers, rules_left, max_length, edit budget)
-      words = short_inputs(transducers[..rules_left], candidates, forms, edit budget)
-      proof all_rules_undone(transducers, rules_left, forms, candidates, words, word, max_length)
-      return Ancestors { words, has_every_length: false }
-    } catch OutOfSteps(_) {
-      steps *= 2
+    // A description usually leaves far fewer forms, but an intricate one can make them costly.
+    if scope.proto is not none {
+      // It may allow only short words, so no length shrinks this turn below a quarter.
+      turn = short_turn(steps, min(scope.max_length, 64))
+      if short_search(transducers, rules_left, candidates, scope, edit fitting_forms, turn)
+          is some(words) {
+        return Ancestors { words, has_every_length: false }
+      }
     }
+
+    turn = short_turn(steps, scope.max_length)
+    if short_search(transducers, rules_left, candidates, any_short, edit forms, turn)
+        is some(words) {
+      return Ancestors { words, has_every_length: false }
+    }
+
+    steps *= 2
+  }
+}
+
+// Undoes the first `rules_left` rules for the words in the scope, unless it runs out of steps.
+fn short_search(
+  transducers: [Transducer],
+  rules_left: Size,
+  candidates: Acceptor,
+  scope: Scope,
+  edit forms: List<Forms>,
+  steps: Size,
+) -> Acceptor? {
+  proved require are_forms_of(forms, transducers, scope) and rules_left <= transducers.size
+  claim are_forms_of(forms, transducers, scope)
+  claim every word: AnyWord {
+    if result is some(words)
+        and holds_ancestors(candidates, transducers[rules_left..], word.sounds) {
+      holds_short_ancestors(words, transducers, word.sounds, scope)
+    }
+  } by {
+    if result is some(words) {
+      all_rules_undone(transducers, rules_left, forms, candidates, words, word.sounds, scope)
+    }
+  }
+
+  var budget = Budget(steps)
+  {
+    add_forms(edit forms, transducers, rules_left, scope, edit budget)
+    some(short_inputs(transducers[..rules_left], candidates, forms, edit budget))
+  } catch OutOfSteps(_) {
+    none
   }
 }
 
@@ -125,24 +175,28 @@ fn search(machine: Machine, word: [Sound], max_length: Size, first_steps: Steps)
 // hold the other up. It gets a double turn up to 8 sounds, and an equal one at 16.
 fn short_turn(steps: Steps, max_length: Size) -> Size { steps * 16 / max(max_length, 8) }
 
-// Goes on until it has the forms of short words after the first `rule_count` rules.
+// Goes on until it has the forms of the scope's words after the first `rule_count` rules.
 fn add_forms(
   edit forms: List<Forms>,
   transducers: [Transducer],
   rule_count: Size,
-  max_length: Size,
+  scope: Scope,
   edit budget: Budget,
 ) {
-  proved require are_forms_of(forms, transducers, max_length) and rule_count <= transducers.size
-  claim are_forms_of(forms, transducers, max_length)
+  proved require are_forms_of(forms, transducers, scope) and rule_count <= transducers.size
+  claim are_forms_of(forms, transducers, scope)
   claim if succeeds { forms.size > rule_count }
 
   if forms.is_empty() {
-    forms.push(Forms.up_to(max_length, sounds_of(transducers), edit budget))
+    sounds = sounds_of(transducers)
+    forms.push(match scope.proto {
+      some(proto) => Forms.fitting(proto, scope.max_length, sounds, edit budget)
+      none => Forms.up_to(scope.max_length, sounds, edit budget)
+    })
   }
 
   while forms.size <= rule_count {
-    invariant forms.size > 0 and are_forms_of(forms, transducers, max_length)
+    invariant forms.size > 0 and are_forms_of(forms, transducers, scope)
 
     done = forms.size - 1
     next = forms[done].after(transducers[done], edit budget)
@@ -190,16 +244,16 @@ spec fn holds_ancestors(candidates: Acceptor, transducers: [Transducer], word: [
   }
 }
 
-// It accepts only words that become `word`, and among them all those within the length.
+// It accepts only words that become `word`, and among them all those in the scope.
 spec fn holds_short_ancestors(
   candidates: Acceptor,
   transducers: [Transducer],
   word: [Sound],
-  max_length: Int,
+  scope: Scope,
 ) -> Bool {
   every other: AnyWord {
     if descendant(transducers, other.sounds) == word {
-      candidates.accepts(other.sounds) or other.sounds.size > max_length
+      candidates.accepts(other.sounds) or not scope.has(other.sounds)
     } else {
       not candidates.accepts(other.sounds)
     }

@@ -136,7 +136,7 @@ test "wherever the short search takes over, it finds the same list" (
   for rules_left in 0..=transducers.size {
     later = all_ancestors(Machine { transducers: copy transducers[rules_left..] }, word)
     var forms = List<Forms>(), budget = Budget(1_000_000_000_000)
-    add_forms(edit forms, transducers, rules_left, 3, edit budget)
+    add_forms(edit forms, transducers, rules_left, Scope { max_length: 3 }, edit budget)
     found = short_inputs(transducers[..rules_left], later, forms, edit budget)
     expect words_within(found, 3) == expected
   }
@@ -191,6 +191,27 @@ test "however the searches are interrupted, the list is the ancestors that fit i
       if found.has_every_length { expect listed == expected }
       expect listed.all(ancestor => expected.has(ancestor))
       expect words_within(found.words, 2) == expected.filter(ancestor => ancestor.size <= 2)
+    }
+  }
+}
+
+test "wherever the search of short words that fit takes over, it misses none of them" (
+  history: History,
+  seed: u32,
+) {
+  var rng = random.new(seed)
+  description = model.random_description(edit rng)
+  scope = Scope { max_length: 3, proto: proto_for(model.proto_file(description)) }
+  transducers = machine_for(model.rules_file(history)).transducers
+  fit = model.words_up_to(3).filter(candidate => model.verdict(description, candidate) == "fits")
+  word = model.descendant(history, rng.choice(fit) else [])
+  for rules_left in 0..=transducers.size {
+    later = all_ancestors(Machine { transducers: copy transducers[rules_left..] }, word)
+    var forms = List<Forms>()
+    found = short_search(transducers, rules_left, later, scope, edit forms, 1_000_000_000_000)
+      else panic("it has steps enough")
+    for candidate in fit {
+      expect is_among(found, candidate) == (model.descendant(history, candidate) == word)
     }
   }
 }

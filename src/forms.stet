@@ -7,6 +7,8 @@ import ./automaton { AnyColumns, Automaton, Row }
 import ./budget { Budget }
 import ./network { Fork, Move, Network, ends_from, ends_from_any, moving_first }
 import ./numbering { number }
+import ./proto { Proto }
+import ./readings { Readings }
 import ./spelling { Sound }
 import ./transducer { Column, Transducer }
 
@@ -24,6 +26,25 @@ pub fn Forms.up_to(max_length: Size, take sounds: Set<Sound>, edit budget: Budge
 
   automaton = Automaton.up_to(max_length, sounds.size + 1, edit budget)
   Forms { sounds, automaton }
+}
+
+// Just those of them that fit the description.
+pub fn Forms.fitting(
+  proto: Proto,
+  max_length: Size,
+  sounds: Set<Sound>,
+  edit budget: Budget,
+) -> Forms {
+  claim if succeeds { result.sounds.has_all(sounds) }
+  claim every word: AnyWord {
+    if succeeds and word.sounds.size <= max_length and proto.allows(word.sounds) {
+      result.has(word.sounds)
+    }
+  }
+
+  named = sounds.union(proto.sounds())
+  automaton = short_words_that_fit(proto, max_length, named, edit budget)
+  Forms { sounds: named, automaton: automaton.merged(edit budget) }
 }
 
 // What the transducer makes of these forms.
@@ -253,6 +274,53 @@ fn Reader.written(self, output: [Column]) -> List<Column> {
   claim result == columns_in(@forms.sounds, @transducer.names_of(output))
 
   output.map(named => @forms.column(@transducer.sounds.key_at(named)))
+}
+
+// ## The short words that fit a description
+
+// Where the start of a word leads in the readings, and how many more sounds it may have.
+data Start { reading: Size, room: Size }
+
+// There's a row for each start, and one for none, which is the dead end.
+fn short_words_that_fit(
+  proto: Proto,
+  max_length: Size,
+  sounds: Set<Sound>,
+  edit budget: Budget,
+) -> Automaton {
+  var readings = Readings(proto)
+  var starts = Set<Start?>.of([Start { reading: 0, room: max_length }]), rows = List<Row>()
+  while rows.size < starts.size {
+    start = starts.key_at(rows.size)
+    rows.push(row_for(start, sounds, edit readings, edit starts, edit budget))
+  }
+
+  Automaton { rows }
+}
+
+// Numbers the starts that are one sound longer, and returns the row that leads to them.
+fn row_for(
+  start: Start?,
+  sounds: Set<Sound>,
+  edit readings: Readings,
+  edit starts: Set<Start?>,
+  edit budget: Budget,
+) -> Row {
+  budget.spend(:entry, sounds.size + 1)
+  var next = List<Size>()
+  for column in 0..sounds.size + 1 {
+    var longer: Start? = none
+    if start is some(Start { reading, room }) and room > 0 {
+      sound = if column < sounds.size { some(sounds.key_at(column)) } else { none }
+      if readings.move(reading, sound, edit budget) is some(to) {
+        longer = Start { reading: to, room: room - 1 }
+      }
+    }
+
+    next.push(number(edit starts, longer))
+  }
+
+  Row { is_final: start is some(here) and readings.fits(here.reading), next }
 }
 
 // ## What forms mean

@@ -1,5 +1,6 @@
+import random
 import ./budget { OutOfSteps }
-import ./helpers { machine_for }
+import ./helpers { machine_for, proto_for }
 import ./model { History }
 
 fn Forms.accepts(self, word: [Sound]) -> Bool {
@@ -38,5 +39,14 @@ test "filtering keeps just the words that are among the forms" (history: History
   for word in model.words_up_to(3) {
     kept = forms.filter(Acceptor.of_word(word), edit budget)
     expect (kept.follow(0, word) is some(end) and kept.nodes[end].is_final) == forms.accepts(word)
+  }
+}
+
+test "a description's forms are just the short words that the model says fit" (seed: u32) {
+  var rng = random.new(seed), budget = Budget(1_000_000_000)
+  description = model.random_description(edit rng)
+  forms = Forms.fitting(proto_for(model.proto_file(description)), 3, Set.of(["a"]), edit budget)
+  for word in model.words_up_to(4) {
+    expect forms.accepts(word) == (word.size <= 3 and model.verdict(description, word) == "fits")
   }
 }

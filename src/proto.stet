@@ -1,5 +1,5 @@
 // What words a proto-language could have had, with its classes already looked up.
-import ./rule { Slot, ends_with }
+import ./rule { Slot, add_sounds, ends_with }
 import ./spelling { Sound }
 
 // A sequence of sounds, which # may tie to either edge of the word.
@@ -39,6 +39,14 @@ fn Proto.lacks(self, sound: Sound) -> Bool {
     and not @syllables.any(syllable => syllable.slots.any(slot => slot.sounds.has(sound)))
 }
 
+// Every sound that its lines name.
+pub fn Proto.sounds(self) -> Set<Sound> {
+  var sounds = Set<Sound>()
+  for syllable in @syllables { add_sounds(edit sounds, syllable.slots) }
+  for ban in @bans { add_sounds(edit sounds, ban.pattern.slots) }
+  sounds
+}
+
 // ## Reading a word from its start
 
 // Item i says whether the latest sounds, one or more, can fill a pattern's first i slots.
@@ -47,10 +55,11 @@ type Progress = List<Bool>
 fn Pattern.no_progress(self) -> Progress { List.filled(@slots.size + 1, false) }
 
 // `may_start` says whether a new match may begin with this sound.
-fn Pattern.progress_after(self, progress: Progress, sound: Sound, may_start: Bool) -> Progress {
+fn Pattern.progress_after(self, progress: Progress, sound: Sound?, may_start: Bool) -> Progress {
   var next: Progress = [false], may_start_at_slot = may_start
   for at, slot in @slots {
-    is_filled = (progress[at] or may_start_at_slot) and slot.sounds.has(sound)
+    is_filled =
+      (progress[at] or may_start_at_slot) and sound is some(name) and slot.sounds.has(name)
     next.push(is_filled or (next[at] and slot.is_optional))
     may_start_at_slot = may_start_at_slot and slot.is_optional
   }
@@ -78,7 +87,8 @@ pub fn Reading.new(proto: Proto) -> Reading {
   }
 }
 
-pub fn Reading.after(self, proto: Proto, sound: Sound) -> Reading {
+// `sound` may be none, for any sound that the description doesn't name.
+pub fn Reading.after(self, proto: Proto, sound: Sound?) -> Reading {
   follows_syllable = @ends_inner_syllable(proto)
   syllables = List.filled_by(proto.syllables.size, index => {
     pattern = proto.syllables[index]

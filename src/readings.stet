@@ -8,7 +8,7 @@ import ./spelling { Sound }
 pub type Readings {
   pub readonly proto: Proto,
   pub readonly known: Set<Reading>,
-  moves: Map<(Size, Sound), Size?>,
+  moves: Map<(Size, Sound?), Size?>,
 }
 
 pub fn Readings.new(take proto: Proto) -> Readings {
@@ -17,11 +17,12 @@ pub fn Readings.new(take proto: Proto) -> Readings {
 }
 
 // The reading that's one sound further on, unless it's hopeless.
-pub fn Readings.move(edit self, from: Size, sound: Sound, edit budget: Budget) -> Size? {
+pub fn Readings.move(edit self, from: Size, sound: Sound?, edit budget: Budget) -> Size? {
   budget.spend(:entry, 2)
   if @moves.get((from, sound)) is some(to) { return to }
 
-  budget.spend(:row, 1 + @proto.syllables.size + @proto.bans.size)
+  budget.spend(:row, 2)
+  budget.spend(:entry, @proto.syllables.size + @proto.bans.size, each: 2)
   next = @known.key_at(from).after(@proto, sound)
   to = if next.is_hopeless(@proto) { none } else { some(number(edit @known, next)) }
   @moves[(from, sound)] = to

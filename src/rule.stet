@@ -51,7 +51,7 @@ pub fn Rule.sounds(self) -> Set<Sound> {
   sounds
 }
 
-fn add_sounds(edit sounds: Set<Sound>, slots: [Slot]) {
+pub fn add_sounds(edit sounds: Set<Sound>, slots: [Slot]) {
   claim sounds.has_all(old sounds) and has_sounds_of(sounds, slots)
 
   for slot in slots { sounds.add_all(slot.sounds) }

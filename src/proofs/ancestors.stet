@@ -343,17 +343,18 @@ proof fn one_rule_earlier(
 
 // ## The short search
 
-// Item i has whatever the first i rules make of a short word, and a column for each rule's sounds.
-spec fn are_forms_of(forms: [Forms], transducers: [Transducer], max_length: Int) -> Bool {
+// Item i has whatever the first i rules make of a word in the scope, and a column for each rule's
+// sounds.
+spec fn are_forms_of(forms: [Forms], transducers: [Transducer], scope: Scope) -> Bool {
   forms.size <= transducers.size + 1 and every count, made in forms {
     (every transducer in transducers { made.sounds.has_all(transducer.sounds) })
-      and has_short_descendants(made, transducers[..count], max_length)
+      and has_short_descendants(made, transducers[..count], scope)
   }
 }
 
-spec fn has_short_descendants(forms: Forms, transducers: [Transducer], max_length: Int) -> Bool {
+spec fn has_short_descendants(forms: Forms, transducers: [Transducer], scope: Scope) -> Bool {
   every word: AnyWord {
-    if word.sounds.size <= max_length { forms.has(descendant(transducers, word.sounds)) }
+    if scope.has(word.sounds) { forms.has(descendant(transducers, word.sounds)) }
   }
 }
 
@@ -403,7 +404,7 @@ proof fn one_form_earlier(
   claim are_inputs_by(earlier, transducers, forms, outputs)
 }
 
-// From rule `at` on, the forms can only stop a word that's too long.
+// From rule `at` on, the forms can only stop a word that's out of the scope.
 proof fn short_words_get_through(
   transducers: [Transducer],
   at: Int,
@@ -411,9 +412,9 @@ proof fn short_words_get_through(
   forms: [Forms],
   outputs: Acceptor,
   word: AnyWord,
-  max_length: Int,
+  scope: Scope,
 ) {
-  require are_forms_of(forms, transducers, max_length) and 0 <= at <= count < forms.size
+  require are_forms_of(forms, transducers, scope) and 0 <= at <= count < forms.size
   decreases count - at
 
   spec is_through = gets_through(
@@ -424,10 +425,10 @@ proof fn short_words_get_through(
   )
   spec is_output = outputs.accepts(descendant(transducers[..count], word.sounds))
   claim if is_through { is_output }
-  claim if is_output and word.sounds.size <= max_length { is_through }
+  claim if is_output and scope.has(word.sounds) { is_through }
 
   if at < count {
-    short_words_get_through(transducers, at + 1, count, forms, outputs, word, max_length)
+    short_words_get_through(transducers, at + 1, count, forms, outputs, word, scope)
   }
 }
 
@@ -438,21 +439,21 @@ proof fn all_rules_undone(
   later: Acceptor,
   candidates: Acceptor,
   word: [Sound],
-  max_length: Int,
+  scope: Scope,
 ) {
-  require are_forms_of(forms, transducers, max_length) and 0 <= count < forms.size
+  require are_forms_of(forms, transducers, scope) and 0 <= count < forms.size
   require holds_ancestors(later, transducers[count..], word)
   require are_inputs_by(candidates, transducers[..count], forms[1..], later)
-  claim holds_short_ancestors(candidates, transducers, word, max_length)
+  claim holds_short_ancestors(candidates, transducers, word, scope)
 
   prove every other: AnyWord {
     if descendant(transducers, other.sounds) == word {
-      candidates.accepts(other.sounds) or other.sounds.size > max_length
+      candidates.accepts(other.sounds) or not scope.has(other.sounds)
     } else {
       not candidates.accepts(other.sounds)
     }
   } by {
-    short_words_get_through(transducers, 0, count, forms, later, other, max_length)
+    short_words_get_through(transducers, 0, count, forms, later, other, scope)
     joined_in_order(transducers[..count], transducers[count..], other.sounds)
   }
 }
