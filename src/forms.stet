@@ -8,7 +8,7 @@ import ./budget { Budget }
 import ./network { Fork, Move, Network, ends_from, ends_from_any, moving_first }
 import ./numbering { number }
 import ./proto { Proto }
-import ./readings { Readings }
+import ./readings { Readings, following_move }
 import ./spelling { Sound }
 import ./transducer { Column, Transducer }
 
@@ -288,14 +288,41 @@ fn short_words_that_fit(
   sounds: Set<Sound>,
   edit budget: Budget,
 ) -> Automaton {
-  var readings = Readings(proto)
-  var starts = Set<Start?>.of([Start { reading: 0, room: max_length }]), rows = List<Row>()
-  while rows.size < starts.size {
-    start = starts.key_at(rows.size)
-    rows.push(row_for(start, sounds, edit readings, edit starts, edit budget))
+  proved require proto.is_named_by(sounds)
+  claim every word: AnyWord {
+    if succeeds and word.sounds.size <= max_length and proto.allows(word.sounds) {
+      result.accepts_from(0, columns_in(sounds, word.sounds))
+    }
   }
 
-  Automaton { rows }
+  var readings = Readings(proto)
+  spec fresh = readings
+  var starts = Set<Start?>.of([Start { reading: 0, room: max_length }]), rows = List<Row>()
+  while rows.size < starts.size {
+    invariant readings.grew_from(fresh)
+
+    // Row i stands for start i.
+    invariant are_rows_for(readings, sounds, rows, starts.keys())
+      and starts.keys()[0] == Start { reading: 0, room: max_length }
+
+    spec earlier = readings
+    spec known = starts.keys()
+    start = starts.key_at(rows.size)
+    row = row_for(start, sounds, edit readings, edit starts, edit budget)
+    proof one_more_row(earlier, readings, sounds, rows, row, known, starts.keys())
+    rows.push(row)
+  }
+
+  automaton = Automaton { rows }
+  prove every word: AnyWord {
+    if word.sounds.size <= max_length and proto.allows(word.sounds) {
+      automaton.accepts_from(0, columns_in(sounds, word.sounds))
+    }
+  } by {
+    accepts_fitting_words(readings, sounds, automaton, starts.keys(), 0, word, 0)
+  }
+
+  automaton
 }
 
 // Numbers the starts that are one sound longer, and returns the row that leads to them.
@@ -306,9 +333,15 @@ fn row_for(
   edit starts: Set<Start?>,
   edit budget: Budget,
 ) -> Row {
+  claim readings.grew_from(old readings) and (old starts).keys().is_prefix_of(starts.keys())
+  claim if succeeds { is_row_for(readings, sounds, start, result, starts.keys()) }
+
   budget.spend(:entry, sounds.size + 1)
   var next = List<Size>()
   for column in 0..sounds.size + 1 {
+    invariant readings.grew_from(old readings) and (old starts).keys().is_prefix_of(starts.keys())
+    invariant next.size == column and are_longer(readings, sounds, start, next, starts.keys())
+
     var longer: Start? = none
     if start is some(Start { reading, room }) and room > 0 {
       sound = if column < sounds.size { some(sounds.key_at(column)) } else { none }

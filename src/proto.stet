@@ -1,6 +1,9 @@
 // What words a proto-language could have had, with its classes already looked up.
-import ./rule { Slot, add_sounds, ends_with }
+import ./acceptor { AnyWord }
+import ./rule { Slot, add_sounds, ends_with, has_sounds_of }
 import ./spelling { Sound }
+
+part proofs/proto
 
 // A sequence of sounds, which # may tie to either edge of the word.
 pub data Pattern { slots: List<Slot>, starts_word: Bool = false, ends_word: Bool = false }
@@ -26,21 +29,33 @@ pub fn Proto.verdict(self, word: [Sound]) -> Verdict {
   claim (result is :fits) == @allows(word)
   claim @is_first_reason(result, word)
 
+  proof foreign_sound_never_fits(self, word)
   if word.first_where(sound => @lacks(sound)) is some(sound) { return :no_syllable_has(sound) }
 
   var reading = Reading(self)
-  for sound in word { reading = reading.after(self, sound) }
+  spec whole = AnyWord { sounds: word }
+  for at, sound in word {
+    invariant reading.describes(self, whole.sounds, at)
+
+    reading = reading.after(self, sound)
+  }
+
+  proof reading_at_end(reading, self, word)
   if reading.has_matched.find(true) is some(at) { return :ruled_out(@bans[at].line_number) }
   if reading.fits(self) { :fits } else { :undivided }
 }
 
 fn Proto.lacks(self, sound: Sound) -> Bool {
+  claim result == @is_foreign(sound)
+
   not @syllables.is_empty()
     and not @syllables.any(syllable => syllable.slots.any(slot => slot.sounds.has(sound)))
 }
 
 // Every sound that its lines name.
 pub fn Proto.sounds(self) -> Set<Sound> {
+  claim @is_named_by(result)
+
   var sounds = Set<Sound>()
   for syllable in @syllables { add_sounds(edit sounds, syllable.slots) }
   for ban in @bans { add_sounds(edit sounds, ban.pattern.slots) }
@@ -56,8 +71,12 @@ fn Pattern.no_progress(self) -> Progress { List.filled(@slots.size + 1, false) }
 
 // `may_start` says whether a new match may begin with this sound.
 fn Pattern.progress_after(self, progress: Progress, sound: Sound?, may_start: Bool) -> Progress {
+  claim @is_step(progress, sound, may_start, result)
+
   var next: Progress = [false], may_start_at_slot = may_start
   for at, slot in @slots {
+    invariant may_start_at_slot == (may_start and ends_with([], @slots[..at], true))
+
     is_filled =
       (progress[at] or may_start_at_slot) and sound is some(name) and slot.sounds.has(name)
     next.push(is_filled or (next[at] and slot.is_optional))
@@ -79,6 +98,8 @@ pub type Reading {
 }
 
 pub fn Reading.new(proto: Proto) -> Reading {
+  claim every word: AnyWord { result.describes(proto, word.sounds, 0) }
+
   Reading {
     has_begun: false,
     syllables: proto.syllables.map(syllable => syllable.no_progress()),
@@ -89,6 +110,14 @@ pub fn Reading.new(proto: Proto) -> Reading {
 
 // `sound` may be none, for any sound that the description doesn't name.
 pub fn Reading.after(self, proto: Proto, sound: Sound?) -> Reading {
+  claim every word: AnyWord, at: Position {
+    if @describes(proto, word.sounds, at.index) and proto.is_next(sound, word.sounds, at.index) {
+      result.describes(proto, word.sounds, at.index + 1)
+    }
+  } by {
+    reading_one_more(self, proto, sound, result, word.sounds, at.index)
+  }
+
   follows_syllable = @ends_inner_syllable(proto)
   syllables = List.filled_by(proto.syllables.size, index => {
     pattern = proto.syllables[index]
@@ -110,6 +139,8 @@ pub fn Reading.after(self, proto: Proto, sound: Sound?) -> Reading {
 
 // Whether the sounds divide into syllables that another may follow.
 fn Reading.ends_inner_syllable(self, proto: Proto) -> Bool {
+  claim result == @has_inner_end(proto)
+
   for index, syllable in proto.syllables {
     if not syllable.ends_word and is_complete(@syllables[index]) { return true }
   }
@@ -119,11 +150,25 @@ fn Reading.ends_inner_syllable(self, proto: Proto) -> Bool {
 
 // Whether the word fits if it ends here.
 pub fn Reading.fits(self, proto: Proto) -> Bool {
+  claim every word: AnyWord {
+    if @describes(proto, word.sounds, word.sounds.size) { result == proto.allows(word.sounds) }
+  } by {
+    reading_at_end(self, proto, word.sounds)
+  }
+
   (proto.syllables.is_empty() or @syllables.any(is_complete)) and not @has_matched.has(true)
 }
 
 // Whether it's already plain that no word which begins this way can fit.
 pub fn Reading.is_hopeless(self, proto: Proto) -> Bool {
+  claim every word: AnyWord, at: Position {
+    if result and @describes(proto, word.sounds, at.index) { not proto.allows(word.sounds) }
+  } by {
+    if proto.allows(word.sounds) {
+      fitting_word_stays_hopeful(self, proto, word.sounds, at.index)
+    }
+  }
+
   for index, ban in proto.bans {
     if @has_matched[index] and not ban.pattern.ends_word { return true }
   }

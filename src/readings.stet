@@ -1,7 +1,8 @@
 // The part of a description's automaton that has been needed so far. The whole of it can be vast.
+import ./acceptor { AnyWord }
 import ./budget { Budget }
 import ./numbering { number }
-import ./proto { Proto, Reading }
+import ./proto { Position, Proto, Reading }
 import ./spelling { Sound }
 
 // Every word starts at reading 0.
@@ -10,14 +11,21 @@ pub type Readings {
   pub readonly known: Set<Reading>,
   moves: Map<(Size, Sound?), Size?>,
 }
+  claim every key, to in @moves { is_move(@proto, @known.keys(), key.0, key.1, to) }
 
 pub fn Readings.new(take proto: Proto) -> Readings {
+  claim identical(result.proto, old proto)
+  claim every word: AnyWord { result.describes(0, word.sounds, 0) }
+
   known = Set.of([Reading(proto)])
   Readings { proto, known, moves: Map() }
 }
 
 // The reading that's one sound further on, unless it's hopeless.
 pub fn Readings.move(edit self, from: Size, sound: Sound?, edit budget: Budget) -> Size? {
+  claim @grew_from(old self)
+  claim if succeeds { @has_move(from, sound, result) }
+
   budget.spend(:entry, 2)
   if @moves.get((from, sound)) is some(to) { return to }
 
@@ -29,4 +37,78 @@ pub fn Readings.move(edit self, from: Size, sound: Sound?, edit budget: Budget) 
   to
 }
 
-pub fn Readings.fits(self, at: Size) -> Bool { @known.key_at(at).fits(@proto) }
+pub fn Readings.fits(self, at: Size) -> Bool {
+  claim @is_verdict(at, result)
+
+  @known.key_at(at).fits(@proto)
+}
+
+// ## What the readings mean
+
+// Whether this is the number of the reading of the word's first `at` sounds.
+pub spec fn Readings.describes(self, number: Int, word: [Sound], at: Int) -> Bool {
+  @known.keys().get(number) is some(reading) and reading.describes(@proto, word, at)
+}
+
+pub spec fn Readings.has_move(self, from: Int, sound: Sound?, to: Size?) -> Bool {
+  is_move(@proto, @known.keys(), from, sound, to)
+}
+
+pub spec fn Readings.is_verdict(self, number: Int, fits: Bool) -> Bool {
+  @known.keys().get(number) is some(reading) and decides(@proto, reading, fits)
+}
+
+pub spec fn Readings.grew_from(self, earlier: Readings) -> Bool {
+  identical(@proto, earlier.proto) and earlier.known.keys().is_prefix_of(@known.keys())
+}
+
+spec fn is_move(proto: Proto, known: [Reading], from: Int, sound: Sound?, to: Size?) -> Bool {
+  reading = known.get(from) else return false
+  index = to else return is_dead_end(proto, reading, sound)
+  known.get(index) is some(next) and extends(proto, reading, sound, next)
+}
+
+spec fn extends(proto: Proto, reading: Reading, sound: Sound?, next: Reading) -> Bool {
+  opaque
+  every word: AnyWord, at: Position {
+    if reading.describes(proto, word.sounds, at.index)
+        and proto.is_next(sound, word.sounds, at.index) {
+      next.describes(proto, word.sounds, at.index + 1)
+    }
+  }
+}
+
+spec fn is_dead_end(proto: Proto, reading: Reading, sound: Sound?) -> Bool {
+  opaque
+  every word: AnyWord, at: Position {
+    if reading.describes(proto, word.sounds, at.index)
+        and proto.is_next(sound, word.sounds, at.index) {
+      not proto.allows(word.sounds)
+    }
+  }
+}
+
+spec fn decides(proto: Proto, reading: Reading, fits: Bool) -> Bool {
+  opaque
+  every word: AnyWord {
+    if reading.describes(proto, word.sounds, word.sounds.size) { fits == proto.allows(word.sounds) }
+  }
+}
+
+pub proof fn following_move(
+  readings: Readings,
+  from: Int,
+  sound: Sound?,
+  to: Size?,
+  word: AnyWord,
+  at: Int,
+) {
+  require readings.has_move(from, sound, to) and readings.describes(from, word.sounds, at)
+  require readings.proto.is_next(sound, word.sounds, at)
+
+  spec position = Position { index: at }
+  claim match to {
+    some(next) => readings.describes(next, word.sounds, position.index + 1)
+    none => not readings.proto.allows(word.sounds)
+  }
+}
