@@ -104,6 +104,8 @@ fn search(machine: Machine, word: [Sound], scope: Scope, first_steps: Steps) -> 
     // The candidates are the word's ancestors under the rules that have been undone.
     invariant rules_left <= transducers.size
       and holds_ancestors(candidates, transducers[rules_left..], word)
+
+    // Each short search keeps its own forms from round to round.
     invariant are_forms_of(forms, transducers, any_short)
       and are_forms_of(fitting_forms, transducers, scope)
 

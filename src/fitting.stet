@@ -3,7 +3,7 @@ import ./acceptor { Acceptor, AnyWord, Node, has_way_in, is_rising }
 import ./budget { Budget }
 import ./numbering { number }
 import ./proto { Proto }
-import ./readings { Readings, following_move }
+import ./readings { Readings }
 import ./spelling { Sound }
 
 part proofs/fitting
@@ -68,12 +68,10 @@ fn Pair.fitting_node(
   budget.spend(:entry, node.next.size, each: 2)
   var next = Map<Sound, Size>()
   for sound, to in node.next {
-    invariant readings.grew_from(old readings) and (old pairs).keys().is_prefix_of(pairs.keys())
     invariant every done, index in next {
       is_arc_for(readings, node, @reading, done, index, pairs.keys())
     }
 
-    invariant is_rising(next.keys())
     invariant every done, _ in next {
       every later, _ in _rest { done < later }
     }

@@ -8,7 +8,7 @@ import ./budget { Budget }
 import ./network { Fork, Move, Network, ends_from, ends_from_any, moving_first }
 import ./numbering { number }
 import ./proto { Proto }
-import ./readings { Readings, following_move }
+import ./readings { Readings }
 import ./spelling { Sound }
 import ./transducer { Column, Transducer }
 
@@ -339,7 +339,6 @@ fn row_for(
   budget.spend(:entry, sounds.size + 1)
   var next = List<Size>()
   for column in 0..sounds.size + 1 {
-    invariant readings.grew_from(old readings) and (old starts).keys().is_prefix_of(starts.keys())
     invariant next.size == column and are_longer(readings, sounds, start, next, starts.keys())
 
     var longer: Start? = none

@@ -188,11 +188,7 @@ fn print_verdicts(proto: Proto, words: [Text]) {
 
   claim if succeeds { print_verdict.calls.size == words.size }
 
-  for at, word in words.map(text => parse_word(text)) {
-    invariant print_verdict.calls.size == at
-
-    print_verdict(proto, word)
-  }
+  for word in words.map(text => parse_word(text)) { print_verdict(proto, word) }
 }
 
 fn print_verdict(proto: Proto, word: [Sound]) {

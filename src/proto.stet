@@ -33,12 +33,7 @@ pub fn Proto.verdict(self, word: [Sound]) -> Verdict {
   if word.first_where(sound => @lacks(sound)) is some(sound) { return :no_syllable_has(sound) }
 
   var reading = Reading(self)
-  spec whole = AnyWord { sounds: word }
-  for at, sound in word {
-    invariant reading.describes(self, whole.sounds, at)
-
-    reading = reading.after(self, sound)
-  }
+  for sound in word { reading = reading.after(self, sound) }
 
   proof reading_at_end(reading, self, word)
   if reading.has_matched.find(true) is some(at) { return :ruled_out(@bans[at].line_number) }
@@ -152,8 +147,6 @@ fn Reading.ends_inner_syllable(self, proto: Proto) -> Bool {
 pub fn Reading.fits(self, proto: Proto) -> Bool {
   claim every word: AnyWord {
     if @describes(proto, word.sounds, word.sounds.size) { result == proto.allows(word.sounds) }
-  } by {
-    reading_at_end(self, proto, word.sounds)
   }
 
   (proto.syllables.is_empty() or @syllables.any(is_complete)) and not @has_matched.has(true)

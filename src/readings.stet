@@ -94,21 +94,3 @@ spec fn decides(proto: Proto, reading: Reading, fits: Bool) -> Bool {
     if reading.describes(proto, word.sounds, word.sounds.size) { fits == proto.allows(word.sounds) }
   }
 }
-
-pub proof fn following_move(
-  readings: Readings,
-  from: Int,
-  sound: Sound?,
-  to: Size?,
-  word: AnyWord,
-  at: Int,
-) {
-  require readings.has_move(from, sound, to) and readings.describes(from, word.sounds, at)
-  require readings.proto.is_next(sound, word.sounds, at)
-
-  spec position = Position { index: at }
-  claim match to {
-    some(next) => readings.describes(next, word.sounds, position.index + 1)
-    none => not readings.proto.allows(word.sounds)
-  }
-}

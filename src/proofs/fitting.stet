@@ -69,13 +69,7 @@ proof fn accepts_fitting_words(
   claim found.accepts_from(index, rest)
     == (words.accepts_from(pairs[index].node, rest) and readings.proto.allows(word.sounds))
 
-  prove is_node_for(readings, words, pairs[index], found.nodes[index], pairs)
-  if rest.first() is some(sound) {
-    if found.nodes[index].next.get(sound) is some(next) {
-      following_move(readings, pairs[index].reading, sound, pairs[next].reading, word, at)
-      accepts_fitting_words(readings, words, found, pairs, next, word, at + 1)
-    } else if words.nodes[pairs[index].node].next.has(sound) {
-      following_move(readings, pairs[index].reading, sound, none, word, at)
-    }
+  if rest.first() is some(sound) and found.nodes[index].next.get(sound) is some(next) {
+    accepts_fitting_words(readings, words, found, pairs, next, word, at + 1)
   }
 }

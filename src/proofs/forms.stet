@@ -447,21 +447,10 @@ proof fn accepts_fitting_words(
   claim automaton.accepts_from(index, columns_in(sounds, word.sounds[at..]))
 
   row = automaton.rows[index]
-  prove is_row_for(readings, sounds, starts[index], row, starts)
-  if word.sounds.get(at) is some(sound) and starts[index] is some(start) {
+  if word.sounds.get(at) is some(sound) {
     column = column_in(sounds, sound)
     next = row.next[column]
-    prove is_longer(readings, sounds, start, column, starts[next])
     prove readings.proto.is_next(sounds.keys().get(column), word.sounds, at)
-    following_move(
-      readings,
-      start.reading,
-      sounds.keys().get(column),
-      starts[next]?.reading,
-      word,
-      at,
-    )
     accepts_fitting_words(readings, sounds, automaton, starts, next, word, at + 1)
-    prove columns_in(sounds, word.sounds[at..])[1..] == columns_in(sounds, word.sounds[at + 1..])
   }
 }

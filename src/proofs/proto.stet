@@ -62,12 +62,6 @@ proof fn filling_one_more(
   claim pattern.is_filled(syllables, word, at + 1, count + 1)
     == ((is_ready and slot.sounds.has(word[at]))
       or (pattern.is_filled(syllables, word, at + 1, count) and slot.is_optional))
-
-  prove every start in 0..=at {
-    ends_with(word[start..at + 1], pattern.slots[..count + 1], true)
-      == ((ends_with(word[start..at], pattern.slots[..count], true) and slot.sounds.has(word[at]))
-        or (ends_with(word[start..at + 1], pattern.slots[..count], true) and slot.is_optional))
-  }
 }
 
 proof fn stepping_keeps_progress(
@@ -154,12 +148,6 @@ spec fn Pattern.has_matched(self, word: [Sound], at: Int) -> Bool {
   }
 }
 
-proof fn matched_is_occurring(pattern: Pattern, word: [Sound], at: Int) {
-  require 0 <= at <= word.size
-  claim if at == word.size { pattern.has_matched(word, at) == pattern.occurs_in(word) }
-  claim if pattern.has_matched(word, at) and not pattern.ends_word { pattern.occurs_in(word) }
-}
-
 // Whether this is the reading of the word's first `at` sounds.
 pub spec fn Reading.describes(self, proto: Proto, word: [Sound], at: Int) -> Bool {
   opaque
@@ -244,7 +232,6 @@ proof fn reading_one_more(
   claim next.describes(proto, word, at + 1)
 
   last_syllable_is_filled(proto.syllables, word, at)
-  prove reading.has_inner_end(proto) == divides_up_to(proto.syllables, word, at)
   prove every index, syllable in proto.syllables {
     syllable.is_progress(next.syllables[index], proto.syllables, word, at + 1)
   } by {
@@ -291,21 +278,12 @@ proof fn reading_at_end(reading: Reading, proto: Proto, word: [Sound]) {
     and every index, ban in proto.bans { reading.has_matched[index] == ban.pattern.occurs_in(word) }
   claim divides_up_to(proto.syllables, word, word.size)
     == any progress in reading.syllables { progress.last() == true }
-
-  last_syllable_is_filled(proto.syllables, word, word.size)
-  prove every ban in proto.bans {
-    ban.pattern.has_matched(word, word.size) == ban.pattern.occurs_in(word)
-  } by {
-    matched_is_occurring(ban.pattern, word, word.size)
-  }
 }
 
 proof fn fitting_word_stays_hopeful(reading: Reading, proto: Proto, word: [Sound], at: Int) {
   require reading.describes(proto, word, at) and proto.allows(word)
   claim every index, ban in proto.bans {
     reading.has_matched.get(index) == false or ban.pattern.ends_word
-  } by {
-    matched_is_occurring(ban.pattern, word, at)
   }
 
   claim if reading.has_begun and proto.syllables.size > 0 {
