@@ -21,6 +21,8 @@ Build it with `stet build -o tmp/soundchange`, and put that on your PATH.
 - `backward` lists shorter ancestors first. The length counts sounds. On standard error it says if there
   are longer ancestors, or none at all. If finding out would cost too much, it says "longer ancestors
   weren't looked for". With no note, the list has every ancestor of any length.
+- `backward --proto PROTO` lists just the ancestors that fit a description of the proto-language, and
+  `fits PROTO` says why a word doesn't. See [Describing the proto-language](#describing-the-proto-language).
 - `show FILE` prints each rule's tables. `b→2` writes b and goes to state 2, `*` is any sound that
   the rule doesn't name, and `#` is the end of the word. [FORMAT.md](FORMAT.md) explains the tables and the file.
 
@@ -49,6 +51,51 @@ refused too, so use a class or optional sounds. Elsewhere `+`, `?` and `.` are s
 In rules and words alike, a sound is a letter with its diacritics (`a`, `aː`, `kʷ`, `h₂`), letters under a
 tie bar (`t͡s`), or a name in square brackets (`[ch]`, which a shell needs quoted). `0` or `∅` is the empty word.
 
+## Describing the proto-language
+
+Most ancestors aren't shaped like any real word. `not͡ʃe` has 864 of up to six sounds, and only 18 of them fit
+[examples/latin.proto](examples/latin.proto), which begins like this:
+
+    // Classical Latin, much simplified.
+    V = a e i o u aː eː iː oː uː
+    C = p t k kʷ b d g f s m n l r w j h
+    Coda = p k s m n l r
+    syllable: (C) V (Coda)
+    syllable: {p t k b d g f} {l r} V (Coda)
+    syllable: # s {p t k} (r) V (Coda)
+    never: {p k n l} #
+    never: {t d} l
+    never: C h
+
+Classes, sets, optional sounds, comments and spelling are as in rules, but the classes are the file's own.
+It isn't compiled, and its sounds are matched to a machine's by name. Each `syllable:` or `never:` line has
+a sequence of sounds, which can't all be optional. `#` at its start or end ties it to that edge of the word.
+A word *fits* if both of these hold:
+
+- Its sounds can be cut, in any way at all, into one or more syllables that each match a `syllable:` line.
+  A file with no such line skips this test.
+- No `never:` line matches anywhere in it, even across syllables.
+
+Only the ancestor has to fit, and not the given word or the forms on the way to it.
+
+    $ soundchange backward tmp/class.scm fwego -n 5 --proto examples/latin.proto
+    fokoː
+    foku
+    fokoːm
+    fokum
+    $ soundchange fits examples/latin.proto lupum fɔkθ lhupu anstra
+    lupum: fits
+    fɔkθ: no syllable has ɔ
+    lhupu: ruled out by line 10
+    anstra: doesn't divide into syllables
+
+- With `--proto`, the notes speak only of ancestors that fit. So there are only said to be longer ones if one
+  of those fits, and with no note the list has every ancestor that fits. If there's none of any length, the
+  note is "this word has no ancestors that fit".
+- `fits` takes words as `forward` does, and exits with 0 whether or not they fit. It gives the first reason
+  that applies, in the order above: the leftmost sound that no `syllable:` line has, then the first `never:`
+  line that matches, and then that there's no way to cut the word.
+
 ## What's proved
 
 | Proved | Where the proof stops |
@@ -60,6 +107,8 @@ tie bar (`t͡s`), or a name in square brackets (`[ch]`, which a shell needs quot
 | Given words as arguments, `forward` prints each one's descendant, one to a line and in order, unless it refuses the file or a word. | Splitting text into sounds, and reading words from standard input, are only tested. |
 | `backward` lists all the word's ancestors within the length, and nothing else. Each is listed once, the shorter first and then sound by sound. | It starts from the word's sounds. Splitting text into sounds is only tested. |
 | Unless `backward` says that longer ancestors weren't looked for, it says that there are some, or that there's no ancestor at all, just when that's true. It never gives one of those two notes falsely. | The wording is only tested, and so is that a quick search does look for them. |
+| `fits` judges a word to fit just when the description allows it, and otherwise picks the first reason that applies. src/proto.stet states what a description means. | It starts from a description that has been read. Reading its text, numbering its lines, and wording and printing the verdict are only tested. |
+| With `--proto`, what's said above of `backward`'s list and notes holds of the ancestors that fit, by the same meaning that `fits` is held to. So the list is the plain one without the words that don't fit. | It starts from a description that has been read, too. |
 
 These proofs are about runs that finish. They don't rule out a panic, or running out of time or memory.
 That the command line starts the right command on the right files and words, and that good input isn't
@@ -77,7 +126,9 @@ If one of these failed, the command would stop, and wouldn't give a wrong answer
 
 ## What's only tested
 
-- That `backward` answers in good time, on files of 84 and 200 rules.
+- That `backward` answers in good time, on files of 84 and 200 rules, and with `--proto` on 42 and 84.
+- That a wrong description is refused, with its line and place. Generated ones are written out, read, and
+  compared with trying every cut of every short word.
 - That swaps, features and wildcards are refused, and that rules which only resemble them aren't.
 - The notation. Generated rules are written out, compiled, and compared with a plain interpreter. They have
   classes, sets that replace sets and repeated sounds, with up to four places in each part and three environments.
@@ -88,7 +139,7 @@ If one of these failed, the command would stop, and wouldn't give a wrong answer
 
 ## Speed
 
-Nothing limits a command's time or memory, and three things grow exponentially.
+Nothing limits a command's time or memory, and four things grow exponentially.
 
 - `backward` first tries to work out the ancestors of every length, which takes milliseconds on the
   examples, but gets much harder as deleting rules feed one another. If that isn't done in about three
@@ -104,6 +155,22 @@ Nothing limits a command's time or memory, and three things grow exponentially.
   So what's still slow is a large file with a long length, and nothing is printed until a search ends.
   On the 84 rules, `-n 9` prints its first line after 8 seconds, and `-n 10` after 44. If the short search
   takes its turns in vain, the other is held up, typically by up to as long again as it takes alone.
+- `--proto` doesn't wait for the ancestors that don't fit. It usually makes a long search quicker, since a
+  third search, of only the short words that fit, takes its turn before the short one. These are whole runs
+  on the 84 rules, for `por`:
+
+  | Description | `-n 4` | `-n 7` | `-n 8` | `-n 12` |
+  |-|-|-|-|-|
+  | None | 0.7 s | 1.2 s, for 398,058 lines | 5.3 s, for 8.3 million | |
+  | examples/latin.proto | 0.7 s | 0.8 s, for 2,308 | 0.8 s, for 7,887 | 2 s, for 2.5 million |
+
+  On test/french.rules alone, `tã -n 40` takes 0.06 s to list the 46 ancestors that fit the description in
+  test/proto.sh. `fits` judges about a million words a second.
+
+  What grows is a description that has to remember many sounds at once. With a line such as
+  `never: p (X) (X) (X) (X) p` for each of twelve consonants, where `X` is any sound, `por -n 7` takes 2.6 s
+  and 280 MB. One line with 24 `X`s in a row took a second and 600 MB on test/french.rules. With such a
+  description, longer ancestors may not be looked for, even though they are without it.
 - `compile` needs a state for each run of sounds that a rule has to hold back, to reorder or repeat it.
   With 18 consonants and 8 vowels, `C V C > 3 2 1` is instant, but `C V C C V C > 6 2 3 4 5 1` takes
   13 seconds and 1.8 GB of memory.
