@@ -12,9 +12,11 @@ None.
    With `--proto`, only the ancestors that fit count, here and in the next rule.
 6. What `backward` says about longer ancestors, or none, is never false. With no note, the list has every
    ancestor.
-7. A saved machine reads back as it was, and a damaged file is refused.
+7. A saved machine reads back as it was, and a damaged file is refused. One that was saved with `ɡ` reads
+   back with `g` in its place.
 8. With `--proto`, `backward` prints exactly those lines of the plain list that `fits` says fit, once each
    and in the same order.
+9. A rule, a description or a word means the same, whether it's typed with `ɡ` (U+0261) or `g`.
 
 ## Other rules
 - Nothing limits the size of a word or a table, so a command runs until memory runs out.
@@ -31,7 +33,14 @@ None.
   but the rule is also refused if the larger sets alone are reordered.
 - A sound that's in a set twice, as when two of its classes overlap, counts twice toward the set's size.
 - A class has to be defined above its use. Defining it again changes only the rules below.
-- `a`, `á` and `aː` are three unrelated sounds. Names are compared in Unicode's NFC.
+- `a`, `á` and `aː` are three unrelated sounds. Names are compared in Unicode's NFC, once `ɡ` has become
+  `g`, so `ɡ` with an acute accent is `ǵ`. No other letters are merged, not even the raised `ᶢ` and `ᵍ`.
+- `ɡ` is `g` in a class's name too. So `Vɡ` is the class `Vg`, and a class and then the sound is `V ɡ`.
+- A message that quotes a line, a word or a class's name shows `ɡ` if that was typed. A sound is printed as
+  `g`, and sorts as `g`.
+- A machine file that was saved while `ɡ` was a sound of its own runs as if its rules had been typed with
+  `g`. It's refused only if one rule changed the two letters in different ways, as `{g ɡ} > {k x}` did. If
+  the rule changed one and kept the other, the change applies.
 - Stress marks, `.` and `-` are sounds of their own, so a rule has to allow for them, as in `V (ˈ) _`.
 - Rules and classes can't have a feature, which is a name in brackets that begins with `+`, `-`, `−` or `±`,
   even `[+]`. Nor can they have a wildcard, which is `+` or `?` straight after a class's name, `}` or `)`,
