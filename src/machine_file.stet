@@ -263,7 +263,7 @@ fn read_name(edit input: Cursor) -> Sound {
   }
 
   found = input.length_prefixed().utf8() else fail Defect.bad_symbol_table
-  if not spelling.is_name(found) { fail Defect.bad_symbol_table }
+  if not spelling.is_saved_name(found) { fail Defect.bad_symbol_table }
   found
 }
 
@@ -311,6 +311,18 @@ fn read_transducer(edit input: Cursor, symbol_table: Set<Sound>) -> Transducer {
   sounds = sounds_named(read_numbers(edit input), symbol_table)
   lookahead = read_lookahead(edit input)
   states = read_states(edit input)
+  if sounds.any(sound => spelling.has_ipa_g(sound)) { return respelled(sounds, lookahead, states) }
+
+  Transducer.of(sounds, lookahead, states) else fail Defect.bad_transducer
+}
+
+// A transducer that was saved while ɡ was a sound of its own.
+fn respelled(
+  saved: Set<Sound>,
+  take lookahead: List<Outlook>,
+  take states: List<State>,
+) -> Transducer {
+  sounds = Set.of(saved.map(name => spelling.name_of(name)))
   Transducer.of(sounds, lookahead, states) else fail Defect.bad_transducer
 }
 

@@ -345,3 +345,63 @@ test "the notes speak only of ancestors that fit" with scenarios {
     expect run_command("{backward} ʘ -n 9") == printed("ʘ\nhʘ\nʘh\nhʘh\n")
   })
 }
+
+// ## IPA ɡ and keyboard g
+
+test "ɡ and g are one sound in rules, words and descriptions" with scenarios {
+  with_class(() => {
+    write_file("first.rules", "V = a i\n\{k kʷ} > \{ɡ ɡʷ} / V _ V\n")
+    write_file("second.rules", "ɡ > g\ng > ɣ / a _ a\n\{g ɡ} > k / _ #\n")
+    write_file("ipa.proto", "syllable: (\{ɡ k}) \{a i}\nnever: # g i\n")
+    expect run_command("compile first.rules -o first.scm") == CommandResult {}
+    expect run_command("compile second.rules -o second.scm") == CommandResult {}
+    expect run_command("combine first.scm second.scm -o both.scm") == CommandResult {}
+    expect run_command("forward both.scm aka aɡa aki akʷa aɡ aŋ͡ɡa [ɡh]a aɢa aɠa ɑga")
+      == printed("aɣa\naɣa\nagi\nagʷa\nak\naŋ͡ga\n[gh]a\naɢa\naɠa\nɑga\n")
+    expect run_command("backward both.scm aɣa -n 3") == printed("aga\naka\naɣa\n")
+    expect run_command("backward both.scm aɡi -n 3 --proto ipa.proto") == printed("agi\naki\n")
+    expect run_command("fits ipa.proto", input: "agi\naɡi\nɡia\naɡʷa\n")
+      == printed("agi: fits\nagi: fits\ngia: ruled out by line 2\nagʷa: no syllable has gʷ\n")
+  })
+}
+
+test "a quoted line or word keeps the letter that was typed" with scenarios {
+  with_class(() => {
+    write_file("bad.rules", "\{g ɡ} > \{k x}\n")
+    expect run_command("compile bad.rules -o bad.scm")
+      == refused("bad.rules:1: g can't become both k and x\n  \{g ɡ} > \{k x}\n          ^")
+    expect run_command("forward ana.scm aɡ*")
+      == refused(`in the word "aɡ*": expected a sound, but found '*'`)
+  })
+}
+
+fn write_hex(path: Str, hex: Str) { write_file(path, codec.from_hex(hex) else panic("it's hex")) }
+
+test "a file that was saved with ɡ is the one that its rules give now" with scenarios {
+  // These were made while ɡ was a sound of its own. The second was combined from two files.
+  (rules, hex) = each(
+    (
+      "ɡ\u{301} > [ɡh]",
+      "53434d46010204c9a1cc8103c9a168010200010200030100000103010000"
+        + "010203010000010100000003010100010100000000a2a8ca80",
+    ),
+    (
+      "k > ɡ / a _ a\ng > ɣ / a _ a",
+      "53434d460105016b02c9a10161016702c9a30203000102030004000001000004020001000104000001000202"
+        + "0401000001010001020100000401000001010001020100000002040100000101000102010000040101000101"
+        + "0001020100000003030402030004000001000004020001000104000001000202040100000101000102010000"
+        + "040100000101000102010000000204010000010100010201000004010100010100010201000000"
+        + "08f05cf8",
+    ),
+  )
+
+  with_class(() => {
+    write_hex("old.scm", hex)
+    write_file("new.rules", rules)
+    expect run_command("compile new.rules -o new.scm") == CommandResult {}
+    expect run_command("forward old.scm aka aɡa ǵ") == run_command("forward new.scm aka aga ǵ")
+    expect run_command("show old.scm") == run_command("show new.scm")
+    expect run_command("combine old.scm -o again.scm") == CommandResult {}
+    expect read_file_bytes("again.scm") == read_file_bytes("new.scm")
+  })
+}

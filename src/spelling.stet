@@ -5,7 +5,7 @@
 import scan { Scanner }
 import unicode
 
-// A sound's name, in NFC and without its brackets.
+// A sound's name, in NFC, with g for any ɡ, and without its brackets.
 pub type Sound = Text
 pub type Word = List<Sound>
 
@@ -38,7 +38,20 @@ fn ends_with_tie_bar(marks: Str) -> Bool {
   marks.ends_with("\u{361}") or marks.ends_with("\u{35c}")
 }
 
-pub fn is_name(name: Str) -> Bool {
+// The IPA's ɡ, which looks like the keyboard's g and means the same.
+const ipa_g = "\u{261}"
+
+pub fn has_ipa_g(text: Str) -> Bool { text.contains(ipa_g) }
+
+// The one name for all the ways to type it. NFC comes last, since only g composes with accents.
+pub fn name_of(typed: Str) -> Text {
+  if has_ipa_g(typed) { unicode.nfc(typed.replace(ipa_g, "g")) } else { unicode.nfc(typed) }
+}
+
+pub fn is_name(name: Str) -> Bool { is_saved_name(name) and not has_ipa_g(name) }
+
+// What a file's symbol table may hold. Older files have ɡ as a letter of its own.
+pub fn is_saved_name(name: Str) -> Bool {
   // A character may decompose into a reserved one, as ≠ does.
   not name.is_empty() and unicode.nfd(name).chars.all(can_be_in_name) and unicode.nfc(name) == name
 }
@@ -54,7 +67,7 @@ pub fn read_sound(edit scanner: Scanner) -> Sound {
     name = scanner.eat_chars_while(can_be_in_name)
     if name.is_empty() { fail scanner.error("expected a sound's name after [") }
     if not scanner.eat("]") { fail scanner.error("expected ] after the sound's name") }
-    return unicode.nfc(name)
+    return name_of(name)
   }
 
   start = scanner.offset()
@@ -68,7 +81,7 @@ pub fn read_sound(edit scanner: Scanner) -> Sound {
     if not ends_with_tie_bar(scanner.eat_chars_while(is_diacritic)) { break }
   }
 
-  unicode.nfc(scanner.text_since(start))
+  name_of(scanner.text_since(start))
 }
 
 fn describe(c: Char) -> Text {

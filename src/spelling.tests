@@ -21,6 +21,21 @@ test "an accent is the same however it's encoded" {
   expect parse_word("[e\u{301}i]") == parse_word("[\u{e9}i]")
 }
 
+test "ɡ is g, wherever it stands in a name" {
+  expect split("ɡaɡʷŋ͡ɡɡ͡b[ɡh][aɡɡ][ɡ]") == "g a gʷ ŋ͡g g͡b gh agg g"
+  expect split("ɡ\u{301}[ɡ\u{30c}]") == "\u{1f5} \u{1e7}"
+}
+
+test "ɡ is g with any character after it, and no other character becomes g" {
+  set_time_limit(120s)
+  for code in 0..=0x1ffff {
+    c = Char.of(u32(code)) else continue
+    expect split("ɡ{c}") == split("g{c}") and split("[ɡ{c}]") == split("[g{c}]")
+    word = parse_word("[{c}]") catch _ { continue }
+    if c != 'ɡ' { expect word == [unicode.nfc("{c}")] }
+  }
+}
+
 test "the empty word" {
   expect parse_word(each("", "0", "∅", "Ø")).is_empty()
   expect spell([]) == "∅"
@@ -77,6 +92,7 @@ const awkward_names: List<Text> = [
   "\u{1161}",
   "\u{ac00}",
   "≠",
+  "ɡ",
 ]
 
 test "a printed word reads back as the same sounds" {
