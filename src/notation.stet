@@ -19,8 +19,10 @@ pub fn Mistake.excerpt(self) -> Text {
 type Members = List<Sound>
 type Classes = Map<Text, Members>
 
-const class_name_tail = ascii_set_where(c => c is 'a'..='z' | '0'..='9')
 const digits = ascii_set("0123456789")
+
+// It has the IPA's ɡ too, or Vg would be one class, and Vɡ a class and a sound.
+fn is_in_class_name_tail(c: Char) -> Bool { c is 'a'..='z' | '0'..='9' | '\u{261}' }
 
 pub fn parse(text: Str) -> List<Rule> {
   var rules = List<Rule>(), classes = Classes()
@@ -89,7 +91,7 @@ fn refuse_other_notations(take scanner: Scanner) {
     starts_class = c is 'A'..='Z' and not is_in_brackets
     follows_set = starts_class or c is '}' | ')'
     _ = scanner.next()
-    if starts_class { scanner.skip_while(class_name_tail) }
+    if starts_class { _ = scanner.eat_chars_while(is_in_class_name_tail) }
   }
 }
 
@@ -98,12 +100,12 @@ fn stops_at(edit scanner: Scanner, tokens: [Str]) -> Bool {
   scanner.skip_to_token() is none or tokens.any(token => scanner.rest.starts_with(token))
 }
 
-// A name has only one capital, so that CV is two classes.
+// A name has only one capital, so that CV is two classes. It's returned as it was typed.
 fn read_class_name(edit scanner: Scanner) -> Text? {
   if scanner.skip_to_token() is not some('A'..='Z') { return none }
   start = scanner.offset()
   _ = scanner.next()
-  scanner.skip_while(class_name_tail)
+  _ = scanner.eat_chars_while(is_in_class_name_tail)
   scanner.text_since(start)
 }
 
@@ -116,7 +118,7 @@ fn define_class(edit scanner: Scanner, edit classes: Classes) {
 
   members = read_members(edit scanner, classes)
   scanner.expect_end()
-  classes[name] = members
+  classes[spelling.name_of(name)] = members
 }
 
 // Reads one sound, or the name of a class.
@@ -124,7 +126,8 @@ fn read_named(edit scanner: Scanner, classes: Classes) -> Members {
   _ = scanner.skip_to_token()
   start = scanner.offset()
   name = read_class_name(edit scanner) else return [spelling.read_sound(edit scanner)]
-  classes.get(name) else fail scanner.error_at(start, "no class {name} is defined above this line")
+  classes.get(spelling.name_of(name))
+    else fail scanner.error_at(start, "no class {name} is defined above this line")
 }
 
 fn read_members(edit scanner: Scanner, classes: Classes) -> Members {

@@ -307,3 +307,44 @@ test "a description refuses what an environment does, in the same words" {
   expect refusal != "no mistake"
   expect proto_mistake("C = p t\n{each("syllable:", "never:")} {sounds}") == refusal
 }
+
+// ## IPA ɡ and keyboard g
+
+test "a class's name is the same with either g" {
+  (defined, used) = (each("g", "ɡ"), each("g", "ɡ"))
+  expect parse("Lon{defined} = aː\nLon{used} > a") == parse("aː > a")
+  expect parse_proto("Lon{defined} = aː\nnever: Lon{used}") == parse_proto("\nnever: aː")
+  expect mistake("V = a\nk > x / V{used} _")
+    == "2|V{used} _|no class V{used} is defined above this line"
+  expect mistake("Vg = a\nk > x / _ V{used}+") == "2|+|{wildcard_advice}"
+}
+
+test "wherever it stands, ɡ is read as g is" {
+  rule = each(places).replace("@", each("g", "gʷ", "ŋ͡g", "[gh]", "g\u{301}"))
+  expect parse(rule.replace("g", "ɡ")) == parse(rule)
+}
+
+test "writing both letters is like writing g twice" {
+  expect parse("ɡ > g") == parse("g > g")
+  expect parse(`{g ɡ} > k`) == parse(`{g g} > k`)
+  expect mistake(`{g ɡ} > {k x}`) == mistake(`{g g} > {k x}`)
+  expect mistake(`{g k} {a e} > {a e} {ɡ k}`).ends_with(swap_advice)
+}
+
+// Writes one of the two letters for each of the model's p's, and in each class's name.
+fn with_either_g(text: Str, edit rng: random.Rng) -> Text {
+  var typed = ""
+  for c in text.replace("K", "Kp").chars {
+    typed.push_char(if c != 'p' { c } else if rng.chance(0.5) { 'g' } else { 'ɡ' })
+  }
+
+  typed
+}
+
+test "any mix of the two letters means what g alone does" (seed: u32) {
+  var rng = random.new(seed)
+  rules = with_either_g(model.random_change(edit rng).written(), edit rng)
+  expect parse(rules) == parse(rules.replace("ɡ", "g"))
+  description = with_either_g(model.proto_file(model.random_description(edit rng)), edit rng)
+  expect parse_proto(description) == parse_proto(description.replace("ɡ", "g"))
+}
