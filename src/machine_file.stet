@@ -3,6 +3,7 @@ import crc
 import cursor { Cursor }
 import leb128
 import ./machine { Machine }
+import ./merging { merged }
 import ./spelling { Sound }
 import ./transducer { Arc, Outlook, State, Transducer }
 
@@ -20,6 +21,7 @@ pub table Defect   | message: Str {
   bad_symbol_table | "its symbol table has an invalid or repeated name"
   bad_transducer   | "one of its transducers is incomplete, or has a wrong sound or state number"
   bad_layout       | "its contents don't match the sizes that it gives"
+  clashing_g       | "one of its rules changes g and ɡ in different ways, but they're now one sound. Mend that rule, and compile it again"
 }
 
 pub fn encode(machine: Machine) -> List<u8> {
@@ -322,8 +324,15 @@ fn respelled(
   take lookahead: List<Outlook>,
   take states: List<State>,
 ) -> Transducer {
-  sounds = Set.of(saved.map(name => spelling.name_of(name)))
-  Transducer.of(sounds, lookahead, states) else fail Defect.bad_transducer
+  names = saved.map(name => spelling.name_of(name))
+  sounds = Set.of(names)
+  transducer = if sounds.size == saved.size {
+    Transducer.of(sounds, lookahead, states)
+  } else {
+    merged(names, lookahead, states) catch merging.Clash(_) { fail Defect.clashing_g }
+  }
+
+  transducer else fail Defect.bad_transducer
 }
 
 // This file's symbols are exchanged for names here, so they never meet another file's.

@@ -1,6 +1,6 @@
 import codec
 import random
-import ./helpers { machine_for }
+import ./helpers { machine_for, run_all }
 import ./machine { combine }
 import ./model { History }
 
@@ -103,6 +103,26 @@ test "a right checksum doesn't excuse wrong sizes or sounds" {
 test "other files are told apart from damaged ones" {
   expect decode("p > b") fails :not_a_machine
   expect decode("SCMF\u{2}....") fails :unknown_version
+}
+
+// This was compiled from `C = g r` and `ɡ > ɣ / C _`, while ɡ was a sound of its own.
+const with_both_gs = "53434d46010402c9a102c9a301670172010400010203020005010000000001050100000000"
+  + "0202050100000101000102010103010000050100000101000102010103010000000205010000010100010201010301"
+  + "000005010100010100010201010301000000f162fd99"
+
+test "a rule that was saved with both g and ɡ runs as if it had been typed with g" {
+  machine = decode(codec.from_hex(with_both_gs) else panic("it's hex"))
+  expect run_all(machine, "ga rga rɡa gg ɡɡɡ") == "ga rɣa rɣa gɣ gɣɣ"
+  expect_round_trip(machine)
+}
+
+test "whatever its tables are, such a file is refused or can be run" {
+  file = codec.from_hex(with_both_gs) else panic("it's hex")
+  var body = copy file[5..file.size - 4]
+  body[each(0..body.size)] = each(0, 1, 2, 5)
+  machine = decode(sealed(body)) catch _ { return }
+  _ = run_all(machine, "rggaɣg")
+  expect_round_trip(machine)
 }
 
 test "any file that's accepted can be run" (position: u16, byte: u8) {

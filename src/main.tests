@@ -405,3 +405,28 @@ test "a file that was saved with ɡ is the one that its rules give now" with sce
     expect read_file_bytes("again.scm") == read_file_bytes("new.scm")
   })
 }
+
+test "a saved rule with both letters still runs, unless it gave them different results"
+    with scenarios {
+  with_class(() => {
+    // These were compiled from `ɡ > g` and `{g ɡ} > {k x}`.
+    write_hex(
+      "mend.scm",
+      "53434d46010202c9a10167010200010200030100000103010000"
+        + "010203010000010100000003010100010100000000f8955820",
+    )
+
+    write_hex(
+      "clash.scm",
+      "53434d460104016702c9a1016b0178010400010203020005010100000001050101000000"
+        + "010205010000010100010200010300000005010200010300010200010300000000ea62d5c2",
+    )
+
+    expect run_command("forward mend.scm aɡa aga") == printed("aga\naga\n")
+    expect run_command("backward mend.scm aɡa -n 3") == printed("aga\n")
+    expect run_command("forward clash.scm aga") == refused(
+      "clash.scm: one of its rules changes g and ɡ in different ways, but they're now one sound. "
+        + "Mend that rule, and compile it again"
+    )
+  })
+}

@@ -49,7 +49,7 @@ pub fn Transducer.unchanging() -> Transducer {
   }
 }
 
-fn is_complete(sound_count: Size, lookahead: [Outlook], states: [State]) -> Bool {
+pub fn is_complete(sound_count: Size, lookahead: [Outlook], states: [State]) -> Bool {
   lookahead.size > 0
     and states.size > 0
     and lookahead.all(outlook => outlook.fits(sound_count, states[0].rows.size, lookahead.size))

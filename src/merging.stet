@@ -1,0 +1,131 @@
+// Merges a saved rule's columns for sounds that have since become one, as ɡ and g have.
+//
+// Keeping one of the columns isn't enough: with `C = g r`, the rule `ɡ > ɣ / C _` looks for each
+// letter in a different place. So a merged state stands for all the saved states that some spelling
+// of the word leads to, and the rule applies wherever it did to some spelling.
+import ./numbering { number }
+import ./spelling { Sound }
+import ./transducer { Arc, Column, Outlook, State, Transducer, is_complete }
+
+// The rule changes two spellings of a sound in different ways, as `{g ɡ} > {k x}` does.
+pub type Clash {}
+
+// The numbers of some saved states or hints, in order and without repeats.
+type Group = List<Size>
+
+fn group_of(take numbers: List<Size>) -> Group {
+  numbers.sort()
+  numbers.dedup()
+  numbers
+}
+
+// `names` has each saved column's name today. Returns none unless they and the tables are valid.
+pub fn merged(names: [Sound], lookahead: [Outlook], states: [State]) -> Transducer? {
+  if not is_complete(names.size, lookahead, states) { return none }
+
+  var sounds = Set<Sound>()
+  var new_columns = names.map(name => number(edit sounds, name))
+  new_columns.push(sounds.size)
+  var spellings = List.filled(sounds.size + 1, List<Column>())
+  for column, new_column in new_columns { spellings[new_column].push(column) }
+
+  // No target begins with a sound that the rule doesn't name.
+  idle_hint = lookahead[lookahead[0].next[names.size]].hint
+  saved = MainTable {
+    states,
+    new_columns,
+    spellings,
+    idle_hint,
+    idle: idle_states(states, idle_hint),
+  }
+
+  (outlooks, hints) = merged_lookahead(lookahead, spellings)
+  Transducer.of(sounds, outlooks, saved.merged(hints))
+}
+
+// Also returns the saved hints that each new one stands for.
+fn merged_lookahead(saved: [Outlook], spellings: [List<Column>]) -> (List<Outlook>, List<Group>) {
+  var groups = Set.of([group_of([0])]), hints = Set<Group>(), lookahead = List<Outlook>()
+  while lookahead.size < groups.size {
+    group = copy groups.key_at(lookahead.size)
+    hint = number(edit hints, group_of(group.map(at => saved[at].hint)))
+    next = spellings.map(columns => {
+      reached = group.flat_map(at => columns.map(column => saved[at].next[column]))
+      number(edit groups, group_of(reached))
+    })
+
+    lookahead.push(Outlook { hint, next })
+  }
+
+  (lookahead, hints.into_list())
+}
+
+// The states that only follow the left sides of environments, with no replacement under way.
+fn idle_states(states: [State], idle_hint: Size) -> Set<Size> {
+  var idle = Set<Size>.of([0]), at = 0
+  while at < idle.size {
+    for arc in states[idle.key_at(at)].rows[idle_hint] { idle.add(arc.next) }
+    at += 1
+  }
+
+  idle
+}
+
+data MainTable {
+  states: [State],
+  new_columns: [Column],      // for each saved column
+  spellings: [List<Column>],  // the saved columns for each new one
+  idle_hint: Size,            // a hint with which no replacement gets under way
+  idle: Set<Size>,
+}
+
+fn MainTable.merged(self, hints: [Group]) -> List<State> {
+  var groups = Set.of([group_of([0])]), states = List<State>()
+  while states.size < groups.size {
+    group = copy groups.key_at(states.size)
+    rows = hints.map(ahead => List.filled_by(@spellings.size, column => {
+      (output, next) = @step(group, ahead, column)
+      Arc { output, next: number(edit groups, next) }
+    }))
+
+    endings = group.map(at => @renumbered(@states[at].ending)).filter(ending => ending.size > 0)
+    states.push(State { rows, ending: agreed(endings) else [] })
+  }
+
+  states
+}
+
+// Returns what to write for a sound, and the group after it. A group always has the idle states
+// for the sounds so far, and during a replacement it also has the states that carry that out.
+fn MainTable.step(self, group: Group, ahead: Group, column: Column) -> (List<Column>, Group) {
+  idle = group.filter(at => @idle.has(at))
+  busy = group.filter(at => not @idle.has(at))
+  unchanged: List<Column> = if column == @spellings.size - 1 { [] } else { [column] }
+
+  var next = @arcs(idle, [@idle_hint], column).map(arc => arc.next), changes = List<List<Column>>()
+  for arc in @arcs(if busy.is_empty() { idle } else { busy }, ahead, column) {
+    output = @renumbered(arc.output)
+    goes_on = not @idle.has(arc.next)
+    if goes_on { next.push(arc.next) }
+    if goes_on or output != unchanged { changes.push(output) }
+  }
+
+  (agreed(changes) else unchanged, group_of(next))
+}
+
+// The saved arcs from these states, with these hints, for each spelling of a sound.
+fn MainTable.arcs(self, group: [Size], hints: [Size], column: Column) -> List<Arc> {
+  group.flat_map(at => {
+    hints.flat_map(hint => @spellings[column].map(saved => @states[at].rows[hint][saved]))
+  })
+}
+
+fn MainTable.renumbered(self, saved: [Column]) -> List<Column> {
+  saved.map(column => @new_columns[column])
+}
+
+fn agreed(outputs: [List<Column>]) -> List<Column>? {
+  first = try outputs.first()
+  if outputs.any(output => output != first) { fail Clash {} }
+  first
+}
