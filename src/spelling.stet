@@ -39,13 +39,15 @@ fn ends_with_tie_bar(marks: Str) -> Bool {
 }
 
 // The IPA's ɡ, which looks like the keyboard's g and means the same.
-const ipa_g = "\u{261}"
+pub const ipa_g = '\u{261}'
 
-pub fn has_ipa_g(text: Str) -> Bool { text.contains(ipa_g) }
+pub fn has_ipa_g(text: Str) -> Bool { text.chars.has(ipa_g) }
 
 // The one name for all the ways to type it. NFC comes last, since only g composes with accents.
 pub fn name_of(typed: Str) -> Text {
-  if has_ipa_g(typed) { unicode.nfc(typed.replace(ipa_g, "g")) } else { unicode.nfc(typed) }
+  // Most names are plain letters, and every sound that's read or printed comes through here.
+  if typed.size == 1 { return typed }
+  if has_ipa_g(typed) { unicode.nfc(typed.replace("{ipa_g}", "g")) } else { unicode.nfc(typed) }
 }
 
 pub fn is_name(name: Str) -> Bool { is_saved_name(name) and not has_ipa_g(name) }
