@@ -22,7 +22,7 @@ type Classes = Map<Text, Members>
 const digits = ascii_set("0123456789")
 
 // It has the IPA's ɡ too, or Vg would be one class, and Vɡ a class and a sound.
-fn is_in_class_name_tail(c: Char) -> Bool { c is 'a'..='z' | '0'..='9' or c == spelling.ipa_g }
+fn is_in_class_name_tail(c: Char) -> Bool { c is 'a'..='z' | '0'..='9' | '\u{261}' }
 
 pub fn parse(text: Str) -> List<Rule> {
   var rules = List<Rule>(), classes = Classes()

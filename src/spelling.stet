@@ -39,16 +39,14 @@ fn ends_with_tie_bar(marks: Str) -> Bool {
 }
 
 // The IPA's ɡ, which looks like the keyboard's g and means the same.
-pub const ipa_g = '\u{261}'
+const ipa_g = "\u{261}"
 
-pub fn has_ipa_g(text: Str) -> Bool { text.chars.has(ipa_g) }
+pub fn has_ipa_g(text: Str) -> Bool { text.contains(ipa_g) }
+
+fn with_keyboard_g(text: Str) -> Text { text.replace(ipa_g, "g") }
 
 // The one name for all the ways to type it. NFC comes last, since only g composes with accents.
-pub fn name_of(typed: Str) -> Text {
-  // Most names are plain letters, and every sound that's read or printed comes through here.
-  if typed.size == 1 { return typed }
-  if has_ipa_g(typed) { unicode.nfc(typed.replace("{ipa_g}", "g")) } else { unicode.nfc(typed) }
-}
+pub fn name_of(typed: Str) -> Text { unicode.nfc(with_keyboard_g(typed)) }
 
 pub fn is_name(name: Str) -> Bool { is_saved_name(name) and not has_ipa_g(name) }
 
@@ -63,13 +61,15 @@ pub fn eat_nothing(edit scanner: Scanner) -> Bool {
   scanner.eat("∅") or scanner.eat("Ø") or scanner.eat("0")
 }
 
+pub fn read_sound(edit scanner: Scanner) -> Sound { name_of(read_name(edit scanner)) }
+
 // Reads a letter with its diacritics, several that tie bars join, or any name in square brackets.
-pub fn read_sound(edit scanner: Scanner) -> Sound {
+fn read_name(edit scanner: Scanner) -> Text {
   if scanner.eat("[") {
     name = scanner.eat_chars_while(can_be_in_name)
     if name.is_empty() { fail scanner.error("expected a sound's name after [") }
     if not scanner.eat("]") { fail scanner.error("expected ] after the sound's name") }
-    return name_of(name)
+    return unicode.nfc(name)
   }
 
   start = scanner.offset()
@@ -83,7 +83,9 @@ pub fn read_sound(edit scanner: Scanner) -> Sound {
     if not ends_with_tie_bar(scanner.eat_chars_while(is_diacritic)) { break }
   }
 
-  name_of(scanner.text_since(start))
+  // Most names are plain letters, which are in NFC already.
+  name = scanner.text_since(start)
+  if name.size == 1 { name } else { unicode.nfc(name) }
 }
 
 fn describe(c: Char) -> Text {
@@ -98,11 +100,16 @@ fn describe(c: Char) -> Text {
   }
 }
 
+// It looks for ɡ once, and not in each sound, since every word that's printed is read back.
 pub fn parse_word(text: Str) -> Word {
+  if has_ipa_g(text) { read_names(with_keyboard_g(text)) } else { read_names(text) }
+}
+
+fn read_names(text: Str) -> List<Text> {
   decomposed = unicode.nfd(text)
   var scanner = scan.new(decomposed), word = Word()
   if eat_nothing(edit scanner) { scanner.expect_end() }
-  while not scanner.is_at_end() { word.push(read_sound(edit scanner)) }
+  while not scanner.is_at_end() { word.push(read_name(edit scanner)) }
   word
 }
 
@@ -114,7 +121,7 @@ pub fn spell_sound(sound: Str) -> Text {
 fn is_one_sound_bare(name: Str) -> Bool {
   // Most names are plain letters, and don't have to be parsed.
   if name.bytes.all(byte => byte is 'a'..='z') { return name.size == 1 }
-  sounds = parse_word(name) catch _ { return false }
+  sounds = read_names(name) catch _ { return false }
   sounds.size == 1
 }
 

@@ -31,6 +31,7 @@ test "ɡ is g with any character after it, and no other character becomes g" {
   for code in 0..=0x1ffff {
     c = Char.of(u32(code)) else continue
     expect split("ɡ{c}") == split("g{c}") and split("[ɡ{c}]") == split("[g{c}]")
+    expect name_of("ɡ{c}") == name_of("g{c}")
     word = parse_word("[{c}]") catch _ { continue }
     if c != 'ɡ' { expect word == [unicode.nfc("{c}")] }
   }
