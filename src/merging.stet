@@ -14,6 +14,8 @@ pub type Clash {}
 type Group = List<Size>
 
 fn group_of(take numbers: List<Size>) -> Group {
+  claim every at in result { (old numbers).has(at) }
+
   numbers.sort()
   numbers.dedup()
   numbers
@@ -21,6 +23,8 @@ fn group_of(take numbers: List<Size>) -> Group {
 
 // `names` has each saved column's name today. Returns none unless they and the tables are valid.
 pub fn merged(names: [Sound], lookahead: [Outlook], states: [State]) -> Transducer? {
+  claim never panics  // The tables come from a file.
+
   if not is_complete(names.size, lookahead, states) { return none }
 
   var sounds = Set<Sound>()
@@ -45,14 +49,30 @@ pub fn merged(names: [Sound], lookahead: [Outlook], states: [State]) -> Transduc
 
 // Also returns the saved hints that each new one stands for.
 fn merged_lookahead(saved: [Outlook], spellings: [List<Column>]) -> (List<Outlook>, List<Group>) {
+  proved require saved.size > 0
+  proved require every outlook in saved {
+    are_below(outlook.next, saved.size) and are_all_below(spellings, outlook.next.size)
+  }
+
+  claim every hints in result.1 {
+    every hint in hints { saved.any(outlook => outlook.hint == hint) }
+  }
+
   var groups = Set.of([group_of([0])]), hints = Set<Group>(), lookahead = List<Outlook>()
   while lookahead.size < groups.size {
+    invariant are_all_below(groups.keys(), saved.size)
+    invariant every known in hints.keys() {
+      every hint in known { saved.any(outlook => outlook.hint == hint) }
+    }
+
     group = copy groups.key_at(lookahead.size)
     hint = number(edit hints, group_of(group.map(at => saved[at].hint)))
-    next = spellings.map(columns => {
-      reached = group.flat_map(at => columns.map(column => saved[at].next[column]))
-      number(edit groups, group_of(reached))
-    })
+    var next = List<Size>()
+    for columns in spellings {
+      invariant are_all_below(groups.keys(), saved.size)
+
+      next.push(number(edit groups, reached(saved, group, columns)))
+    }
 
     lookahead.push(Outlook { hint, next })
   }
@@ -60,10 +80,28 @@ fn merged_lookahead(saved: [Outlook], spellings: [List<Column>]) -> (List<Outloo
   (lookahead, hints.into_list())
 }
 
+fn reached(saved: [Outlook], group: Group, columns: [Column]) -> Group {
+  proved require are_below(group, saved.size)
+  proved require every outlook in saved {
+    are_below(outlook.next, saved.size) and are_below(columns, outlook.next.size)
+  }
+
+  claim are_below(result, saved.size)
+
+  group_of(group.flat_map(at => columns.map(column => saved[at].next[column])))
+}
+
 // The states that only follow the left sides of environments, with no replacement under way.
 fn idle_states(states: [State], idle_hint: Size) -> Set<Size> {
+  proved require states.size > 0
+  proved require every state in states {
+    idle_hint < state.rows.size and every arc in state.rows[idle_hint] { arc.next < states.size }
+  }
+
   var idle = Set<Size>.of([0]), at = 0
   while at < idle.size {
+    invariant are_below(idle.keys(), states.size)
+
     for arc in states[idle.key_at(at)].rows[idle_hint] { idle.add(arc.next) }
     at += 1
   }
@@ -71,17 +109,32 @@ fn idle_states(states: [State], idle_hint: Size) -> Set<Size> {
   idle
 }
 
-data MainTable {
+type MainTable {
   states: [State],
   new_columns: [Column],      // for each saved column
   spellings: [List<Column>],  // the saved columns for each new one
   idle_hint: Size,            // a hint with which no replacement gets under way
   idle: Set<Size>,
 }
+  claim @states.size > 0 and @spellings.size > 0 and @idle_hint < @states[0].rows.size
+  claim are_all_below(@spellings, @new_columns.size)
+  claim every state in @states {
+    state.rows.size == @states[0].rows.size
+      and are_below(state.ending, @new_columns.size)
+      and every row in state.rows {
+        row.size == @new_columns.size and every arc in row {
+          arc.next < @states.size and are_below(arc.output, @new_columns.size)
+        }
+      }
+  }
 
 fn MainTable.merged(self, hints: [Group]) -> List<State> {
+  proved require are_all_below(hints, @states[0].rows.size)
+
   var groups = Set.of([group_of([0])]), states = List<State>()
   while states.size < groups.size {
+    invariant are_all_below(groups.keys(), @states.size)
+
     group = copy groups.key_at(states.size)
     rows = hints.map(ahead => List.filled_by(@spellings.size, column => {
       (output, next) = @step(group, ahead, column)
@@ -98,6 +151,10 @@ fn MainTable.merged(self, hints: [Group]) -> List<State> {
 // Returns what to write for a sound, and the group after it. A group always has the idle states
 // for the sounds so far, and during a replacement it also has the states that carry that out.
 fn MainTable.step(self, group: Group, ahead: Group, column: Column) -> (List<Column>, Group) {
+  proved require are_below(group, @states.size) and are_below(ahead, @states[0].rows.size)
+  proved require column < @spellings.size
+  claim if succeeds { are_below(result.1, @states.size) }
+
   idle = group.filter(at => @idle.has(at))
   busy = group.filter(at => not @idle.has(at))
   unchanged: List<Column> = if column == @spellings.size - 1 { [] } else { [column] }
@@ -115,12 +172,20 @@ fn MainTable.step(self, group: Group, ahead: Group, column: Column) -> (List<Col
 
 // The saved arcs from these states, with these hints, for each spelling of a sound.
 fn MainTable.arcs(self, group: [Size], hints: [Size], column: Column) -> List<Arc> {
+  proved require are_below(group, @states.size) and are_below(hints, @states[0].rows.size)
+  proved require column < @spellings.size
+  claim every arc in result {
+    arc.next < @states.size and are_below(arc.output, @new_columns.size)
+  }
+
   group.flat_map(at => {
     hints.flat_map(hint => @spellings[column].map(saved => @states[at].rows[hint][saved]))
   })
 }
 
 fn MainTable.renumbered(self, saved: [Column]) -> List<Column> {
+  proved require are_below(saved, @new_columns.size)
+
   saved.map(column => @new_columns[column])
 }
 
@@ -128,4 +193,12 @@ fn agreed(outputs: [List<Column>]) -> List<Column>? {
   first = try outputs.first()
   if outputs.any(output => output != first) { fail Clash {} }
   first
+}
+
+spec fn are_below(numbers: [Size], limit: Int) -> Bool {
+  every at in numbers { at < limit }
+}
+
+spec fn are_all_below(lists: [List<Size>], limit: Int) -> Bool {
+  every numbers in lists { are_below(numbers, limit) }
 }
