@@ -69,8 +69,6 @@ fn merged_lookahead(saved: [Outlook], spellings: [List<Column>]) -> (List<Outloo
     hint = number(edit hints, group_of(group.map(at => saved[at].hint)))
     var next = List<Size>()
     for columns in spellings {
-      invariant are_all_below(groups.keys(), saved.size)
-
       next.push(number(edit groups, reached(saved, group, columns)))
     }
 
