@@ -12,6 +12,9 @@ A *number* is an unsigned LEB128 varint. A *list* is a number that counts its it
 
 A *symbol* is a number: a position in this file's symbol table. All positions count from 0.
 
+No name is written with `ɡ` (U+0261), but older files have it, and it's read as `g`. If two of a
+transducer's sounds then have one name, their columns are merged, as src/merging.stet explains.
+
 ## A transducer
 | Part | Encoding |
 |-|-|

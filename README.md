@@ -50,6 +50,10 @@ refused too, so use a class or optional sounds. Elsewhere `+`, `?` and `.` are s
 
 In rules and words alike, a sound is a letter with its diacritics (`a`, `aː`, `kʷ`, `h₂`), letters under a
 tie bar (`t͡s`), or a name in square brackets (`[ch]`, which a shell needs quoted). `0` or `∅` is the empty word.
+The IPA's `ɡ` (U+0261) and the keyboard's `g` are one letter wherever they stand, so `ɡʷ` is `gʷ`, and the
+sound is printed as `g`. That goes for a class's name too, so `Vɡ` is the class `Vg`, and not `V ɡ`.
+A machine file from before the two were merged runs as if its rules had been typed with `g`, unless one rule
+changed them in different ways, as `{g ɡ} > {k x}` did. Then the file is refused.
 
 ## Describing the proto-language
 
@@ -101,7 +105,7 @@ Only the ancestor has to fit, and not the given word or the forms on the way to 
 | Proved | Where the proof stops |
 |-|-|
 | A compiled machine changes every word just as its rules say, in order. src/rule.stet states what a rule means. | It starts from rules that have been read. Reading their text, looking up classes and pairing off sets are only tested. |
-| A saved machine reads back as the same machine, with the same names for its sounds, however the file's symbol table numbers them and whatever other names it has. | It's about a file's bytes in memory. That they're laid out as FORMAT.md says is only tested. |
+| A saved machine reads back as the same machine, with the same names for its sounds, however the file's symbol table numbers them and whatever other names it has. | It's about a file's bytes in memory. That they're laid out as FORMAT.md says is only tested, and so is reading an older file that has `ɡ`. |
 | The machine that `combine` saves gives every word the same result as the files' machines do, one after another, in the order named. | It runs from the bytes that are read to the bytes that are made for saving. Getting them to and from the right files is only tested. |
 | No file is accepted unless its header and checksum are right. | That damage changes the checksum is only tested. CRC-32 misses about one random change in four billion. |
 | Given words as arguments, `forward` prints each one's descendant, one to a line and in order, unless it refuses the file or a word. | Splitting text into sounds, and reading words from standard input, are only tested. |
@@ -134,6 +138,9 @@ If one of these failed, the command would stop, and wouldn't give a wrong answer
   classes, sets that replace sets and repeated sounds, with up to four places in each part and three environments.
 - How text splits into sounds. Every Unicode character is tried alone, after a letter and in brackets, to see
   that it's refused or else has a valid name and reads back.
+- That `ɡ` and `g` mean the same in words, rules and descriptions, and that an older file with either or both
+  runs as if typed with `g`. Generated rules are compiled with two sounds, merged, and compared with the
+  same rules typed with one.
 - That a file with any one bit changed, or its end lost, is refused.
 - The command line, the messages, `show`, and that a crash never leaves half a file.
 
