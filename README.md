@@ -102,28 +102,45 @@ Only the ancestor has to fit, and not the given word or the forms on the way to 
 
 ## What's proved
 
-| Proved | Where the proof stops |
-|-|-|
-| A compiled machine changes every word just as its rules say, in order. src/rule.stet states what a rule means. | It starts from rules that have been read. Reading their text, looking up classes and pairing off sets are only tested. |
-| A saved machine reads back as the same machine, with the same names for its sounds, however the file's symbol table numbers them and whatever other names it has. | It's about a file's bytes in memory. That they're laid out as FORMAT.md says is only tested, and so is reading an older file that has `ɡ`. |
-| The machine that `combine` saves gives every word the same result as the files' machines do, one after another, in the order named. | It runs from the bytes that are read to the bytes that are made for saving. Getting them to and from the right files is only tested. |
-| No file is accepted unless its header and checksum are right. | That damage changes the checksum is only tested. CRC-32 misses about one random change in four billion. |
-| Given words as arguments, `forward` prints each one's descendant, one to a line and in order, unless it refuses the file or a word. | Splitting text into sounds, and reading words from standard input, are only tested. |
-| `backward` lists all the word's ancestors within the length, and nothing else. Each is listed once, the shorter first and then sound by sound. | It starts from the word's sounds. Splitting text into sounds is only tested. |
-| Unless `backward` says that longer ancestors weren't looked for, it says that there are some, or that there's no ancestor at all, just when that's true. It never gives one of those two notes falsely. | The wording is only tested, and so is that a quick search does look for them. |
-| `fits` judges a word to fit just when the description allows it, and otherwise picks the first reason that applies. src/proto.stet states what a description means. | It starts from a description that has been read. Reading its text, numbering its lines, and wording and printing the verdict are only tested. |
-| With `--proto`, what's said above of `backward`'s list and notes holds of the ancestors that fit, by the same meaning that `fits` is held to. So the list is the plain one without the words that don't fit. | It starts from a description that has been read, too. |
+- **Compiling.** A compiled machine changes every word just as its rules say, in order. src/rule.stet
+  states what a rule means.
+- **Combining.** A combined machine gives every word the same result as its files do, one after another,
+  in the order named.
+- **Saving.** A saved machine reads back as the same machine, with the same names for its sounds, however
+  the file numbers them.
+- **Damage.** A file is refused unless its header and checksum are right. That damage changes the checksum
+  is only tested, and about one random change in four billion doesn't.
+- **`forward`** prints the descendant of each word on its command line, one to a line and in order.
+- **`backward`** lists all the word's ancestors within the length, and nothing else. Each is listed once,
+  the shorter first and then sound by sound.
+- **`backward`'s notes.** If it says that there are longer ancestors, or none at all, that's true. If it
+  gives no note, the word has ancestors and all are listed. The proof always allows it to say "longer
+  ancestors weren't looked for" instead. That it says so only when looking would be slow is only tested.
+- **`backward --proto`** keeps the same promises for the ancestors that fit. So its list is the plain one
+  without the words that don't fit.
+- **`fits`** finds that a word fits just when the description allows it, and otherwise picks the first
+  reason that applies. src/proto.stet states what a description means. Printing the verdict is only tested.
 
-These proofs are about runs that finish. They don't rule out a panic, or running out of time or memory.
-That the command line starts the right command on the right files and words, and that good input isn't
-refused, are only tested.
+The proofs stop short of these jobs, which are only tested:
+
+- **Reading what you typed.** That covers the text of rules and descriptions, with their classes, pairs of
+  sets and line numbers. It also covers splitting a word into sounds, and telling which spellings are one
+  sound, as `ɡ` and `g` are. So a rule that's misread is carried out as it was read.
+- **Reading an older machine file that has `ɡ`.** The proofs hold for the machine that it's read as, but
+  don't say that this machine does what its rules did.
+- **Input and output.** That covers starting the right command on the right files and words, taking words
+  from standard input, reading and writing the disk, laying a file out as FORMAT.md says, and the wording
+  of notes and messages.
+- **Giving an answer at all.** The proofs don't rule out refusing good input, a panic, or running out of
+  time or memory.
 
 ## What's checked at run time
 
 If one of these failed, the command would stop, and wouldn't give a wrong answer.
 
 - Each word that `forward` or `backward` prints is first read back, and has to give the same sounds.
-  Given that check, it's proved that each line from `backward`, typed back in and run forward, gives the word.
+  What's proved of their printed lines rests on this check. That includes that each line from `backward`,
+  typed back in and run forward, gives the word.
 - Whenever a machine is compiled or loaded, its tables are complete, refer to no sound or state that it
   lacks, and have only names that a file can hold.
 - A rule that's been read has no optional sound in its target, and its replacement covers all that can match.
