@@ -145,6 +145,14 @@ test "an input is never overwritten" with scenarios {
   })
 }
 
+test "another student's rules are never overwritten" with scenarios {
+  with_class(() => {
+    expect run_command("compile ana.rules -o ben.rules")
+      == refused("ben.rules: not a machine file, so -o won't replace it")
+    expect read_file("ben.rules") == "b > v\ne > 0 / _ #\n"
+  })
+}
+
 test "wrong files, words and arguments are refused" with scenarios {
   with_class(() => {
     expect run_command("forward lost.scm a") == refused("lost.scm: no such file or folder")
