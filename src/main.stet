@@ -41,6 +41,22 @@ Output is cli.Cli { out as "-o --out FILE" }
 // Something is wrong with what the user gave. An excerpt is printed below the message.
 data Refusal { message: Text, excerpt: Text? = none }
 
+// No ordinary file is written over unless it was just found to be empty, or to begin as a machine
+// does. There's no other way to change a file.
+claim never uses files except [files.read, io.save_or_print]
+
+claim before io.save_or_print(out, _) {
+  last io.stat(path) returned found
+    and out == some(path)
+    and if found is some(stat) and stat.kind is :file and stat.size > 0 {
+      last io.open(opened) returned _
+        and opened == path
+        and last io.File.read_exact(_, at, _) returned some(start)
+        and at == 0
+        and start == "SCMF".bytes
+    }
+}
+
 fn main() -> u8 {
   command = cli.read<Command>("soundchange") catch e { return cli.report(e) }
   run(command) catch e {

@@ -153,6 +153,28 @@ test "another student's rules are never overwritten" with scenarios {
   })
 }
 
+// With any bytes after it, such a start makes a damaged machine or something that's nearly one.
+type SignatureSize = Size where it <= 4
+
+test "whatever a file holds, -o replaces it just if it's empty or begins as a machine does" (
+  size: SignatureSize,
+  rest: List<u8>,
+) with scenarios {
+  contents = concat(["SCMF".first_bytes(size), rest])
+  with_class(() => {
+    for command in ["compile ana.rules", "combine ana.scm"] {
+      write_file("out", contents)
+      result = run_command("{command} -o out")
+      if contents.is_empty() or contents.starts_with("SCMF") {
+        expect result == CommandResult {} and read_file_bytes("out") == read_file_bytes("ana.scm")
+      } else {
+        expect result == refused("out: not a machine file, so -o won't replace it")
+        expect read_file_bytes("out") == contents
+      }
+    }
+  })
+}
+
 test "wrong files, words and arguments are refused" with scenarios {
   with_class(() => {
     expect run_command("forward lost.scm a") == refused("lost.scm: no such file or folder")
