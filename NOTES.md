@@ -17,6 +17,7 @@ None.
 8. With `--proto`, `backward` prints exactly those lines of the plain list that `fits` says fit, once each
    and in the same order.
 9. A rule, a description or a word means the same, whether it's typed with `ɡ` (U+0261) or `g`.
+10. `-o` never changes an ordinary file that holds something other than a machine.
 
 ## Other rules
 - Nothing limits the size of a word or a table, so a command runs until memory runs out.
@@ -70,4 +71,6 @@ None.
   a class that no such line uses doesn't count.
 - A wrong file, rule or word exits with 1, and a wrong command line with 2. `forward` and `fits` stop at the
   first wrong line of their input, and leave a blank line blank. A word that doesn't fit isn't wrong.
-- `-o` replaces an existing file, unless that's one of the command's inputs.
+- `-o` replaces an ordinary file only if it's empty or begins with `SCMF`, and isn't one of the command's
+  inputs. So it refuses one that it may not read, and `-o /dev/stdout >> notes.txt` is refused too. The
+  file is looked at just before it's written, so a mistake in the inputs is reported first.

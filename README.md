@@ -16,6 +16,8 @@ Build it with `stet build -o tmp/soundchange`, and put that on your PATH.
     soundchange: there are ancestors longer than 4, which aren't listed
 
 - `combine` takes any number of files, with the earliest changes first. It matches their sounds by name.
+- `-o` replaces an empty file or a machine, even a damaged one, and refuses any other ordinary file. So
+  `combine -o *.scm`, with the output's name forgotten, replaces the first machine.
 - `forward` with no words reads one from each line of standard input. Put `--` before a word that
   begins with `-`, here or in `backward`.
 - `backward` lists shorter ancestors first. The length counts sounds. On standard error it says if there
@@ -110,6 +112,8 @@ Only the ancestor has to fit, and not the given word or the forms on the way to 
   the file numbers them.
 - **Damage.** A file is refused unless its header and checksum are right. That damage changes the checksum
   is only tested, and about one random change in four billion doesn't.
+- **`-o`** writes over an ordinary file only if it has just found it to be empty or to begin with `SCMF`, and
+  nothing else changes a file. What another program writes there in between isn't noticed.
 - **`forward`** prints the descendant of each word on its command line, one to a line and in order.
 - **`backward`** lists all the word's ancestors within the length, and nothing else. Each is listed once,
   the shorter first and then sound by sound.

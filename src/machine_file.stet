@@ -9,7 +9,7 @@ import ./transducer { Arc, Outlook, State, Transducer }
 
 part proofs/machine_file
 
-const signature = "SCMF"
+pub const signature = "SCMF"
 const version: u8 = 1
 const header_size = signature.size + 1
 const checksum_size = 4

@@ -8,7 +8,7 @@ import ./compile { compile }
 import ./enumeration { Enumeration, comes_before }
 import ./listing { listing }
 import ./machine { Machine, combine, descendant, one_after_another }
-import ./machine_file
+import ./machine_file { signature }
 import ./notation { Mistake }
 import ./proto { Proto, is_allowed }
 import ./rule { applied_in_order }
@@ -352,5 +352,16 @@ fn save(machine: Machine, out: Path) {
   }
 
   contents = machine_file.encode(machine)
+  if not may_replace(out) {
+    fail Refusal { message: "{out.display()}: not a machine file, so -o won't replace it" }
+  }
+
   io.save_or_print(out, add => add(contents))
+}
+
+// Only an ordinary file is read, since reading a pipe or a terminal would wait, or take its input.
+fn may_replace(out: Path) -> Bool {
+  stat = io.stat(out) else return true
+  if stat.kind is not :file or stat.size == 0 { return true }
+  io.open(out).read_exact(0, signature.size) is some(start) and start == signature.bytes
 }
