@@ -253,6 +253,16 @@ test "boundaries and glottal stops still match" {
   expect run_all(machine_for("a+i > e\n[ch]? > k\n. . > 0"), "pa+i [ch]? a..[+b]") == "pe k a[+b]"
 }
 
+const subtraction_advice = "can't subtract sounds from a class. List the ones that you want"
+
+test "taking sounds out of a class is refused" {
+  expect mistake("C = p t k m n\nN = m n\nOral = C - N\nOral > 0 / _ #")
+    == "3|- N|{subtraction_advice}"
+  expect mistake("C = p t h\n\{C - h} > 0") == "2|- h} > 0|{subtraction_advice}"
+  expect proto_mistake("V = a i\nC = p t h\nsyllable: C V (\{C – h})")
+    == "3|– h})|{subtraction_advice}"
+}
+
 // ## Descriptions of a proto-language
 
 fn proto_mistake(text: Str) -> Text {
