@@ -263,6 +263,57 @@ test "taking sounds out of a class is refused" {
     == "3|– h})|{subtraction_advice}"
 }
 
+const dashes: [Str] = ["-", "–", "—", "−"]
+
+// Each place where a list of members can stand, with @ for the list.
+const rule_lists: [Str] = ["K = @\nK > 0", `{@} > 0`, `a > e / _ ({@})`, `{@} > {@}`]
+const proto_lists: [Str] = ["K = @\nnever: K", `syllable: {@} a`]
+
+test "a list has just its members, unless a dash stands between a class and a member" (seed: u32) {
+  var rng = random.new(seed)
+  for _ in 0..20 {
+    members = List.filled_by(rng.between(1, 5), _ => {
+      if rng.chance(0.4) { dashes[rng.below(4)] } else { ["C", "h", "+", "-ʰ"][rng.below(4)] }
+    })
+
+    gap = [" ", ",", " , "][rng.below(3)]
+    list = members.join(gap)
+    spelled_out = list.replace("C", "p t")
+    subtracts_at = List
+      .filled_by(members.size - 1, at => at)
+      .first_where(at => dashes.has(members[at]) and members[..at].has("C"))
+
+    for place in rule_lists + proto_lists {
+      is_proto = proto_lists.has(place)
+      text = "C = p t\n{place.replace("@", list)}"
+      if subtracts_at is some(at) {
+        found = if is_proto { proto_mistake(text) } else { mistake(text) }
+        expect found.starts_with("2|{members[at..].join(gap)}")
+        expect found.ends_with(subtraction_advice)
+      } else if is_proto {
+        expect parse_proto(text) == parse_proto("\n{place.replace("@", spelled_out)}")
+      } else {
+        expect parse(text) == parse(place.replace("@", spelled_out))
+      }
+    }
+  }
+}
+
+test "however it's spaced, a subtraction is called one" {
+  dash = each(dashes)
+  rest = each("", " ") + each("h", "C", `{p t}`)
+  expect mistake("C = p t\nK = C{each("", " ", " a")}{dash}{rest}")
+    == "2|{dash}{rest}|{subtraction_advice}"
+}
+
+test "other dashes are sounds" {
+  classes = "C = p t\nEdge = + - .\n"
+  expect run_all(machine_for("{classes}a > e / _ C - i"), "at-i ati") == "et-i ati"
+  expect run_all(machine_for("{classes}h > 0 / \{C -} _, _ \{- C}"), "a-ha ahta aha")
+    == "a-a ata aha"
+  expect run_all(machine_for("{classes}\{C Edge [–] a} > 0"), "pa+i-u.–") == "iu"
+}
+
 // ## Descriptions of a proto-language
 
 fn proto_mistake(text: Str) -> Text {
