@@ -33,6 +33,9 @@ None.
   same if they list the same sounds in the same order. A class or braces with one sound count as a set,
   but the rule is also refused if the larger sets alone are reordered.
 - A sound that's in a set twice, as when two of its classes overlap, counts twice toward the set's size.
+- In a class's definition or in braces, a dash (`-`, `–`, `—` or `−`) is refused if that list has a class's
+  name anywhere before it, and any member after it. Elsewhere it's a sound, as in `Edge = + - .`, `{C -}` and
+  `{- C}`. So is one with a diacritic or in brackets, as in `{C [–] h}`.
 - A class has to be defined above its use. Defining it again changes only the rules below.
 - `a`, `á` and `aː` are three unrelated sounds. Names are compared in Unicode's NFC, once `ɡ` has become
   `g`, so `ɡ` with an acute accent is `ǵ`. No other letters are merged, not even the raised `ᶢ` and `ᵍ`.

@@ -49,6 +49,8 @@ Rules apply from top to bottom. Each makes all its changes at once, so it doesn'
 Sets on the two sides of `>` pair off in order, so they can't move a sound. `V C > C V` is refused, and
 is written `V C > 2 1`. Features such as `[+voice]` and wildcards such as `C+`, `(C)?` and `...` are
 refused too, so use a class or optional sounds. Elsewhere `+`, `?` and `.` are sounds, as in `C + i` and `V.C`.
+Sounds can't be taken out of a class, so `Oral = C - N` and `{C - h}` are refused. To have `-` as a member,
+put it before the classes or last, as in `{C -}`.
 
 In rules and words alike, a sound is a letter with its diacritics (`a`, `aː`, `kʷ`, `h₂`), letters under a
 tie bar (`t͡s`), or a name in square brackets (`[ch]`, which a shell needs quoted). `0` or `∅` is the empty word.
@@ -154,7 +156,7 @@ If one of these failed, the command would stop, and wouldn't give a wrong answer
 - That `backward` answers in good time, on files of 84 and 200 rules, and with `--proto` on 42 and 84.
 - That a wrong description is refused, with its line and place. Generated ones are written out, read, and
   compared with trying every cut of every short word.
-- That swaps, features and wildcards are refused, and that rules which only resemble them aren't.
+- That swaps, subtractions, features and wildcards are refused, and that rules which only resemble them aren't.
 - The notation. Generated rules are written out, compiled, and compared with a plain interpreter. They have
   classes, sets that replace sets and repeated sounds, with up to four places in each part and three environments.
 - How text splits into sounds. Every Unicode character is tried alone, after a letter and in brackets, to see

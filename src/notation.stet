@@ -131,16 +131,30 @@ fn read_named(edit scanner: Scanner, classes: Classes) -> Members {
 }
 
 fn read_members(edit scanner: Scanner, classes: Classes) -> Members {
-  var members = Members()
+  var members = Members(), has_class = false
   loop {
+    if scanner.skip_to_token() is some('A'..='Z') { has_class = true }
     members += read_named(edit scanner, classes)
     end = scanner.offset()
     if stops_at(edit scanner, ["}"]) { return members }
+    is_separated = scanner.eat(",") or scanner.offset() > end
+    if has_class { refuse_subtraction(scanner) }
 
     // Otherwise a diphthong such as ai would silently become two members.
-    if not scanner.eat(",") and scanner.offset() == end {
+    if not is_separated {
       fail scanner.error("put a space between two sounds, or brackets around one, as in [ai]")
     }
+  }
+}
+
+// In C - N the dash would be one more member, and N's sounds would be put in.
+fn refuse_subtraction(take scanner: Scanner) {
+  _ = scanner.skip_to_token()
+  if scanner.peek() is not some('-' | '–' | '—' | '−') { return }
+  start = scanner.offset()
+  is_bare = spelling.read_sound(edit scanner).char_count() == 1
+  if is_bare and not stops_at(edit scanner, ["}"]) {
+    fail scanner.error_at(start, "can't subtract sounds from a class. List the ones that you want")
   }
 }
 
