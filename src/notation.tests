@@ -191,6 +191,19 @@ test "sets that come back after the arrow keep their sounds, or the rule is refu
   }
 }
 
+fn twin_advice(new: Str, replaced: Str) -> Text {
+  "{new} has the same sounds as {replaced}, so nothing would change: {swap_advice}"
+}
+
+test "numbered classes aren't taken for positions" {
+  classes = "C = p t k s\nC1 = C\nC2 = C\n"
+  expect mistake("{classes}C1 C2 > C2 C1") == "4|C2 C1|{twin_advice("C2", "C1")}"
+  expect mistake("{classes}C1 C2 > C2 C2") == "4|C2 C2|{twin_advice("C2", "C1")}"
+  expect mistake("{classes}C1 > a C2 C1") == "4|C2 C1|{twin_advice("C2", "C1")}"
+  expect run_all(machine_for("{classes}C1 C2 > 2 1"), "aska") == "aksa"
+  expect run_all(machine_for("{classes}C1 a > C1 e"), "aska") == "aske"
+}
+
 test "sets that aren't just reordered still pair off" {
   classes = "Voiced = b d\nVoiceless = p t\n"
   expect run_all(machine_for("{classes}Voiced Voiceless > Voiceless Voiceless"), "abta") == "apta"
