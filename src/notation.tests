@@ -192,7 +192,7 @@ test "sets that come back after the arrow keep their sounds, or the rule is refu
 }
 
 fn twin_advice(new: Str, replaced: Str) -> Text {
-  "{new} has the same sounds as {replaced}, so nothing would change: {swap_advice}"
+  "{new} would replace each sound of {replaced} with itself: {swap_advice}"
 }
 
 test "numbered classes aren't taken for positions" {
@@ -202,6 +202,48 @@ test "numbered classes aren't taken for positions" {
   expect mistake("{classes}C1 > a C2 C1") == "4|C2 C1|{twin_advice("C2", "C1")}"
   expect run_all(machine_for("{classes}C1 C2 > 2 1"), "aska") == "aksa"
   expect run_all(machine_for("{classes}C1 a > C1 e"), "aska") == "aske"
+}
+
+// Each of the sets has two names, such as K0 and L0, and can be written in braces.
+data WrittenSet { index: Int, letter: Str }
+
+fn WrittenSet.text(self) -> Text {
+  if @letter.is_empty() { written_set(@index, false) } else { "{@letter}{@index}" }
+}
+
+test "a class that replaces the same sounds has the same name, or the rule is refused" (seed: u32) {
+  var rng = random.new(seed), classes = ""
+  for index, members in some_sets { classes.add("K{index} = {members}\nL{index} = K{index}\n") }
+
+  letters = ["K", "L", ""]
+  for _ in 0..20 {
+    before = List.filled_by(rng.between(1, 3), _ => {
+      WrittenSet { index: rng.below(some_sets.size), letter: letters[rng.below(3)] }
+    })
+
+    after = before.map(set => WrittenSet { ..set, letter: letters[rng.below(3)] })
+    target = before.map(set => set.text()).join(" ")
+    rules = "{classes}{target} > a {after.map(set => set.text()).join(" ")}"
+    advice = List
+      .filled_by(before.size, at => at)
+      .filter(at => [before[at].letter, after[at].letter].sorted() == ["K", "L"])
+      .map(at => twin_advice(after[at].text(), before[at].text()))
+
+    if advice.is_empty() {
+      word = before.map(set => some_sets[set.index].last_bytes(1)).join("")
+      expect run_all(machine_for(rules), word) == "a{word}"
+    } else {
+      expect advice.any(message => mistake(rules).ends_with(message))
+    }
+  }
+}
+
+test "a class may replace one whose sounds are in another order, or stand beside its like" {
+  classes = "C1 = p t\nC2 = p t\nD = t p\nVg = a e\n"
+  expect run_all(machine_for("{classes}C1 > D"), "pt") == "tp"
+  expect run_all(machine_for("{classes}C1 C2 > C1 a C2"), "pt") == "pat"
+  expect run_all(machine_for("{classes}C1 D > C1 C2 / C2 _"), "tpt") == "tpp"
+  expect run_all(machine_for("{classes}Vg p > Vɡ t"), "ep") == "et"
 }
 
 test "sets that aren't just reordered still pair off" {
