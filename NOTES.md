@@ -32,6 +32,9 @@ None.
 - A rule is refused if its new sets are its old ones in another order, as in `V C > C V`. Two sets are the
   same if they list the same sounds in the same order. A class or braces with one sound count as a set,
   but the rule is also refused if the larger sets alone are reordered.
+- A rule is refused if a class would replace a class of another name that lists the same sounds in the same
+  order. Braces aren't a class, even around one. Classes of one sound count too, where both sides have as
+  many sets of one sound, which then pair off in order.
 - A sound that's in a set twice, as when two of its classes overlap, counts twice toward the set's size.
 - In a class's definition or in braces, a dash (`-`, `–`, `—` or `−`) is refused if that list has a class's
   name anywhere before it, and any member after it. Elsewhere it's a sound, as in `Edge = + - .`, `{C -}` and

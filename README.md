@@ -47,8 +47,11 @@ Build it with `stet build -o tmp/soundchange`, and put that on your PATH.
 Rules apply from top to bottom. Each makes all its changes at once, so it doesn't see its own results.
 
 Sets on the two sides of `>` pair off in order, so they can't move a sound. `V C > C V` is refused, and
-is written `V C > 2 1`. Features such as `[+voice]` and wildcards such as `C+`, `(C)?` and `...` are
-refused too, so use a class or optional sounds. Elsewhere `+`, `?` and `.` are sounds, as in `C + i` and `V.C`.
+is written `V C > 2 1`. `C1 C2 > C2 C1` is refused too, as is any rule in which a class would replace another
+that lists the same sounds in the same order.
+
+Features such as `[+voice]` and wildcards such as `C+`, `(C)?` and `...` are refused, so use a class or
+optional sounds. Elsewhere `+`, `?` and `.` are sounds, as in `C + i` and `V.C`.
 Sounds can't be taken out of a class, so `Oral = C - N` and `{C - h}` are refused. To have `-` as a member,
 put it before the classes or last, as in `{C -}`.
 

@@ -12,6 +12,8 @@ pub table Phone | spelled: Str {
 pub type Phones = List<Phone> where it.size <= 4
 pub type Notation = set | set_with_commas | class | class_of_classes
 
+fn Notation.is_class(self) -> Bool { self is :class | :class_of_classes }
+
 // One sound, or any of several.
 pub data Choice { first: Phone, others: Phones, notation: Notation }
 pub data Place { choice: Choice, is_optional: Bool }
@@ -172,7 +174,11 @@ pub fn Change.written(self) -> Text {
   outputs: List<Text> = @outputs().map(output => match output {
     :phone(phone) => "{phone.spelled}"
     :echo(position) => "{position + 1}"
-    :shift(_, images, notation) => classes.write(images, notation)
+    :shift(position, images, notation) => {
+      // Each class has a new name, and mustn't replace another that has the same sounds.
+      is_twin = images == @target[position].members() and @target[position].notation.is_class()
+      classes.write(images, if is_twin and notation.is_class() { :set } else { notation })
+    }
   })
 
   settings = @settings.map((Setting { before, after }) => {

@@ -159,18 +159,21 @@ fn refuse_subtraction(take scanner: Scanner) {
 }
 
 // One sound, the name of a class, or a set in braces.
-data Choice { members: Members, is_written_as_set: Bool, offset: Size }
+data Choice { members: Members, class_name: Text?, is_written_as_set: Bool, offset: Size }
 
 fn read_choice(edit scanner: Scanner, classes: Classes) -> Choice {
-  is_written_as_set = scanner.skip_to_token() is some('{' | 'A'..='Z')
+  first = scanner.skip_to_token()
   offset = scanner.offset()
   if not scanner.eat("\{") {
-    return Choice { members: read_named(edit scanner, classes), is_written_as_set, offset }
+    members = read_named(edit scanner, classes)
+    is_class = first is some('A'..='Z')
+    class_name = if is_class { some(scanner.text_since(offset)) } else { none }
+    return Choice { members, class_name, is_written_as_set: is_class, offset }
   }
 
   members = read_members(edit scanner, classes)
   scanner.expect_token("}")
-  Choice { members, is_written_as_set, offset }
+  Choice { members, class_name: none, is_written_as_set: true, offset }
 }
 
 const arrows: [Str] = [">", "->", "→"]
@@ -214,7 +217,7 @@ fn read_rule(edit scanner: Scanner, classes: Classes) -> Rule {
 }
 
 // A set in a replacement. `index` counts the sets before it.
-data NewSet { members: Members, index: Size, offset: Size }
+data NewSet { choice: Choice, index: Size }
 
 // What a set replaces isn't known until the whole replacement has been read.
 type Item = piece(Piece) | set(NewSet)
@@ -244,21 +247,40 @@ fn read_replacement(edit scanner: Scanner, classes: Classes, target: [Choice]) -
     if choice.members is [sound] {
       items.push(:piece(:fixed(sound)))
     } else {
-      items.push(:set(NewSet { members: choice.members, index: set_count, offset: choice.offset }))
+      items.push(:set(NewSet { choice, index: set_count }))
       set_count += 1
     }
   }
 
-  if find_swap(target, choices) is some(offset) {
-    fail scanner.error_at(offset, "to reorder sounds, write their positions, as in V C > 2 1")
+  if find_swap(target, choices) is some(offset) { fail scanner.error_at(offset, swap_advice) }
+
+  // A set of one sound needs no partner to be written, but it still replaces one.
+  (before, after) = (sets_of_one(target), sets_of_one(choices))
+  if before.size == after.size {
+    for at, set in after { refuse_twin(scanner, before[at], set) }
   }
 
   items.map(item => match item {
     :piece(piece) => piece
-    :set(set) => set.piece(target, set_count) catch e {
-      fail scanner.error_at(set.offset, e.message)
+    :set(set) => set.piece(scanner, target, set_count) catch Mismatch(e) {
+      fail scanner.error_at(set.choice.offset, e.message)
     }
   })
+}
+
+const swap_advice = "to reorder sounds, write their positions, as in V C > 2 1"
+
+fn sets_of_one(choices: [Choice]) -> List<Choice> {
+  choices.filter(choice => choice.is_written_as_set and choice.members.size == 1)
+}
+
+// With C1 = C and C2 = C, a textbook's C1 C2 > C2 C1 would change nothing.
+fn refuse_twin(scanner: Scanner, replaced: Choice, new: Choice) {
+  (some(replaced_name), some(name)) = (replaced.class_name, new.class_name) else return
+  if new.members == replaced.members and spelling.name_of(name) != spelling.name_of(replaced_name) {
+    message = "{name} would replace each sound of {replaced_name} with itself: {swap_advice}"
+    fail scanner.error_at(new.offset, message)
+  }
 }
 
 // Paired off, V C > C V would turn each vowel into a consonant, and wouldn't move it.
@@ -293,9 +315,10 @@ fn read_position(edit scanner: Scanner, target: [Choice]) -> Piece {
 
 type Mismatch { message: Text }
 
-fn NewSet.piece(self, target: [Choice], set_count: Size) -> Piece {
+fn NewSet.piece(self, scanner: Scanner, target: [Choice], set_count: Size) -> Piece {
   position = @partner(target, set_count)
-  :mapped(position, pair_up(target[position].members, @members))
+  refuse_twin(scanner, target[position], @choice)
+  :mapped(position, pair_up(target[position].members, @choice.members))
 }
 
 // Sets pair off in order if both sides have as many. Otherwise only a size can tell which is meant.
@@ -306,7 +329,7 @@ fn NewSet.partner(self, target: [Choice], set_count: Size) -> Size {
   }
 
   if sets.size == set_count { return sets[@index] }
-  size = @members.size
+  size = @choice.members.size
   match sets.filter(position => target[position].members.size == size) {
     [position] => position
     [] => fail Mismatch { message: "there's no set of {size} sounds for this one to replace" }

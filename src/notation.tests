@@ -153,7 +153,7 @@ test "wherever it stands, a name with a digit needs brackets" {
 
 expect mistake("p\u{a0}> b") == "1|\u{a0}> b|expected a sound, but found U+00A0"
 
-const swap_advice = "to reorder sounds, write their positions, as in V C > 2 1"
+expect swap_advice == "to reorder sounds, write their positions, as in V C > 2 1"
 
 test "a swap that's written with classes is refused" {
   classes = "V = a e i o u\nC = p t k s n\n"
