@@ -50,6 +50,53 @@ test "a rule that spans several syllables has few states" {
   expect run_all(compile(rules), "fenestram kantatis") == "fenˈestram kantˈatis"
 }
 
+// The environments reach as far as they like, on either side, and may ask for the same beyond it.
+test "environments that differ only far from the target add to the states, and don't multiply them" (
+  seed: u32,
+) {
+  var rng = random.new(seed), environments = List<Text>(), reach = 0
+  near = ["", "a", "(s) a"][rng.below(3)]
+  other_sides = rng.sample(["#", "r", "n (n)"], rng.between(1, 2))
+  for trigger in rng.sample(["e", "i", "j", "k i", `{o u}`], rng.between(2, 4)) {
+    count = rng.between(3, 6)
+    reach = max(reach, count)
+    is_before = rng.chance(0.5)
+    for other in other_sides {
+      environments.push(
+        if is_before {
+          "{trigger} {"(X) ".repeat(count)}{near} _ {other}"
+        } else {
+          "{other} _ {near} {"(X) ".repeat(count)}{trigger}"
+        }
+      )
+    }
+  }
+
+  rng.shuffle(edit environments)
+  rules = notation.parse("X = a e i o u j k s r n\nt > d / {environments.join(", ")}")
+  transducer = compile_rule(rules[0])
+  expect transducer.states[0].rows.size <= 4
+  expect max(transducer.states.size, transducer.lookahead.size) <= 12 * reach
+}
+
+test "a rule whose environments share their parts agrees with the model" (seed: u32) {
+  var rng = random.new(seed)
+  change = model.random_harmony(edit rng)
+  machine = compile_rule(notation.parse(change.written())[0])
+  for word in model.words_up_to(3) { expect machine.run(word) == change.apply(word) }
+
+  // Half of one environment doesn't go with half of another.
+  for _ in 0..10 {
+    (word, other) = (change.example(edit rng), change.example(edit rng))
+    for cut in 0..=word.size {
+      for start in 0..=other.size {
+        mixed = word[..cut] + other[start..]
+        expect machine.run(mixed) == change.apply(mixed)
+      }
+    }
+  }
+}
+
 test "a compiled rule agrees with the model" (change: Change) {
   machine = compile_rule(notation.parse(change.written())[0])
   for word in model.words_up_to(4) { expect machine.run(word) == change.apply(word) }

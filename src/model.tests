@@ -125,6 +125,20 @@ pub fn random_change(edit rng: Rng) -> Change {
   }
 }
 
+// Its settings draw on three sides each, which are alike next to the target.
+pub fn random_harmony(edit rng: Rng) -> Change {
+  near = copy random_side(edit rng).places.first_items(2)
+  far = List.filled_by(3, _ => random_side(edit rng))
+  befores = far.map(side => Side { ..side, places: side.places.first_items(2) + near })
+  afters = far.map(side => Side { ..side, places: near + side.places.last_items(2) })
+  Change {
+    ..random_change(edit rng),
+    settings: List.filled_by(3, _ => {
+      Setting { before: befores[rng.below(3)], after: afters[rng.below(3)] }
+    }),
+  }
+}
+
 // ## Writing a rule
 
 // The lines that define one rule's classes. Every rule uses the same names, and defines them anew.
