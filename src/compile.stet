@@ -1,10 +1,12 @@
 // Turns rules into transducers.
 //
 // The lookahead table finds the places where the target and an environment's right side begin. The
-// main table follows the left sides, and replaces the target where both sides of one environment
-// fit.
+// main table follows the left sides, and replaces the target where both sides of one group of
+// environments fit.
 import ./acceptor { AnyWord }
+import ./grouping { Group, are_groups_of, are_named_by, groups_of }
 import ./machine { Machine, descendant }
+import ./matcher { Contexts, Matcher, have_sounds_of, if_named, reaching_a_root, reading_one_more }
 import ./numbering { number }
 import ./rule { Context, Rule, Slot, applied_in_order, begins_with, ends_with, has_sounds_of }
 import ./spelling { Sound, Word }
@@ -28,61 +30,10 @@ fn compile_rule(rule: Rule) -> Transducer {
   claim carries_out(result, rule)
 
   sounds = rule.sounds()
-  (lookahead, hints) = lookahead_table(rule, sounds)
-  states = main_table(rule, sounds, hints)
+  groups = groups_of(rule.environments)
+  (lookahead, hints) = lookahead_table(rule, groups, sounds)
+  states = main_table(rule, groups, sounds, hints)
   Transducer.of(sounds, lookahead, states) else panic("a compiled rule's tables are complete")
-}
-
-// ## Following contexts through a word
-
-// Item i says whether the latest sounds can fill a context's first i slots.
-type Progress = List<Bool>
-
-// For each environment, whether one of its sides fits at some place in a word.
-type Fits = List<Bool>
-
-// The progress of one side of each environment.
-data Matcher { progress: List<Progress> }
-
-fn Matcher.new(contexts: [Context]) -> Matcher {
-  claim result.has_read(contexts, [])
-
-  Matcher { progress: contexts.map(progress_at_edge) }
-}
-
-fn progress_at_edge(context: Context) -> Progress {
-  claim is_progress(result, context, [])
-
-  var progress: Progress = [true]
-  for at, slot in context.slots { progress.push(progress[at] and slot.is_optional) }
-
-  progress
-}
-
-fn Matcher.read(edit self, contexts: [Context], sound: Sound?) {
-  claim (old self).moves_to(contexts, sound, self)
-
-  @progress =
-    List.filled_by(contexts.size, index => progress_after(@progress[index], contexts[index], sound))
-}
-
-fn progress_after(progress: Progress, context: Context, sound: Sound?) -> Progress {
-  claim is_move(progress, context, sound, result)
-
-  // A new match can begin after any sound, unless it has to begin at the word's edge.
-  var next: Progress = [not context.touches_edge]
-  for at, slot in context.slots {
-    is_filled = progress[at] and sound is some(name) and slot.sounds.has(name)
-    next.push(is_filled or (next[at] and slot.is_optional))
-  }
-
-  next
-}
-
-fn Matcher.fits(self) -> Fits {
-  claim @has_fits(result)
-
-  @progress.map(progress => progress[progress.size - 1])
 }
 
 // The sound that each column reads. The last is none, for any sound that the rule doesn't name.
@@ -97,23 +48,25 @@ fn column_sounds(sounds: Set<Sound>) -> List<Sound?> {
 
 // ## The lookahead table
 
+// For each group, whether the target and one of its right sides begin at some place in a word.
+type Fits = List<Bool>
+
 // Also returns what each hint means.
-fn lookahead_table(rule: Rule, sounds: Set<Sound>) -> (List<Outlook>, List<Fits>) {
-  proved require rule.is_named_by(sounds)
+fn lookahead_table(rule: Rule, groups: [Group], sounds: Set<Sound>) -> (List<Outlook>, List<Fits>) {
+  proved require rule.is_named_by(sounds) and are_named_by(groups, sounds)
   claim every transducer: Transducer {
     if identical(transducer.sounds, sounds) and transducer.lookahead == result.0 {
-      gives_hints(transducer, rule, result.1)
+      gives_hints(transducer, rule, groups, result.1)
     }
   }
 
   columns = column_sounds(sounds)
-  contexts = rule.environments.map(environment => {
-    Context {
-      ..environment.after,
-      slots: environment.after.slots.reversed() + rule.target.reversed(),
-    }
-  })
+  sides = groups.map(group => group.afters.map(after => {
+    Context { ..after, slots: after.slots.reversed() + rule.target.reversed() }
+  }))
 
+  contexts = Contexts(sides)
+  prove have_sounds_of(sounds, sides)
   var matchers = Set.of([Matcher(contexts)]), hints = Set<Fits>(), lookahead = List<Outlook>()
   while lookahead.size < matchers.size {
     // State i stands for matcher i, and the first matcher has read nothing.
@@ -123,35 +76,44 @@ fn lookahead_table(rule: Rule, sounds: Set<Sound>) -> (List<Outlook>, List<Fits>
 
     matcher = copy matchers.key_at(lookahead.size)
     outlook = Outlook {
-      hint: number(edit hints, matcher.fits()),
-      next: matcher.moves(contexts, columns, edit matchers),
+      hint: number(edit hints, List.filled_by(groups.size, group => matcher.fits(group))),
+      next: moves_of(matcher, contexts, columns, edit matchers),
     }
 
     lookahead.push(outlook)
   }
 
-  proof outlooks_give_hints(rule, contexts, sounds, lookahead, matchers.keys(), hints.keys())
+  proof outlooks_give_hints(
+    rule,
+    groups,
+    sides,
+    contexts,
+    sounds,
+    lookahead,
+    matchers.keys(),
+    hints.keys(),
+  )
   (lookahead, hints.into_list())
 }
 
 // Numbers the matcher that each column leads to.
-fn Matcher.moves(
-  self,
-  contexts: [Context],
+fn moves_of(
+  matcher: Matcher,
+  contexts: Contexts,
   columns: [Sound?],
   edit matchers: Set<Matcher>,
 ) -> List<Size> {
   claim (old matchers).keys().is_prefix_of(matchers.keys())
   claim result.size == columns.size
   claim every column, index in result {
-    index < matchers.size and @moves_to(contexts, columns[column], matchers.keys()[index])
+    index < matchers.size and matcher.moves_to(contexts, columns[column], matchers.keys()[index])
   }
 
   var next = List<Size>()
   for at, sound in columns {
     invariant (old matchers).keys().is_prefix_of(matchers.keys()) and next.size == at
 
-    var moved = copy self
+    var moved = copy matcher
     moved.read(contexts, sound)
     next.push(number(edit matchers, moved))
   }
@@ -220,8 +182,8 @@ data Situation { behind: Matcher, rewrite: Rewrite? = none }
 fn Situation.is_at_match(self, ahead: Fits) -> Bool {
   claim result == @finds_match(ahead)
 
-  for index, fits in @behind.fits() {
-    if fits and ahead[index] { return true }
+  for group, fits in ahead {
+    if fits and @behind.fits(group) { return true }
   }
 
   false
@@ -259,7 +221,7 @@ fn Situation.replace(edit self, rule: Rule, ahead: Fits, sound: Sound?) -> Word 
 fn Situation.step(
   self,
   rule: Rule,
-  contexts: [Context],
+  contexts: Contexts,
   ahead: Fits,
   sound: Sound?,
 ) -> (Word, Situation) {
@@ -272,17 +234,19 @@ fn Situation.step(
   (inserted + replaced, next)
 }
 
-fn main_table(rule: Rule, sounds: Set<Sound>, hints: [Fits]) -> List<State> {
-  proved require rule.is_named_by(sounds)
+fn main_table(rule: Rule, groups: [Group], sounds: Set<Sound>, hints: [Fits]) -> List<State> {
+  proved require rule.is_named_by(sounds) and are_named_by(groups, sounds)
+  proved require are_groups_of(groups, rule.environments)
   claim every transducer: Transducer {
     if identical(transducer.sounds, sounds)
         and transducer.states == result
-        and gives_hints(transducer, rule, hints) {
+        and gives_hints(transducer, rule, groups, hints) {
       carries_out(transducer, rule)
     }
   }
 
-  contexts = rule.environments.map(environment => environment.before)
+  contexts = Contexts(groups.map(group => group.befores))
+  prove have_sounds_of(sounds, groups.map(group => group.befores))
   var situations = Set.of([Situation { behind: Matcher(contexts) }]), states = List<State>()
   while states.size < situations.size {
     // State i stands for situation i.
@@ -293,7 +257,7 @@ fn main_table(rule: Rule, sounds: Set<Sound>, hints: [Fits]) -> List<State> {
     states.push(state)
   }
 
-  proof states_carry_out(rule, contexts, sounds, hints, states, situations.keys())
+  proof states_carry_out(rule, groups, contexts, sounds, hints, states, situations.keys())
   states
 }
 
@@ -301,7 +265,7 @@ fn main_table(rule: Rule, sounds: Set<Sound>, hints: [Fits]) -> List<State> {
 fn Situation.state(
   self,
   rule: Rule,
-  contexts: [Context],
+  contexts: Contexts,
   sounds: Set<Sound>,
   hints: [Fits],
   edit situations: Set<Situation>,
@@ -323,7 +287,7 @@ fn Situation.state(
 fn Situation.row(
   self,
   rule: Rule,
-  contexts: [Context],
+  contexts: Contexts,
   sounds: Set<Sound>,
   ahead: Fits,
   edit situations: Set<Situation>,

@@ -1,92 +1,37 @@
-// The idea: a Matcher's progress says just which slots the sounds that it has read can fill, and
-// each state of the lookahead table stands for a Matcher.
+// The idea: each state of the lookahead table stands for a Matcher, which has read the rest of the
+// word from its end.
 part of compile
-
-// ## A matcher
-
-spec fn is_progress(progress: [Bool], context: Context, sounds: [Sound]) -> Bool {
-  progress.size == context.slots.size + 1 and every count, is_filled in progress {
-    is_filled == ends_with(sounds, context.slots[..count], context.touches_edge)
-  }
-}
-
-spec fn is_move(progress: [Bool], context: Context, sound: Sound?, next: [Bool]) -> Bool {
-  progress.size >= context.slots.size
-    and next.size == context.slots.size + 1
-    and next[0] == not context.touches_edge
-    and every at, slot in context.slots {
-      next[at + 1]
-        == ((progress[at] and sound is some(name) and slot.sounds.has(name))
-          or (next[at] and slot.is_optional))
-    }
-}
-
-spec fn Matcher.has_read(self, contexts: [Context], sounds: [Sound]) -> Bool {
-  @progress.size == contexts.size
-    and every index, context in contexts { is_progress(@progress[index], context, sounds) }
-}
-
-spec fn Matcher.moves_to(self, contexts: [Context], sound: Sound?, next: Matcher) -> Bool {
-  opaque
-  @progress.size >= contexts.size
-    and next.progress.size == contexts.size
-    and every index, context in contexts {
-      is_move(@progress[index], context, sound, next.progress[index])
-    }
-}
-
-spec fn Matcher.has_fits(self, fits: [Bool]) -> Bool {
-  fits.size == @progress.size
-    and every index, progress in @progress { progress.last() == fits[index] }
-}
-
-// The sound as its column has it.
-spec fn if_named(named: Set<Sound>, sound: Sound) -> Sound? {
-  if named.has(sound) { some(sound) } else { none }
-}
-
-proof fn reading_one_more(
-  matcher: Matcher,
-  contexts: [Context],
-  named: Set<Sound>,
-  sounds: [Sound],
-  sound: Sound,
-  next: Matcher,
-) {
-  require every context in contexts { has_sounds_of(named, context.slots) }
-  require matcher.has_read(contexts, sounds)
-    and matcher.moves_to(contexts, if_named(named, sound), next)
-  claim next.has_read(contexts, sounds + [sound])
-}
 
 // ## What a hint means
 
-// For each environment, whether `rest` begins with the target and then the right side.
-spec fn tells_of(ahead: [Bool], rule: Rule, rest: [Sound]) -> Bool {
-  ahead.size == rule.environments.size and every index, environment in rule.environments {
-    ahead[index]
-      == (rule.has_target_at(rest, 0)
-        and begins_with(
-          rest[rule.target.size..],
-          environment.after.slots,
-          environment.after.touches_edge,
-        ))
+// For each group, whether `rest` begins with the target and then one of the right sides.
+spec fn tells_of(ahead: [Bool], rule: Rule, groups: [Group], rest: [Sound]) -> Bool {
+  ahead.size == groups.size and every index, group in groups {
+    ahead[index] == (rule.has_target_at(rest, 0) and group.fits_after(rest[rule.target.size..]))
   }
 }
 
-spec fn gives_hints(transducer: Transducer, rule: Rule, hints: [Fits]) -> Bool {
+spec fn gives_hints(transducer: Transducer, rule: Rule, groups: [Group], hints: [Fits]) -> Bool {
   opaque
   transducer.hint_for([]) == 0 and every rest: AnyWord {
     hints.get(transducer.hint_for(rest.sounds)) is some(ahead)
-      and tells_of(ahead, rule, rest.sounds)
+      and tells_of(ahead, rule, groups, rest.sounds)
   }
 }
 
-spec fn are_contexts_ahead(contexts: [Context], rule: Rule) -> Bool {
-  contexts.size == rule.environments.size and every index, environment in rule.environments {
-    contexts[index].touches_edge == environment.after.touches_edge
-      and identical(contexts[index].slots, (rule.target + environment.after.slots).reversed())
+// The right sides, each after the target, from the last slot to the first.
+spec fn are_sides_ahead(sides: [List<Context>], rule: Rule, groups: [Group]) -> Bool {
+  sides.size == groups.size and every index, group in groups {
+    sides[index].size == group.afters.size and every at, after in group.afters {
+      sides[index][at].touches_edge == after.touches_edge
+        and identical(sides[index][at].slots, (rule.target + after.slots).reversed())
+    }
   }
+}
+
+spec fn has_fits(matcher: Matcher, ahead: [Bool], contexts: Contexts) -> Bool {
+  ahead.size == contexts.group_count
+    and every group, fits in ahead { fits == matcher.has_fit(group) }
 }
 
 proof fn mirrored(sounds: [Sound], slots: [Slot], touches_edge: Bool) {
@@ -113,34 +58,36 @@ proof fn target_comes_first(sounds: [Sound], target: [Slot], after: [Slot], touc
 
 proof fn fits_tell_of(
   rule: Rule,
-  contexts: [Context],
+  groups: [Group],
+  sides: [List<Context>],
+  contexts: Contexts,
   matcher: Matcher,
   ahead: [Bool],
   rest: [Sound],
 ) {
-  require are_contexts_ahead(contexts, rule)
-  require matcher.has_read(contexts, rest.reversed()) and matcher.has_fits(ahead)
-  claim tells_of(ahead, rule, rest)
+  require are_sides_ahead(sides, rule, groups) and contexts.stands_for(sides)
+  require matcher.has_read(contexts, rest.reversed()) and has_fits(matcher, ahead, contexts)
+  claim tells_of(ahead, rule, groups, rest)
 
-  prove every index, environment in rule.environments {
-    ahead[index]
-      == (rule.has_target_at(rest, 0)
-        and begins_with(
-          rest[rule.target.size..],
-          environment.after.slots,
-          environment.after.touches_edge,
-        ))
+  prove every index, group in groups {
+    ahead[index] == (rule.has_target_at(rest, 0) and group.fits_after(rest[rule.target.size..]))
   } by {
-    spec after = environment.after
-    mirrored(rest, rule.target + after.slots, after.touches_edge)
-    target_comes_first(rest, rule.target, after.slots, after.touches_edge)
+    reaching_a_root(matcher, contexts, sides, index, rest.reversed())
+    prove every at, after in group.afters {
+      ends_with(rest.reversed(), sides[index][at].slots, sides[index][at].touches_edge)
+        == (rule.has_target_at(rest, 0)
+          and begins_with(rest[rule.target.size..], after.slots, after.touches_edge))
+    } by {
+      mirrored(rest, rule.target + after.slots, after.touches_edge)
+      target_comes_first(rest, rule.target, after.slots, after.touches_edge)
+    }
   }
 }
 
 // ## The table
 
 spec fn is_outlook_for(
-  contexts: [Context],
+  contexts: Contexts,
   sounds: Set<Sound>,
   outlook: Outlook,
   matcher: Matcher,
@@ -148,7 +95,7 @@ spec fn is_outlook_for(
   hints: [Fits],
 ) -> Bool {
   outlook.hint < hints.size
-    and matcher.has_fits(hints[outlook.hint])
+    and has_fits(matcher, hints[outlook.hint], contexts)
     and every column, index in outlook.next {
       index < matchers.size
         and matcher.moves_to(contexts, sounds.keys().get(column), matchers[index])
@@ -156,7 +103,7 @@ spec fn is_outlook_for(
 }
 
 spec fn are_outlooks_for(
-  contexts: [Context],
+  contexts: Contexts,
   sounds: Set<Sound>,
   lookahead: [Outlook],
   matchers: [Matcher],
@@ -169,12 +116,12 @@ spec fn are_outlooks_for(
 
 proof fn reading_from_the_end(
   transducer: Transducer,
-  contexts: [Context],
+  contexts: Contexts,
   matchers: [Matcher],
   hints: [Fits],
   rest: [Sound],
 ) {
-  require every context in contexts { has_sounds_of(transducer.sounds, context.slots) }
+  require contexts.are_named_by(transducer.sounds)
   require are_outlooks_for(contexts, transducer.sounds, transducer.lookahead, matchers, hints)
   require matchers[0].has_read(contexts, [])
   claim matchers[transducer.outlook_for(rest)].has_read(contexts, rest.reversed())
@@ -189,27 +136,38 @@ proof fn reading_from_the_end(
 
 proof fn outlooks_give_hints(
   rule: Rule,
-  contexts: [Context],
+  groups: [Group],
+  sides: [List<Context>],
+  contexts: Contexts,
   sounds: Set<Sound>,
   lookahead: [Outlook],
   matchers: [Matcher],
   hints: [Fits],
 ) {
-  require rule.is_named_by(sounds) and are_contexts_ahead(contexts, rule)
+  require are_sides_ahead(sides, rule, groups) and contexts.stands_for(sides)
+  require contexts.are_named_by(sounds)
   require are_outlooks_for(contexts, sounds, lookahead, matchers, hints)
   require lookahead.size > 0 and lookahead[0].hint == 0 and matchers[0].has_read(contexts, [])
   claim every transducer: Transducer {
     if identical(transducer.sounds, sounds) and transducer.lookahead == lookahead {
-      gives_hints(transducer, rule, hints)
+      gives_hints(transducer, rule, groups, hints)
     }
   } by {
     prove every rest: AnyWord {
       hints.get(transducer.hint_for(rest.sounds)) is some(ahead)
-        and tells_of(ahead, rule, rest.sounds)
+        and tells_of(ahead, rule, groups, rest.sounds)
     } by {
       reading_from_the_end(transducer, contexts, matchers, hints, rest.sounds)
       spec outlook = transducer.outlook_for(rest.sounds)
-      fits_tell_of(rule, contexts, matchers[outlook], hints[lookahead[outlook].hint], rest.sounds)
+      fits_tell_of(
+        rule,
+        groups,
+        sides,
+        contexts,
+        matchers[outlook],
+        hints[lookahead[outlook].hint],
+        rest.sounds,
+      )
     }
   }
 }

@@ -85,22 +85,21 @@ spec fn goes_on(
 
 // ## What a Situation stands for
 
-spec fn are_contexts_behind(contexts: [Context], rule: Rule) -> Bool {
-  contexts.size == rule.environments.size and every index, environment in rule.environments {
-    identical(contexts[index], environment.before)
-  }
+spec fn are_contexts_behind(contexts: Contexts, rule: Rule, groups: [Group]) -> Bool {
+  are_groups_of(groups, rule.environments)
+    and contexts.stands_for(groups.map(group => group.befores))
 }
 
 spec fn Situation.finds_match(self, ahead: [Bool]) -> Bool {
-  any index, progress in @behind.progress { progress.last() == true and ahead.get(index) == true }
+  any group, fits in ahead { fits and @behind.has_fit(group) }
 }
 
-spec fn Situation.is_first(self, contexts: [Context]) -> Bool {
+spec fn Situation.is_first(self, contexts: Contexts) -> Bool {
   @behind.has_read(contexts, []) and @rewrite is none
 }
 
 // It's the situation after the word's first `at` sounds.
-spec fn Situation.is_at(self, rule: Rule, contexts: [Context], word: [Sound], at: Int) -> Bool {
+spec fn Situation.is_at(self, rule: Rule, contexts: Contexts, word: [Sound], at: Int) -> Bool {
   if not (0 <= at <= word.size and @behind.has_read(contexts, word[..at])) { return false }
   rewrite = @rewrite else return true
   start = at - rewrite.sounds_read
@@ -146,7 +145,7 @@ spec fn is_replacement(
 
 spec fn is_step(
   rule: Rule,
-  contexts: [Context],
+  contexts: Contexts,
   before: Situation,
   ahead: [Bool],
   sound: Sound?,
@@ -162,20 +161,40 @@ spec fn is_step(
 
 proof fn found_match_applies(
   rule: Rule,
-  contexts: [Context],
+  groups: [Group],
+  contexts: Contexts,
   situation: Situation,
   ahead: [Bool],
   word: [Sound],
   at: Int,
 ) {
-  require are_contexts_behind(contexts, rule) and 0 <= at <= word.size
-  require situation.behind.has_read(contexts, word[..at]) and tells_of(ahead, rule, word[at..])
+  require are_contexts_behind(contexts, rule, groups) and 0 <= at <= word.size
+  require situation.behind.has_read(contexts, word[..at])
+    and tells_of(ahead, rule, groups, word[at..])
   claim situation.finds_match(ahead) == rule.applies_at(word, at)
+
+  prove every index, group in groups {
+    situation.behind.has_fit(index) == group.fits_before(word[..at])
+  } by {
+    reaching_a_root(situation.behind, contexts, groups.map(each => each.befores), index, word[..at])
+  }
+
+  prove rule.has_target_at(word[at..], 0) == rule.has_target_at(word, at)
+
+  if rule.has_target_at(word, at) {
+    earlier = AnyWord { sounds: word[..at] }
+    later = AnyWord { sounds: word[at + rule.target.size..] }
+    prove later.sounds == word[at..][rule.target.size..]
+    prove rule.applies_at(word, at) == any group in groups {
+      group.fits_before(earlier.sounds) and group.fits_after(later.sounds)
+    }
+  }
 }
 
 proof fn one_step(
   rule: Rule,
-  contexts: [Context],
+  groups: [Group],
+  contexts: Contexts,
   sounds: Set<Sound>,
   before: Situation,
   ahead: [Bool],
@@ -184,17 +203,19 @@ proof fn one_step(
   word: [Sound],
   at: Int,
 ) {
-  require rule.is_named_by(sounds) and are_contexts_behind(contexts, rule)
+  require rule.is_named_by(sounds)
+    and contexts.are_named_by(sounds)
+    and are_contexts_behind(contexts, rule, groups)
   require 0 <= at < word.size
     and before.is_at(rule, contexts, word, at)
-    and tells_of(ahead, rule, word[at..])
+    and tells_of(ahead, rule, groups, word[at..])
   require is_step(rule, contexts, before, ahead, if_named(sounds, word[at]), output, after)
 
   spec written = if sounds.has(word[at]) { output } else { output + [word[at]] }
   claim after.is_at(rule, contexts, word, at + 1)
   claim before.owed(rule, word, at) == written + after.owed(rule, word, at + 1)
 
-  found_match_applies(rule, contexts, before, ahead, word, at)
+  found_match_applies(rule, groups, contexts, before, ahead, word, at)
   reading_one_more(before.behind, contexts, sounds, word[..at], word[at], after.behind)
   prove word[..at] + [word[at]] == word[..at + 1]
   inserted = before.inserted(rule, ahead)
@@ -222,7 +243,7 @@ spec fn named_by(columns: [Column], sounds: Set<Sound>) -> [Sound] {
 
 spec fn is_row_for(
   rule: Rule,
-  contexts: [Context],
+  contexts: Contexts,
   sounds: Set<Sound>,
   ahead: [Bool],
   situation: Situation,
@@ -245,7 +266,7 @@ spec fn is_row_for(
 
 spec fn is_state_for(
   rule: Rule,
-  contexts: [Context],
+  contexts: Contexts,
   sounds: Set<Sound>,
   hints: [Fits],
   situation: Situation,
@@ -262,7 +283,7 @@ spec fn is_state_for(
 
 spec fn are_states_for(
   rule: Rule,
-  contexts: [Context],
+  contexts: Contexts,
   sounds: Set<Sound>,
   hints: [Fits],
   states: [State],
@@ -276,7 +297,8 @@ spec fn are_states_for(
 proof fn writes_what_is_owed(
   transducer: Transducer,
   rule: Rule,
-  contexts: [Context],
+  groups: [Group],
+  contexts: Contexts,
   hints: [Fits],
   situations: [Situation],
   state: Int,
@@ -286,8 +308,9 @@ proof fn writes_what_is_owed(
   spec sounds = transducer.sounds
 
   require rule.is_named_by(sounds)
-    and are_contexts_behind(contexts, rule)
-    and gives_hints(transducer, rule, hints)
+    and contexts.are_named_by(sounds)
+    and are_contexts_behind(contexts, rule, groups)
+    and gives_hints(transducer, rule, groups, hints)
   require are_states_for(rule, contexts, sounds, hints, transducer.states, situations)
   require 0 <= state < transducer.states.size and situations[state].is_at(rule, contexts, word, at)
   decreases word.size - at
@@ -297,7 +320,7 @@ proof fn writes_what_is_owed(
   rest = AnyWord { sounds: word[at..] }
   hint = transducer.hint_for(rest.sounds)
   if at == word.size {
-    found_match_applies(rule, contexts, situations[state], hints[hint], word, at)
+    found_match_applies(rule, groups, contexts, situations[state], hints[hint], word, at)
     prove transducer.names_of(transducer.states[state].ending)
       == named_by(transducer.states[state].ending, sounds)
   } else {
@@ -307,6 +330,7 @@ proof fn writes_what_is_owed(
     prove transducer.names_of(arc.output) == output
     one_step(
       rule,
+      groups,
       contexts,
       sounds,
       situations[state],
@@ -316,7 +340,17 @@ proof fn writes_what_is_owed(
       word,
       at,
     )
-    writes_what_is_owed(transducer, rule, contexts, hints, situations, arc.next, word, at + 1)
+    writes_what_is_owed(
+      transducer,
+      rule,
+      groups,
+      contexts,
+      hints,
+      situations,
+      arc.next,
+      word,
+      at + 1,
+    )
     prove transducer.output_from(state, word[at..])
       == transducer.written(state, hint, word[at])
         + transducer.output_from(arc.next, word[at + 1..])
@@ -325,26 +359,29 @@ proof fn writes_what_is_owed(
 
 proof fn states_carry_out(
   rule: Rule,
-  contexts: [Context],
+  groups: [Group],
+  contexts: Contexts,
   sounds: Set<Sound>,
   hints: [Fits],
   states: [State],
   situations: [Situation],
 ) {
-  require rule.is_named_by(sounds) and are_contexts_behind(contexts, rule)
+  require rule.is_named_by(sounds)
+    and contexts.are_named_by(sounds)
+    and are_contexts_behind(contexts, rule, groups)
   require are_states_for(rule, contexts, sounds, hints, states, situations)
   require situations.size > 0 and situations[0].is_first(contexts)
   claim every transducer: Transducer {
     if identical(transducer.sounds, sounds)
         and transducer.states == states
-        and gives_hints(transducer, rule, hints) {
+        and gives_hints(transducer, rule, groups, hints) {
       carries_out(transducer, rule)
     }
   } by {
     prove every word: AnyWord {
       transducer.output_from(0, word.sounds) == rule.applied_from(word.sounds, 0)
     } by {
-      writes_what_is_owed(transducer, rule, contexts, hints, situations, 0, word.sounds, 0)
+      writes_what_is_owed(transducer, rule, groups, contexts, hints, situations, 0, word.sounds, 0)
     }
   }
 }
