@@ -21,3 +21,17 @@ printf '%s\n' por hpor pawr phor pohr porh pork porm porp pors port port͡s porz
 
 backward more.scm por -n 7
 test "$(wc -l < ancestors)" -eq 388907
+
+# Whatever such a rule's shape and place, a word is found among its descendant's ancestors, and all
+# that are listed give that descendant.
+place=0
+for change in 'C V C V > 1 2 3 4 1 2 3 4' 'C V C > 1 2 3 1 2 3' 'C V C V > 4 3 2 1'; do
+  for environment in '_ #' '_' '# _'; do
+    place=$(((place + 7) % 25))
+    compile_with "$change / $environment" "$place"
+    word=$("$PROGRAM" forward more.scm lamar)
+    backward more.scm "$word" -n 6
+    grep -qx lamar ancestors
+    test "$("$PROGRAM" forward more.scm < ancestors | LC_ALL=C sort -u)" = "$word"
+  done
+done
