@@ -15,7 +15,7 @@ import ./machine { Machine, descendant, joined_in_order }
 import ./numbering { number }
 import ./proto { Proto, is_allowed }
 import ./spelling { Sound }
-import ./transducer { Transducer }
+import ./transducer { Arc, Column, Transducer }
 
 part proofs/ancestors
 
@@ -295,7 +295,7 @@ data Pair { state: Size, node: Size }
 Pair is Ordered
 
 // What matters about the end of an input: the lookahead's state at its first sound, and the pairs
-// from which it gives an accepted output.
+// from which it gives an accepted output. Those that no input can reach may be left out.
 data Suffix { outlook: Size, pairs: List<Pair> }
 
 // For one sound, the pairs from which each hint leads to each pair.
@@ -311,8 +311,9 @@ fn reversed_inputs(transducer: Transducer, outputs: Acceptor, edit budget: Budge
     }
   }
 
-  sources = sources_by_sound(transducer, outputs, edit budget)
-  var suffixes = Set.of([Suffix { outlook: 0, pairs: final_pairs(transducer, outputs) }])
+  reachable = reachable_nodes(transducer, outputs, edit budget)
+  sources = sources_by_sound(transducer, outputs, reachable, edit budget)
+  var suffixes = Set.of([Suffix { outlook: 0, pairs: final_pairs(transducer, outputs, reachable) }])
   var nodes = List<Node>()
   while nodes.size < suffixes.size {
     invariant every index in 1..suffixes.size { has_way_in(nodes, index) }
@@ -403,20 +404,128 @@ fn Suffix.prepend(self, transducer: Transducer, sound: Sound, sources: Sources) 
   Suffix { outlook, pairs }
 }
 
+// For each state, the nodes that its output can have reached, in order. A rule that holds sounds
+// back may have thousands of states, each of which goes with just a few nodes.
+fn reachable_nodes(
+  transducer: Transducer,
+  outputs: Acceptor,
+  edit budget: Budget,
+) -> List<List<Size>> {
+  claim if succeeds { has_reachable_pairs(transducer, outputs, result) }
+
+  // With one state, there's seldom anything to rule out.
+  if transducer.states.size == 1 { return [List.filled_by(outputs.nodes.size, node => node)] }
+
+  var pairs = Set.of([Pair { state: 0, node: 0 }]), done = 0
+  var nodes = List.filled(transducer.states.size, List<Size>())
+  while done < pairs.size {
+    invariant 0 <= done <= pairs.size and nodes.size == transducer.states.size
+    invariant pairs.has(Pair { state: 0, node: 0 })
+    invariant every pair in pairs { is_pair(transducer, outputs, pair) }
+    invariant every at in 0..done { has_next_pairs(transducer, outputs, pairs.keys()[at], pairs) }
+    invariant every at in 0..done { nodes[pairs.keys()[at].state].has(pairs.keys()[at].node) }
+    invariant every list in nodes {
+      every node in list { node < outputs.nodes.size }
+    }
+
+    spec known = pairs.keys()
+    from = pairs.key_at(done)
+    for hint, row in transducer.states[from.state].rows {
+      invariant pairs.keys().get(done) == from and known.is_prefix_of(pairs.keys())
+      invariant every pair in pairs { is_pair(transducer, outputs, pair) }
+      invariant every earlier in 0..hint {
+        has_next_pairs_by(transducer, outputs, from, earlier, pairs)
+      }
+
+      budget.spend(:move, max(row.size, outputs.nodes[from.node].next.size))
+      from.add_next(transducer, outputs, hint, edit pairs)
+    }
+
+    nodes[from.state].push(from.node)
+    done += 1
+  }
+
+  prove is_closed(transducer, outputs, pairs)
+  prove has_reachable_pairs(transducer, outputs, nodes)
+  nodes.map(list => list.sorted())
+}
+
+// Adds the pairs that one more sound can lead to.
+fn Pair.add_next(
+  self,
+  transducer: Transducer,
+  outputs: Acceptor,
+  hint: Size,
+  edit pairs: Set<Pair>,
+) {
+  proved require is_pair(transducer, outputs, self) and transducer.has_row(@state, hint)
+  proved require every pair in pairs { is_pair(transducer, outputs, pair) }
+  claim (old pairs).keys().is_prefix_of(pairs.keys())
+  claim every pair in pairs { is_pair(transducer, outputs, pair) }
+  claim has_next_pairs_by(transducer, outputs, self, hint, pairs) by {
+    by_each_arc(transducer, outputs, self, hint, pairs)
+  }
+
+  row = transducer.states[@state].rows[hint]
+  for column in 0..transducer.sounds.size {
+    invariant (old pairs).keys().is_prefix_of(pairs.keys())
+    invariant every pair in pairs { is_pair(transducer, outputs, pair) }
+    invariant every done in 0..column { has_end_of(transducer, outputs, self, row[done], pairs) }
+
+    node = follow_columns(outputs, @node, transducer, row[column].output) else continue
+    pairs.add(Pair { state: row[column].next, node })
+  }
+
+  // Any other sound is written after the last arc's output.
+  other = row[transducer.sounds.size]
+  node = follow_columns(outputs, @node, transducer, other.output) else return
+  for sound, next in outputs.nodes[node].next {
+    if not transducer.sounds.has(sound) { pairs.add(Pair { state: other.next, node: next }) }
+  }
+}
+
+// It doesn't list the sounds, which would cost more than following them.
+fn follow_columns(
+  outputs: Acceptor,
+  start: Size,
+  transducer: Transducer,
+  columns: [Column],
+) -> Size? {
+  proved require start < outputs.nodes.size
+  proved require every column in columns { column < transducer.sounds.size }
+  claim result == outputs.reached(start, transducer.names_of(columns))
+
+  var node = start
+  for at, column in columns {
+    invariant node < outputs.nodes.size
+      and outputs.reached(node, transducer.names_of(columns)[at..])
+        == outputs.reached(start, transducer.names_of(columns))
+
+    node = try outputs.nodes[node].next.get(transducer.sounds.key_at(column))
+  }
+
+  node
+}
+
 // The pairs at which an input may end.
-fn final_pairs(transducer: Transducer, outputs: Acceptor) -> List<Pair> {
+fn final_pairs(transducer: Transducer, outputs: Acceptor, reachable: [List<Size>]) -> List<Pair> {
+  proved require has_reachable_pairs(transducer, outputs, reachable)
   claim every pair: Pair {
-    result.has(pair) == is_accepted_from(transducer, outputs, pair, [])
+    result.has(pair)
+      == (is_listed(reachable, pair) and is_accepted_from(transducer, outputs, pair, []))
   }
 
   var pairs = List<Pair>()
-  for state in 0..transducer.states.size {
+  for state, nodes in reachable {
     ending = transducer.ending(state)
-    for node in 0..outputs.nodes.size {
+    for at, node in nodes {
       invariant every pair: Pair {
         pairs.has(pair)
-          == ((pair.state, pair.node) < (state, node)
-            and is_accepted_from(transducer, outputs, pair, []))
+          == ((if pair.state == state {
+            nodes[..at].has(pair.node)
+          } else {
+            pair.state < state and is_listed(reachable, pair)
+          }) and is_accepted_from(transducer, outputs, pair, []))
       }
 
       if outputs.follow(node, ending) is some(end) and outputs.nodes[end].is_final {
@@ -431,15 +540,17 @@ fn final_pairs(transducer: Transducer, outputs: Acceptor) -> List<Pair> {
 fn sources_by_sound(
   transducer: Transducer,
   outputs: Acceptor,
+  reachable: [List<Size>],
   edit budget: Budget,
 ) -> Map<Sound, Sources> {
+  proved require has_reachable_pairs(transducer, outputs, reachable)
   claim if succeeds { are_all_sources(transducer, outputs, result) }
   claim if succeeds { is_rising(result.keys()) }
 
   // Any other sound would pass through the transducer, and no output has it.
   sounds = outputs.sounds().union(transducer.sounds).keys().sorted()
   prove is_rising(sounds)
-  row_count = transducer.states.size * transducer.states[0].rows.size
+  pair_count = reachable.sum(nodes => nodes.size)
   var sources = Map<Sound, Sources>()
   for at, sound in sounds {
     invariant sources.keys() == sounds[..at]
@@ -448,26 +559,42 @@ fn sources_by_sound(
     invariant every done in 0..at { sources.has(sounds[done]) }
     invariant every done, found in sources { are_sources(transducer, outputs, done, found) }
 
-    budget.spend(:move, outputs.nodes.size, each: row_count)
-    sources[sound] = find_sources(transducer, outputs, sound)
+    budget.spend(:move, pair_count, each: transducer.states[0].rows.size)
+    sources[sound] = find_sources(transducer, outputs, reachable, sound)
   }
 
   sources
 }
 
-fn find_sources(transducer: Transducer, outputs: Acceptor, sound: Sound) -> Sources {
+fn find_sources(
+  transducer: Transducer,
+  outputs: Acceptor,
+  reachable: [List<Size>],
+  sound: Sound,
+) -> Sources {
+  proved require has_reachable_pairs(transducer, outputs, reachable)
   claim are_sources(transducer, outputs, sound, result)
 
   var sources = Sources()
-  for state in 0..transducer.states.size {
-    invariant are_sources_before(transducer, outputs, sound, sources, state, 0, 0)
+  for state, nodes in reachable {
+    invariant are_sources_before(transducer, outputs, reachable, sound, sources, state, 0, [])
 
+    if nodes.is_empty() { continue }
     for hint in 0..transducer.states[state].rows.size {
-      invariant are_sources_before(transducer, outputs, sound, sources, state, hint, 0)
+      invariant are_sources_before(transducer, outputs, reachable, sound, sources, state, hint, [])
 
       (written, next) = transducer.step(state, hint, sound)
-      for node in 0..outputs.nodes.size {
-        invariant are_sources_before(transducer, outputs, sound, sources, state, hint, node)
+      for at, node in nodes {
+        invariant are_sources_before(
+          transducer,
+          outputs,
+          reachable,
+          sound,
+          sources,
+          state,
+          hint,
+          nodes[..at],
+        )
 
         reached = outputs.follow(node, written) else continue
         to = Pair { state: next, node: reached }

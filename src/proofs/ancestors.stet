@@ -45,6 +45,17 @@ proof fn first_step(
       and is_accepted_from(transducer, outputs, to, rest)
   }
 
+  claim every to: Pair {
+    if is_reachable(transducer, outputs, from)
+        and leads_to(transducer, outputs, sound, hint, from, to) {
+      is_reachable(transducer, outputs, to)
+    }
+  } by {
+    spec any_sound = AnySound { name: sound }
+    prove leads_to(transducer, outputs, any_sound.name, hint, from, to)
+      == leads_to(transducer, outputs, sound, hint, from, to)
+  }
+
   if is_pair(transducer, outputs, from) {
     state = transducer.next_state(from.state, hint, sound)
     written = transducer.written(from.state, hint, sound)
@@ -58,6 +69,116 @@ proof fn first_step(
       prove is_accepted_from(transducer, outputs, from, [sound] + rest)
         == is_accepted_from(transducer, outputs, to, rest)
     }
+  }
+}
+
+// ## The pairs that an input can reach
+
+spec fn has_next_pairs_by(
+  transducer: Transducer,
+  outputs: Acceptor,
+  from: Pair,
+  hint: Int,
+  pairs: Set<Pair>,
+) -> Bool {
+  every sound: AnySound, to: Pair {
+    if leads_to(transducer, outputs, sound.name, hint, from, to) { pairs.has(to) }
+  }
+}
+
+spec fn has_next_pairs(
+  transducer: Transducer,
+  outputs: Acceptor,
+  from: Pair,
+  pairs: Set<Pair>,
+) -> Bool {
+  every hint in 0..transducer.states[0].rows.size {
+    has_next_pairs_by(transducer, outputs, from, hint, pairs)
+  }
+}
+
+spec fn is_closed(transducer: Transducer, outputs: Acceptor, pairs: Set<Pair>) -> Bool {
+  pairs.has(Pair { state: 0, node: 0 })
+    and every from in pairs { has_next_pairs(transducer, outputs, from, pairs) }
+}
+
+// It's in every set that has the first pair, and all that its own pairs lead to.
+spec fn is_reachable(transducer: Transducer, outputs: Acceptor, pair: Pair) -> Bool {
+  opaque
+  every pairs: Set<Pair> {
+    if is_closed(transducer, outputs, pairs) { pairs.has(pair) }
+  }
+}
+
+spec fn is_listed(nodes: [List<Size>], pair: Pair) -> Bool {
+  pair.state < nodes.size and nodes[pair.state].has(pair.node)
+}
+
+spec fn has_reachable_pairs(
+  transducer: Transducer,
+  outputs: Acceptor,
+  nodes: [List<Size>],
+) -> Bool {
+  nodes.size == transducer.states.size
+    and (every known in nodes {
+      every node in known { node < outputs.nodes.size }
+    })
+    and every pair: Pair {
+      if is_pair(transducer, outputs, pair) and is_reachable(transducer, outputs, pair) {
+        is_listed(nodes, pair)
+      }
+    }
+}
+
+spec fn end_of(transducer: Transducer, outputs: Acceptor, from: Pair, arc: Arc) -> Int? {
+  if from.node < outputs.nodes.size
+      and every column in arc.output { column < transducer.sounds.size } {
+    outputs.reached(from.node, transducer.names_of(arc.output))
+  } else {
+    none
+  }
+}
+
+spec fn has_end_of(
+  transducer: Transducer,
+  outputs: Acceptor,
+  from: Pair,
+  arc: Arc,
+  pairs: Set<Pair>,
+) -> Bool {
+  every to: Pair {
+    if to.state == arc.next and end_of(transducer, outputs, from, arc) == to.node { pairs.has(to) }
+  }
+}
+
+proof fn by_each_arc(
+  transducer: Transducer,
+  outputs: Acceptor,
+  from: Pair,
+  hint: Int,
+  pairs: Set<Pair>,
+) {
+  require is_pair(transducer, outputs, from) and transducer.has_row(from.state, hint)
+
+  spec row = transducer.states[from.state].rows[hint]
+  spec other = row[transducer.sounds.size]
+
+  require every column in 0..transducer.sounds.size {
+    has_end_of(transducer, outputs, from, row[column], pairs)
+  }
+
+  require if end_of(transducer, outputs, from, other) is some(node) {
+    every sound, next in outputs.nodes[node].next {
+      transducer.sounds.has(sound) or pairs.has(Pair { state: other.next, node: next })
+    }
+  }
+
+  claim has_next_pairs_by(transducer, outputs, from, hint, pairs)
+
+  prove every sound: AnySound, to: Pair {
+    if leads_to(transducer, outputs, sound.name, hint, from, to) { pairs.has(to) }
+  } by {
+    reached_in_parts(outputs, from.node, transducer.names_of(other.output), [sound.name])
   }
 }
 
@@ -75,23 +196,33 @@ spec fn are_sources(
 ) -> Bool {
   opaque
   every hint: Size, to: Pair, from: Pair {
-    has_source(sources, hint, to, from) == leads_to(transducer, outputs, sound, hint, from, to)
+    if has_source(sources, hint, to, from) {
+      leads_to(transducer, outputs, sound, hint, from, to)
+    } else {
+      not (is_reachable(transducer, outputs, from)
+        and leads_to(transducer, outputs, sound, hint, from, to))
+    }
   }
 }
 
 spec fn are_sources_before(
   transducer: Transducer,
   outputs: Acceptor,
+  reachable: [List<Size>],
   sound: Sound,
   sources: Sources,
   state: Int,
   row: Int,
-  node: Int,
+  nodes: [Size],
 ) -> Bool {
   every hint: Size, to: Pair, from: Pair {
     has_source(sources, hint, to, from)
-      == ((from.state, hint, from.node) < (state, row, node)
-        and leads_to(transducer, outputs, sound, hint, from, to))
+      == (leads_to(transducer, outputs, sound, hint, from, to)
+        and if (from.state, hint) == (state, row) {
+          nodes.has(from.node)
+        } else {
+          (from.state, hint) < (state, row) and is_listed(reachable, from)
+        })
   }
 }
 
@@ -115,13 +246,36 @@ spec fn describes(
   suffix: Suffix,
   word: [Sound],
 ) -> Bool {
-  suffix.outlook == transducer.outlook_for(word) and every pair: Pair {
-    suffix.pairs.has(pair) == is_accepted_from(transducer, outputs, pair, word)
+  suffix.outlook == transducer.outlook_for(word)
+    and every pair: Pair { is_right_about(transducer, outputs, suffix, pair, word) }
+}
+
+spec fn is_right_about(
+  transducer: Transducer,
+  outputs: Acceptor,
+  suffix: Suffix,
+  pair: Pair,
+  word: [Sound],
+) -> Bool {
+  if suffix.pairs.has(pair) {
+    is_accepted_from(transducer, outputs, pair, word)
+  } else {
+    is_hopeless_from(transducer, outputs, pair, word)
   }
 }
 
+spec fn is_hopeless_from(
+  transducer: Transducer,
+  outputs: Acceptor,
+  pair: Pair,
+  word: [Sound],
+) -> Bool {
+  not (is_reachable(transducer, outputs, pair)
+    and is_accepted_from(transducer, outputs, pair, word))
+}
+
 spec fn is_hopeless(transducer: Transducer, outputs: Acceptor, word: [Sound]) -> Bool {
-  every pair: Pair { not is_accepted_from(transducer, outputs, pair, word) }
+  every pair: Pair { is_hopeless_from(transducer, outputs, pair, word) }
 }
 
 spec fn extends(
@@ -189,7 +343,7 @@ proof fn prepending_extends(
   } by {
     prove longer.outlook == transducer.outlook_for([sound] + word.sounds)
     prove every from: Pair {
-      longer.pairs.has(from) == is_accepted_from(transducer, outputs, from, [sound] + word.sounds)
+      is_right_about(transducer, outputs, longer, from, [sound] + word.sounds)
     } by {
       first_step(transducer, outputs, from, sound, word.sounds)
     }
@@ -289,7 +443,7 @@ proof fn reading_backward(
     reading_backward(transducer, outputs, found, suffixes, rest)
     reached_in_parts(found, 0, rest.reversed(), [sound])
     if found.reached(0, rest.reversed()) is none {
-      prove every from: Pair { not is_accepted_from(transducer, outputs, from, word) } by {
+      prove every from: Pair { is_hopeless_from(transducer, outputs, from, word) } by {
         first_step(transducer, outputs, from, sound, rest)
       }
     } else if not is_known(transducer, outputs, sound) {
@@ -310,6 +464,7 @@ proof fn accepts_reversed_inputs(
     found.accepts(word.sounds.reversed()) == outputs.accepts(transducer.output_from(0, word.sounds))
   } by {
     reading_backward(transducer, outputs, found, suffixes, word.sounds)
+    prove is_reachable(transducer, outputs, Pair { state: 0, node: 0 })
   }
 }
 
