@@ -8,7 +8,7 @@ pub table Work | steps: Size {
   row          | 50  // making a row of a table, apart from its entries
 }
 
-pub type Budget { steps_left: Size }
+pub type Budget { pub readonly steps_left: Size }
 pub data OutOfSteps {}
 
 pub fn Budget.new(steps: Size) -> Budget { Budget { steps_left: steps } }

@@ -4,11 +4,12 @@
 // many would only cost time.
 import ./acceptor { Acceptor, AnyWord, Node, has_sorted_sounds, has_way_in, is_rising }
 import ./automaton { AnyColumns, Automaton, Row }
-import ./budget { Budget }
+import ./budget { Budget, OutOfSteps }
 import ./network { Fork, Move, Network, ends_from, ends_from_any, moving_first }
 import ./numbering { number }
 import ./proto { Proto }
 import ./readings { Readings }
+import ./sketch { Choice, Sketch, spells }
 import ./spelling { Sound }
 import ./transducer { Column, Transducer }
 
@@ -47,7 +48,11 @@ pub fn Forms.fitting(
   Forms { sounds: named, automaton: automaton.merged(edit budget) }
 }
 
-// What the transducer makes of these forms.
+// What the transducer makes of these forms, and perhaps more.
+//
+// After a reduplication, exact forms need a row for each run of sounds that's repeated, and every
+// later rule pays for them. Rough forms stay small, but rule out less, so they're the second
+// choice.
 pub fn Forms.after(self, transducer: Transducer, edit budget: Budget) -> Forms {
   proved require @sounds.has_all(transducer.sounds)
   claim if succeeds { identical(result.sounds, @sounds) }
@@ -55,7 +60,57 @@ pub fn Forms.after(self, transducer: Transducer, edit budget: Budget) -> Forms {
     if succeeds and @has(word.sounds) { result.has(transducer.output_from(0, word.sounds)) }
   }
 
-  outputs = @outputs(transducer, edit budget).automaton(@sounds.size + 1, edit budget)
+  @exactly_after(transducer, edit budget)
+    else @through(transducer, Sketch.rough(transducer, edit budget), edit budget)
+}
+
+// These leave room for a swap such as C V C > 3 2 1, after which exact forms are worth their cost.
+// An ordinary rule takes a few hundred steps for each entry of the forms, and seldom triples them.
+const max_exact_states = 1000
+const max_steps_per_entry = 8000
+const max_growth = 20
+
+// Returns none if the exact forms would take too long to find, or be too large.
+fn Forms.exactly_after(self, transducer: Transducer, edit budget: Budget) -> Forms? {
+  proved require @sounds.has_all(transducer.sounds)
+  claim if succeeds and result is some(forms) { identical(forms.sounds, @sounds) }
+  claim every word: AnyWord {
+    if succeeds and result is some(forms) and @has(word.sounds) {
+      forms.has(transducer.output_from(0, word.sounds))
+    }
+  }
+
+  if transducer.states.size > max_exact_states { return none }
+
+  // Forms of a few rows can afford to grow by more.
+  rows = @automaton.rows.size + 100
+  limit = max_steps_per_entry * rows * (@sounds.size + 1)
+  steps = min(limit, budget.steps_left)
+  var trial = Budget(steps)
+  forms = @through(
+    transducer,
+    Sketch.exact(transducer, edit trial),
+    edit trial,
+  ) catch OutOfSteps(_) {
+    // If it was the caller's steps that ran out, this fails too.
+    budget.spend(:lookup, limit)
+    return none
+  }
+
+  budget.spend(:lookup, steps - trial.steps_left)
+  if forms.automaton.rows.size <= max_growth * rows { forms } else { none }
+}
+
+// All that a sketch of the transducer may write for these forms.
+fn Forms.through(self, transducer: Transducer, take sketch: Sketch, edit budget: Budget) -> Forms {
+  proved require @sounds.has_all(transducer.sounds) and sketch.covers(transducer.states)
+  claim if succeeds { identical(result.sounds, @sounds) }
+  claim every word: AnyWord {
+    if succeeds and @has(word.sounds) { result.has(transducer.output_from(0, word.sounds)) }
+  }
+
+  reader = Reader(self, transducer, sketch)
+  outputs = reader.outputs(edit budget).automaton(@sounds.size + 1, edit budget)
   Forms { sounds: @sounds, automaton: outputs.merged(edit budget) }
 }
 
@@ -142,92 +197,102 @@ fn Forms.column(self, sound: Sound) -> Column {
   @sounds.position(sound) else @sounds.size
 }
 
-// How far a form has been read: its row, and the states of the transducer's two tables. The
+// How far a form has been read: its row, and the states of the sketch and the lookahead. The
 // lookahead's is a guess about the rest of the form, and a wrong guess leads nowhere.
 data Place { row: Size, state: Size, outlook: Size }
 
 // One way that a form goes through the transducer. It has no place once the form has ended.
-data Thread { unwritten: List<Column>, place: Place? }
+data Thread { unwritten: List<Choice>, place: Place? }
 
-// A network of what the transducer writes for these forms, with a fork for each thread.
-fn Forms.outputs(self, transducer: Transducer, edit budget: Budget) -> Network {
-  proved require @sounds.has_all(transducer.sounds)
+// A network of what the sketch may write for the forms, with a fork for each thread.
+fn Reader.outputs(self, edit budget: Budget) -> Network {
+  proved require @is_ready()
   claim every word: AnyWord {
-    if succeeds and @has(word.sounds) {
+    if succeeds and @forms.has(word.sounds) {
       ends_from_any(
         result.forks,
         result.starts,
-        columns_in(@sounds, transducer.output_from(0, word.sounds)),
+        columns_in(@forms.sounds, @transducer.output_from(0, word.sounds)),
       )
     }
   }
 
   var threads = Set<Thread>(), starts = List<Size>(), forks = List<Fork>()
-  for outlook in 0..transducer.lookahead.size {
-    invariant starts.size == outlook and are_starts(starts, threads.keys())
+  for outlook in 0..@transducer.lookahead.size {
+    invariant starts.size == outlook and are_starts(self, starts, threads.keys())
 
     starts.push(number(edit threads, Thread {
       unwritten: [],
-      place: Place { row: 0, state: 0, outlook },
+      place: Place { row: 0, state: @sketch.kinds[0], outlook },
     }))
   }
 
-  reader = Reader(self, transducer)
   while forks.size < threads.size {
     // Fork i stands for thread i.
-    invariant are_starts(starts, threads.keys())
-      and are_forks_for(self, transducer, forks, threads.keys())
+    invariant are_starts(self, starts, threads.keys())
+      and are_forks_for(self, forks, threads.keys())
 
     thread = copy threads.key_at(forks.size)
-    next = reader.followers(thread, edit budget)
+    moves = moves_into(@followers(thread, edit budget), edit threads)
     budget.spend(:row, 1)
-    budget.spend(:entry, next.size)
-    fork = Fork { is_final: thread.is_finished(), moves: moves_into(next, edit threads) }
-    forks.push(fork)
+    budget.spend(:entry, moves.size)
+    forks.push(Fork { is_final: thread.is_finished(), moves })
   }
 
-  proof forks_write_outputs(self, transducer, starts, forks, threads.keys())
+  proof forks_write_outputs(self, starts, forks, threads.keys())
   Network { starts, forks }
 }
 
 fn Thread.is_finished(self) -> Bool { @unwritten.is_empty() and @place is none }
 
-// Each move writes the first of a thread's unwritten sounds, if it has any.
+// Each move writes one choice for the first of a thread's unwritten sounds, if it has any.
 fn moves_into(next: [Thread], edit threads: Set<Thread>) -> List<Move> {
   claim (old threads).keys().is_prefix_of(threads.keys())
-  claim are_moves_into(result, next, threads.keys())
+  claim every thread in next { has_moves_into(result, thread, threads.keys()) }
 
   var moves = List<Move>()
-  for thread in next {
+  for at, thread in next {
+    invariant (old threads).keys().is_prefix_of(threads.keys())
+    invariant every done in 0..at { has_moves_into(moves, next[done], threads.keys()) }
+
     unwritten = copy thread.unwritten[min(1, thread.unwritten.size)..]
     to = number(edit threads, Thread { unwritten, place: thread.place })
-    moves.push(Move { column: thread.unwritten.first(), to })
+    match thread.unwritten.first() {
+      some(choice) => for column in choice { moves.push(Move { column, to }) }
+      none => moves.push(Move { column: none, to })
+    }
   }
 
   moves
 }
 
-// A transducer that's reading forms. `columns` has its column for each of theirs.
+// A transducer that's reading forms. `columns` has its column for each of theirs, and `named` has
+// theirs for each of its sounds.
 data Reader {
   forms: read Forms,
   transducer: read Transducer,
+  sketch: Sketch,
   columns: List<Column>,
+  named: List<Column>,
   dead_end: Size?,
 }
 
-fn Reader.new(forms: Forms, transducer: Transducer) -> Reader {
+fn Reader.new(forms: Forms, transducer: Transducer, take sketch: Sketch) -> Reader {
   claim identical(result.forms, forms) and identical(result.transducer, transducer)
-  claim if forms.sounds.has_all(transducer.sounds) { result.is_ready() }
+  claim if forms.sounds.has_all(transducer.sounds) and (old sketch).covers(transducer.states) {
+    result.is_ready()
+  }
 
   var columns = forms.sounds.keys().map(sound => transducer.column(sound))
   columns.push(transducer.sounds.size)
-  Reader { forms, transducer, columns, dead_end: forms.automaton.dead_end() }
+  named = transducer.sounds.keys().map(sound => forms.column(sound))
+  Reader { forms, transducer, sketch, columns, named, dead_end: forms.automaton.dead_end() }
 }
 
 // A thread goes on as it is until it has written everything, and then reads a sound or ends.
 fn Reader.followers(self, thread: Thread, edit budget: Budget) -> List<Thread> {
   proved require @is_ready()
-  claim if succeeds { are_followers(@forms, @transducer, thread, result) }
+  claim if succeeds { are_followers(self, thread, result) }
 
   if not thread.unwritten.is_empty() { return [thread] }
   place = thread.place else return []
@@ -250,7 +315,7 @@ fn Reader.followers(self, thread: Thread, edit budget: Budget) -> List<Thread> {
 
   // The lookahead starts at the end of the word.
   if row.is_final and place.outlook == 0 {
-    next.push(Thread { unwritten: @written(@transducer.states[place.state].ending), place: none })
+    next.push(Thread { unwritten: @written(@sketch.states[place.state].ending), place: none })
   }
 
   proof tried_all_followers(self, thread, place, next)
@@ -262,18 +327,17 @@ fn Reader.read(self, place: Place, column: Column, outlook: Size) -> Thread {
   claim @is_reading(place, column, outlook, result)
 
   hint = @transducer.lookahead[place.outlook].hint
-  arc = @transducer.states[place.state].rows[hint][@columns[column]]
+  arc = @sketch.states[place.state].rows[hint][@columns[column]]
   var unwritten = @written(arc.output)
-  if @columns[column] == @transducer.sounds.size { unwritten.push(column) }
+  if @columns[column] == @transducer.sounds.size { unwritten.push([column]) }
   row = @forms.automaton.rows[place.row].next[column]
   Thread { unwritten, place: Place { row, state: arc.next, outlook } }
 }
 
-fn Reader.written(self, output: [Column]) -> List<Column> {
-  proved require every named in output { named < @transducer.sounds.size }
-  claim result == columns_in(@forms.sounds, @transducer.names_of(output))
+fn Reader.written(self, output: [Choice]) -> List<Choice> {
+  claim result.size == output.size and @begins_with_written(result, output)
 
-  output.map(named => @forms.column(@transducer.sounds.key_at(named)))
+  output.map(choice => choice.map(column => @named[column]))
 }
 
 // ## The short words that fit a description

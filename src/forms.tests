@@ -24,6 +24,34 @@ test "the forms are just the descendants of the short words" (history: History) 
   for word in model.words_up_to(4) { expect forms.accepts(word) == descendants.has(word) }
 }
 
+test "rough forms have all the descendants of the short words, and none that's longer" (seed: u32) {
+  var rng = random.new(seed), budget = Budget(1_000_000_000)
+  change = model.random_change(edit rng)
+  transducer = machine_for(change.written()).transducers[0]
+  forms = Forms.up_to(3, Set.of(["a", "p", "t", "ts"]), edit budget)
+    .through(transducer, Sketch.rough(transducer, edit budget), edit budget)
+  descendants = model.words_up_to(3).map(word => change.apply(word))
+  for word in descendants { expect forms.accepts(word) }
+  for word in model.words_up_to(4) {
+    expect not forms.accepts(word) or descendants.any(other => other.size == word.size)
+  }
+}
+
+test "forms stay exact after a swap, but don't grow with the runs of sounds that a rule repeats" {
+  sounds = "bcdfghjklmnpqrstvwxz".char_list().map(c => "{c}")
+  classes = "C = {sounds.join(" ")}\n"
+  var budget = Budget(1_000_000_000)
+  short = Forms.up_to(3, Set.of(sounds), edit budget)
+
+  repeat = machine_for("{classes}C C C > 1 2 3 1 2 3 / # _").transducers[0]
+  repeated = short.after(repeat, edit budget)
+  expect repeated.automaton.rows.size < 100 and repeated.accepts(spelling.parse_word("bcdbcd"))
+
+  chain = machine_for("{classes}C > b\nC C C > 3 2 1").transducers
+  swapped = short.after(chain[0], edit budget).after(chain[1], edit budget)
+  expect swapped.accepts(["b", "b", "b"]) and not swapped.accepts(["b", "b", "c"])
+}
+
 test "the automaton doesn't grow with the number of rules" {
   rules = "0 > t / a _\nt > 0\n".repeat(30)
   expect forms_after(rules, 5, 1_000_000).automaton.rows.size == 7

@@ -1,48 +1,55 @@
-// The idea: if the rest of a form fits a thread, then its fork can end by writing the thread's
-// output.
+// The idea: if a run of the real transducer fits a thread, then its fork can end by writing what's
+// left of that run's output.
 part of forms
 
 // ## What a thread stands for
 
-spec fn fits(forms: Forms, transducer: Transducer, thread: Thread, rest: [Sound]) -> Bool {
-  place = thread.place else return rest.is_empty()
-  place.state < transducer.states.size
-    and place.outlook == transducer.outlook_for(rest)
-    and forms.has_from(place.row, rest)
+// The transducer has yet to write `pending`, and then to read the rest of a form from this state.
+spec data Run { pending: List<Column>, state: Int, rest: List<Sound>, has_ended: Bool }
+
+spec fn fits(reader: Reader, thread: Thread, run: Run) -> Bool {
+  if not spells(thread.unwritten, run.pending) { return false }
+  place = thread.place else return run.has_ended and run.rest.is_empty()
+  not run.has_ended
+    and 0 <= run.state < reader.transducer.states.size
+    and reader.sketch.kinds.get(run.state) == place.state
+    and place.outlook == reader.transducer.outlook_for(run.rest)
+    and reader.forms.has_from(place.row, run.rest)
 }
 
-spec fn output_of(forms: Forms, transducer: Transducer, thread: Thread, rest: [Sound]) -> [Column] {
-  if thread.place is some(place) and place.state < transducer.states.size {
-    thread.unwritten + columns_in(forms.sounds, transducer.output_from(place.state, rest))
+spec fn output_of(reader: Reader, run: Run) -> [Column] {
+  if not run.has_ended and 0 <= run.state < reader.transducer.states.size {
+    run.pending
+      + columns_in(reader.forms.sounds, reader.transducer.output_from(run.state, run.rest))
   } else {
-    thread.unwritten
+    run.pending
   }
 }
 
-// The follower writes the same, after it has read one more sound or has ended.
-spec fn follows(
-  forms: Forms,
-  transducer: Transducer,
-  thread: Thread,
-  follower: Thread,
-  rest: [Sound],
-) -> Bool {
-  later = if rest.is_empty() { rest } else { rest[1..] }
-  (follower.place is none) == rest.is_empty()
-    and fits(forms, transducer, follower, later)
-    and output_of(forms, transducer, follower, later) == output_of(forms, transducer, thread, rest)
+// The run after it has read one more sound, or has ended.
+spec fn advanced(reader: Reader, run: Run) -> Run {
+  transducer = reader.transducer
+  if not (0 <= run.state < transducer.states.size) { return run }
+  sound = run.rest.first() else return Run {
+    ..run,
+    pending: columns_in(reader.forms.sounds, transducer.output_from(run.state, [])),
+    has_ended: true,
+  }
+
+  hint = transducer.hint_for(run.rest)
+  Run {
+    pending: columns_in(reader.forms.sounds, transducer.written(run.state, hint, sound)),
+    state: transducer.next_state(run.state, hint, sound),
+    rest: run.rest[1..],
+    has_ended: false,
+  }
 }
 
-spec fn are_followers(
-  forms: Forms,
-  transducer: Transducer,
-  thread: Thread,
-  next: [Thread],
-) -> Bool {
+spec fn are_followers(reader: Reader, thread: Thread, next: [Thread]) -> Bool {
   if not thread.unwritten.is_empty() { return next.has(thread) }
-  thread.place is none or every rest: AnyWord {
-    if fits(forms, transducer, thread, rest.sounds) {
-      any follower in next { follows(forms, transducer, thread, follower, rest.sounds) }
+  thread.place is none or every run: Run {
+    if fits(reader, thread, run) {
+      any follower in next { fits(reader, follower, advanced(reader, run)) }
     }
   }
 }
@@ -56,6 +63,8 @@ spec fn Reader.is_ready(self) -> Bool {
     and (every column in 0..@forms.sounds.size {
       @columns[column] == @transducer.column_of(@forms.sounds.keys()[column])
     })
+    and @named == columns_in(@forms.sounds, @transducer.sounds.keys())
+    and @sketch.covers(@transducer.states)
     and is_dead_end(@forms, @dead_end)
 }
 
@@ -65,19 +74,32 @@ spec fn is_dead_end(forms: Forms, dead_end: Size?) -> Bool {
   }
 }
 
+// It begins with the same choices, in the forms' columns.
+spec fn Reader.begins_with_written(self, unwritten: [Choice], output: [Choice]) -> Bool {
+  output.size <= unwritten.size and every at, choice in output {
+    every column in choice { column < @named.size and unwritten[at].has(@named[column]) }
+  }
+}
+
 spec fn Reader.is_reading(self, place: Place, column: Int, outlook: Int, thread: Thread) -> Bool {
   outlook_now = @transducer.lookahead.get(place.outlook) else return false
-  state = @transducer.states.get(place.state) else return false
+  state = @sketch.states.get(place.state) else return false
   theirs = @columns.get(column) else return false
   arcs = state.rows.get(outlook_now.hint) else return false
   arc = arcs.get(theirs) else return false
   row = @forms.automaton.rows.get(place.row) else return false
-  named = columns_in(@forms.sounds, @transducer.names_of(arc.output))
+  size = arc.output.size
   thread.place is some(next)
     and row.next.get(column) == next.row
     and next.state == arc.next
     and next.outlook == outlook
-    and thread.unwritten == if theirs == @transducer.sounds.size { named + [column] } else { named }
+    and @begins_with_written(thread.unwritten, arc.output)
+    and if theirs == @transducer.sounds.size {
+      thread.unwritten.size == size + 1
+        and any passed in thread.unwritten[size] { passed == column }
+    } else {
+      thread.unwritten.size == size
+    }
 }
 
 spec fn Reader.has_tried(self, place: Place, column: Int, outlook: Int, next: [Thread]) -> Bool {
@@ -90,32 +112,30 @@ spec fn Reader.has_tried(self, place: Place, column: Int, outlook: Int, next: [T
     or any thread in next { @is_reading(place, column, outlook, thread) }
 }
 
-proof fn reading_follows(
-  reader: Reader,
-  thread: Thread,
-  place: Place,
-  follower: Thread,
-  rest: [Sound],
-) {
-  require reader.is_ready() and thread.unwritten.is_empty() and thread.place == place
-  require rest.size > 0 and fits(reader.forms, reader.transducer, thread, rest)
+proof fn reading_follows(reader: Reader, thread: Thread, place: Place, follower: Thread, run: Run) {
+  require reader.is_ready() and thread.place == place
+  require run.rest.size > 0 and fits(reader, thread, run)
   require reader.is_reading(
     place,
-    column_in(reader.forms.sounds, rest[0]),
-    reader.transducer.outlook_for(rest[1..]),
+    column_in(reader.forms.sounds, run.rest[0]),
+    reader.transducer.outlook_for(run.rest[1..]),
     follower,
   )
-  claim follows(reader.forms, reader.transducer, thread, follower, rest)
+  claim fits(reader, follower, advanced(reader, run))
 
   sounds = reader.forms.sounds
   transducer = reader.transducer
-  hint = transducer.hint_for(rest)
-  written = transducer.written(place.state, hint, rest[0])
-  state = transducer.next_state(place.state, hint, rest[0])
-  prove columns_in(sounds, rest)[1..] == columns_in(sounds, rest[1..])
-  prove follower.unwritten == columns_in(sounds, written)
-  prove columns_in(sounds, transducer.output_from(place.state, rest))
-    == columns_in(sounds, written) + columns_in(sounds, transducer.output_from(state, rest[1..]))
+  hint = transducer.hint_for(run.rest)
+  column = transducer.column_of(run.rest[0])
+  arc = transducer.states[run.state].rows[hint][column]
+  rough = reader.sketch.states[place.state].rows[hint][column]
+  prove reader.columns[column_in(sounds, run.rest[0])] == column
+  prove spells(rough.output, arc.output) and reader.sketch.kinds[arc.next] == rough.next
+  prove columns_in(sounds, run.rest)[1..] == columns_in(sounds, run.rest[1..])
+  prove spells(
+    follower.unwritten,
+    columns_in(sounds, transducer.written(run.state, hint, run.rest[0])),
+  )
 }
 
 proof fn tried_all_followers(reader: Reader, thread: Thread, place: Place, next: [Thread]) {
@@ -129,151 +149,154 @@ proof fn tried_all_followers(reader: Reader, thread: Thread, place: Place, next:
   }
 
   require if row.is_final and place.outlook == 0 {
-    place.state < reader.transducer.states.size and any last in next {
-      last.place is none
-        and last.unwritten
-          == columns_in(reader.forms.sounds, reader.transducer.output_from(place.state, []))
-    }
+    reader.sketch.states.get(place.state) is some(state)
+      and next.last() is some(last)
+      and last.place is none
+      and last.unwritten.size == state.ending.size
+      and reader.begins_with_written(last.unwritten, state.ending)
   }
 
-  claim are_followers(reader.forms, reader.transducer, thread, next)
+  claim are_followers(reader, thread, next)
 
-  prove every rest: AnyWord {
-    if fits(reader.forms, reader.transducer, thread, rest.sounds) {
-      any follower in next {
-        follows(reader.forms, reader.transducer, thread, follower, rest.sounds)
-      }
+  prove every run: Run {
+    if fits(reader, thread, run) {
+      any follower in next { fits(reader, follower, advanced(reader, run)) }
     }
   } by {
-    if rest.sounds.first() is some(sound) {
+    if run.rest.first() is some(sound) {
       column = column_in(reader.forms.sounds, sound)
-      outlook = reader.transducer.outlook_for(rest.sounds[1..])
-      later = AnyColumns { columns: columns_in(reader.forms.sounds, rest.sounds)[1..] }
+      outlook = reader.transducer.outlook_for(run.rest[1..])
+      later = AnyColumns { columns: columns_in(reader.forms.sounds, run.rest)[1..] }
       prove reader.forms.automaton.accepts_from(row.next[column], later.columns)
       prove reader.columns[column] == reader.transducer.column_of(sound)
       prove reader.has_tried(place, column, outlook, next)
       if next.first_where(follower => reader.is_reading(place, column, outlook, follower))
           is some(follower) {
-        reading_follows(reader, thread, place, follower, rest.sounds)
+        reading_follows(reader, thread, place, follower, run)
       }
+    } else {
+      prove spells(
+        reader.sketch.states[place.state].ending,
+        reader.transducer.states[run.state].ending,
+      )
+      prove fits(reader, next[next.size - 1], advanced(reader, run))
     }
   }
 }
 
 // ## The network
 
-spec fn are_starts(starts: [Size], threads: [Thread]) -> Bool {
+spec fn are_starts(reader: Reader, starts: [Size], threads: [Thread]) -> Bool {
   every outlook, index in starts {
     threads.get(index) is some(thread)
       and thread.unwritten.is_empty()
       and thread.place is some(place)
       and place.row == 0
-      and place.state == 0
+      and reader.sketch.kinds.first() == place.state
       and place.outlook == outlook
   }
 }
 
-spec fn is_move_into(move: Move, thread: Thread, threads: [Thread]) -> Bool {
-  threads.get(move.to) is some(to)
-    and to.place == thread.place
-    and thread.unwritten
-      == if move.column is some(column) { [column] + to.unwritten } else { to.unwritten }
-    and (move.column is none) == thread.unwritten.is_empty()
+// What's left of the thread once it has written its first sound, if it has any.
+spec fn is_rest_of(left: Thread, thread: Thread) -> Bool {
+  left.place == thread.place and left.unwritten == thread.unwritten[min(1, thread.unwritten.size)..]
 }
 
-spec fn are_moves_into(moves: [Move], next: [Thread], threads: [Thread]) -> Bool {
-  moves.size == next.size and every at, thread in next { is_move_into(moves[at], thread, threads) }
+spec fn has_moves_to(moves: [Move], thread: Thread, to: Int) -> Bool {
+  choice = thread.unwritten.first()
+    else return any move in moves { move.to == to and move.column is none }
+  every column in choice {
+    any move in moves { move.to == to and move.column == column }
+  }
+}
+
+spec fn has_moves_into(moves: [Move], thread: Thread, threads: [Thread]) -> Bool {
+  any to, left in threads { is_rest_of(left, thread) and has_moves_to(moves, thread, to) }
 }
 
 spec data Followers { threads: List<Thread> }
 
-spec fn is_fork_for(
-  forms: Forms,
-  transducer: Transducer,
-  thread: Thread,
-  fork: Fork,
-  threads: [Thread],
-) -> Bool {
+spec fn is_fork_for(reader: Reader, thread: Thread, fork: Fork, threads: [Thread]) -> Bool {
   fork.is_final == thread.is_finished() and any next: Followers {
-    are_followers(forms, transducer, thread, next.threads)
-      and are_moves_into(fork.moves, next.threads, threads)
+    are_followers(reader, thread, next.threads)
+      and every follower in next.threads { has_moves_into(fork.moves, follower, threads) }
   }
 }
 
-spec fn are_forks_for(
-  forms: Forms,
-  transducer: Transducer,
-  forks: [Fork],
-  threads: [Thread],
-) -> Bool {
-  forks.size <= threads.size and every index, fork in forks {
-    is_fork_for(forms, transducer, threads[index], fork, threads)
-  }
+spec fn are_forks_for(reader: Reader, forks: [Fork], threads: [Thread]) -> Bool {
+  forks.size <= threads.size
+    and every index, fork in forks { is_fork_for(reader, threads[index], fork, threads) }
 }
 
-proof fn fork_writes_output(
-  forms: Forms,
-  transducer: Transducer,
-  forks: [Fork],
-  threads: [Thread],
-  at: Int,
-  rest: [Sound],
-) {
-  require are_forks_for(forms, transducer, forks, threads) and forks.size == threads.size
-  require 0 <= at < threads.size and fits(forms, transducer, threads[at], rest)
-  decreases (rest.size, if threads[at].place is none { 0 } else { 1 }, threads[at].unwritten.size)
-  claim ends_from(forks, at, output_of(forms, transducer, threads[at], rest))
-
-  thread = threads[at]
-  if not thread.is_finished() {
-    later = if rest.is_empty() or not thread.unwritten.is_empty() { rest } else { rest[1..] }
-
-    if forks[at].moves.first_where(
-      move => is_progress(forms, transducer, threads, thread, move, rest)
-    ) is some(move) {
-      fork_writes_output(forms, transducer, forks, threads, move.to, later)
-      moving_first(forks, at, move, output_of(forms, transducer, threads[move.to], later))
-    }
-  }
+// The run after it has written its first pending sound, if it has any.
+spec fn shortened(run: Run) -> Run {
+  Run { ..run, pending: run.pending[min(1, run.pending.size)..] }
 }
 
-// The move writes the start of the thread's output, and leads to a thread that writes the rest.
-spec fn is_progress(
-  forms: Forms,
-  transducer: Transducer,
-  threads: [Thread],
-  thread: Thread,
-  move: Move,
-  rest: [Sound],
-) -> Bool {
-  if not thread.unwritten.is_empty() { return is_move_into(move, thread, threads) }
-  any follower: Thread {
-    follows(forms, transducer, thread, follower, rest) and is_move_into(move, follower, threads)
-  }
+// The move writes the start of the run's output, and leads to a thread that writes the rest.
+spec fn is_progress(reader: Reader, threads: [Thread], move: Move, run: Run) -> Bool {
+  move.column == run.pending.first()
+    and threads.get(move.to) is some(left)
+    and fits(reader, left, shortened(run))
 }
 
-proof fn forks_write_outputs(
-  forms: Forms,
-  transducer: Transducer,
-  starts: [Size],
-  forks: [Fork],
-  threads: [Thread],
-) {
-  require are_forks_for(forms, transducer, forks, threads) and forks.size == threads.size
-  require are_starts(starts, threads) and starts.size == transducer.lookahead.size
-  claim every word: AnyWord {
-    if forms.has(word.sounds) {
-      ends_from_any(forks, starts, columns_in(forms.sounds, transducer.output_from(0, word.sounds)))
+proof fn some_move_is_progress(reader: Reader, threads: [Thread], moves: [Move], run: Run) {
+  claim every thread: Thread {
+    if fits(reader, thread, run) and has_moves_into(moves, thread, threads) {
+      any move in moves { is_progress(reader, threads, move, run) }
     }
   } by {
-    fork_writes_output(
-      forms,
-      transducer,
-      forks,
-      threads,
-      starts[transducer.outlook_for(word.sounds)],
-      word.sounds,
-    )
+    prove every left in threads {
+      if is_rest_of(left, thread) and fits(reader, thread, run) {
+        fits(reader, left, shortened(run))
+      }
+    }
+  }
+}
+
+proof fn advancing_keeps_output(reader: Reader, run: Run) {
+  require run.pending.is_empty()
+    and not run.has_ended
+    and 0 <= run.state < reader.transducer.states.size
+  claim output_of(reader, advanced(reader, run)) == output_of(reader, run)
+}
+
+proof fn fork_writes_output(reader: Reader, forks: [Fork], threads: [Thread], at: Int, run: Run) {
+  require are_forks_for(reader, forks, threads) and forks.size == threads.size
+  require 0 <= at < threads.size and fits(reader, threads[at], run)
+  decreases (run.rest.size, if run.has_ended { 0 } else { 1 }, run.pending.size)
+  claim ends_from(forks, at, output_of(reader, run))
+
+  if not threads[at].is_finished() {
+    writing = if run.pending.is_empty() { advanced(reader, run) } else { run }
+    if run.pending.is_empty() { advancing_keeps_output(reader, run) }
+    some_move_is_progress(reader, threads, forks[at].moves, writing)
+    prove any move in forks[at].moves { is_progress(reader, threads, move, writing) }
+    if forks[at].moves.first_where(move => is_progress(reader, threads, move, writing))
+        is some(move) {
+      fork_writes_output(reader, forks, threads, move.to, shortened(writing))
+      moving_first(forks, at, move, output_of(reader, shortened(writing)))
+      prove output_of(reader, writing)
+        == writing.pending.first_items(1) + output_of(reader, shortened(writing))
+    }
+  }
+}
+
+proof fn forks_write_outputs(reader: Reader, starts: [Size], forks: [Fork], threads: [Thread]) {
+  require are_forks_for(reader, forks, threads) and forks.size == threads.size
+  require are_starts(reader, starts, threads) and starts.size == reader.transducer.lookahead.size
+  claim every word: AnyWord {
+    if reader.forms.has(word.sounds) {
+      ends_from_any(
+        forks,
+        starts,
+        columns_in(reader.forms.sounds, reader.transducer.output_from(0, word.sounds)),
+      )
+    }
+  } by {
+    start = starts[reader.transducer.outlook_for(word.sounds)]
+    run = Run { pending: [], state: 0, rest: word.sounds, has_ended: false }
+    fork_writes_output(reader, forks, threads, start, run)
   }
 }
 
