@@ -13,9 +13,12 @@ import ./fitting { fitting }
 import ./forms { Forms }
 import ./machine { Machine, descendant, joined_in_order }
 import ./numbering { number }
+import ./pairs {
+  AnySound, Pair, has_reachable_pairs, is_listed, is_pair, is_reachable, leads_to, reachable_nodes,
+}
 import ./proto { Proto, is_allowed }
 import ./spelling { Sound }
-import ./transducer { Arc, Column, Transducer }
+import ./transducer { Transducer }
 
 part proofs/ancestors
 
@@ -289,11 +292,6 @@ fn reversed(words: Acceptor, edit budget: Budget) -> Acceptor {
   reversed_inputs(Transducer.unchanging(), words, edit budget)
 }
 
-// A state of the transducer, and the node that its output has reached.
-data Pair { state: Size, node: Size }
-
-Pair is Ordered
-
 // What matters about the end of an input: the lookahead's state at its first sound, and the pairs
 // from which it gives an accepted output. Those that no input can reach may be left out.
 data Suffix { outlook: Size, pairs: List<Pair> }
@@ -311,7 +309,7 @@ fn reversed_inputs(transducer: Transducer, outputs: Acceptor, edit budget: Budge
     }
   }
 
-  reachable = reachable_nodes(transducer, outputs, edit budget)
+  reachable = reachable_nodes(transducer, outputs, budget)
   sources = sources_by_sound(transducer, outputs, reachable, edit budget)
   var suffixes = Set.of([Suffix { outlook: 0, pairs: final_pairs(transducer, outputs, reachable) }])
   var nodes = List<Node>()
@@ -402,109 +400,6 @@ fn Suffix.prepend(self, transducer: Transducer, sound: Sound, sources: Sources) 
   // Equal sets have to be equal lists, so that they become one node.
   pairs.sort()
   Suffix { outlook, pairs }
-}
-
-// For each state, the nodes that its output can have reached, in order. A rule that holds sounds
-// back may have thousands of states, each of which goes with just a few nodes.
-fn reachable_nodes(
-  transducer: Transducer,
-  outputs: Acceptor,
-  edit budget: Budget,
-) -> List<List<Size>> {
-  claim if succeeds { has_reachable_pairs(transducer, outputs, result) }
-
-  // With one state, there's seldom anything to rule out.
-  if transducer.states.size == 1 { return [List.filled_by(outputs.nodes.size, node => node)] }
-
-  var pairs = Set.of([Pair { state: 0, node: 0 }]), done = 0
-  var nodes = List.filled(transducer.states.size, List<Size>())
-  while done < pairs.size {
-    invariant 0 <= done <= pairs.size and nodes.size == transducer.states.size
-    invariant pairs.has(Pair { state: 0, node: 0 })
-    invariant every pair in pairs { is_pair(transducer, outputs, pair) }
-    invariant every at in 0..done { has_next_pairs(transducer, outputs, pairs.keys()[at], pairs) }
-    invariant every at in 0..done { nodes[pairs.keys()[at].state].has(pairs.keys()[at].node) }
-    invariant every list in nodes {
-      every node in list { node < outputs.nodes.size }
-    }
-
-    spec known = pairs.keys()
-    from = pairs.key_at(done)
-    for hint, row in transducer.states[from.state].rows {
-      invariant pairs.keys().get(done) == from and known.is_prefix_of(pairs.keys())
-      invariant every pair in pairs { is_pair(transducer, outputs, pair) }
-      invariant every earlier in 0..hint {
-        has_next_pairs_by(transducer, outputs, from, earlier, pairs)
-      }
-
-      budget.spend(:move, max(row.size, outputs.nodes[from.node].next.size))
-      from.add_next(transducer, outputs, hint, edit pairs)
-    }
-
-    nodes[from.state].push(from.node)
-    done += 1
-  }
-
-  prove is_closed(transducer, outputs, pairs)
-  prove has_reachable_pairs(transducer, outputs, nodes)
-  nodes.map(list => list.sorted())
-}
-
-// Adds the pairs that one more sound can lead to.
-fn Pair.add_next(
-  self,
-  transducer: Transducer,
-  outputs: Acceptor,
-  hint: Size,
-  edit pairs: Set<Pair>,
-) {
-  proved require is_pair(transducer, outputs, self) and transducer.has_row(@state, hint)
-  proved require every pair in pairs { is_pair(transducer, outputs, pair) }
-  claim (old pairs).keys().is_prefix_of(pairs.keys())
-  claim every pair in pairs { is_pair(transducer, outputs, pair) }
-  claim has_next_pairs_by(transducer, outputs, self, hint, pairs) by {
-    by_each_arc(transducer, outputs, self, hint, pairs)
-  }
-
-  row = transducer.states[@state].rows[hint]
-  for column in 0..transducer.sounds.size {
-    invariant (old pairs).keys().is_prefix_of(pairs.keys())
-    invariant every pair in pairs { is_pair(transducer, outputs, pair) }
-    invariant every done in 0..column { has_end_of(transducer, outputs, self, row[done], pairs) }
-
-    node = follow_columns(outputs, @node, transducer, row[column].output) else continue
-    pairs.add(Pair { state: row[column].next, node })
-  }
-
-  // Any other sound is written after the last arc's output.
-  other = row[transducer.sounds.size]
-  node = follow_columns(outputs, @node, transducer, other.output) else return
-  for sound, next in outputs.nodes[node].next {
-    if not transducer.sounds.has(sound) { pairs.add(Pair { state: other.next, node: next }) }
-  }
-}
-
-// It doesn't list the sounds, which would cost more than following them.
-fn follow_columns(
-  outputs: Acceptor,
-  start: Size,
-  transducer: Transducer,
-  columns: [Column],
-) -> Size? {
-  proved require start < outputs.nodes.size
-  proved require every column in columns { column < transducer.sounds.size }
-  claim result == outputs.reached(start, transducer.names_of(columns))
-
-  var node = start
-  for at, column in columns {
-    invariant node < outputs.nodes.size
-      and outputs.reached(node, transducer.names_of(columns)[at..])
-        == outputs.reached(start, transducer.names_of(columns))
-
-    node = try outputs.nodes[node].next.get(transducer.sounds.key_at(column))
-  }
-
-  node
 }
 
 // The pairs at which an input may end.

@@ -15,8 +15,13 @@ pub fn Budget.new(steps: Size) -> Budget { Budget { steps_left: steps } }
 
 // Pays for `count` times `each` pieces of this work.
 pub fn Budget.spend(edit self, work: Work, count: Size, each: Size = 1) {
+  @steps_left = @left_after(work, count, each)
+}
+
+// Fails just as spending would.
+pub fn Budget.left_after(self, work: Work, count: Size, each: Size = 1) -> Size {
   steps = (count * work.steps).checked_mul(each) else fail OutOfSteps {}
-  @steps_left = Size.of(@steps_left - steps) else fail OutOfSteps {}
+  Size.of(@steps_left - steps) else fail OutOfSteps {}
 }
 
 test "a budget can be spent to its last step" {

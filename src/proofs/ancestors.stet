@@ -4,24 +4,6 @@ part of ancestors
 
 // ## One step of the transducer, and of the acceptor that reads its output
 
-spec fn is_pair(transducer: Transducer, outputs: Acceptor, pair: Pair) -> Bool {
-  pair.state < transducer.states.size and pair.node < outputs.nodes.size
-}
-
-spec fn leads_to(
-  transducer: Transducer,
-  outputs: Acceptor,
-  sound: Sound,
-  hint: Int,
-  from: Pair,
-  to: Pair,
-) -> Bool {
-  from.node < outputs.nodes.size
-    and transducer.has_row(from.state, hint)
-    and transducer.next_state(from.state, hint, sound) == to.state
-    and outputs.reached(from.node, transducer.written(from.state, hint, sound)) == to.node
-}
-
 spec fn is_accepted_from(
   transducer: Transducer,
   outputs: Acceptor,
@@ -69,116 +51,6 @@ proof fn first_step(
       prove is_accepted_from(transducer, outputs, from, [sound] + rest)
         == is_accepted_from(transducer, outputs, to, rest)
     }
-  }
-}
-
-// ## The pairs that an input can reach
-
-spec fn has_next_pairs_by(
-  transducer: Transducer,
-  outputs: Acceptor,
-  from: Pair,
-  hint: Int,
-  pairs: Set<Pair>,
-) -> Bool {
-  every sound: AnySound, to: Pair {
-    if leads_to(transducer, outputs, sound.name, hint, from, to) { pairs.has(to) }
-  }
-}
-
-spec fn has_next_pairs(
-  transducer: Transducer,
-  outputs: Acceptor,
-  from: Pair,
-  pairs: Set<Pair>,
-) -> Bool {
-  every hint in 0..transducer.states[0].rows.size {
-    has_next_pairs_by(transducer, outputs, from, hint, pairs)
-  }
-}
-
-spec fn is_closed(transducer: Transducer, outputs: Acceptor, pairs: Set<Pair>) -> Bool {
-  pairs.has(Pair { state: 0, node: 0 })
-    and every from in pairs { has_next_pairs(transducer, outputs, from, pairs) }
-}
-
-// It's in every set that has the first pair, and all that its own pairs lead to.
-spec fn is_reachable(transducer: Transducer, outputs: Acceptor, pair: Pair) -> Bool {
-  opaque
-  every pairs: Set<Pair> {
-    if is_closed(transducer, outputs, pairs) { pairs.has(pair) }
-  }
-}
-
-spec fn is_listed(nodes: [List<Size>], pair: Pair) -> Bool {
-  pair.state < nodes.size and nodes[pair.state].has(pair.node)
-}
-
-spec fn has_reachable_pairs(
-  transducer: Transducer,
-  outputs: Acceptor,
-  nodes: [List<Size>],
-) -> Bool {
-  nodes.size == transducer.states.size
-    and (every known in nodes {
-      every node in known { node < outputs.nodes.size }
-    })
-    and every pair: Pair {
-      if is_pair(transducer, outputs, pair) and is_reachable(transducer, outputs, pair) {
-        is_listed(nodes, pair)
-      }
-    }
-}
-
-spec fn end_of(transducer: Transducer, outputs: Acceptor, from: Pair, arc: Arc) -> Int? {
-  if from.node < outputs.nodes.size
-      and every column in arc.output { column < transducer.sounds.size } {
-    outputs.reached(from.node, transducer.names_of(arc.output))
-  } else {
-    none
-  }
-}
-
-spec fn has_end_of(
-  transducer: Transducer,
-  outputs: Acceptor,
-  from: Pair,
-  arc: Arc,
-  pairs: Set<Pair>,
-) -> Bool {
-  every to: Pair {
-    if to.state == arc.next and end_of(transducer, outputs, from, arc) == to.node { pairs.has(to) }
-  }
-}
-
-proof fn by_each_arc(
-  transducer: Transducer,
-  outputs: Acceptor,
-  from: Pair,
-  hint: Int,
-  pairs: Set<Pair>,
-) {
-  require is_pair(transducer, outputs, from) and transducer.has_row(from.state, hint)
-
-  spec row = transducer.states[from.state].rows[hint]
-  spec other = row[transducer.sounds.size]
-
-  require every column in 0..transducer.sounds.size {
-    has_end_of(transducer, outputs, from, row[column], pairs)
-  }
-
-  require if end_of(transducer, outputs, from, other) is some(node) {
-    every sound, next in outputs.nodes[node].next {
-      transducer.sounds.has(sound) or pairs.has(Pair { state: other.next, node: next })
-    }
-  }
-
-  claim has_next_pairs_by(transducer, outputs, from, hint, pairs)
-
-  prove every sound: AnySound, to: Pair {
-    if leads_to(transducer, outputs, sound.name, hint, from, to) { pairs.has(to) }
-  } by {
-    reached_in_parts(outputs, from.node, transducer.names_of(other.output), [sound.name])
   }
 }
 
@@ -376,8 +248,6 @@ proof fn unknown_sound_is_hopeless(
     reached_in_parts(outputs, from.node, written[..written.size - 1], [sound])
   }
 }
-
-spec data AnySound { name: Sound }
 
 spec fn is_node_for(
   transducer: Transducer,
