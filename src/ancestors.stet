@@ -320,10 +320,8 @@ fn reversed_inputs(transducer: Transducer, outputs: Acceptor, edit budget: Budge
     invariant are_nodes_for(transducer, outputs, nodes, suffixes.keys())
       and describes(transducer, outputs, suffixes.keys()[0], [])
 
-    spec known = suffixes.keys()
     suffix = copy suffixes.key_at(nodes.size)
     node = suffix.node(transducer, outputs, sources, edit suffixes, edit budget)
-    proof one_more_node(transducer, outputs, nodes, node, known, suffixes.keys())
     nodes.push(node)
   }
 

@@ -246,7 +246,6 @@ fn main_table(rule: Rule, groups: [Group], sounds: Set<Sound>, hints: [Fits]) ->
   }
 
   contexts = Contexts(groups.map(group => group.befores))
-  prove have_sounds_of(sounds, groups.map(group => group.befores))
   var situations = Set.of([Situation { behind: Matcher(contexts) }]), states = List<State>()
   while states.size < situations.size {
     // State i stands for situation i.

@@ -251,10 +251,7 @@ fn moves_into(next: [Thread], edit threads: Set<Thread>) -> List<Move> {
   claim every thread in next { has_moves_into(result, thread, threads.keys()) }
 
   var moves = List<Move>()
-  for at, thread in next {
-    invariant (old threads).keys().is_prefix_of(threads.keys())
-    invariant every done in 0..at { has_moves_into(moves, next[done], threads.keys()) }
-
+  for thread in next {
     unwritten = copy thread.unwritten[min(1, thread.unwritten.size)..]
     to = number(edit threads, Thread { unwritten, place: thread.place })
     match thread.unwritten.first() {

@@ -28,27 +28,13 @@ pub fn Contexts.new(groups: [List<Context>]) -> Contexts {
 
   var links = List<Link?>.filled(groups.size, none), tracks = List<Track>()
   for root, group in groups {
-    invariant are_links(links, groups.size)
-    invariant every track in tracks { track.follows(links) and is_of(track, groups) }
-    invariant every done in 0..root {
-      every context in groups[done] { has_track(tracks, done, context) }
-    }
-
-    invariant every named: Set<Sound> {
-      if have_sounds_of(named, groups) { are_named_by(links, named) }
-    }
-
     for at, context in group {
-      invariant are_links(links, groups.size)
       invariant every track in tracks { track.follows(links) and is_of(track, groups) }
       invariant every done in 0..root {
         every other in groups[done] { has_track(tracks, done, other) }
       }
 
       invariant every done in 0..at { has_track(tracks, root, group[done]) }
-      invariant every named: Set<Sound> {
-        if have_sounds_of(named, groups) { are_named_by(links, named) }
-      }
 
       tracks.push(add_track(edit links, context, root))
     }
@@ -71,12 +57,6 @@ fn add_track(edit links: List<Link?>, context: Context, root: Size) -> Track {
   var nodes = List<Size>.filled(context.slots.size + 1, root)
   for at, slot in reverse context.slots {
     invariant is_way(links, context.slots, nodes, at) and nodes[context.slots.size] == root
-    invariant nodes[at] < links.size and keeps_links(old links, links)
-    invariant every node in (old links).size..links.size {
-      links[node] is some(link)
-        and link.to < node
-        and any other in context.slots { identical(other, link.slot) }
-    }
 
     to = nodes[at + 1]
     known = links.find_where(link => link is some(other) and other.to == to and other.slot == slot)
@@ -96,8 +76,6 @@ pub fn Matcher.new(contexts: Contexts) -> Matcher {
   var progress = List.filled(contexts.links.size, false)
   for track in contexts.tracks { progress[track.nodes[0]] = true }
   prove contexts.are_entered(progress, [])
-  spec word = AnyWord { sounds: [] }
-  prove contexts.are_entered(progress, word.sounds)
   contexts.skip_optional(edit progress)
   Matcher { progress }
 }
@@ -127,14 +105,6 @@ pub fn Matcher.read(edit self, contexts: Contexts, sound: Sound?) {
     }
   }
 
-  prove every word: AnyWord {
-    if word.sounds.last() is some(last)
-        and contexts.takes_for(sound, last)
-        and @has_read(contexts, word.sounds[..word.sounds.size - 1]) {
-      contexts.are_entered(next, word.sounds)
-    }
-  }
-
   contexts.skip_optional(edit next)
   @progress = next
 }
@@ -152,6 +122,7 @@ fn Contexts.skip_optional(self, edit progress: List<Bool>) {
   }
 
   for node, link in reverse @links {
+    // A link leads to an earlier node, so one pass from the last takes every run of skips.
     invariant @has_skipped(old progress, progress, node)
 
     if progress[node] and link is some(Link { slot, to }) and slot.is_optional {

@@ -54,6 +54,7 @@ pub fn reachable_nodes(
     course.add_next(from, edit found)
   }
 
+  // No pair is waiting, so those that were found lead only to one another.
   prove is_closed(transducer, outputs, found)
   found.marks.map(marks => marked(marks))
 }
@@ -105,12 +106,10 @@ fn Course.add_next(self, from: Pair, edit found: Found) {
 
   for hint, row in @transducer.states[from.state].rows {
     invariant found.grew_from(old found)
-    invariant every done in 0..hint { has_next_pairs_by(@transducer, @outputs, from, done, found) }
 
     spec earlier = found
     for column, arc in row {
       invariant found.grew_from(earlier)
-      invariant every done in 0..column { @has_ends(from, row[done], done, found) }
 
       @add_ends(from, arc, column, edit found)
     }
@@ -138,7 +137,6 @@ fn Course.add_ends(self, from: Pair, arc: Arc, column: Column, edit found: Found
   } else {
     // The sound that was read is written too.
     for at, next in @exits[node].others {
-      invariant found.grew_from(old found)
       invariant every done in @exits[node].others[..at] {
         found.has(Pair { state: arc.next, node: done })
       }

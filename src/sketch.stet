@@ -32,8 +32,6 @@ pub fn Sketch.rough(transducer: Transducer, edit budget: Budget) -> Sketch {
   states = transducer.states
   var kinds = List<Size>.filled_by(states.size, at => at)
   loop {
-    invariant kinds.size == states.size
-
     budget.spend(:move, states.size * states[0].rows.size, each: transducer.sounds.size + 1)
     var shapes = Set<Shape>(), numbers = List<Size>()
     for at, state in states {
@@ -77,7 +75,6 @@ fn Sketch.of(states: [State], kinds: [Size], shapes: [Shape]) -> Sketch {
 
   var rough = shapes.map(RoughState.blank)
   for at, state in states {
-    invariant rough.size == shapes.size
     invariant every other, each in states { rough[kinds[other]].has_room_for(each, kinds) }
     invariant every done in 0..at { rough[kinds[done]].allows(states[done]) }
 
@@ -101,12 +98,7 @@ fn RoughState.allow(edit self, state: State) {
   claim @widens(old self) and @allows(state)
 
   allow(edit @ending, state.ending)
-  for hint, row in state.rows {
-    invariant @widens(old self) and has_columns(@ending, state.ending)
-    invariant every done in 0..hint { allows_row(@rows, done, state.rows[done]) }
-
-    allow_row(edit @rows[hint], row)
-  }
+  for hint, row in state.rows { allow_row(edit @rows[hint], row) }
 }
 
 fn allow_row(edit rough: List<RoughArc>, row: [Arc]) {
@@ -115,14 +107,7 @@ fn allow_row(edit rough: List<RoughArc>, row: [Arc]) {
     column < rough.size and has_columns(rough[column].output, arc.output)
   }
 
-  for column, arc in row {
-    invariant widens_row(rough, old rough)
-    invariant every done in 0..column {
-      done < rough.size and has_columns(rough[done].output, row[done].output)
-    }
-
-    allow(edit rough[column].output, arc.output)
-  }
+  for column, arc in row { allow(edit rough[column].output, arc.output) }
 }
 
 fn allow(edit choices: List<Choice>, output: [Column]) {

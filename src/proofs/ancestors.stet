@@ -278,20 +278,6 @@ spec fn are_nodes_for(
   }
 }
 
-proof fn one_more_node(
-  transducer: Transducer,
-  outputs: Acceptor,
-  nodes: [Node],
-  node: Node,
-  known: [Suffix],
-  suffixes: [Suffix],
-) {
-  require nodes.size < known.size and known.is_prefix_of(suffixes)
-  require are_nodes_for(transducer, outputs, nodes, known)
-  require is_node_for(transducer, outputs, known[nodes.size], node, suffixes)
-  claim are_nodes_for(transducer, outputs, nodes + [node], suffixes)
-}
-
 proof fn reading_backward(
   transducer: Transducer,
   outputs: Acceptor,

@@ -166,20 +166,10 @@ proof fn tried_all_followers(reader: Reader, thread: Thread, place: Place, next:
     if run.rest.first() is some(sound) {
       column = column_in(reader.forms.sounds, sound)
       outlook = reader.transducer.outlook_for(run.rest[1..])
-      later = AnyColumns { columns: columns_in(reader.forms.sounds, run.rest)[1..] }
-      prove reader.forms.automaton.accepts_from(row.next[column], later.columns)
-      prove reader.columns[column] == reader.transducer.column_of(sound)
-      prove reader.has_tried(place, column, outlook, next)
       if next.first_where(follower => reader.is_reading(place, column, outlook, follower))
           is some(follower) {
         reading_follows(reader, thread, place, follower, run)
       }
-    } else {
-      prove spells(
-        reader.sketch.states[place.state].ending,
-        reader.transducer.states[run.state].ending,
-      )
-      prove fits(reader, next[next.size - 1], advanced(reader, run))
     }
   }
 }
@@ -245,12 +235,6 @@ proof fn some_move_is_progress(reader: Reader, threads: [Thread], moves: [Move],
     if fits(reader, thread, run) and has_moves_into(moves, thread, threads) {
       any move in moves { is_progress(reader, threads, move, run) }
     }
-  } by {
-    prove every left in threads {
-      if is_rest_of(left, thread) and fits(reader, thread, run) {
-        fits(reader, left, shortened(run))
-      }
-    }
   }
 }
 
@@ -271,7 +255,6 @@ proof fn fork_writes_output(reader: Reader, forks: [Fork], threads: [Thread], at
     writing = if run.pending.is_empty() { advanced(reader, run) } else { run }
     if run.pending.is_empty() { advancing_keeps_output(reader, run) }
     some_move_is_progress(reader, threads, forks[at].moves, writing)
-    prove any move in forks[at].moves { is_progress(reader, threads, move, writing) }
     if forks[at].moves.first_where(move => is_progress(reader, threads, move, writing))
         is some(move) {
       fork_writes_output(reader, forks, threads, move.to, shortened(writing))

@@ -72,6 +72,7 @@ proof fn fits_tell_of(
   prove every index, group in groups {
     ahead[index] == (rule.has_target_at(rest, 0) and group.fits_after(rest[rule.target.size..]))
   } by {
+    // The matcher has read the word backward, and so it follows the sides backward too.
     reaching_a_root(matcher, contexts, sides, index, rest.reversed())
     prove every at, after in group.afters {
       ends_with(rest.reversed(), sides[index][at].slots, sides[index][at].touches_edge)
@@ -128,6 +129,8 @@ proof fn reading_from_the_end(
 
   if rest.size > 0 {
     reading_from_the_end(transducer, contexts, matchers, hints, rest[1..])
+
+    // The first sound is the last that it reads.
     matcher = matchers[transducer.outlook_for(rest[1..])]
     next = matchers[transducer.outlook_for(rest)]
     reading_one_more(matcher, contexts, transducer.sounds, rest[1..].reversed(), rest[0], next)

@@ -173,21 +173,11 @@ proof fn found_match_applies(
     and tells_of(ahead, rule, groups, word[at..])
   claim situation.finds_match(ahead) == rule.applies_at(word, at)
 
+  // The matcher tells of each group's left sides, as the hint does of its right sides.
   prove every index, group in groups {
     situation.behind.has_fit(index) == group.fits_before(word[..at])
   } by {
     reaching_a_root(situation.behind, contexts, groups.map(each => each.befores), index, word[..at])
-  }
-
-  prove rule.has_target_at(word[at..], 0) == rule.has_target_at(word, at)
-
-  if rule.has_target_at(word, at) {
-    earlier = AnyWord { sounds: word[..at] }
-    later = AnyWord { sounds: word[at + rule.target.size..] }
-    prove later.sounds == word[at..][rule.target.size..]
-    prove rule.applies_at(word, at) == any group in groups {
-      group.fits_before(earlier.sounds) and group.fits_after(later.sounds)
-    }
   }
 }
 
@@ -321,8 +311,6 @@ proof fn writes_what_is_owed(
   hint = transducer.hint_for(rest.sounds)
   if at == word.size {
     found_match_applies(rule, groups, contexts, situations[state], hints[hint], word, at)
-    prove transducer.names_of(transducer.states[state].ending)
-      == named_by(transducer.states[state].ending, sounds)
   } else {
     column = transducer.column_of(word[at])
     arc = transducer.states[state].rows[hint][column]
@@ -351,9 +339,6 @@ proof fn writes_what_is_owed(
       word,
       at + 1,
     )
-    prove transducer.output_from(state, word[at..])
-      == transducer.written(state, hint, word[at])
-        + transducer.output_from(arc.next, word[at + 1..])
   }
 }
 

@@ -96,17 +96,6 @@ spec fn Contexts.skips(self, from: Int, node: Int) -> Bool {
   @links.get(from) is some(some(link)) and link.to == node and link.slot.is_optional
 }
 
-proof fn one_slot_back(track: Track, count: Int, sounds: [Sound]) {
-  require 0 <= count < track.context.slots.size
-
-  spec slot = track.context.slots[count]
-  claim track.is_filled(count + 1, sounds)
-    == ((slot.is_optional and track.is_filled(count, sounds))
-      or (sounds.size > 0
-        and slot.sounds.has(sounds[sounds.size - 1])
-        and track.is_filled(count, sounds[..sounds.size - 1])))
-}
-
 // Every track through a node goes on by the node's one link.
 proof fn along_a_link(contexts: Contexts, from: Int, link: Link, sounds: [Sound]) {
   require contexts.links.get(from) is some(some(found)) and identical(found, link)
@@ -129,8 +118,6 @@ proof fn along_a_link(contexts: Contexts, from: Int, link: Link, sounds: [Sound]
           and track.is_filled(count + 1, sounds)
       }
     }
-  } by {
-    if count < track.context.slots.size { one_slot_back(track, count, sounds) }
   }
 }
 
@@ -147,7 +134,6 @@ proof fn ways_to_a_node(contexts: Contexts, node: Int, sounds: [Sound]) {
     }
   } by {
     if count > 0 {
-      one_slot_back(track, count - 1, sounds)
       spec from = track.nodes[count - 1]
       prove if track.is_filled(count - 1, sounds) { contexts.is_reached(from, sounds) }
       prove if sounds.size > 0 and track.is_filled(count - 1, sounds[..sounds.size - 1]) {
@@ -166,14 +152,6 @@ proof fn ways_to_a_node(contexts: Contexts, node: Int, sounds: [Sound]) {
     }
   } by {
     if link is some(found) { along_a_link(contexts, from, found, sounds) }
-  }
-
-  prove every track in contexts.tracks {
-    if sounds.is_empty() or not track.context.touches_edge {
-      contexts.is_reached(track.nodes[0], sounds)
-    }
-  } by {
-    prove track.is_filled(0, sounds) == (sounds.is_empty() or not track.context.touches_edge)
   }
 }
 
@@ -260,11 +238,6 @@ pub proof fn reading_one_more(
   require matcher.has_read(contexts, sounds)
     and matcher.moves_to(contexts, if_named(named, sound), next)
   claim next.has_read(contexts, sounds + [sound])
-
-  word = AnyWord { sounds: sounds + [sound] }
-  prove word.sounds[..word.sounds.size - 1] == sounds
-  prove contexts.takes_for(if_named(named, sound), sound)
-  prove next.has_read(contexts, word.sounds)
 }
 
 // A root is reached just where one of its group's contexts fits.
@@ -278,19 +251,4 @@ pub proof fn reaching_a_root(
   require contexts.stands_for(groups) and 0 <= group < groups.size
   require matcher.has_read(contexts, sounds)
   claim matcher.has_fit(group) == ends_with_any(sounds, groups[group])
-
-  prove every track in contexts.tracks {
-    every count, at in track.nodes {
-      (at == group) == (track.root == group and count == track.context.slots.size)
-    }
-  }
-
-  prove every track in contexts.tracks {
-    track.is_filled(track.context.slots.size, sounds)
-      == ends_with(sounds, track.context.slots, track.context.touches_edge)
-  }
-
-  prove contexts.is_reached(group, sounds) == any track in contexts.tracks {
-    track.root == group and track.is_filled(track.context.slots.size, sounds)
-  }
 }
