@@ -241,6 +241,36 @@ test "rules that only look like swaps or wildcards still apply" with scenarios {
   })
 }
 
+test "rules that only look like subtractions or numbered swaps still apply" with scenarios {
+  harmony = ["e", "i", "ɛ", "ø", "y", "j"].map(sound => "{sound} {"(X) ".repeat(10)}_").join(", ")
+  with_class(() => {
+    write_file(
+      "good.rules",
+      """
+        V = a e i o u ɛ ɔ y ø ə ã ɛ̃ ɔ̃
+        C = p t k b d g f v s z ʃ ʒ m n ɲ l r j w ð θ β ɣ t͡s t͡ʃ d͡ʒ ʎ
+        X = V C
+        Edge = + - .
+        C1 = C
+        C2 = C
+        \{a o u} > \{e ø y} / {harmony}
+        C1 C2 > 2 1 / _ #
+        C1 ɔ > C1 ə
+        a > e / _ C - i
+        h > 0 / \{C -} _, _ \{- C}
+        Edge > 0
+        """,
+    )
+
+    write_file("empty.scm", "")
+    expect run_command("compile good.rules -o empty.scm") == CommandResult {}
+    expect run_command("forward empty.scm pitaka putaki jatatatatata jtatatatatata ask tɔ")
+      == printed("piteke\nputaki\njetetetetete\njteteteteteta\naks\ntə\n")
+    expect run_command("forward empty.scm at-i a-ha ahta aha a+a.a")
+      == printed("eti\naa\nata\naha\naaa\n")
+  })
+}
+
 test "a file that was saved with a feature or a wildcard for a sound still runs" with scenarios {
   // This was compiled from [+v] > … before such rules were refused.
   hex = "53434d460102022b7603e280a6010200010200030100000103010000"
