@@ -46,8 +46,9 @@ None.
 - A message that quotes a line, a word or a class's name shows `ɡ` if that was typed. A sound is printed as
   `g`, and sorts as `g`.
 - A machine file that was saved while `ɡ` was a sound of its own runs as if its rules had been typed with
-  `g`. It's refused only if one rule changed the two letters in different ways, as `{g ɡ} > {k x}` did. If
-  the rule changed one and kept the other, the change applies.
+  `g`. It's refused only if a set in one rule's target gave the two letters different results, as
+  `{g ɡ} > {k x}` did. That goes even for `{g ɡ} a > {g x} a`, which kept one of them. But where the letter
+  that was kept is the last on both sides, as in `a {g ɡ} > a {g x}`, the change to the other applies.
 - Stress marks, `.` and `-` are sounds of their own, so a rule has to allow for them, as in `V (ˈ) _`.
 - Rules and classes can't have a feature, which is a name in brackets that begins with `+`, `-`, `−` or `±`,
   even `[+]`. Nor can they have a wildcard, which is `+` or `?` straight after a class's name, `}` or `)`,

@@ -60,7 +60,7 @@ tie bar (`t͡s`), or a name in square brackets (`[ch]`, which a shell needs quot
 The IPA's `ɡ` (U+0261) and the keyboard's `g` are one letter wherever they stand, so `ɡʷ` is `gʷ`, and the
 sound is printed as `g`. That goes for a class's name too, so `Vɡ` is the class `Vg`, and not `V ɡ`.
 A machine file from before the two were merged runs as if its rules had been typed with `g`, unless one rule
-changed them in different ways, as `{g ɡ} > {k x}` did. Then the file is refused.
+gave them different results, as `{g ɡ} > {k x}` or `{g ɡ} a > {g x} a` did. Then the file may be refused.
 
 ## Describing the proto-language
 

@@ -25,6 +25,11 @@ test "a rule that changes the spellings in different ways has no merged form" {
   expect with_one_t(each(`{t [ts]} > {k x}`, `{t [ts]} a > a {k x} / p _`)) fails Clash {}
 }
 
+test "a change to one spelling of a set applies only if the other is kept as the target's last" {
+  expect run_all(with_one_t(`a {t [ts]} > a {t x}`), "at") == "ax"
+  expect with_one_t(each(`{t [ts]} a > {t x} a`, `a {t [ts]} > {t x} a`)) fails Clash {}
+}
+
 test "a merged rule does what it would if it had been typed with one spelling" (seed: u32) {
   var rng = random.new(seed)
   for _ in 0..5 {
