@@ -55,6 +55,13 @@ optional sounds. Elsewhere `+`, `?` and `.` are sounds, as in `C + i` and `V.C`.
 Sounds can't be taken out of a class, so `Oral = C - N` and `{C - h}` are refused. To have `-` as a member,
 put it before the classes or last, as in `{C -}`.
 
+Two things compile without doing what you may expect:
+
+- A label such as `lenition:` is read as sounds, so write it as a comment. `[aeiou]` is read as one sound of
+  that name, and the set is `{a e i o u}`.
+- A number in a class's name doesn't tie two places to one sound. With `C1 = C`, `C1 _ C1` matches between
+  any two consonants, and not just between two that are the same.
+
 In rules and words alike, a sound is a letter with its diacritics (`a`, `aː`, `kʷ`, `h₂`), letters under a
 tie bar (`t͡s`), or a name in square brackets (`[ch]`, which a shell needs quoted). `0` or `∅` is the empty word.
 The IPA's `ɡ` (U+0261) and the keyboard's `g` are one letter wherever they stand, so `ɡʷ` is `gʷ`, and the
@@ -118,7 +125,8 @@ Only the ancestor has to fit, and not the given word or the forms on the way to 
 - **Damage.** A file is refused unless its header and checksum are right. That damage changes the checksum
   is only tested, and about one random change in four billion doesn't.
 - **`-o`** writes over an ordinary file only if it has just found it to be empty or to begin with `SCMF`, and
-  nothing else changes a file. What another program writes there in between isn't noticed.
+  nothing else changes a file. What another program writes there in between isn't noticed. That a machine
+  is replaced, and what becomes of links, pipes and devices, is only tested.
 - **`forward`** prints the descendant of each word on its command line, one to a line and in order.
 - **`backward`** lists all the word's ancestors within the length, and nothing else. Each is listed once,
   the shorter first and then sound by sound.
@@ -156,10 +164,13 @@ If one of these failed, the command would stop, and wouldn't give a wrong answer
 
 ## What's only tested
 
-- That `backward` answers in good time, on files of 84 and 200 rules, and with `--proto` on 42 and 84.
+- That `backward` answers in good time, on files of 84 and 200 rules, and with `--proto` on 42 and 84. The 84
+  are also tried with one more rule that repeats or reorders sounds.
+- That a rule's tables stay small if its environments differ only far from the target.
 - That a wrong description is refused, with its line and place. Generated ones are written out, read, and
   compared with trying every cut of every short word.
-- That swaps, subtractions, features and wildcards are refused, and that rules which only resemble them aren't.
+- That swaps, numbered swaps, subtractions, features and wildcards are refused, and that rules which only
+  resemble them aren't.
 - The notation. Generated rules are written out, compiled, and compared with a plain interpreter. They have
   classes, sets that replace sets and repeated sounds, with up to four places in each part and three environments.
 - How text splits into sounds. Every Unicode character is tried alone, after a letter and in brackets, to see
@@ -172,7 +183,7 @@ If one of these failed, the command would stop, and wouldn't give a wrong answer
 
 ## Speed
 
-Nothing limits a command's time or memory, and four things grow exponentially.
+Nothing limits a command's time or memory, and five things grow exponentially.
 
 - `backward` first tries to work out the ancestors of every length, which takes milliseconds on the
   examples, but gets much harder as deleting rules feed one another. If that isn't done in about three
@@ -182,12 +193,18 @@ Nothing limits a command's time or memory, and four things grow exponentially.
   | Rules | `-n 3` or `4` | `-n 5` | `-n 7` | `-n 8` |
   |-|-|-|-|-|
   | 84: test/french.rules twice, for `pɔr` | 0.7 to 1.2 s | 0.7 to 1.2 s | 1.2 to 1.8 s, for 367,567 lines | 9 s, for 7.6 million |
+  | The same after `C V C V > 1 2 3 4 1 2 3 4 / # _`, for `por` | 0.9 s | 1 s | 1.7 s and 90 MB, for 388,907 | 10 s, for 8.2 million |
   | 200 random everyday ones | 1.5 s | 1.7 s | 1.5 to 4 s | |
   | 400 of them | 1.5 s | 2.6 s | 20 s and 280 MB | |
 
   So what's still slow is a large file with a long length, and nothing is printed until a search ends.
   On the 84 rules, `-n 9` prints its first line after 8 seconds, and `-n 10` after 44. If the short search
   takes its turns in vain, the other is held up, typically by up to as long again as it takes alone.
+
+  A word that has lost many sounds is slow sooner. On the 84 rules, `ã -n 6` prints its first line after
+  7 seconds, and `ã -n 7` after over 30. A rule that repeats or reorders sounds anywhere in a word is costly too.
+  If the reduplication above has no `/ # _`, `por -n 7` takes 8 seconds. After `C V C > 3 2 1` it takes 2.4,
+  and `wal -n 7` takes 32 seconds and 600 MB, for 3.2 million lines.
 - `--proto` doesn't wait for the ancestors that don't fit. It usually makes a long search quicker, since a
   third search, of only the short words that fit, takes its turn before the short one. These are whole runs
   on the 84 rules, for `por`:
@@ -207,5 +224,9 @@ Nothing limits a command's time or memory, and four things grow exponentially.
 - `compile` needs a state for each run of sounds that a rule has to hold back, to reorder or repeat it.
   With 18 consonants and 8 vowels, `C V C > 3 2 1` is instant, but `C V C C V C > 6 2 3 4 5 1` takes
   13 seconds and 1.8 GB of memory.
+- A rule's environments are cheap, however long, if they differ only at the far end of one side. Six such as
+  `e (X) (X) _, i (X) (X) _`, with ten `(X)` each, compile at once to 3 KB. If they differ on both sides or next
+  to the `_`, each multiplies the states. Five such as `e (X) (X) _ p, i (X) (X) _ t`, again with ten, take
+  13 seconds and 1.4 GB, for a file of 125 MB. Fourteen such as `p (C) (C) _ (C) (C) p` cost about as much.
 - In `forward`, each insertion with no environment doubles the word. After 24 of them, a word of one
   sound takes 7 seconds and 2.6 GB.
