@@ -202,9 +202,9 @@ Nothing limits a command's time or memory, and five things grow exponentially.
   takes its turns in vain, the other is held up, typically by up to as long again as it takes alone.
 
   A word that has lost many sounds is slow sooner. On the 84 rules, `ã -n 6` prints its first line after
-  7 seconds, and `ã -n 7` after over 30. A rule that repeats or reorders sounds anywhere in a word is costly too.
-  If the reduplication above has no `/ # _`, `por -n 7` takes 8 seconds. After `C V C > 3 2 1` it takes 2.4,
-  and `wal -n 7` takes 32 seconds and 600 MB, for 3.2 million lines.
+  7 seconds, and `ã -n 7` after over 30. A rule that repeats or reorders sounds anywhere in a word is costly
+  too. If the reduplication above has no `/ # _`, `por -n 7` takes 8 seconds. After `C V C > 3 2 1` it takes
+  2.4, and `wal -n 7` takes 32 seconds and 600 MB, for 3.2 million lines.
 - `--proto` doesn't wait for the ancestors that don't fit. It usually makes a long search quicker, since a
   third search, of only the short words that fit, takes its turn before the short one. These are whole runs
   on the 84 rules, for `por`:
@@ -224,7 +224,7 @@ Nothing limits a command's time or memory, and five things grow exponentially.
 - `compile` needs a state for each run of sounds that a rule has to hold back, to reorder or repeat it.
   With 18 consonants and 8 vowels, `C V C > 3 2 1` is instant, but `C V C C V C > 6 2 3 4 5 1` takes
   13 seconds and 1.8 GB of memory.
-- A rule's environments are cheap, however long, if they differ only at the far end of one side. Six such as
+- Several environments cost little more than one, if they differ only at the far end of one side. Six such as
   `e (X) (X) _, i (X) (X) _`, with ten `(X)` each, compile at once to 3 KB. If they differ on both sides or next
   to the `_`, each multiplies the states. Five such as `e (X) (X) _ p, i (X) (X) _ t`, again with ten, take
   13 seconds and 1.4 GB, for a file of 125 MB. Fourteen such as `p (C) (C) _ (C) (C) p` cost about as much.
