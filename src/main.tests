@@ -21,6 +21,10 @@ fn with_class(scene: fn()) {
 
 fn printed(stdout: Str) -> CommandResult { CommandResult { stdout } }
 
+fn noted(stdout: Str, note: Str) -> CommandResult {
+  CommandResult { stdout, stderr: "soundchange: {note}\n" }
+}
+
 fn refused(message: Str) -> CommandResult {
   CommandResult { exit_code: 1, stderr: "soundchange: {message}\n" }
 }
@@ -60,13 +64,11 @@ test "backward lists ancestors, and says when that isn't all" with scenarios {
     everything = printed("lub\nluv\nlube\nlupe\nluve\n")
     expect run_command("backward class.scm luv -n 4") == everything
     expect run_command("backward class.scm luv --max-length 1000000000000") == everything
-    expect run_command("backward class.scm luv -n 3") == CommandResult {
-      stdout: "lub\nluv\n",
-      stderr: "soundchange: there are ancestors longer than 3, which aren't listed\n",
-    }
+    expect run_command("backward class.scm luv -n 3")
+      == noted("lub\nluv\n", "there are ancestors longer than 3, which aren't listed")
 
     expect run_command("backward class.scm lub -n 9")
-      == CommandResult { stderr: "soundchange: this word has no ancestors of any length\n" }
+      == noted("", "this word has no ancestors of any length")
     expect run_command("backward class.scm 0 -n 1") == printed("∅\ne\n")
     expect run_command("backward class.scm luv").exit_code == 2
     expect run_command("backward class.scm luv -n -1").exit_code == 2
@@ -104,6 +106,58 @@ test "show prints each rule's tables" with scenarios {
       1      1     e→1   s→1   *→1   ∅
 
       """)
+  })
+}
+
+test "a rule with no environment has one state, and leaves no word with its target" with scenarios {
+  with_class(() => {
+    write_file("p.rules", "p > b\n")
+    expect run_command("compile p.rules -o p.scm") == CommandResult {}
+    expect run_command("combine p.scm p.scm -o p.scm")
+      == refused("p.scm: the output would overwrite this input")
+    expect run_command("show p.scm") == printed("""
+      Rule 1, right to left
+      state  hint  p   b   *
+      0      0     →1  →0  →0
+      1      1     →1  →0  →0
+
+      Rule 1, left to right
+      state  hint  p    b    *    #
+      0      0     p→0  b→0  *→0  ∅
+      0      1     b→0  b→0  *→0  ∅
+
+      """)
+
+    expect run_command("backward p.scm pa -n 3")
+      == noted("", "this word has no ancestors of any length")
+  })
+}
+
+test "rules apply in order, each with the classes above it and all at once" with scenarios {
+  with_class(() => {
+    write_file(
+      "order.rules",
+      """
+        V = a
+        p > b / V _
+        V = V i
+        t > d / V _
+        a a > o
+        i > j / j _
+        e > 0 / _ #
+        """,
+    )
+
+    expect run_command("compile order.rules -o order.scm") == CommandResult {}
+    input = "apipatit\r\naaa\n\njii\ne\n[ch]áp\nRoma\nap\n"
+    expect run_command("forward order.scm", input: input) == CommandResult {
+      ..refused(`in the word "Roma": expected a sound, but found the capital R`),
+      stdout: "abipadid\noa\n\njji\n∅\n[ch]áp\n",
+    }
+
+    expect run_command("backward order.scm 0 --max-length 3") == printed("∅\ne\n")
+    without_length = run_command("backward order.scm oa")
+    expect without_length.exit_code == 2 and without_length.stdout == ""
   })
 }
 
@@ -364,10 +418,6 @@ test "a wrong description is pointed out, and no words are printed" with scenari
 
 const latin_rules: [u8] = embed "../examples/vulgar-latin.rules"
 const spanish_rules: [u8] = embed "../examples/spanish.rules"
-
-fn noted(stdout: Str, note: Str) -> CommandResult {
-  CommandResult { stdout, stderr: "soundchange: {note}\n" }
-}
 
 test "backward lists just the ancestors that are shaped like Latin" with scenarios {
   with_class(() => {
