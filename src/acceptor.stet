@@ -1,6 +1,6 @@
 // A set of words, as a deterministic automaton. It can be endless, as a word's ancestors are when a
 // rule deletes a sound everywhere.
-import ./spelling { Sound, Word }
+import ./spelling { AnyWord, Sound, Word }
 
 part proofs/acceptor
 
@@ -68,9 +68,6 @@ pub fn Acceptor.sounds(self) -> Set<Sound> {
 }
 
 // ## What an acceptor means
-
-// Unlike a Word, it has no limit on its size.
-pub spec data AnyWord { sounds: List<Sound> }
 
 pub spec fn is_closed(nodes: [Node]) -> Bool {
   nodes.size > 0 and every node in nodes {

@@ -2,7 +2,7 @@
 //
 // They're only used to rule candidates out. So what's proved is that none is missing, and one too
 // many would only cost time.
-import ./acceptor { Acceptor, AnyWord, Node, has_sorted_sounds, has_way_in, is_rising }
+import ./acceptor { Acceptor, Node, has_sorted_sounds, has_way_in, is_rising }
 import ./automaton { AnyColumns, Automaton, Row }
 import ./budget { Budget, OutOfSteps }
 import ./network { Fork, Move, Network, ends_from, ends_from_any, moving_first }
@@ -10,7 +10,7 @@ import ./numbering { number }
 import ./proto { Proto }
 import ./readings { Readings }
 import ./sketch { Choice, Sketch, spells }
-import ./spelling { Sound }
+import ./spelling { AnyWord, Sound }
 import ./transducer { Column, Transducer }
 
 part proofs/forms

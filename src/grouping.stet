@@ -1,7 +1,6 @@
 // Sorts a rule's environments into groups, so that its tables needn't tell them all apart.
-import ./acceptor { AnyWord }
 import ./rule { Context, Environment, Slot, begins_with, ends_with, has_sounds_of }
-import ./spelling { Sound }
+import ./spelling { AnyWord, Sound }
 
 // Each of these left sides makes an environment with each of these right sides.
 pub data Group { befores: List<Context>, afters: List<Context> }

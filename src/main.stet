@@ -2,7 +2,6 @@
 import cli
 import io
 import system
-import ./acceptor { AnyWord }
 import ./ancestors { Ancestors, ancestors }
 import ./compile { compile }
 import ./enumeration { Enumeration, comes_before }
@@ -12,7 +11,7 @@ import ./machine_file { signature }
 import ./notation { Mistake }
 import ./proto { Proto, is_allowed }
 import ./rule { applied_in_order }
-import ./spelling { Sound, Word }
+import ./spelling { AnyWord, Sound, Word }
 
 // Compiles sound changes into state machines, and runs words through them in either direction.
 type Command =

@@ -3,9 +3,8 @@
 // Each state of a table stands for a Matcher, so a Matcher has to forget all that it can. After
 // either `e (X) (X)` or `i (X) (X)` has met its vowel, the same slots are left, and it no longer
 // matters which it was. So contexts that end alike share their nodes, as the branches of a tree do.
-import ./acceptor { AnyWord }
 import ./rule { Context, Slot, ends_with, has_sounds_of }
-import ./spelling { Sound }
+import ./spelling { AnyWord, Sound }
 
 part proofs/matcher
 

@@ -1,7 +1,6 @@
 // What words a proto-language could have had, with its classes already looked up.
-import ./acceptor { AnyWord }
 import ./rule { Slot, add_sounds, ends_with, has_sounds_of }
-import ./spelling { Sound }
+import ./spelling { AnyWord, Sound }
 
 part proofs/proto
 

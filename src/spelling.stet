@@ -9,6 +9,9 @@ import unicode
 pub type Sound = Text
 pub type Word = List<Sound>
 
+// What a claim about every word ranges over. Unlike a Word, it has no limit on its size.
+pub spec data AnyWord { sounds: List<Sound> }
+
 // No sound's name may contain the punctuation of rules. That of other notations is reserved too, so
 // that a rule which uses it is refused, and doesn't just fail to match.
 fn is_reserved(c: Char) -> Bool { `>→/_#=,∅Ø(){}[]*;!$|`.chars.has(c) }
