@@ -2,9 +2,9 @@
 import cli
 import io
 import system
-import ./ancestors { Ancestors, ancestors }
+import ./backward/ancestors { Ancestors, ancestors }
 import ./compile { compile }
-import ./enumeration { Enumeration, comes_before }
+import ./backward/enumeration { Enumeration, comes_before }
 import ./listing { listing }
 import ./machine { Machine, combine, descendant, one_after_another }
 import ./machine_file { signature }

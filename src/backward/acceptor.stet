@@ -1,6 +1,6 @@
 // A set of words, as a deterministic automaton. It can be endless, as a word's ancestors are when a
 // rule deletes a sound everywhere.
-import ./spelling { AnyWord, Sound, Word }
+import ../spelling { AnyWord, Sound, Word }
 
 part proofs/acceptor
 

@@ -1,5 +1,5 @@
-import ./helpers { machine_for }
-import ./spelling { Sound }
+import ../helpers { machine_for }
+import ../spelling { Sound }
 
 // The sounds that the first rule's sketch may write in each place, for this word.
 fn choices_for(rule: Str, word: [Sound], is_rough: Bool) -> List<Text> {

@@ -6,12 +6,12 @@ import ./acceptor { Acceptor, Node, has_sorted_sounds, has_way_in, is_rising }
 import ./automaton { AnyColumns, Automaton, Row }
 import ./budget { Budget, OutOfSteps }
 import ./network { Fork, Move, Network, ends_from, ends_from_any, moving_first }
-import ./numbering { number }
-import ./proto { Proto }
+import ../numbering { number }
+import ../proto { Proto }
 import ./readings { Readings }
 import ./sketch { Choice, Sketch, spells }
-import ./spelling { AnyWord, Sound }
-import ./transducer { Column, Transducer }
+import ../spelling { AnyWord, Sound }
+import ../transducer { Column, Transducer }
 
 part proofs/forms
 

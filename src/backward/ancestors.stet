@@ -9,14 +9,14 @@ import ./acceptor { Acceptor, Node, has_sorted_sounds, has_way_in, is_rising, re
 import ./budget { Budget, OutOfSteps }
 import ./fitting { fitting }
 import ./forms { Forms }
-import ./machine { Machine, descendant, joined_in_order }
-import ./numbering { number }
+import ../machine { Machine, descendant, joined_in_order }
+import ../numbering { number }
 import ./pairs {
   AnySound, Pair, has_reachable_pairs, is_listed, is_pair, is_reachable, leads_to, reachable_nodes,
 }
-import ./proto { Proto, is_allowed }
-import ./spelling { AnyWord, Sound }
-import ./transducer { Transducer }
+import ../proto { Proto, is_allowed }
+import ../spelling { AnyWord, Sound }
+import ../transducer { Transducer }
 
 part proofs/ancestors
 

@@ -1,7 +1,7 @@
 import random
 import ./budget { OutOfSteps }
-import ./helpers { machine_for, proto_for }
-import ./model { History }
+import ../helpers { machine_for, proto_for }
+import ../model { History }
 
 fn Forms.accepts(self, word: [Sound]) -> Bool {
   var row = 0

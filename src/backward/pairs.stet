@@ -2,8 +2,8 @@
 // rule that holds sounds back may have thousands of states, each of which meets just a few nodes.
 import ./acceptor { Acceptor, Node, reached_in_parts }
 import ./budget { Budget }
-import ./spelling { Sound }
-import ./transducer { Arc, Column, Transducer }
+import ../spelling { Sound }
+import ../transducer { Arc, Column, Transducer }
 
 part proofs/pairs
 
