@@ -3,13 +3,14 @@
 // The lookahead table finds the places where the target and an environment's right side begin. The
 // main table follows the left sides, and replaces the target where both sides of one group of
 // environments fit.
+import ./columns { Column }
 import ./grouping { Group, are_groups_of, are_named_by, groups_of }
 import ./machine { Machine, descendant }
 import ./matcher { Contexts, Matcher, have_sounds_of, if_named, reaching_a_root, reading_one_more }
 import ./numbering { number }
 import ./rule { Context, Rule, Slot, applied_in_order, begins_with, ends_with, has_sounds_of }
 import ./spelling { AnyWord, Sound, Word }
-import ./transducer { Arc, Column, Outlook, State, Transducer }
+import ./transducer { Arc, Outlook, State, Transducer }
 
 part proofs/lookahead, proofs/main_table
 

@@ -1,8 +1,9 @@
 // Lays out a machine's tables for people to read.
 import unicode
+import ./columns { Column }
 import ./machine { Machine }
 import ./spelling { spell }
-import ./transducer { Column, Transducer }
+import ./transducer { Transducer }
 
 // Stands for any sound that a transducer doesn't name. No sound can be spelled this way.
 const other = "*"

@@ -3,8 +3,8 @@ import cli
 import io
 import system
 import ./backward/ancestors { Ancestors, ancestors }
-import ./compile { compile }
 import ./backward/enumeration { Enumeration, comes_before }
+import ./compile { compile }
 import ./listing { listing }
 import ./machine { Machine, combine, descendant, one_after_another }
 import ./machine_file { signature }

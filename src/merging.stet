@@ -3,9 +3,10 @@
 // Keeping one of the columns isn't enough: with `C = g r`, the rule `ɡ > ɣ / C _` looks for each
 // letter in a different place. So a merged state stands for all the saved states that some spelling
 // of the word leads to, and the rule applies wherever it did to some spelling.
+import ./columns { Column }
 import ./numbering { number }
 import ./spelling { Sound }
-import ./transducer { Arc, Column, Outlook, State, Transducer, is_complete }
+import ./transducer { Arc, Outlook, State, Transducer, is_complete }
 
 // The rule changes two spellings of a sound in different ways, as `{g ɡ} > {k x}` does.
 pub type Clash {}

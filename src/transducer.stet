@@ -3,11 +3,8 @@
 // A rule may depend on sounds that come later. Holding sounds back until those arrive would take
 // millions of states for a rule that looks two syllables ahead. So a second, small table first
 // reads the word from its end, and leaves a hint at each sound about what lies ahead.
+import ./columns { Column, column_in, find_column }
 import ./spelling { Sound, Word }
-
-// A sound's position among one transducer's sounds, which means nothing to another transducer.
-// Tables have one more column at the end, for any other sound.
-pub type Column = Size
 
 // A state of the lookahead table. `next` has an entry for each column.
 pub data Outlook { hint: Size, next: List<Size> }
@@ -75,7 +72,7 @@ fn Arc.fits(self, sound_count: Size, state_count: Size) -> Bool {
 pub fn Transducer.column(self, sound: Sound) -> Column {
   claim result == @column_of(sound)
 
-  @sounds.position(sound) else @sounds.size
+  find_column(@sounds, sound)
 }
 
 pub fn Transducer.names(self, columns: [Column]) -> Word {
@@ -141,7 +138,7 @@ fn Transducer.hints(self, word: [Sound]) -> List<Size> {
 pub spec fn Transducer.column_of(self, sound: Sound) -> Int {
   claim 0 <= result <= @sounds.size
 
-  @sounds.position(sound) else @sounds.size
+  column_in(@sounds, sound)
 }
 
 pub spec fn Transducer.names_of(self, columns: [Column]) -> [Sound] {

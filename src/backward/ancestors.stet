@@ -5,18 +5,18 @@
 // through longer forms on its way to the word. So a second search keeps only the candidates that
 // some short word would become. With a description of the proto-language, a third keeps only those
 // that a short word which fits would become.
+import ../machine { Machine, descendant, joined_in_order }
+import ../numbering { number }
+import ../proto { Proto, is_allowed }
+import ../spelling { AnyWord, Sound }
+import ../transducer { Transducer }
 import ./acceptor { Acceptor, Node, has_sorted_sounds, has_way_in, is_rising, reached_in_parts }
 import ./budget { Budget, OutOfSteps }
 import ./fitting { fitting }
 import ./forms { Forms }
-import ../machine { Machine, descendant, joined_in_order }
-import ../numbering { number }
 import ./pairs {
   AnySound, Pair, has_reachable_pairs, is_listed, is_pair, is_reachable, leads_to, reachable_nodes,
 }
-import ../proto { Proto, is_allowed }
-import ../spelling { AnyWord, Sound }
-import ../transducer { Transducer }
 
 part proofs/ancestors
 

@@ -1,8 +1,8 @@
 import random
-import ./enumeration { Enumeration }
 import ../helpers { machine_for, proto_for }
 import ../model { History, Phone }
 import ../spelling { Word }
+import ./enumeration { Enumeration }
 
 fn all_ancestors(machine: Machine, word: [Sound]) -> Acceptor {
   found = ancestors(machine, word, 0)

@@ -1,8 +1,8 @@
 // A finite set of words, as a deterministic automaton. It's much quicker to build than an Acceptor,
 // since its sounds are numbered columns, and every row has them all.
-import ./budget { Budget }
+import ../columns { Column }
 import ../numbering { number }
-import ../transducer { Column }
+import ./budget { Budget }
 
 pub data Row { is_final: Bool, next: List<Size> }
 

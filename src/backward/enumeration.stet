@@ -1,7 +1,7 @@
 // Lists an acceptor's words one at a time, up to a length. Shorter words come first, and those of
 // one length are sorted sound by sound.
-import ./acceptor { Acceptor, has_way_in, is_rising, reached_in_parts }
 import ../spelling { AnyWord, Sound, Word }
+import ./acceptor { Acceptor, has_way_in, is_rising, reached_in_parts }
 
 part proofs/enumeration
 

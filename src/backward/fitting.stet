@@ -1,10 +1,10 @@
 // Keeps just the words that fit a proto-language, without going through them one by one.
-import ./acceptor { Acceptor, Node, has_way_in, is_rising }
-import ./budget { Budget }
 import ../numbering { number }
 import ../proto { Proto }
-import ./readings { Readings }
 import ../spelling { AnyWord, Sound }
+import ./acceptor { Acceptor, Node, has_way_in, is_rising }
+import ./budget { Budget }
+import ./readings { Readings }
 
 part proofs/fitting
 

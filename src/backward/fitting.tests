@@ -1,8 +1,8 @@
 import random
-import ./ancestors { ancestors }
-import ./budget { OutOfSteps }
 import ../helpers { machine_for, proto_for }
 import ../model
+import ./ancestors { ancestors }
+import ./budget { OutOfSteps }
 
 // Every word of these sounds.
 fn any_of(sounds: Str) -> Acceptor { ancestors(machine_for("\{{sounds}} > 0"), [], 0).words }

@@ -2,16 +2,17 @@
 //
 // They're only used to rule candidates out. So what's proved is that none is missing, and one too
 // many would only cost time.
+import ../columns { Column, column_in, columns_in, find_column }
+import ../numbering { number }
+import ../proto { Proto }
+import ../spelling { AnyWord, Sound }
+import ../transducer { Transducer }
 import ./acceptor { Acceptor, Node, has_sorted_sounds, has_way_in, is_rising }
 import ./automaton { AnyColumns, Automaton, Row }
 import ./budget { Budget, OutOfSteps }
 import ./network { Fork, Move, Network, ends_from, ends_from_any, moving_first }
-import ../numbering { number }
-import ../proto { Proto }
 import ./readings { Readings }
 import ./sketch { Choice, Sketch, spells }
-import ../spelling { AnyWord, Sound }
-import ../transducer { Column, Transducer }
 
 part proofs/forms
 
@@ -184,17 +185,11 @@ fn Forms.shared_node(
       _rest.has(done) or next.has(done) or row.next.get(column_in(@sounds, done)) == dead_end
     }
 
-    further = Pair { node: to, row: row.next[@column(sound)] }
+    further = Pair { node: to, row: row.next[find_column(@sounds, sound)] }
     if further.row != dead_end { next[sound] = number(edit pairs, further) }
   }
 
   Node { is_final: node.is_final and row.is_final, next }
-}
-
-fn Forms.column(self, sound: Sound) -> Column {
-  claim result == column_in(@sounds, sound)
-
-  @sounds.position(sound) else @sounds.size
 }
 
 // How far a form has been read: its row, and the states of the sketch and the lookahead. The
@@ -282,7 +277,7 @@ fn Reader.new(forms: Forms, transducer: Transducer, take sketch: Sketch) -> Read
 
   var columns = forms.sounds.keys().map(sound => transducer.column(sound))
   columns.push(transducer.sounds.size)
-  named = transducer.sounds.keys().map(sound => forms.column(sound))
+  named = transducer.sounds.keys().map(sound => find_column(forms.sounds, sound))
   Reader { forms, transducer, sketch, columns, named, dead_end: forms.automaton.dead_end() }
 }
 
@@ -422,12 +417,4 @@ pub spec fn Forms.has(self, word: [Sound]) -> Bool { @has_from(0, word) }
 
 spec fn Forms.has_from(self, row: Int, rest: [Sound]) -> Bool {
   @automaton.accepts_from(row, columns_in(@sounds, rest))
-}
-
-spec fn column_in(sounds: Set<Sound>, sound: Sound) -> Column {
-  sounds.position(sound) else sounds.size
-}
-
-spec fn columns_in(sounds: Set<Sound>, word: [Sound]) -> [Column] {
-  word.map(sound => column_in(sounds, sound))
 }

@@ -1,11 +1,11 @@
 import random
-import ./budget { OutOfSteps }
 import ../helpers { machine_for, proto_for }
 import ../model { History }
+import ./budget { OutOfSteps }
 
 fn Forms.accepts(self, word: [Sound]) -> Bool {
   var row = 0
-  for sound in word { row = @automaton.rows[row].next[@column(sound)] }
+  for sound in word { row = @automaton.rows[row].next[find_column(@sounds, sound)] }
   @automaton.rows[row].is_final
 }
 

@@ -1,8 +1,8 @@
 // A nondeterministic automaton, in which a word may take several ways at once.
+import ../columns { Column }
+import ../numbering { number }
 import ./automaton { AnyColumns, Automaton, Row }
 import ./budget { Budget }
-import ../numbering { number }
-import ../transducer { Column }
 
 part proofs/network
 

@@ -1,9 +1,10 @@
 // Finds which states of a transducer can meet which nodes of an acceptor that reads its output. A
 // rule that holds sounds back may have thousands of states, each of which meets just a few nodes.
+import ../columns { Column }
+import ../spelling { Sound }
+import ../transducer { Arc, Transducer }
 import ./acceptor { Acceptor, Node, reached_in_parts }
 import ./budget { Budget }
-import ../spelling { Sound }
-import ../transducer { Arc, Column, Transducer }
 
 part proofs/pairs
 

@@ -1,5 +1,5 @@
-import ./budget { OutOfSteps }
 import ../helpers { machine_for }
+import ./budget { OutOfSteps }
 
 // It has a state for the word's start, one for the rest, and twenty for the sounds that it holds.
 fn nodes_for(word: Str, steps: Size) -> List<List<Size>> {

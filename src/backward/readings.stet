@@ -1,8 +1,8 @@
 // The part of a description's automaton that has been needed so far. The whole of it can be vast.
-import ./budget { Budget }
 import ../numbering { number }
 import ../proto { Position, Proto, Reading }
 import ../spelling { AnyWord, Sound }
+import ./budget { Budget }
 
 // Every word starts at reading 0.
 pub type Readings {

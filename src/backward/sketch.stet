@@ -2,9 +2,10 @@
 //
 // A rule that repeats or reorders sounds has a state for each run of them that it holds back. A
 // rough sketch forgets which they were, so to it `C V > 1 2 1 2` writes any C V C V.
-import ./budget { Budget }
+import ../columns { Column }
 import ../numbering { number }
-import ../transducer { Arc, Column, State, Transducer }
+import ../transducer { Arc, State, Transducer }
+import ./budget { Budget }
 
 // The columns that may be written in one place.
 pub type Choice = List<Column>
