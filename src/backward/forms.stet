@@ -7,11 +7,12 @@ import ../numbering { number }
 import ../proto { Proto }
 import ../spelling { AnyWord, Sound }
 import ../transducer { Transducer }
-import ./acceptor { Acceptor, Node, has_sorted_sounds, has_way_in, is_rising }
+import ./acceptor { Acceptor, Node }
 import ./automaton { AnyColumns, Automaton, Row }
 import ./budget { Budget, OutOfSteps }
 import ./network { Fork, Move, Network, ends_from, ends_from_any, moving_first }
 import ./readings { Readings }
+import ./sieve { Sieve, sifted }
 import ./sketch { Choice, Sketch, spells }
 
 part proofs/forms
@@ -123,73 +124,39 @@ pub fn Forms.filter(self, words: Acceptor, edit budget: Budget) -> Acceptor {
     }
   }
 
-  dead_end = @automaton.dead_end()
-  var pairs = Set.of([Pair { node: 0, row: 0 }]), nodes = List<Node>()
-  while nodes.size < pairs.size {
-    invariant every index in 1..pairs.size { has_way_in(nodes, index) }
-
-    // Node i stands for pair i.
-    invariant are_nodes_for(self, words, dead_end, nodes, pairs.keys())
-      and pairs.keys()[0] == Pair { node: 0, row: 0 }
-
-    spec known = pairs.keys()
-    pair = pairs.key_at(nodes.size)
-    budget.spend(:entry, words.nodes[pair.node].next.size)
-    node = @shared_node(words, dead_end, pair, edit pairs)
-    proof one_more_node(self, words, dead_end, nodes, node, known, pairs.keys())
-    nodes.push(node)
-  }
-
-  found = Acceptor(nodes)
-  prove every word: AnyWord {
-    found.accepts(word.sounds) == (words.accepts(word.sounds) and @has(word.sounds))
-  } by {
-    accepts_shared_words(self, words, dead_end, found, pairs.keys(), 0, word.sounds)
-  }
-
-  found
+  var sieve = FormsSieve { forms: self, dead_end: @automaton.dead_end() }
+  sifted(words, edit sieve, edit budget)
 }
 
-// Where a word leads in an acceptor, and in the forms.
-data Pair { node: Size, row: Size }
+// Its states are the forms' rows.
+type FormsSieve { forms: read Forms, dead_end: Size? }
+  claim is_dead_end(@forms, @dead_end)
 
-// Numbers the pairs that are one sound further on, and returns the node that leads to them.
-fn Forms.shared_node(
-  self,
-  words: Acceptor,
-  dead_end: Size?,
-  pair: Pair,
-  edit pairs: Set<Pair>,
-) -> Node {
-  claim (old pairs).keys().is_prefix_of(pairs.keys())
-  claim is_rising(result.next.keys())
-  claim every index in (old pairs).size..pairs.size { result.has_arc_to(index) }
-  claim is_node_for(self, words, dead_end, pair, result, pairs.keys())
-
-  node = words.nodes[pair.node]
-  row = @automaton.rows[pair.row]
-  var next = Map<Sound, Size>()
-  for sound, to in node.next {
-    invariant (old pairs).keys().is_prefix_of(pairs.keys())
-    invariant every done, index in next { is_arc_for(self, node, row, done, index, pairs.keys()) }
-    invariant is_rising(next.keys())
-    invariant every done, _ in next {
-      every later, _ in _rest { done < later }
-    }
-
-    invariant every index in (old pairs).size..pairs.size {
-      any _, end in next { end == index }
-    }
-
-    invariant every done, _ in node.next {
-      _rest.has(done) or next.has(done) or row.next.get(column_in(@sounds, done)) == dead_end
-    }
-
-    further = Pair { node: to, row: row.next[find_column(@sounds, sound)] }
-    if further.row != dead_end { next[sound] = number(edit pairs, further) }
+FormsSieve is Sieve {
+  fn next_state(edit self, from: Size, sound: Sound, edit _budget: Budget) -> Size? {
+    to = @forms.automaton.rows[from].next[find_column(@forms.sounds, sound)]
+    if to == @dead_end { none } else { to }
   }
 
-  Node { is_final: node.is_final and row.is_final, next }
+  fn is_final(self, state: Size) -> Bool { @forms.automaton.rows[state].is_final }
+
+  fn pay_for(self, node: Node, edit budget: Budget) { budget.spend(:entry, node.next.size) }
+
+  spec fn keeps(self, word: [Sound]) -> Bool { @forms.has(word) }
+
+  spec fn stands_for(self, state: Int, word: [Sound], at: Int) -> Bool {
+    0 <= at <= word.size and @forms.has_from(state, word[at..]) == @forms.has(word)
+  }
+
+  spec fn knows_move(self, from: Int, sound: Sound, to: Size?) -> Bool {
+    row = @forms.automaton.rows.get(from) else return false
+    next = row.next.get(column_in(@forms.sounds, sound)) else return false
+    if to is none { next == @dead_end } else { next == to }
+  }
+
+  spec fn knows_ending(self, state: Int, is_kept: Bool) -> Bool {
+    @forms.automaton.rows.get(state) is some(row) and row.is_final == is_kept
+  }
 }
 
 // How far a form has been read: its row, and the states of the sketch and the lookahead. The

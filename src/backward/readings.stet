@@ -2,7 +2,9 @@
 import ../numbering { number }
 import ../proto { Position, Proto, Reading }
 import ../spelling { AnyWord, Sound }
+import ./acceptor { Node }
 import ./budget { Budget }
+import ./sieve { Sieve }
 
 // Every word starts at reading 0.
 pub type Readings {
@@ -40,6 +42,32 @@ pub fn Readings.fits(self, at: Size) -> Bool {
   claim @is_verdict(at, result)
 
   @known.key_at(at).fits(@proto)
+}
+
+// It keeps the words that fit.
+pub Readings is Sieve {
+  fn next_state(edit self, from: Size, sound: Sound, edit budget: Budget) -> Size? {
+    @move(from, sound, edit budget)
+  }
+
+  fn is_final(self, state: Size) -> Bool { @fits(state) }
+
+  fn pay_for(self, node: Node, edit budget: Budget) {
+    budget.spend(:row, 1)
+    budget.spend(:entry, node.next.size, each: 2)
+  }
+
+  spec fn keeps(self, word: [Sound]) -> Bool { @proto.allows(word) }
+
+  spec fn stands_for(self, state: Int, word: [Sound], at: Int) -> Bool {
+    @describes(state, word, at)
+  }
+
+  spec fn knows_move(self, from: Int, sound: Sound, to: Size?) -> Bool {
+    @has_move(from, sound, to)
+  }
+
+  spec fn knows_ending(self, state: Int, is_kept: Bool) -> Bool { @is_verdict(state, is_kept) }
 }
 
 // ## What the readings mean

@@ -283,88 +283,6 @@ proof fn forks_write_outputs(reader: Reader, starts: [Size], forks: [Fork], thre
   }
 }
 
-// ## Filtering an acceptor
-
-spec fn is_arc_for(
-  forms: Forms,
-  node: Node,
-  row: Row,
-  sound: Sound,
-  index: Int,
-  pairs: [Pair],
-) -> Bool {
-  pairs.get(index) is some(pair)
-    and node.next.get(sound) == pair.node
-    and row.next.get(column_in(forms.sounds, sound)) == pair.row
-}
-
-spec fn is_node_for(
-  forms: Forms,
-  words: Acceptor,
-  dead_end: Size?,
-  pair: Pair,
-  shared: Node,
-  pairs: [Pair],
-) -> Bool {
-  node = words.nodes.get(pair.node) else return false
-  row = forms.automaton.rows.get(pair.row) else return false
-  shared.is_final == (node.is_final and row.is_final)
-    and (every sound, index in shared.next { is_arc_for(forms, node, row, sound, index, pairs) })
-    and every sound, _ in node.next {
-      shared.next.has(sound) or row.next.get(column_in(forms.sounds, sound)) == dead_end
-    }
-}
-
-spec fn are_nodes_for(
-  forms: Forms,
-  words: Acceptor,
-  dead_end: Size?,
-  nodes: [Node],
-  pairs: [Pair],
-) -> Bool {
-  nodes.size <= pairs.size and every index, node in nodes {
-    is_node_for(forms, words, dead_end, pairs[index], node, pairs)
-  }
-}
-
-proof fn one_more_node(
-  forms: Forms,
-  words: Acceptor,
-  dead_end: Size?,
-  nodes: [Node],
-  node: Node,
-  known: [Pair],
-  pairs: [Pair],
-) {
-  require nodes.size < known.size and known.is_prefix_of(pairs)
-  require are_nodes_for(forms, words, dead_end, nodes, known)
-  require is_node_for(forms, words, dead_end, known[nodes.size], node, pairs)
-  claim are_nodes_for(forms, words, dead_end, nodes + [node], pairs)
-}
-
-proof fn accepts_shared_words(
-  forms: Forms,
-  words: Acceptor,
-  dead_end: Size?,
-  found: Acceptor,
-  pairs: [Pair],
-  at: Int,
-  rest: [Sound],
-) {
-  require are_nodes_for(forms, words, dead_end, found.nodes, pairs) and is_dead_end(forms, dead_end)
-  require 0 <= at < found.nodes.size
-  claim found.accepts_from(at, rest)
-    == (words.accepts_from(pairs[at].node, rest) and forms.has_from(pairs[at].row, rest))
-
-  prove is_node_for(forms, words, dead_end, pairs[at], found.nodes[at], pairs)
-
-  if rest.first() is some(sound) {
-    if found.nodes[at].next.get(sound) is some(next) {
-      accepts_shared_words(forms, words, dead_end, found, pairs, next, rest[1..])
-    }
-  }
-}
-
 // ## The short words that fit
 
 // Whether this column leads from the start to the longer one.
