@@ -1,8 +1,9 @@
+import ./backward/acceptor { Acceptor }
 import ./compile { compile }
 import ./machine { Machine }
 import ./notation
 import ./proto { Proto }
-import ./spelling
+import ./spelling { Sound }
 
 pub fn machine_for(rules: Str) -> Machine { compile(notation.parse(rules)) }
 
@@ -13,4 +14,8 @@ pub fn proto_for(description: Str) -> Proto {
 // Runs each of the words, which have spaces between them.
 pub fn run_all(machine: Machine, words: Str) -> Text {
   words.words().map(word => spelling.spell(machine.run(spelling.parse_word(word)))).join(" ")
+}
+
+pub fn is_among(words: Acceptor, word: [Sound]) -> Bool {
+  words.follow(0, word) is some(end) and words.nodes[end].is_final
 }

@@ -1,5 +1,5 @@
 import random
-import ../helpers { machine_for, proto_for }
+import ../helpers { is_among, machine_for, proto_for }
 import ../model { History, Phone }
 import ../spelling { Word }
 import ./enumeration { Enumeration }
@@ -8,10 +8,6 @@ fn all_ancestors(machine: Machine, word: [Sound]) -> Acceptor {
   found = ancestors(machine, word, 0)
   expect found.has_every_length
   found.words
-}
-
-fn is_among(candidates: Acceptor, word: [Sound]) -> Bool {
-  candidates.follow(0, word) is some(end) and candidates.nodes[end].is_final
 }
 
 type ShortWord = List<Phone> where it.size <= 3

@@ -1,5 +1,5 @@
 import random
-import ../helpers { machine_for, proto_for }
+import ../helpers { is_among, machine_for, proto_for }
 import ../model
 import ./ancestors { ancestors }
 import ./budget { OutOfSteps }
@@ -12,8 +12,7 @@ test "the words that are kept are just those that the model says fit" (seed: u32
   description = model.random_description(edit rng)
   kept = fitting(any_of("a p t [ts] x"), proto_for(model.proto_file(description)), edit budget)
   for word in model.words_up_to(4) {
-    is_kept = kept.follow(0, word) is some(end) and kept.nodes[end].is_final
-    expect is_kept == (model.verdict(description, word) == "fits")
+    expect is_among(kept, word) == (model.verdict(description, word) == "fits")
   }
 }
 

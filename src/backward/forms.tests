@@ -1,5 +1,5 @@
 import random
-import ../helpers { machine_for, proto_for }
+import ../helpers { is_among, machine_for, proto_for }
 import ../model { History }
 import ./budget { OutOfSteps }
 
@@ -66,7 +66,7 @@ test "filtering keeps just the words that are among the forms" (history: History
   var budget = Budget(1_000_000)
   for word in model.words_up_to(3) {
     kept = forms.filter(Acceptor.of_word(word), edit budget)
-    expect (kept.follow(0, word) is some(end) and kept.nodes[end].is_final) == forms.accepts(word)
+    expect is_among(kept, word) == forms.accepts(word)
   }
 }
 
