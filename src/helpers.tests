@@ -1,4 +1,6 @@
 import ./backward/acceptor { Acceptor }
+import ./backward/forms { Forms }
+import ./columns { find_column }
 import ./compile { compile }
 import ./machine { Machine }
 import ./notation
@@ -18,4 +20,13 @@ pub fn run_all(machine: Machine, words: Str) -> Text {
 
 pub fn is_among(words: Acceptor, word: [Sound]) -> Bool {
   words.follow(0, word) is some(end) and words.nodes[end].is_final
+}
+
+pub fn is_form(forms: Forms, word: [Sound]) -> Bool {
+  var row = 0
+  for sound in word {
+    row = forms.automaton.rows[row].next[find_column(forms.sounds, sound)]
+  }
+
+  forms.automaton.rows[row].is_final
 }

@@ -13,6 +13,7 @@ import ../transducer { Transducer }
 import ./acceptor { Acceptor, Node, has_sorted_sounds, has_way_in, is_rising, reached_in_parts }
 import ./budget { Budget, OutOfSteps }
 import ./fitting { fitting }
+import ./fitting_forms { fitting_forms }
 import ./forms { Forms }
 import ./pairs {
   AnySound, Pair, has_reachable_pairs, is_listed, is_pair, is_reachable, leads_to, reachable_nodes,
@@ -100,7 +101,7 @@ fn search(machine: Machine, word: [Sound], scope: Scope, first_steps: Steps) -> 
   transducers = machine.transducers
   var candidates = Acceptor.of_word(word), rules_left: Size = transducers.size
   any_short = Scope { max_length: scope.max_length }
-  var forms = List<Forms>(), fitting_forms = List<Forms>(), steps = first_steps
+  var forms = List<Forms>(), forms_that_fit = List<Forms>(), steps = first_steps
   loop {
     // The candidates are the word's ancestors under the rules that have been undone.
     invariant rules_left <= transducers.size
@@ -108,7 +109,7 @@ fn search(machine: Machine, word: [Sound], scope: Scope, first_steps: Steps) -> 
 
     // Each short search keeps its own forms from round to round.
     invariant are_forms_of(forms, transducers, any_short)
-      and are_forms_of(fitting_forms, transducers, scope)
+      and are_forms_of(forms_that_fit, transducers, scope)
 
     var budget = Budget(steps)
     while rules_left > 0 {
@@ -127,7 +128,7 @@ fn search(machine: Machine, word: [Sound], scope: Scope, first_steps: Steps) -> 
     if scope.proto is not none {
       // It may allow only short words, so no length shrinks this turn below a quarter.
       turn = short_turn(steps, min(scope.max_length, 64))
-      if short_search(transducers, rules_left, candidates, scope, edit fitting_forms, turn)
+      if short_search(transducers, rules_left, candidates, scope, edit forms_that_fit, turn)
           is some(words) {
         return Ancestors { words, has_every_length: false }
       }
@@ -193,7 +194,7 @@ fn add_forms(
   if forms.is_empty() {
     sounds = sounds_of(transducers)
     forms.push(match scope.proto {
-      some(proto) => Forms.fitting(proto, scope.max_length, sounds, edit budget)
+      some(proto) => fitting_forms(proto, scope.max_length, sounds, edit budget)
       none => Forms.up_to(scope.max_length, sounds, edit budget)
     })
   }

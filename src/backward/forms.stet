@@ -4,21 +4,19 @@
 // many would only cost time.
 import ../columns { Column, column_in, columns_in, find_column }
 import ../numbering { number }
-import ../proto { Proto }
 import ../spelling { AnyWord, Sound }
 import ../transducer { Transducer }
 import ./acceptor { Acceptor, Node }
-import ./automaton { AnyColumns, Automaton, Row }
+import ./automaton { AnyColumns, Automaton }
 import ./budget { Budget, OutOfSteps }
 import ./network { Fork, Move, Network, ends_from, ends_from_any, moving_first }
-import ./readings { Readings }
 import ./sieve { Sieve, sifted }
 import ./sketch { Choice, Sketch, spells }
 
 part proofs/forms
 
 // The automaton has a column for each of the sounds, and then one for any other sound.
-pub type Forms { pub readonly sounds: Set<Sound>, automaton: Automaton }
+pub data Forms { sounds: Set<Sound>, automaton: Automaton }
 
 // Every word of up to `max_length` sounds, before any rule has applied.
 pub fn Forms.up_to(max_length: Size, take sounds: Set<Sound>, edit budget: Budget) -> Forms {
@@ -29,25 +27,6 @@ pub fn Forms.up_to(max_length: Size, take sounds: Set<Sound>, edit budget: Budge
 
   automaton = Automaton.up_to(max_length, sounds.size + 1, edit budget)
   Forms { sounds, automaton }
-}
-
-// Just those of them that fit the description.
-pub fn Forms.fitting(
-  proto: Proto,
-  max_length: Size,
-  sounds: Set<Sound>,
-  edit budget: Budget,
-) -> Forms {
-  claim if succeeds { result.sounds.has_all(sounds) }
-  claim every word: AnyWord {
-    if succeeds and word.sounds.size <= max_length and proto.allows(word.sounds) {
-      result.has(word.sounds)
-    }
-  }
-
-  named = sounds.union(proto.sounds())
-  automaton = short_words_that_fit(proto, max_length, named, edit budget)
-  Forms { sounds: named, automaton: automaton.merged(edit budget) }
 }
 
 // What the transducer makes of these forms, and perhaps more.
@@ -297,85 +276,6 @@ fn Reader.written(self, output: [Choice]) -> List<Choice> {
   claim result.size == output.size and @begins_with_written(result, output)
 
   output.map(choice => choice.map(column => @named[column]))
-}
-
-// ## The short words that fit a description
-
-// Where the start of a word leads in the readings, and how many more sounds it may have.
-data Start { reading: Size, room: Size }
-
-// There's a row for each start, and one for none, which is the dead end.
-fn short_words_that_fit(
-  proto: Proto,
-  max_length: Size,
-  sounds: Set<Sound>,
-  edit budget: Budget,
-) -> Automaton {
-  proved require proto.is_named_by(sounds)
-  claim every word: AnyWord {
-    if succeeds and word.sounds.size <= max_length and proto.allows(word.sounds) {
-      result.accepts_from(0, columns_in(sounds, word.sounds))
-    }
-  }
-
-  var readings = Readings(proto)
-  spec fresh = readings
-  var starts = Set<Start?>.of([Start { reading: 0, room: max_length }]), rows = List<Row>()
-  while rows.size < starts.size {
-    invariant readings.grew_from(fresh)
-
-    // Row i stands for start i.
-    invariant are_rows_for(readings, sounds, rows, starts.keys())
-      and starts.keys()[0] == Start { reading: 0, room: max_length }
-
-    spec earlier = readings
-    spec known = starts.keys()
-    start = starts.key_at(rows.size)
-    row = row_for(start, sounds, edit readings, edit starts, edit budget)
-    proof one_more_row(earlier, readings, sounds, rows, row, known, starts.keys())
-    rows.push(row)
-  }
-
-  automaton = Automaton { rows }
-  prove every word: AnyWord {
-    if word.sounds.size <= max_length and proto.allows(word.sounds) {
-      automaton.accepts_from(0, columns_in(sounds, word.sounds))
-    }
-  } by {
-    accepts_fitting_words(readings, sounds, automaton, starts.keys(), 0, word, 0)
-  }
-
-  automaton
-}
-
-// Numbers the starts that are one sound longer, and returns the row that leads to them.
-fn row_for(
-  start: Start?,
-  sounds: Set<Sound>,
-  edit readings: Readings,
-  edit starts: Set<Start?>,
-  edit budget: Budget,
-) -> Row {
-  claim readings.grew_from(old readings) and (old starts).keys().is_prefix_of(starts.keys())
-  claim if succeeds { is_row_for(readings, sounds, start, result, starts.keys()) }
-
-  budget.spend(:entry, sounds.size + 1)
-  var next = List<Size>()
-  for column in 0..sounds.size + 1 {
-    invariant next.size == column and are_longer(readings, sounds, start, next, starts.keys())
-
-    var longer: Start? = none
-    if start is some(Start { reading, room }) and room > 0 {
-      sound = if column < sounds.size { some(sounds.key_at(column)) } else { none }
-      if readings.move(reading, sound, edit budget) is some(to) {
-        longer = Start { reading: to, room: room - 1 }
-      }
-    }
-
-    next.push(number(edit starts, longer))
-  }
-
-  Row { is_final: start is some(here) and readings.fits(here.reading), next }
 }
 
 // ## What forms mean

@@ -1,13 +1,7 @@
 import random
-import ../helpers { is_among, machine_for, proto_for }
+import ../helpers { is_among, is_form, machine_for }
 import ../model { History }
 import ./budget { OutOfSteps }
-
-fn Forms.accepts(self, word: [Sound]) -> Bool {
-  var row = 0
-  for sound in word { row = @automaton.rows[row].next[find_column(@sounds, sound)] }
-  @automaton.rows[row].is_final
-}
 
 fn forms_after(rules: Str, max_length: Size, steps: Size) -> Forms {
   var budget = Budget(steps)
@@ -20,8 +14,8 @@ fn forms_after(rules: Str, max_length: Size, steps: Size) -> Forms {
 test "the forms are just the descendants of the short words" (history: History) {
   forms = forms_after(model.rules_file(history), 2, 1_000_000_000)
   descendants = Set.of(model.words_up_to(2).map(word => model.descendant(history, word)))
-  for word in descendants { expect forms.accepts(word) }
-  for word in model.words_up_to(4) { expect forms.accepts(word) == descendants.has(word) }
+  for word in descendants { expect is_form(forms, word) }
+  for word in model.words_up_to(4) { expect is_form(forms, word) == descendants.has(word) }
 }
 
 test "rough forms have all the descendants of the short words, and none that's longer" (seed: u32) {
@@ -31,9 +25,9 @@ test "rough forms have all the descendants of the short words, and none that's l
   forms = Forms.up_to(3, Set.of(["a", "p", "t", "ts"]), edit budget)
     .through(transducer, Sketch.rough(transducer, edit budget), edit budget)
   descendants = model.words_up_to(3).map(word => change.apply(word))
-  for word in descendants { expect forms.accepts(word) }
+  for word in descendants { expect is_form(forms, word) }
   for word in model.words_up_to(4) {
-    expect not forms.accepts(word) or descendants.any(other => other.size == word.size)
+    expect not is_form(forms, word) or descendants.any(other => other.size == word.size)
   }
 }
 
@@ -45,11 +39,11 @@ test "forms stay exact after a swap, but don't grow with the runs of sounds that
 
   repeat = machine_for("{classes}C C C > 1 2 3 1 2 3 / # _").transducers[0]
   repeated = short.after(repeat, edit budget)
-  expect repeated.automaton.rows.size < 100 and repeated.accepts(spelling.parse_word("bcdbcd"))
+  expect repeated.automaton.rows.size < 100 and is_form(repeated, spelling.parse_word("bcdbcd"))
 
   chain = machine_for("{classes}C > b\nC C C > 3 2 1").transducers
   swapped = short.after(chain[0], edit budget).after(chain[1], edit budget)
-  expect swapped.accepts(["b", "b", "b"]) and not swapped.accepts(["b", "b", "c"])
+  expect is_form(swapped, ["b", "b", "b"]) and not is_form(swapped, ["b", "b", "c"])
 }
 
 test "the automaton doesn't grow with the number of rules" {
@@ -66,15 +60,6 @@ test "filtering keeps just the words that are among the forms" (history: History
   var budget = Budget(1_000_000)
   for word in model.words_up_to(3) {
     kept = forms.filter(Acceptor.of_word(word), edit budget)
-    expect is_among(kept, word) == forms.accepts(word)
-  }
-}
-
-test "a description's forms are just the short words that the model says fit" (seed: u32) {
-  var rng = random.new(seed), budget = Budget(1_000_000_000)
-  description = model.random_description(edit rng)
-  forms = Forms.fitting(proto_for(model.proto_file(description)), 3, Set.of(["a"]), edit budget)
-  for word in model.words_up_to(4) {
-    expect forms.accepts(word) == (word.size <= 3 and model.verdict(description, word) == "fits")
+    expect is_among(kept, word) == is_form(forms, word)
   }
 }
