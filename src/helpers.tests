@@ -1,4 +1,6 @@
 import ./backward/acceptor { Acceptor }
+import ./backward/advancing { forms_after }
+import ./backward/budget { Budget }
 import ./backward/forms { Forms }
 import ./columns { find_column }
 import ./compile { compile }
@@ -29,4 +31,15 @@ pub fn is_form(forms: Forms, word: [Sound]) -> Bool {
   }
 
   forms.automaton.rows[row].is_final
+}
+
+// What the rules make of the model's words of up to `max_length` sounds.
+pub fn short_forms(rules: Str, max_length: Size, steps: Size) -> Forms {
+  var budget = Budget(steps)
+  var forms = Forms.up_to(max_length, Set.of(["a", "p", "t", "ts"]), edit budget)
+  for transducer in machine_for(rules).transducers {
+    forms = forms_after(forms, transducer, edit budget)
+  }
+
+  forms
 }

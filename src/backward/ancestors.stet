@@ -11,6 +11,7 @@ import ../proto { Proto, is_allowed }
 import ../spelling { AnyWord, Sound }
 import ../transducer { Transducer }
 import ./acceptor { Acceptor, Node, has_sorted_sounds, has_way_in, is_rising, reached_in_parts }
+import ./advancing { forms_after }
 import ./budget { Budget, OutOfSteps }
 import ./fitting { fitting }
 import ./fitting_forms { fitting_forms }
@@ -203,7 +204,7 @@ fn add_forms(
     invariant forms.size > 0 and are_forms_of(forms, transducers, scope)
 
     done = forms.size - 1
-    next = forms[done].after(transducers[done], edit budget)
+    next = forms_after(forms[done], transducers[done], edit budget)
     forms.push(next)
   }
 }

@@ -1,6 +1,6 @@
 // The idea: if a run of the real transducer fits a thread, then its fork can end by writing what's
 // left of that run's output.
-part of forms
+part of advancing
 
 // ## What a thread stands for
 
@@ -66,12 +66,6 @@ spec fn Reader.is_ready(self) -> Bool {
     and @named == columns_in(@forms.sounds, @transducer.sounds.keys())
     and @sketch.covers(@transducer.states)
     and is_dead_end(@forms, @dead_end)
-}
-
-spec fn is_dead_end(forms: Forms, dead_end: Size?) -> Bool {
-  every word: AnyColumns {
-    if dead_end is some(row) { not forms.automaton.accepts_from(row, word.columns) }
-  }
 }
 
 // It begins with the same choices, in the forms' columns.
