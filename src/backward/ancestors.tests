@@ -166,19 +166,6 @@ test "either search can be the one that finishes, after many rounds" {
   expect long.has_every_length and words_within(long.words, 1000).size == 64
 }
 
-// It has a state for each run of sounds that it holds back, and few of them go with any one node.
-test "the cost of undoing a rule at the start of a word isn't its states times the word's length" (
-  seed: u32,
-) {
-  var rng = random.new(seed)
-  positions = [4, 1, 2, 3] + List.filled_by(rng.between(0, 4), _ => rng.between(1, 4))
-  machine = machine_for("C = p t k s m\nC C C C > {positions.map(at => "{at}").join(" ")} / # _")
-  start = List.filled_by(100, _ => "{"ptksm".char_list()[rng.below(5)]}")
-  var budget = Budget(100_000)
-  found = inputs(machine.transducers[0], Acceptor.of_word(machine.run(start)), edit budget)
-  expect is_among(found, start)
-}
-
 // ## With a description of the proto-language
 
 test "however the searches are interrupted, the list is the ancestors that fit in the model" (

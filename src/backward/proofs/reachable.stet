@@ -1,27 +1,5 @@
 // The idea: once no pair is waiting, those that were found lead only to one another.
-part of pairs
-
-// ## One step of the transducer, and of the acceptor that reads its output
-
-pub spec data AnySound { name: Sound }
-
-pub spec fn is_pair(transducer: Transducer, outputs: Acceptor, pair: Pair) -> Bool {
-  pair.state < transducer.states.size and pair.node < outputs.nodes.size
-}
-
-pub spec fn leads_to(
-  transducer: Transducer,
-  outputs: Acceptor,
-  sound: Sound,
-  hint: Int,
-  from: Pair,
-  to: Pair,
-) -> Bool {
-  from.node < outputs.nodes.size
-    and transducer.has_row(from.state, hint)
-    and transducer.next_state(from.state, hint, sound) == to.state
-    and outputs.reached(from.node, transducer.written(from.state, hint, sound)) == to.node
-}
+part of undoing
 
 // ## The pairs that an input can reach
 
@@ -59,18 +37,18 @@ spec fn is_closed(transducer: Transducer, outputs: Acceptor, found: Found) -> Bo
 }
 
 // It's in every set that has the first pair, and all that its own pairs lead to.
-pub spec fn is_reachable(transducer: Transducer, outputs: Acceptor, pair: Pair) -> Bool {
+spec fn is_reachable(transducer: Transducer, outputs: Acceptor, pair: Pair) -> Bool {
   opaque
   every found: Found {
     if is_closed(transducer, outputs, found) { found.has(pair) }
   }
 }
 
-pub spec fn is_listed(nodes: [List<Size>], pair: Pair) -> Bool {
+spec fn is_listed(nodes: [List<Size>], pair: Pair) -> Bool {
   pair.state < nodes.size and nodes[pair.state].has(pair.node)
 }
 
-pub spec fn has_reachable_pairs(
+spec fn has_reachable_pairs(
   transducer: Transducer,
   outputs: Acceptor,
   nodes: [List<Size>],
