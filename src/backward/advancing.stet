@@ -10,6 +10,7 @@ import ./budget { Budget, OutOfSteps }
 import ./forms { Forms, is_dead_end }
 import ./network { Fork, Move, Network, ends_from, ends_from_any, moving_first }
 import ./sketch { Choice, Sketch, spells }
+import ./tuning { max_exact_states, max_growth, max_steps_per_entry, spare_rows }
 
 part proofs/advancing
 
@@ -29,12 +30,6 @@ pub fn forms_after(forms: Forms, transducer: Transducer, edit budget: Budget) ->
     else forms_through(forms, transducer, Sketch.rough(transducer, edit budget), edit budget)
 }
 
-// These leave room for a swap such as C V C > 3 2 1, after which exact forms are worth their cost.
-// An ordinary rule takes a few hundred steps for each entry of the forms, and seldom triples them.
-const max_exact_states = 1000
-const max_steps_per_entry = 8000
-const max_growth = 20
-
 // Returns none if the exact forms would take too long to find, or be too large.
 fn exact_forms_after(forms: Forms, transducer: Transducer, edit budget: Budget) -> Forms? {
   proved require forms.sounds.has_all(transducer.sounds)
@@ -47,8 +42,7 @@ fn exact_forms_after(forms: Forms, transducer: Transducer, edit budget: Budget) 
 
   if transducer.states.size > max_exact_states { return none }
 
-  // Forms of a few rows can afford to grow by more.
-  rows = forms.automaton.rows.size + 100
+  rows = forms.automaton.rows.size + spare_rows
   limit = max_steps_per_entry * rows * (forms.sounds.size + 1)
   steps = min(limit, budget.steps_left)
   var trial = Budget(steps)

@@ -1,10 +1,33 @@
-// Runs a machine backward.
+// Runs a machine backward. This is the place to start reading the folder.
 //
-// The rules are undone one at a time, on an automaton of all the candidates. With many rules, that
-// can grow too large. It can't just be cut off at the length, since a short ancestor may pass
-// through longer forms on its way to the word. So a second search keeps only the candidates that
-// some short word would become. With a description of the proto-language, a third keeps only those
-// that a short word which fits would become.
+// A word can have endless ancestors, so the candidates are held as an `Acceptor`, a set of words
+// that's never spelled out. It starts as the one word, and the rules are undone on it from the last
+// to the first (undoing.stet). Three searches do that, and take turns until one finishes.
+//
+// 1. The search of every length does nothing else. Only it can show that a list is complete, but
+//    with many rules its acceptor can grow too large.
+// 2. The short search keeps the acceptor small. It can't just cut it off at the length, since a
+//    short ancestor may pass through longer forms on its way to the word. So it first pushes all
+//    the short words forward through the rules (advancing.stet), to get their `Forms` after each.
+//    Then, before it undoes a rule, it drops the candidates that aren't among that rule's forms.
+// 3. The search of short words that fit is the same, but starts from just the words that a
+//    description of the proto-language allows (fitting_forms.stet). If there is a description, it
+//    takes its turn before the short search.
+//
+// Whichever finishes, any description then filters what it found (fitting.stet), and an
+// `Enumeration` lists the words that are left. A turn is a `Budget` of steps, and tuning.stet has
+// the numbers that steer the searches.
+//
+// The other types are there to make the forms and the filters cheap.
+// - An `Automaton` holds forms. They're built anew for each rule, and have nearly every sound in
+//   every place, so a full table of numbered columns suits them better than an acceptor's names.
+// - A `Sketch` is the rule that forms go through. It may forget which sounds the rule holds back,
+//   since exact forms can be vast after a rule that repeats or reorders them.
+// - A `Network` is what comes out of a sketch, before it's made into an automaton. It allows
+//   several ways at once, since the rule's lookahead has to be guessed when reading from the left.
+// - `Readings` are the states of a description, each worked out only when a word needs it, since
+//   there can be millions.
+// - A `Sieve` is whatever filters an acceptor, which is either forms or readings.
 import ../machine { Machine, descendant, joined_in_order }
 import ../proto { Proto, is_allowed }
 import ../spelling { AnyWord, Sound }
@@ -15,18 +38,13 @@ import ./budget { Budget, OutOfSteps }
 import ./fitting { fitting }
 import ./fitting_forms { fitting_forms }
 import ./forms { Forms }
+import ./tuning { Steps, first_turn, fitting_turn, next_turn, short_turn }
 import ./undoing { inputs, reversed }
 
 part proofs/ancestors
 
 // Unless `has_every_length`, some ancestors beyond the chosen length may be missing.
 pub data Ancestors { words: Acceptor, has_every_length: Bool }
-
-pub type Steps = Size where it > 0
-
-// About three quarters of a second. A search of every length that takes half a second has to fit in
-// it, and a short search of a class's file has to be answered within about one.
-const first_turn: Steps = 340_000_000
 
 // The words that the machine turns into `word`. If there's a description, just those that fit it.
 pub fn ancestors(
@@ -78,7 +96,7 @@ fn Ancestors.that_fit(self, proto: Proto, max_length: Size, first_steps: Steps) 
       trimmed = reversed(reversed(short, edit budget), edit budget)
       return Ancestors { words: fitting(trimmed, proto, edit budget), has_every_length: false }
     } catch OutOfSteps(_) {
-      steps *= 2
+      steps = next_turn(steps)
     }
   }
 }
@@ -91,7 +109,7 @@ spec fn Scope.has(self, word: [Sound]) -> Bool {
 }
 
 // Any of the searches can be far slower than another, so they take turns until one finishes. Each
-// goes on from the last rule that it finished, and every round is twice as long as the one before.
+// goes on from the last rule that it finished.
 fn search(machine: Machine, word: [Sound], scope: Scope, first_steps: Steps) -> Ancestors {
   claim if result.has_every_length { holds_ancestors(result.words, machine.transducers, word) }
   claim holds_short_ancestors(result.words, machine.transducers, word, scope)
@@ -124,8 +142,7 @@ fn search(machine: Machine, word: [Sound], scope: Scope, first_steps: Steps) -> 
 
     // A description usually leaves far fewer forms, but an intricate one can make them costly.
     if scope.proto is not none {
-      // It may allow only short words, so no length shrinks this turn below a quarter.
-      turn = short_turn(steps, min(scope.max_length, 64))
+      turn = fitting_turn(steps, scope.max_length)
       if short_search(transducers, rules_left, candidates, scope, edit forms_that_fit, turn)
           is some(words) {
         return Ancestors { words, has_every_length: false }
@@ -138,7 +155,7 @@ fn search(machine: Machine, word: [Sound], scope: Scope, first_steps: Steps) -> 
       return Ancestors { words, has_every_length: false }
     }
 
-    steps *= 2
+    steps = next_turn(steps)
   }
 }
 
@@ -172,10 +189,6 @@ fn short_search(
     none
   }
 }
-
-// The longer the words, the less likely the short search is to finish first, and the less it may
-// hold the other up. It gets a double turn up to 8 sounds, and an equal one at 16.
-fn short_turn(steps: Steps, max_length: Size) -> Size { steps * 16 / max(max_length, 8) }
 
 // Goes on until it has the forms of the scope's words after the first `rule_count` rules.
 fn add_forms(

@@ -9,6 +9,7 @@ import ../spelling { AnyWord, Sound }
 import ../transducer { Arc, Transducer }
 import ./acceptor { Acceptor, Node, has_way_in, is_rising, reached_in_parts }
 import ./budget { Budget }
+import ./tuning { few_states }
 
 part proofs/undoing, proofs/reachable
 
@@ -256,9 +257,6 @@ fn find_sources(
 
 // ## The pairs that an input can reach
 // A rule that holds sounds back may have thousands of states, each of which meets just a few nodes.
-
-// An ordinary rule has no more states than this, and can afford to try each with every node.
-const few_states = 16
 
 // For each state, the nodes that it can meet, in order, and perhaps others.
 //
