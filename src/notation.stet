@@ -21,9 +21,6 @@ type Classes = Map<Text, Members>
 
 const digits = ascii_set("0123456789")
 
-// It has the IPA's ɡ too, or Vg would be one class, and Vɡ a class and a sound.
-fn is_in_class_name_tail(c: Char) -> Bool { c is 'a'..='z' | '0'..='9' | '\u{261}' }
-
 pub fn parse(text: Str) -> List<Rule> {
   var rules = List<Rule>(), classes = Classes()
   read_lines(text, (edit scanner, _) => {
@@ -88,10 +85,9 @@ fn refuse_other_notations(take scanner: Scanner) {
     }
 
     if c is '[' | ']' { is_in_brackets = c == '[' }
-    starts_class = c is 'A'..='Z' and not is_in_brackets
-    follows_set = starts_class or c is '}' | ')'
-    _ = scanner.next()
-    if starts_class { _ = scanner.eat_chars_while(is_in_class_name_tail) }
+    is_class = not is_in_brackets and read_class_name(edit scanner) is not none
+    if not is_class { _ = scanner.next() }
+    follows_set = is_class or c is '}' | ')'
   }
 }
 
@@ -100,12 +96,13 @@ fn stops_at(edit scanner: Scanner, tokens: [Str]) -> Bool {
   scanner.skip_to_token() is none or tokens.any(token => scanner.rest.starts_with(token))
 }
 
-// A name has only one capital, so that CV is two classes. It's returned as it was typed.
+// Reads a class's name as it was typed, if one is next. It has only one capital, so that CV is two
+// classes.
 fn read_class_name(edit scanner: Scanner) -> Text? {
-  if scanner.skip_to_token() is not some('A'..='Z') { return none }
+  if scanner.peek() is not some('A'..='Z') { return none }
   start = scanner.offset()
   _ = scanner.next()
-  _ = scanner.eat_chars_while(is_in_class_name_tail)
+  _ = scanner.eat_chars_while(c => spelling.is_small_letter(c) or c is '0'..='9')
   scanner.text_since(start)
 }
 
@@ -121,20 +118,38 @@ fn define_class(edit scanner: Scanner, edit classes: Classes) {
   classes[spelling.name_of(name)] = members
 }
 
-// Reads one sound, or the name of a class.
-fn read_named(edit scanner: Scanner, classes: Classes) -> Members {
+// One sound, the name of a class, or a set in braces, and where it begins in its line.
+data Term { members: Members, written: Written, offset: Size }
+
+// A class has its name as it was typed.
+type Written = sound | class(name: Text) | braces
+
+fn read_term(edit scanner: Scanner, classes: Classes) -> Term {
   _ = scanner.skip_to_token()
-  start = scanner.offset()
-  name = read_class_name(edit scanner) else return [spelling.read_sound(edit scanner)]
-  classes.get(spelling.name_of(name))
-    else fail scanner.error_at(start, "no class {name} is defined above this line")
+  offset = scanner.offset()
+  if not scanner.eat("\{") { return read_named(edit scanner, classes) }
+  members = read_members(edit scanner, classes)
+  scanner.expect_token("}")
+  Term { members, written: :braces, offset }
+}
+
+// Reads one sound, or the name of a class.
+fn read_named(edit scanner: Scanner, classes: Classes) -> Term {
+  _ = scanner.skip_to_token()
+  offset = scanner.offset()
+  name = read_class_name(edit scanner)
+    else return Term { members: [spelling.read_sound(edit scanner)], written: :sound, offset }
+  members = classes.get(spelling.name_of(name))
+    else fail scanner.error_at(offset, "no class {name} is defined above this line")
+  Term { members, written: :class(name), offset }
 }
 
 fn read_members(edit scanner: Scanner, classes: Classes) -> Members {
   var members = Members(), has_class = false
   loop {
-    if scanner.skip_to_token() is some('A'..='Z') { has_class = true }
-    members += read_named(edit scanner, classes)
+    member = read_named(edit scanner, classes)
+    if member.written is :class(_) { has_class = true }
+    members += member.members
     end = scanner.offset()
     if stops_at(edit scanner, ["}"]) { return members }
     is_separated = scanner.eat(",") or scanner.offset() > end
@@ -158,24 +173,6 @@ fn refuse_subtraction(take scanner: Scanner) {
   }
 }
 
-// One sound, the name of a class, or a set in braces.
-data Choice { members: Members, class_name: Text?, is_written_as_set: Bool, offset: Size }
-
-fn read_choice(edit scanner: Scanner, classes: Classes) -> Choice {
-  first = scanner.skip_to_token()
-  offset = scanner.offset()
-  if not scanner.eat("\{") {
-    members = read_named(edit scanner, classes)
-    is_class = first is some('A'..='Z')
-    class_name = if is_class { some(scanner.text_since(offset)) } else { none }
-    return Choice { members, class_name, is_written_as_set: is_class, offset }
-  }
-
-  members = read_members(edit scanner, classes)
-  scanner.expect_token("}")
-  Choice { members, class_name: none, is_written_as_set: true, offset }
-}
-
 const arrows: [Str] = [">", "->", "→"]
 
 // These can be sounds, but people also draw arrows with them, as in --> and ~>.
@@ -183,13 +180,13 @@ fn is_stroke(c: Char) -> Bool {
   unicode.category(c) is :dash_punctuation | :math_symbol or c == '⁓'
 }
 
-fn read_target(edit scanner: Scanner, classes: Classes) -> List<Choice> {
+fn read_target(edit scanner: Scanner, classes: Classes) -> List<Term> {
   if spelling.eat_nothing(edit scanner) { return [] }
 
-  var target = List<Choice>()
+  var target = List<Term>()
   while not stops_at(edit scanner, arrows) {
     start = scanner.offset()
-    target.push(read_choice(edit scanner, classes))
+    target.push(read_term(edit scanner, classes))
     touches_arrow = arrows.any(arrow => scanner.rest.starts_with(arrow))
     if touches_arrow and scanner.text_since(start).chars.all(is_stroke) {
       fail scanner.error_at(start, "write the arrow as >, -> or →, or put a space after this sound")
@@ -210,52 +207,52 @@ fn read_rule(edit scanner: Scanner, classes: Classes) -> Rule {
 
   // allow(slow-guard): it's checked once for each rule, and the compiler's proof relies on it.
   Rule {
-    target: target.map(choice => Slot { sounds: Set.of(choice.members) }),
+    target: target.map(term => Slot { sounds: Set.of(term.members) }),
     replacement,
     environments: read_environments(edit scanner, classes),
   }
 }
 
 // A set in a replacement. `index` counts the sets before it.
-data NewSet { choice: Choice, index: Size }
+data NewSet { term: Term, index: Size }
 
 // What a set replaces isn't known until the whole replacement has been read.
 type Item = piece(Piece) | set(NewSet)
 
-fn read_replacement(edit scanner: Scanner, classes: Classes, target: [Choice]) -> List<Piece> {
+fn read_replacement(edit scanner: Scanner, classes: Classes, target: [Term]) -> List<Piece> {
   if stops_at(edit scanner, ["/"]) {
     fail scanner.error("expected the new sounds, or 0 to delete")
   }
 
   if spelling.eat_nothing(edit scanner) { return [] }
 
-  var items = List<Item>(), choices = List<Choice>(), set_count: Size = 0
+  var items = List<Item>(), terms = List<Term>(), set_count: Size = 0
   while not stops_at(edit scanner, ["/"]) {
     if scanner.peek_byte() is some('0'..='9') {
       items.push(:piece(read_position(edit scanner, target)))
       continue
     }
 
-    choice = read_choice(edit scanner, classes)
-    choices.push(choice)
+    term = read_term(edit scanner, classes)
+    terms.push(term)
 
     // Otherwise a1, for a with a tone, would silently become a and the target's first sound.
     if scanner.peek_byte() is some('0'..='9') {
       fail scanner.error("put a space before a position, or brackets around a name, as in [h2]")
     }
 
-    if choice.members is [sound] {
+    if term.members is [sound] {
       items.push(:piece(:fixed(sound)))
     } else {
-      items.push(:set(NewSet { choice, index: set_count }))
+      items.push(:set(NewSet { term, index: set_count }))
       set_count += 1
     }
   }
 
-  if find_swap(target, choices) is some(offset) { fail scanner.error_at(offset, swap_advice) }
+  if find_swap(target, terms) is some(offset) { fail scanner.error_at(offset, swap_advice) }
 
   // A set of one sound needs no partner to be written, but it still replaces one.
-  (before, after) = (sets_of_one(target), sets_of_one(choices))
+  (before, after) = (sets_of_one(target), sets_of_one(terms))
   if before.size == after.size {
     for at, set in after { refuse_twin(scanner, before[at], set) }
   }
@@ -263,20 +260,20 @@ fn read_replacement(edit scanner: Scanner, classes: Classes, target: [Choice]) -
   items.map(item => match item {
     :piece(piece) => piece
     :set(set) => set.piece(scanner, target, set_count) catch Mismatch(e) {
-      fail scanner.error_at(set.choice.offset, e.message)
+      fail scanner.error_at(set.term.offset, e.message)
     }
   })
 }
 
 const swap_advice = "to reorder sounds, write their positions, as in V C > 2 1"
 
-fn sets_of_one(choices: [Choice]) -> List<Choice> {
-  choices.filter(choice => choice.is_written_as_set and choice.members.size == 1)
+fn sets_of_one(terms: [Term]) -> List<Term> {
+  terms.filter(term => term.written is not :sound and term.members.size == 1)
 }
 
 // With C1 = C and C2 = C, a textbook's C1 C2 > C2 C1 would change nothing.
-fn refuse_twin(scanner: Scanner, replaced: Choice, new: Choice) {
-  (some(replaced_name), some(name)) = (replaced.class_name, new.class_name) else return
+fn refuse_twin(scanner: Scanner, replaced: Term, new: Term) {
+  (:class(replaced_name), :class(name)) = (replaced.written, new.written) else return
   if new.members == replaced.members and spelling.name_of(name) != spelling.name_of(replaced_name) {
     message = "{name} would replace each sound of {replaced_name} with itself: {swap_advice}"
     fail scanner.error_at(new.offset, message)
@@ -284,14 +281,14 @@ fn refuse_twin(scanner: Scanner, replaced: Choice, new: Choice) {
 }
 
 // Paired off, V C > C V would turn each vowel into a consonant, and wouldn't move it.
-fn find_swap(target: [Choice], replacement: [Choice]) -> Size? {
+fn find_swap(target: [Term], replacement: [Term]) -> Size? {
   // A set of one sound is still a set, but it can't hide a swap of the others.
-  first_moved(target, replacement, choice => choice.is_written_as_set)
-    else first_moved(target, replacement, choice => choice.members.size > 1)
+  first_moved(target, replacement, term => term.written is not :sound)
+    else first_moved(target, replacement, term => term.members.size > 1)
 }
 
 // If both sides have the same sets in different orders, returns the offset where they first differ.
-fn first_moved(target: [Choice], replacement: [Choice], is_set: fn(Choice) -> Bool) -> Size? {
+fn first_moved(target: [Term], replacement: [Term], is_set: fn(Term) -> Bool) -> Size? {
   before = target.filter(is_set).map(set => set.members)
   after = replacement.filter(is_set)
   if before.sorted() != after.map(set => set.members).sorted() { return none }
@@ -303,7 +300,7 @@ fn first_moved(target: [Choice], replacement: [Choice], is_set: fn(Choice) -> Bo
 }
 
 // Reads a number, which repeats the sound that matched at that position of the target.
-fn read_position(edit scanner: Scanner, target: [Choice]) -> Piece {
+fn read_position(edit scanner: Scanner, target: [Term]) -> Piece {
   start = scanner.offset()
   written = scanner.eat_while(digits)
   if written.to_int() is some(number) and 1 <= number <= target.size {
@@ -315,21 +312,21 @@ fn read_position(edit scanner: Scanner, target: [Choice]) -> Piece {
 
 type Mismatch { message: Text }
 
-fn NewSet.piece(self, scanner: Scanner, target: [Choice], set_count: Size) -> Piece {
+fn NewSet.piece(self, scanner: Scanner, target: [Term], set_count: Size) -> Piece {
   position = @partner(target, set_count)
-  refuse_twin(scanner, target[position], @choice)
-  :mapped(position, pair_up(target[position].members, @choice.members))
+  refuse_twin(scanner, target[position], @term)
+  :mapped(position, pair_up(target[position].members, @term.members))
 }
 
 // Sets pair off in order if both sides have as many. Otherwise only a size can tell which is meant.
-fn NewSet.partner(self, target: [Choice], set_count: Size) -> Size {
+fn NewSet.partner(self, target: [Term], set_count: Size) -> Size {
   var sets = List<Size>()
-  for position, choice in target {
-    if choice.members.size > 1 { sets.push(position) }
+  for position, term in target {
+    if term.members.size > 1 { sets.push(position) }
   }
 
   if sets.size == set_count { return sets[@index] }
-  size = @choice.members.size
+  size = @term.members.size
   match sets.filter(position => target[position].members.size == size) {
     [position] => position
     [] => fail Mismatch { message: "there's no set of {size} sounds for this one to replace" }
@@ -378,7 +375,7 @@ fn read_slots(edit scanner: Scanner, classes: Classes) -> List<Slot> {
   var slots = List<Slot>()
   while not stops_at(edit scanner, ["_", "#", ","]) {
     is_optional = scanner.eat("(")
-    slots.push(Slot { sounds: Set.of(read_choice(edit scanner, classes).members), is_optional })
+    slots.push(Slot { sounds: Set.of(read_term(edit scanner, classes).members), is_optional })
     if is_optional { scanner.expect_token(")") }
   }
 

@@ -46,6 +46,9 @@ const ipa_g = "\u{261}"
 
 pub fn has_ipa_g(text: Str) -> Bool { text.contains(ipa_g) }
 
+// From a to z, however the g is typed.
+pub fn is_small_letter(c: Char) -> Bool { c is 'a'..='z' or ipa_g.chars.has(c) }
+
 fn with_keyboard_g(text: Str) -> Text { text.replace(ipa_g, "g") }
 
 // The one name for all the ways to type it. NFC comes last, since only g composes with accents.
