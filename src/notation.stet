@@ -3,8 +3,9 @@ import printf
 import scan { Scanner }
 import unicode
 import ./proto { Ban, Pattern, Proto }
-import ./rule { Context, Environment, Piece, Rule, Slot }
-import ./spelling { Sound }
+import ./replacement { Item, Members, Term, pieces_of }
+import ./rule { Context, Environment, Rule, Slot }
+import ./spelling
 
 pub data Mistake { line_number: Int, line: Text, offset: Size, message: Text }
 
@@ -15,8 +16,6 @@ pub fn Mistake.excerpt(self) -> Text {
   "  {printf.replace_control_chars(unicode.nfc(line))}\n  {indent}^"
 }
 
-// The sounds of a class or a set. Their order matters when one set replaces another.
-type Members = List<Sound>
 type Classes = Map<Text, Members>
 
 const digits = ascii_set("0123456789")
@@ -118,12 +117,6 @@ fn define_class(edit scanner: Scanner, edit classes: Classes) {
   classes[spelling.name_of(name)] = members
 }
 
-// One sound, the name of a class, or a set in braces, and where it begins in its line.
-data Term { members: Members, written: Written, offset: Size }
-
-// A class has its name as it was typed.
-type Written = sound | class(name: Text) | braces
-
 fn read_term(edit scanner: Scanner, classes: Classes) -> Term {
   _ = scanner.skip_to_token()
   offset = scanner.offset()
@@ -203,7 +196,8 @@ fn read_target(edit scanner: Scanner, classes: Classes) -> List<Term> {
 fn read_rule(edit scanner: Scanner, classes: Classes) -> Rule {
   target = read_target(edit scanner, classes)
   if not arrows.any(arrow => scanner.eat_token(arrow)) { fail scanner.error("expected >") }
-  replacement = read_replacement(edit scanner, classes, target)
+  items = read_replacement(edit scanner, classes, target)
+  replacement = pieces_of(items, target) catch e { fail scanner.error_at(e.offset, e.message) }
 
   // allow(slow-guard): it's checked once for each rule, and the compiler's proof relies on it.
   Rule {
@@ -213,140 +207,37 @@ fn read_rule(edit scanner: Scanner, classes: Classes) -> Rule {
   }
 }
 
-// A set in a replacement. `index` counts the sets before it.
-data NewSet { term: Term, index: Size }
-
-// What a set replaces isn't known until the whole replacement has been read.
-type Item = piece(Piece) | set(NewSet)
-
-fn read_replacement(edit scanner: Scanner, classes: Classes, target: [Term]) -> List<Piece> {
+fn read_replacement(edit scanner: Scanner, classes: Classes, target: [Term]) -> List<Item> {
   if stops_at(edit scanner, ["/"]) {
     fail scanner.error("expected the new sounds, or 0 to delete")
   }
 
   if spelling.eat_nothing(edit scanner) { return [] }
 
-  var items = List<Item>(), terms = List<Term>(), set_count: Size = 0
+  var items = List<Item>()
   while not stops_at(edit scanner, ["/"]) {
     if scanner.peek_byte() is some('0'..='9') {
-      items.push(:piece(read_position(edit scanner, target)))
+      items.push(:position(read_position(edit scanner, target)))
       continue
     }
 
-    term = read_term(edit scanner, classes)
-    terms.push(term)
+    items.push(:term(read_term(edit scanner, classes)))
 
     // Otherwise a1, for a with a tone, would silently become a and the target's first sound.
     if scanner.peek_byte() is some('0'..='9') {
       fail scanner.error("put a space before a position, or brackets around a name, as in [h2]")
     }
-
-    if term.members is [sound] {
-      items.push(:piece(:fixed(sound)))
-    } else {
-      items.push(:set(NewSet { term, index: set_count }))
-      set_count += 1
-    }
   }
 
-  if find_swap(target, terms) is some(offset) { fail scanner.error_at(offset, swap_advice) }
-
-  // A set of one sound needs no partner to be written, but it still replaces one.
-  (before, after) = (sets_of_one(target), sets_of_one(terms))
-  if before.size == after.size {
-    for at, set in after { refuse_twin(scanner, before[at], set) }
-  }
-
-  items.map(item => match item {
-    :piece(piece) => piece
-    :set(set) => set.piece(scanner, target, set_count) catch Mismatch(e) {
-      fail scanner.error_at(set.term.offset, e.message)
-    }
-  })
-}
-
-const swap_advice = "to reorder sounds, write their positions, as in V C > 2 1"
-
-fn sets_of_one(terms: [Term]) -> List<Term> {
-  terms.filter(term => term.written is not :sound and term.members.size == 1)
-}
-
-// With C1 = C and C2 = C, a textbook's C1 C2 > C2 C1 would change nothing.
-fn refuse_twin(scanner: Scanner, replaced: Term, new: Term) {
-  (:class(replaced_name), :class(name)) = (replaced.written, new.written) else return
-  if new.members == replaced.members and spelling.name_of(name) != spelling.name_of(replaced_name) {
-    message = "{name} would replace each sound of {replaced_name} with itself: {swap_advice}"
-    fail scanner.error_at(new.offset, message)
-  }
-}
-
-// Paired off, V C > C V would turn each vowel into a consonant, and wouldn't move it.
-fn find_swap(target: [Term], replacement: [Term]) -> Size? {
-  // A set of one sound is still a set, but it can't hide a swap of the others.
-  first_moved(target, replacement, term => term.written is not :sound)
-    else first_moved(target, replacement, term => term.members.size > 1)
-}
-
-// If both sides have the same sets in different orders, returns the offset where they first differ.
-fn first_moved(target: [Term], replacement: [Term], is_set: fn(Term) -> Bool) -> Size? {
-  before = target.filter(is_set).map(set => set.members)
-  after = replacement.filter(is_set)
-  if before.sorted() != after.map(set => set.members).sorted() { return none }
-  for at, set in after {
-    if set.members != before[at] { return set.offset }
-  }
-
-  none
+  items
 }
 
 // Reads a number, which repeats the sound that matched at that position of the target.
-fn read_position(edit scanner: Scanner, target: [Term]) -> Piece {
+fn read_position(edit scanner: Scanner, target: [Term]) -> Size {
   start = scanner.offset()
   written = scanner.eat_while(digits)
-  if written.to_int() is some(number) and 1 <= number <= target.size {
-    return :mapped(number - 1, Map.of(target[number - 1].members, sound => (sound, sound)))
-  }
-
+  if written.to_int() is some(number) and 1 <= number <= target.size { return number - 1 }
   fail scanner.error_at(start, "there's no sound number {written} before the >")
-}
-
-type Mismatch { message: Text }
-
-fn NewSet.piece(self, scanner: Scanner, target: [Term], set_count: Size) -> Piece {
-  position = @partner(target, set_count)
-  refuse_twin(scanner, target[position], @term)
-  :mapped(position, pair_up(target[position].members, @term.members))
-}
-
-// Sets pair off in order if both sides have as many. Otherwise only a size can tell which is meant.
-fn NewSet.partner(self, target: [Term], set_count: Size) -> Size {
-  var sets = List<Size>()
-  for position, term in target {
-    if term.members.size > 1 { sets.push(position) }
-  }
-
-  if sets.size == set_count { return sets[@index] }
-  size = @term.members.size
-  match sets.filter(position => target[position].members.size == size) {
-    [position] => position
-    [] => fail Mismatch { message: "there's no set of {size} sounds for this one to replace" }
-    else => fail Mismatch { message: "this could replace more than one of the sets before the >" }
-  }
-}
-
-fn pair_up(from: [Sound], to: [Sound]) -> Map<Sound, Sound> {
-  if from.size != to.size {
-    fail Mismatch { message: "a set of {to.size} sounds can't replace a set of {from.size}" }
-  }
-
-  var mapping = Map<Sound, Sound>()
-  for at, sound in from {
-    if mapping.put(sound, to[at]) is some(earlier) and earlier != to[at] {
-      fail Mismatch { message: "{sound} can't become both {earlier} and {to[at]}" }
-    }
-  }
-
-  mapping
 }
 
 fn read_environments(edit scanner: Scanner, classes: Classes) -> List<Environment> {

@@ -1,6 +1,7 @@
 import random
 import ./helpers { machine_for, run_all }
 import ./model { History }
+import ./spelling { Sound }
 
 fn slot(sounds: List<Sound>) -> Slot { Slot { sounds: Set.of(sounds) } }
 
@@ -153,7 +154,7 @@ test "wherever it stands, a name with a digit needs brackets" {
 
 expect mistake("p\u{a0}> b") == "1|\u{a0}> b|expected a sound, but found U+00A0"
 
-expect swap_advice == "to reorder sounds, write their positions, as in V C > 2 1"
+const swap_advice = "to reorder sounds, write their positions, as in V C > 2 1"
 
 test "a swap that's written with classes is refused" {
   classes = "V = a e i o u\nC = p t k s n\n"
@@ -244,6 +245,14 @@ test "a class may replace one whose sounds are in another order, or stand beside
   expect run_all(machine_for("{classes}C1 C2 > C1 a C2"), "pt") == "pat"
   expect run_all(machine_for("{classes}C1 D > C1 C2 / C2 _"), "tpt") == "tpp"
   expect run_all(machine_for("{classes}Vg p > Vɡ t"), "ep") == "et"
+}
+
+test "of several faults in a replacement, a swap is reported first, and then a set of one" {
+  classes = "C1 = p t\nC2 = C1\nN1 = n\nN2 = n\n"
+  expect mistake("{classes}C1 N1 > N2 C2") == "5|N2 C2|{swap_advice}"
+  expect mistake("{classes}C1 N1 > C2 N2") == "5|N2|{twin_advice("N2", "N1")}"
+  expect mistake("{classes}C1 C1 > \{a e i} C2")
+    == `5|{a e i} C2|a set of 3 sounds can't replace a set of 2`
 }
 
 test "sets that aren't just reordered still pair off" {
