@@ -2,7 +2,7 @@
 //
 // The lookahead table finds the places where the target and an environment's right side begin. The
 // main table follows the left sides, and replaces the target where both sides of one group of
-// environments fit.
+// environments match.
 import ./columns { Column }
 import ./grouping { Group, are_groups_of, are_named_by, groups_of }
 import ./machine { Machine, descendant }
@@ -49,10 +49,14 @@ fn column_sounds(sounds: Set<Sound>) -> List<Sound?> {
 // ## The lookahead table
 
 // For each group, whether the target and one of its right sides begin at some place in a word.
-type Fits = List<Bool>
+type Matches = List<Bool>
 
 // Also returns what each hint means.
-fn lookahead_table(rule: Rule, groups: [Group], sounds: Set<Sound>) -> (List<Outlook>, List<Fits>) {
+fn lookahead_table(
+  rule: Rule,
+  groups: [Group],
+  sounds: Set<Sound>,
+) -> (List<Outlook>, List<Matches>) {
   proved require rule.is_named_by(sounds) and are_named_by(groups, sounds)
   claim every transducer: Transducer {
     if identical(transducer.sounds, sounds) and transducer.lookahead == result.0 {
@@ -67,7 +71,7 @@ fn lookahead_table(rule: Rule, groups: [Group], sounds: Set<Sound>) -> (List<Out
 
   contexts = Contexts(sides)
   prove have_sounds_of(sounds, sides)
-  var matchers = Set.of([Matcher(contexts)]), hints = Set<Fits>(), lookahead = List<Outlook>()
+  var matchers = Set.of([Matcher(contexts)]), hints = Set<Matches>(), lookahead = List<Outlook>()
   while lookahead.size < matchers.size {
     // State i stands for matcher i, and the first matcher has read nothing.
     invariant are_outlooks_for(contexts, sounds, lookahead, matchers.keys(), hints.keys())
@@ -76,7 +80,7 @@ fn lookahead_table(rule: Rule, groups: [Group], sounds: Set<Sound>) -> (List<Out
 
     matcher = copy matchers.key_at(lookahead.size)
     outlook = Outlook {
-      hint: number(edit hints, List.filled_by(groups.size, group => matcher.fits(group))),
+      hint: number(edit hints, List.filled_by(groups.size, group => matcher.is_matched(group))),
       next: moves_of(matcher, contexts, columns, edit matchers),
     }
 
@@ -179,17 +183,17 @@ fn Rewrite.write_known(edit self) -> Word {
 // What a state of the main table remembers.
 data Situation { behind: Matcher, rewrite: Rewrite? = none }
 
-fn Situation.is_at_match(self, ahead: Fits) -> Bool {
+fn Situation.is_at_match(self, ahead: Matches) -> Bool {
   claim result == @finds_match(ahead)
 
-  for group, fits in ahead {
-    if fits and @behind.fits(group) { return true }
+  for group, is_ahead in ahead {
+    if is_ahead and @behind.is_matched(group) { return true }
   }
 
   false
 }
 
-fn Situation.insertion(self, rule: Rule, ahead: Fits) -> Word {
+fn Situation.insertion(self, rule: Rule, ahead: Matches) -> Word {
   claim result == @inserted(rule, ahead)
 
   if not (rule.target.is_empty() and @is_at_match(ahead)) { return [] }
@@ -198,7 +202,7 @@ fn Situation.insertion(self, rule: Rule, ahead: Fits) -> Word {
 }
 
 // Returns what to write for the next sound. A sound that the rule doesn't name writes itself.
-fn Situation.replace(edit self, rule: Rule, ahead: Fits, sound: Sound?) -> Word {
+fn Situation.replace(edit self, rule: Rule, ahead: Matches, sound: Sound?) -> Word {
   claim @behind == old @behind
   claim is_replacement(rule, old self, ahead, sound, result, @rewrite)
 
@@ -222,7 +226,7 @@ fn Situation.step(
   self,
   rule: Rule,
   contexts: Contexts,
-  ahead: Fits,
+  ahead: Matches,
   sound: Sound?,
 ) -> (Word, Situation) {
   claim is_step(rule, contexts, self, ahead, sound, result.0, result.1)
@@ -234,7 +238,7 @@ fn Situation.step(
   (inserted + replaced, next)
 }
 
-fn main_table(rule: Rule, groups: [Group], sounds: Set<Sound>, hints: [Fits]) -> List<State> {
+fn main_table(rule: Rule, groups: [Group], sounds: Set<Sound>, hints: [Matches]) -> List<State> {
   proved require rule.is_named_by(sounds) and are_named_by(groups, sounds)
   proved require are_groups_of(groups, rule.environments)
   claim every transducer: Transducer {
@@ -266,7 +270,7 @@ fn Situation.state(
   rule: Rule,
   contexts: Contexts,
   sounds: Set<Sound>,
-  hints: [Fits],
+  hints: [Matches],
   edit situations: Set<Situation>,
 ) -> State {
   claim (old situations).keys().is_prefix_of(situations.keys())
@@ -288,7 +292,7 @@ fn Situation.row(
   rule: Rule,
   contexts: Contexts,
   sounds: Set<Sound>,
-  ahead: Fits,
+  ahead: Matches,
   edit situations: Set<Situation>,
 ) -> List<Arc> {
   claim (old situations).keys().is_prefix_of(situations.keys())

@@ -29,7 +29,7 @@ test "of two matches that overlap, the left one wins" {
   expect changed("aa > o", "aaa aaaa") == "oa oo"
 }
 
-test "a sound that the rule doesn't name passes through, and fits no environment" {
+test "a sound that the rule doesn't name passes through, and matches no environment" {
   expect changed("p > b / V _ V", "apʘa əpa apʰa") == "apʘa əpa apʰa"
   expect changed("0 > ʔ / # _, _ #", "əə") == "ʔəəʔ"
 }

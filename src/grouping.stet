@@ -38,11 +38,11 @@ fn have_same_contexts(first: [Context], second: [Context]) -> Bool {
 
 // ## What a group means
 
-pub spec fn Group.fits_before(self, earlier: [Sound]) -> Bool {
+pub spec fn Group.matches_before(self, earlier: [Sound]) -> Bool {
   any context in @befores { ends_with(earlier, context.slots, context.touches_edge) }
 }
 
-pub spec fn Group.fits_after(self, later: [Sound]) -> Bool {
+pub spec fn Group.matches_after(self, later: [Sound]) -> Bool {
   any context in @afters { begins_with(later, context.slots, context.touches_edge) }
 }
 
@@ -51,7 +51,7 @@ pub spec fn are_groups_of(groups: [Group], environments: [Environment]) -> Bool 
   opaque
   every earlier: AnyWord, later: AnyWord {
     (any group in groups {
-      group.fits_before(earlier.sounds) and group.fits_after(later.sounds)
+      group.matches_before(earlier.sounds) and group.matches_after(later.sounds)
     })
       == any environment in environments {
         ends_with(earlier.sounds, environment.before.slots, environment.before.touches_edge)

@@ -14,7 +14,8 @@ data Link { slot: Slot, to: Size }
 // A context's way to its group's root. It has the node before each slot, and then the root.
 data Track { context: Context, root: Size, nodes: List<Size> }
 
-// Contexts in groups, where it only matters whether any of a group fits. Node i is group i's root.
+// Contexts in groups, where it only matters whether any of a group matches. Node i is group i's
+// root.
 pub type Contexts { pub readonly group_count: Size, links: List<Link?>, tracks: List<Track> }
   claim are_links(@links, @group_count)
   claim every track in @tracks { track.root < @group_count and track.follows(@links) }
@@ -131,8 +132,8 @@ fn Contexts.skip_optional(self, edit progress: List<Bool>) {
 }
 
 // Whether the latest sounds fill any of this group's contexts.
-pub fn Matcher.fits(self, group: Size) -> Bool {
-  claim result == @has_fit(group)
+pub fn Matcher.is_matched(self, group: Size) -> Bool {
+  claim result == @has_match(group)
 
   @progress[group]
 }

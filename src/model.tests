@@ -23,7 +23,7 @@ pub data Setting { before: Side, after: Side }
 pub type Choices = List<Choice> where it.size <= 4
 pub type Settings = List<Setting> where it.size <= 3
 
-// What a change would like to write. `Change.outputs` fits it to the target.
+// What a change would like to write. `Change.outputs` adapts it to the target.
 pub type Product = phone(Phone) | echo(pick: u8) | shift(pick: u8, images: [Phone; 4], Notation)
 pub type Products = List<Product> where it.size <= 4
 pub data Change { target: Choices, products: Products, settings: Settings }

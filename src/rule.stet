@@ -14,8 +14,8 @@ pub type Piece =
   | fixed(Sound)
   | mapped(position: Size, to: Map<Sound, Sound>)  // looks up a sound that the target matched
 
-// The target is replaced wherever one of the environments fits. An empty target makes an insertion,
-// and an empty replacement a deletion.
+// The target is replaced wherever one of the environments matches. An empty target makes an
+// insertion, and an empty replacement a deletion.
 pub data Rule { target: List<Slot>, replacement: List<Piece>, environments: List<Environment> }
   where target.all(slot => not slot.is_optional) and replacement.all(piece => piece.suits(target))
 

@@ -49,23 +49,26 @@ pub fn Transducer.unchanging() -> Transducer {
 pub fn is_complete(sound_count: Size, lookahead: [Outlook], states: [State]) -> Bool {
   lookahead.size > 0
     and states.size > 0
-    and lookahead.all(outlook => outlook.fits(sound_count, states[0].rows.size, lookahead.size))
-    and states.all(state => state.fits(sound_count, states[0].rows.size, states.size))
+    and lookahead.all(
+      outlook => outlook.is_in_range(sound_count, states[0].rows.size, lookahead.size)
+    )
+    and states.all(state => state.is_in_range(sound_count, states[0].rows.size, states.size))
 }
 
-fn Outlook.fits(self, sound_count: Size, hint_count: Size, outlook_count: Size) -> Bool {
+fn Outlook.is_in_range(self, sound_count: Size, hint_count: Size, outlook_count: Size) -> Bool {
   @hint < hint_count and @next.size == sound_count + 1 and @next.all(next => next < outlook_count)
 }
 
-fn State.fits(self, sound_count: Size, hint_count: Size, state_count: Size) -> Bool {
+fn State.is_in_range(self, sound_count: Size, hint_count: Size, state_count: Size) -> Bool {
   @rows.size == hint_count
     and @rows.all(
-      row => row.size == sound_count + 1 and row.all(arc => arc.fits(sound_count, state_count))
+      row => row.size == sound_count + 1
+        and row.all(arc => arc.is_in_range(sound_count, state_count))
     )
     and @ending.all(column => column < sound_count)
 }
 
-fn Arc.fits(self, sound_count: Size, state_count: Size) -> Bool {
+fn Arc.is_in_range(self, sound_count: Size, state_count: Size) -> Bool {
   @next < state_count and @output.all(column => column < sound_count)
 }
 

@@ -7,11 +7,11 @@ part of compile
 // For each group, whether `rest` begins with the target and then one of the right sides.
 spec fn tells_of(ahead: [Bool], rule: Rule, groups: [Group], rest: [Sound]) -> Bool {
   ahead.size == groups.size and every index, group in groups {
-    ahead[index] == (rule.has_target_at(rest, 0) and group.fits_after(rest[rule.target.size..]))
+    ahead[index] == (rule.has_target_at(rest, 0) and group.matches_after(rest[rule.target.size..]))
   }
 }
 
-spec fn gives_hints(transducer: Transducer, rule: Rule, groups: [Group], hints: [Fits]) -> Bool {
+spec fn gives_hints(transducer: Transducer, rule: Rule, groups: [Group], hints: [Matches]) -> Bool {
   opaque
   transducer.hint_for([]) == 0 and every rest: AnyWord {
     hints.get(transducer.hint_for(rest.sounds)) is some(ahead)
@@ -29,9 +29,9 @@ spec fn are_sides_ahead(sides: [List<Context>], rule: Rule, groups: [Group]) -> 
   }
 }
 
-spec fn has_fits(matcher: Matcher, ahead: [Bool], contexts: Contexts) -> Bool {
+spec fn has_matches(matcher: Matcher, ahead: [Bool], contexts: Contexts) -> Bool {
   ahead.size == contexts.group_count
-    and every group, fits in ahead { fits == matcher.has_fit(group) }
+    and every group, is_ahead in ahead { is_ahead == matcher.has_match(group) }
 }
 
 proof fn mirrored(sounds: [Sound], slots: [Slot], touches_edge: Bool) {
@@ -56,7 +56,7 @@ proof fn target_comes_first(sounds: [Sound], target: [Slot], after: [Slot], touc
   }
 }
 
-proof fn fits_tell_of(
+proof fn matches_tell_of(
   rule: Rule,
   groups: [Group],
   sides: [List<Context>],
@@ -66,11 +66,11 @@ proof fn fits_tell_of(
   rest: [Sound],
 ) {
   require are_sides_ahead(sides, rule, groups) and contexts.stands_for(sides)
-  require matcher.has_read(contexts, rest.reversed()) and has_fits(matcher, ahead, contexts)
+  require matcher.has_read(contexts, rest.reversed()) and has_matches(matcher, ahead, contexts)
   claim tells_of(ahead, rule, groups, rest)
 
   prove every index, group in groups {
-    ahead[index] == (rule.has_target_at(rest, 0) and group.fits_after(rest[rule.target.size..]))
+    ahead[index] == (rule.has_target_at(rest, 0) and group.matches_after(rest[rule.target.size..]))
   } by {
     // The matcher has read the word backward, and so it follows the sides backward too.
     reaching_a_root(matcher, contexts, sides, index, rest.reversed())
@@ -93,10 +93,10 @@ spec fn is_outlook_for(
   outlook: Outlook,
   matcher: Matcher,
   matchers: [Matcher],
-  hints: [Fits],
+  hints: [Matches],
 ) -> Bool {
   outlook.hint < hints.size
-    and has_fits(matcher, hints[outlook.hint], contexts)
+    and has_matches(matcher, hints[outlook.hint], contexts)
     and every column, index in outlook.next {
       index < matchers.size
         and matcher.moves_to(contexts, sounds.keys().get(column), matchers[index])
@@ -108,7 +108,7 @@ spec fn are_outlooks_for(
   sounds: Set<Sound>,
   lookahead: [Outlook],
   matchers: [Matcher],
-  hints: [Fits],
+  hints: [Matches],
 ) -> Bool {
   lookahead.size <= matchers.size and every index, outlook in lookahead {
     is_outlook_for(contexts, sounds, outlook, matchers[index], matchers, hints)
@@ -119,7 +119,7 @@ proof fn reading_from_the_end(
   transducer: Transducer,
   contexts: Contexts,
   matchers: [Matcher],
-  hints: [Fits],
+  hints: [Matches],
   rest: [Sound],
 ) {
   require contexts.are_named_by(transducer.sounds)
@@ -145,7 +145,7 @@ proof fn outlooks_give_hints(
   sounds: Set<Sound>,
   lookahead: [Outlook],
   matchers: [Matcher],
-  hints: [Fits],
+  hints: [Matches],
 ) {
   require are_sides_ahead(sides, rule, groups) and contexts.stands_for(sides)
   require contexts.are_named_by(sounds)
@@ -162,7 +162,7 @@ proof fn outlooks_give_hints(
     } by {
       reading_from_the_end(transducer, contexts, matchers, hints, rest.sounds)
       spec outlook = transducer.outlook_for(rest.sounds)
-      fits_tell_of(
+      matches_tell_of(
         rule,
         groups,
         sides,

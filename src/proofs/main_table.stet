@@ -91,7 +91,7 @@ spec fn are_contexts_behind(contexts: Contexts, rule: Rule, groups: [Group]) -> 
 }
 
 spec fn Situation.finds_match(self, ahead: [Bool]) -> Bool {
-  any group, fits in ahead { fits and @behind.has_fit(group) }
+  any group, is_ahead in ahead { is_ahead and @behind.has_match(group) }
 }
 
 spec fn Situation.is_first(self, contexts: Contexts) -> Bool {
@@ -175,7 +175,7 @@ proof fn found_match_applies(
 
   // The matcher tells of each group's left sides, as the hint does of its right sides.
   prove every index, group in groups {
-    situation.behind.has_fit(index) == group.fits_before(word[..at])
+    situation.behind.has_match(index) == group.matches_before(word[..at])
   } by {
     reaching_a_root(situation.behind, contexts, groups.map(each => each.befores), index, word[..at])
   }
@@ -258,7 +258,7 @@ spec fn is_state_for(
   rule: Rule,
   contexts: Contexts,
   sounds: Set<Sound>,
-  hints: [Fits],
+  hints: [Matches],
   situation: Situation,
   state: State,
   situations: [Situation],
@@ -275,7 +275,7 @@ spec fn are_states_for(
   rule: Rule,
   contexts: Contexts,
   sounds: Set<Sound>,
-  hints: [Fits],
+  hints: [Matches],
   states: [State],
   situations: [Situation],
 ) -> Bool {
@@ -289,7 +289,7 @@ proof fn writes_what_is_owed(
   rule: Rule,
   groups: [Group],
   contexts: Contexts,
-  hints: [Fits],
+  hints: [Matches],
   situations: [Situation],
   state: Int,
   word: [Sound],
@@ -347,7 +347,7 @@ proof fn states_carry_out(
   groups: [Group],
   contexts: Contexts,
   sounds: Set<Sound>,
-  hints: [Fits],
+  hints: [Matches],
   states: [State],
   situations: [Situation],
 ) {

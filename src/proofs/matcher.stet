@@ -219,7 +219,7 @@ pub spec fn Matcher.moves_to(self, contexts: Contexts, sound: Sound?, next: Matc
   }
 }
 
-pub spec fn Matcher.has_fit(self, group: Int) -> Bool { @progress.get(group) == true }
+pub spec fn Matcher.has_match(self, group: Int) -> Bool { @progress.get(group) == true }
 
 // The sound as its column has it.
 pub spec fn if_named(named: Set<Sound>, sound: Sound) -> Sound? {
@@ -240,7 +240,7 @@ pub proof fn reading_one_more(
   claim next.has_read(contexts, sounds + [sound])
 }
 
-// A root is reached just where one of its group's contexts fits.
+// A root is reached just where one of its group's contexts matches.
 pub proof fn reaching_a_root(
   matcher: Matcher,
   contexts: Contexts,
@@ -250,5 +250,5 @@ pub proof fn reaching_a_root(
 ) {
   require contexts.stands_for(groups) and 0 <= group < groups.size
   require matcher.has_read(contexts, sounds)
-  claim matcher.has_fit(group) == ends_with_any(sounds, groups[group])
+  claim matcher.has_match(group) == ends_with_any(sounds, groups[group])
 }

@@ -1,5 +1,5 @@
-// The idea: if a run of the real transducer fits a thread, then its fork can end by writing what's
-// left of that run's output.
+// The idea: if a thread stands for a run of the real transducer, then its fork can end by writing
+// what's left of that run's output.
 part of advancing
 
 // ## What a thread stands for
@@ -7,7 +7,7 @@ part of advancing
 // The transducer has yet to write `pending`, and then to read the rest of a form from this state.
 spec data Run { pending: List<Column>, state: Int, rest: List<Sound>, has_ended: Bool }
 
-spec fn fits(reader: Reader, thread: Thread, run: Run) -> Bool {
+spec fn stands_for(reader: Reader, thread: Thread, run: Run) -> Bool {
   if not spells(thread.unwritten, run.pending) { return false }
   place = thread.place else return run.has_ended and run.rest.is_empty()
   not run.has_ended
@@ -48,8 +48,8 @@ spec fn advanced(reader: Reader, run: Run) -> Run {
 spec fn are_followers(reader: Reader, thread: Thread, next: [Thread]) -> Bool {
   if not thread.unwritten.is_empty() { return next.has(thread) }
   thread.place is none or every run: Run {
-    if fits(reader, thread, run) {
-      any follower in next { fits(reader, follower, advanced(reader, run)) }
+    if stands_for(reader, thread, run) {
+      any follower in next { stands_for(reader, follower, advanced(reader, run)) }
     }
   }
 }
@@ -108,14 +108,14 @@ spec fn Reader.has_tried(self, place: Place, column: Int, outlook: Int, next: [T
 
 proof fn reading_follows(reader: Reader, thread: Thread, place: Place, follower: Thread, run: Run) {
   require reader.is_ready() and thread.place == place
-  require run.rest.size > 0 and fits(reader, thread, run)
+  require run.rest.size > 0 and stands_for(reader, thread, run)
   require reader.is_reading(
     place,
     column_in(reader.forms.sounds, run.rest[0]),
     reader.transducer.outlook_for(run.rest[1..]),
     follower,
   )
-  claim fits(reader, follower, advanced(reader, run))
+  claim stands_for(reader, follower, advanced(reader, run))
 
   sounds = reader.forms.sounds
   transducer = reader.transducer
@@ -153,8 +153,8 @@ proof fn tried_all_followers(reader: Reader, thread: Thread, place: Place, next:
   claim are_followers(reader, thread, next)
 
   prove every run: Run {
-    if fits(reader, thread, run) {
-      any follower in next { fits(reader, follower, advanced(reader, run)) }
+    if stands_for(reader, thread, run) {
+      any follower in next { stands_for(reader, follower, advanced(reader, run)) }
     }
   } by {
     if run.rest.first() is some(sound) {
@@ -221,12 +221,12 @@ spec fn shortened(run: Run) -> Run {
 spec fn is_progress(reader: Reader, threads: [Thread], move: Move, run: Run) -> Bool {
   move.column == run.pending.first()
     and threads.get(move.to) is some(left)
-    and fits(reader, left, shortened(run))
+    and stands_for(reader, left, shortened(run))
 }
 
 proof fn some_move_is_progress(reader: Reader, threads: [Thread], moves: [Move], run: Run) {
   claim every thread: Thread {
-    if fits(reader, thread, run) and has_moves_into(moves, thread, threads) {
+    if stands_for(reader, thread, run) and has_moves_into(moves, thread, threads) {
       any move in moves { is_progress(reader, threads, move, run) }
     }
   }
@@ -241,7 +241,7 @@ proof fn advancing_keeps_output(reader: Reader, run: Run) {
 
 proof fn fork_writes_output(reader: Reader, forks: [Fork], threads: [Thread], at: Int, run: Run) {
   require are_forks_for(reader, forks, threads) and forks.size == threads.size
-  require 0 <= at < threads.size and fits(reader, threads[at], run)
+  require 0 <= at < threads.size and stands_for(reader, threads[at], run)
   decreases (run.rest.size, if run.has_ended { 0 } else { 1 }, run.pending.size)
   claim ends_from(forks, at, output_of(reader, run))
 
