@@ -12,9 +12,9 @@ import ./transducer { Arc, Outlook, State, Transducer, is_complete }
 pub type Clash {}
 
 // The numbers of some saved states or hints, in order and without repeats.
-type Group = List<Size>
+type Subset = List<Size>
 
-fn group_of(take numbers: List<Size>) -> Group {
+fn subset_of(take numbers: List<Size>) -> Subset {
   claim every at in result { (old numbers).has(at) }
 
   numbers.sort()
@@ -49,7 +49,7 @@ pub fn merged(names: [Sound], lookahead: [Outlook], states: [State]) -> Transduc
 }
 
 // Also returns the saved hints that each new one stands for.
-fn merged_lookahead(saved: [Outlook], spellings: [List<Column>]) -> (List<Outlook>, List<Group>) {
+fn merged_lookahead(saved: [Outlook], spellings: [List<Column>]) -> (List<Outlook>, List<Subset>) {
   proved require saved.size > 0
   proved require every outlook in saved {
     are_below(outlook.next, saved.size) and are_all_below(spellings, outlook.next.size)
@@ -59,18 +59,18 @@ fn merged_lookahead(saved: [Outlook], spellings: [List<Column>]) -> (List<Outloo
     every hint in hints { saved.any(outlook => outlook.hint == hint) }
   }
 
-  var groups = Set.of([group_of([0])]), hints = Set<Group>(), lookahead = List<Outlook>()
-  while lookahead.size < groups.size {
-    invariant are_all_below(groups.keys(), saved.size)
+  var subsets = Set.of([subset_of([0])]), hints = Set<Subset>(), lookahead = List<Outlook>()
+  while lookahead.size < subsets.size {
+    invariant are_all_below(subsets.keys(), saved.size)
     invariant every known in hints.keys() {
       every hint in known { saved.any(outlook => outlook.hint == hint) }
     }
 
-    group = copy groups.key_at(lookahead.size)
-    hint = number(edit hints, group_of(group.map(at => saved[at].hint)))
+    subset = copy subsets.key_at(lookahead.size)
+    hint = number(edit hints, subset_of(subset.map(at => saved[at].hint)))
     var next = List<Size>()
     for columns in spellings {
-      next.push(number(edit groups, reached(saved, group, columns)))
+      next.push(number(edit subsets, reached(saved, subset, columns)))
     }
 
     lookahead.push(Outlook { hint, next })
@@ -79,15 +79,15 @@ fn merged_lookahead(saved: [Outlook], spellings: [List<Column>]) -> (List<Outloo
   (lookahead, hints.into_list())
 }
 
-fn reached(saved: [Outlook], group: Group, columns: [Column]) -> Group {
-  proved require are_below(group, saved.size)
+fn reached(saved: [Outlook], subset: Subset, columns: [Column]) -> Subset {
+  proved require are_below(subset, saved.size)
   proved require every outlook in saved {
     are_below(outlook.next, saved.size) and are_below(columns, outlook.next.size)
   }
 
   claim are_below(result, saved.size)
 
-  group_of(group.flat_map(at => columns.map(column => saved[at].next[column])))
+  subset_of(subset.flat_map(at => columns.map(column => saved[at].next[column])))
 }
 
 // The states that only follow the left sides of environments, with no replacement under way.
@@ -127,35 +127,35 @@ type MainTable {
       }
   }
 
-fn MainTable.merged(self, hints: [Group]) -> List<State> {
+fn MainTable.merged(self, hints: [Subset]) -> List<State> {
   proved require are_all_below(hints, @states[0].rows.size)
 
-  var groups = Set.of([group_of([0])]), states = List<State>()
-  while states.size < groups.size {
-    invariant are_all_below(groups.keys(), @states.size)
+  var subsets = Set.of([subset_of([0])]), states = List<State>()
+  while states.size < subsets.size {
+    invariant are_all_below(subsets.keys(), @states.size)
 
-    group = copy groups.key_at(states.size)
+    subset = copy subsets.key_at(states.size)
     rows = hints.map(ahead => List.filled_by(@spellings.size, column => {
-      (output, next) = @step(group, ahead, column)
-      Arc { output, next: number(edit groups, next) }
+      (output, next) = @step(subset, ahead, column)
+      Arc { output, next: number(edit subsets, next) }
     }))
 
-    endings = group.map(at => @renumbered(@states[at].ending)).filter(ending => ending.size > 0)
+    endings = subset.map(at => @renumbered(@states[at].ending)).filter(ending => ending.size > 0)
     states.push(State { rows, ending: agreed(endings) else [] })
   }
 
   states
 }
 
-// Returns what to write for a sound, and the group after it. A group always has the idle states
+// Returns what to write for a sound, and the subset after it. A subset always has the idle states
 // for the sounds so far, and during a replacement it also has the states that carry that out.
-fn MainTable.step(self, group: Group, ahead: Group, column: Column) -> (List<Column>, Group) {
-  proved require are_below(group, @states.size) and are_below(ahead, @states[0].rows.size)
+fn MainTable.step(self, subset: Subset, ahead: Subset, column: Column) -> (List<Column>, Subset) {
+  proved require are_below(subset, @states.size) and are_below(ahead, @states[0].rows.size)
   proved require column < @spellings.size
   claim if succeeds { are_below(result.1, @states.size) }
 
-  idle = group.filter(at => @idle.has(at))
-  busy = group.filter(at => not @idle.has(at))
+  idle = subset.filter(at => @idle.has(at))
+  busy = subset.filter(at => not @idle.has(at))
   unchanged: List<Column> = if column == @spellings.size - 1 { [] } else { [column] }
 
   var next = @arcs(idle, [@idle_hint], column).map(arc => arc.next), changes = List<List<Column>>()
@@ -166,18 +166,18 @@ fn MainTable.step(self, group: Group, ahead: Group, column: Column) -> (List<Col
     if goes_on or output != unchanged { changes.push(output) }
   }
 
-  (agreed(changes) else unchanged, group_of(next))
+  (agreed(changes) else unchanged, subset_of(next))
 }
 
 // The saved arcs from these states, with these hints, for each spelling of a sound.
-fn MainTable.arcs(self, group: [Size], hints: [Size], column: Column) -> List<Arc> {
-  proved require are_below(group, @states.size) and are_below(hints, @states[0].rows.size)
+fn MainTable.arcs(self, subset: [Size], hints: [Size], column: Column) -> List<Arc> {
+  proved require are_below(subset, @states.size) and are_below(hints, @states[0].rows.size)
   proved require column < @spellings.size
   claim every arc in result {
     arc.next < @states.size and are_below(arc.output, @new_columns.size)
   }
 
-  group.flat_map(at => {
+  subset.flat_map(at => {
     hints.flat_map(hint => @spellings[column].map(saved => @states[at].rows[hint][saved]))
   })
 }

@@ -74,16 +74,16 @@ fn forms_through(
     if succeeds and forms.has(word.sounds) { result.has(transducer.output_from(0, word.sounds)) }
   }
 
-  reader = Reader(forms, transducer, sketch)
-  outputs = reader.outputs(edit budget).automaton(forms.sounds.size + 1, edit budget)
+  passage = Passage(forms, transducer, sketch)
+  outputs = passage.outputs(edit budget).automaton(forms.sounds.size + 1, edit budget)
   Forms { sounds: forms.sounds, automaton: outputs.merged(edit budget) }
 }
 
 // ## The ways through a sketch
 
-// A transducer that's reading forms. `columns` has its column for each of theirs, and `named` has
-// theirs for each of its sounds.
-data Reader {
+// Forms on their way through a transducer. `columns` has its column for each of theirs, and `named`
+// has theirs for each of its sounds.
+data Passage {
   forms: read Forms,
   transducer: read Transducer,
   sketch: Sketch,
@@ -92,7 +92,7 @@ data Reader {
   dead_end: Size?,
 }
 
-fn Reader.new(forms: Forms, transducer: Transducer, take sketch: Sketch) -> Reader {
+fn Passage.new(forms: Forms, transducer: Transducer, take sketch: Sketch) -> Passage {
   claim identical(result.forms, forms) and identical(result.transducer, transducer)
   claim if forms.sounds.has_all(transducer.sounds) and (old sketch).covers(transducer.states) {
     result.is_ready()
@@ -101,7 +101,7 @@ fn Reader.new(forms: Forms, transducer: Transducer, take sketch: Sketch) -> Read
   var columns = forms.sounds.keys().map(sound => transducer.column(sound))
   columns.push(transducer.sounds.size)
   named = transducer.sounds.keys().map(sound => find_column(forms.sounds, sound))
-  Reader { forms, transducer, sketch, columns, named, dead_end: forms.automaton.dead_end() }
+  Passage { forms, transducer, sketch, columns, named, dead_end: forms.automaton.dead_end() }
 }
 
 // How far a form has been read: its row, and the states of the sketch and the lookahead. The
@@ -112,7 +112,7 @@ data Place { row: Size, state: Size, outlook: Size }
 data Thread { unwritten: List<Choice>, place: Place? }
 
 // A network of what the sketch may write for the forms, with a fork for each thread.
-fn Reader.outputs(self, edit budget: Budget) -> Network {
+fn Passage.outputs(self, edit budget: Budget) -> Network {
   proved require @is_ready()
   claim every word: AnyWord {
     if succeeds and @forms.has(word.sounds) {
@@ -171,7 +171,7 @@ fn moves_into(next: [Thread], edit threads: Set<Thread>) -> List<Move> {
 }
 
 // A thread goes on as it is until it has written everything, and then reads a sound or ends.
-fn Reader.followers(self, thread: Thread, edit budget: Budget) -> List<Thread> {
+fn Passage.followers(self, thread: Thread, edit budget: Budget) -> List<Thread> {
   proved require @is_ready()
   claim if succeeds { are_followers(self, thread, result) }
 
@@ -204,7 +204,7 @@ fn Reader.followers(self, thread: Thread, edit budget: Budget) -> List<Thread> {
 }
 
 // Reads one of the forms' columns, and guesses the lookahead's state after it.
-fn Reader.read(self, place: Place, column: Column, outlook: Size) -> Thread {
+fn Passage.read(self, place: Place, column: Column, outlook: Size) -> Thread {
   claim @is_reading(place, column, outlook, result)
 
   hint = @transducer.lookahead[place.outlook].hint
@@ -215,7 +215,7 @@ fn Reader.read(self, place: Place, column: Column, outlook: Size) -> Thread {
   Thread { unwritten, place: Place { row, state: arc.next, outlook } }
 }
 
-fn Reader.written(self, output: [Choice]) -> List<Choice> {
+fn Passage.written(self, output: [Choice]) -> List<Choice> {
   claim result.size == output.size and @begins_with_written(result, output)
 
   output.map(choice => choice.map(column => @named[column]))

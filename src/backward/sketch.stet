@@ -10,11 +10,11 @@ import ./budget { Budget }
 // The columns that may be written in one place.
 pub type Choice = List<Column>
 
-pub data RoughArc { output: List<Choice>, next: Size }
-pub data RoughState { rows: List<List<RoughArc>>, ending: List<Choice> }
+pub data SketchArc { output: List<Choice>, next: Size }
+pub data SketchState { rows: List<List<SketchArc>>, ending: List<Choice> }
 
-// `kinds` has the rough state that stands for each of the transducer's.
-pub data Sketch { kinds: List<Size>, states: List<RoughState> }
+// `kinds` has the state that stands for each of the transducer's.
+pub data Sketch { kinds: List<Size>, states: List<SketchState> }
 
 // It writes just what the transducer does.
 pub fn Sketch.exact(transducer: Transducer, edit budget: Budget) -> Sketch {
@@ -74,41 +74,41 @@ fn Sketch.of(states: [State], kinds: [Size], shapes: [Shape]) -> Sketch {
 
   claim result.covers(states)
 
-  var rough = shapes.map(RoughState.blank)
+  var sketched = shapes.map(SketchState.blank)
   for at, state in states {
-    invariant every other, each in states { rough[kinds[other]].has_room_for(each, kinds) }
-    invariant every done in 0..at { rough[kinds[done]].allows(states[done]) }
+    invariant every other, each in states { sketched[kinds[other]].has_room_for(each, kinds) }
+    invariant every done in 0..at { sketched[kinds[done]].allows(states[done]) }
 
-    rough[kinds[at]].allow(state)
+    sketched[kinds[at]].allow(state)
   }
 
-  Sketch { kinds: copy kinds, states: rough }
+  Sketch { kinds: copy kinds, states: sketched }
 }
 
-fn RoughState.blank(shape: Shape) -> RoughState {
-  RoughState {
+fn SketchState.blank(shape: Shape) -> SketchState {
+  SketchState {
     rows: shape.rows.map(row => row.map(arc => {
-      RoughArc { output: List.filled(arc.output_size, Choice()), next: arc.next }
+      SketchArc { output: List.filled(arc.output_size, Choice()), next: arc.next }
     })),
     ending: List.filled(shape.ending_size, Choice()),
   }
 }
 
 // Lets it write what the state does, as well as what it could before.
-fn RoughState.allow(edit self, state: State) {
+fn SketchState.allow(edit self, state: State) {
   claim @widens(old self) and @allows(state)
 
   allow(edit @ending, state.ending)
   for hint, row in state.rows { allow_row(edit @rows[hint], row) }
 }
 
-fn allow_row(edit rough: List<RoughArc>, row: [Arc]) {
-  claim widens_row(rough, old rough)
+fn allow_row(edit sketched: List<SketchArc>, row: [Arc]) {
+  claim widens_row(sketched, old sketched)
   claim every column, arc in row {
-    column < rough.size and has_columns(rough[column].output, arc.output)
+    column < sketched.size and has_columns(sketched[column].output, arc.output)
   }
 
-  for column, arc in row { allow(edit rough[column].output, arc.output) }
+  for column, arc in row { allow(edit sketched[column].output, arc.output) }
 }
 
 fn allow(edit choices: List<Choice>, output: [Column]) {
@@ -124,16 +124,16 @@ pub spec fn spells(choices: [Choice], columns: [Column]) -> Bool {
   choices.size == columns.size and has_columns(choices, columns)
 }
 
-// Whatever one of the states does, its rough state may do too.
+// Whatever one of the states does, the sketch's state for it may do too.
 pub spec fn Sketch.covers(self, states: [State]) -> Bool {
   @kinds.size == states.size and every at, state in states {
-    @states.get(@kinds[at]) is some(rough)
-      and rough.has_room_for(state, @kinds)
-      and rough.allows(state)
+    @states.get(@kinds[at]) is some(sketched)
+      and sketched.has_room_for(state, @kinds)
+      and sketched.allows(state)
   }
 }
 
-spec fn RoughState.has_room_for(self, state: State, kinds: [Size]) -> Bool {
+spec fn SketchState.has_room_for(self, state: State, kinds: [Size]) -> Bool {
   @ending.size == state.ending.size
     and @rows.size == state.rows.size
     and every hint, row in state.rows {
@@ -144,12 +144,12 @@ spec fn RoughState.has_room_for(self, state: State, kinds: [Size]) -> Bool {
     }
 }
 
-spec fn RoughState.allows(self, state: State) -> Bool {
+spec fn SketchState.allows(self, state: State) -> Bool {
   has_columns(@ending, state.ending)
     and every hint, row in state.rows { allows_row(@rows, hint, row) }
 }
 
-spec fn allows_row(rows: [List<RoughArc>], hint: Int, row: [Arc]) -> Bool {
+spec fn allows_row(rows: [List<SketchArc>], hint: Int, row: [Arc]) -> Bool {
   0 <= hint < rows.size and every column, arc in row {
     column < rows[hint].size and has_columns(rows[hint][column].output, arc.output)
   }
@@ -170,13 +170,13 @@ spec fn has_shape(state: State, kinds: [Size], shape: Shape) -> Bool {
     }
 }
 
-spec fn RoughState.widens(self, earlier: RoughState) -> Bool {
+spec fn SketchState.widens(self, earlier: SketchState) -> Bool {
   widens(@ending, earlier.ending)
     and @rows.size == earlier.rows.size
     and every hint, row in @rows { widens_row(row, earlier.rows[hint]) }
 }
 
-spec fn widens_row(row: [RoughArc], earlier: [RoughArc]) -> Bool {
+spec fn widens_row(row: [SketchArc], earlier: [SketchArc]) -> Bool {
   row.size == earlier.size and every column, arc in row {
     arc.next == earlier[column].next and widens(arc.output, earlier[column].output)
   }

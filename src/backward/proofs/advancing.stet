@@ -7,56 +7,56 @@ part of advancing
 // The transducer has yet to write `pending`, and then to read the rest of a form from this state.
 spec data Run { pending: List<Column>, state: Int, rest: List<Sound>, has_ended: Bool }
 
-spec fn stands_for(reader: Reader, thread: Thread, run: Run) -> Bool {
+spec fn stands_for(passage: Passage, thread: Thread, run: Run) -> Bool {
   if not spells(thread.unwritten, run.pending) { return false }
   place = thread.place else return run.has_ended and run.rest.is_empty()
   not run.has_ended
-    and 0 <= run.state < reader.transducer.states.size
-    and reader.sketch.kinds.get(run.state) == place.state
-    and place.outlook == reader.transducer.outlook_for(run.rest)
-    and reader.forms.has_from(place.row, run.rest)
+    and 0 <= run.state < passage.transducer.states.size
+    and passage.sketch.kinds.get(run.state) == place.state
+    and place.outlook == passage.transducer.outlook_for(run.rest)
+    and passage.forms.has_from(place.row, run.rest)
 }
 
-spec fn output_of(reader: Reader, run: Run) -> [Column] {
-  if not run.has_ended and 0 <= run.state < reader.transducer.states.size {
+spec fn output_of(passage: Passage, run: Run) -> [Column] {
+  if not run.has_ended and 0 <= run.state < passage.transducer.states.size {
     run.pending
-      + columns_in(reader.forms.sounds, reader.transducer.output_from(run.state, run.rest))
+      + columns_in(passage.forms.sounds, passage.transducer.output_from(run.state, run.rest))
   } else {
     run.pending
   }
 }
 
 // The run after it has read one more sound, or has ended.
-spec fn advanced(reader: Reader, run: Run) -> Run {
-  transducer = reader.transducer
+spec fn advanced(passage: Passage, run: Run) -> Run {
+  transducer = passage.transducer
   if not (0 <= run.state < transducer.states.size) { return run }
   sound = run.rest.first() else return Run {
     ..run,
-    pending: columns_in(reader.forms.sounds, transducer.output_from(run.state, [])),
+    pending: columns_in(passage.forms.sounds, transducer.output_from(run.state, [])),
     has_ended: true,
   }
 
   hint = transducer.hint_for(run.rest)
   Run {
-    pending: columns_in(reader.forms.sounds, transducer.written(run.state, hint, sound)),
+    pending: columns_in(passage.forms.sounds, transducer.written(run.state, hint, sound)),
     state: transducer.next_state(run.state, hint, sound),
     rest: run.rest[1..],
     has_ended: false,
   }
 }
 
-spec fn are_followers(reader: Reader, thread: Thread, next: [Thread]) -> Bool {
+spec fn are_followers(passage: Passage, thread: Thread, next: [Thread]) -> Bool {
   if not thread.unwritten.is_empty() { return next.has(thread) }
   thread.place is none or every run: Run {
-    if stands_for(reader, thread, run) {
-      any follower in next { stands_for(reader, follower, advanced(reader, run)) }
+    if stands_for(passage, thread, run) {
+      any follower in next { stands_for(passage, follower, advanced(passage, run)) }
     }
   }
 }
 
 // ## Reading one sound
 
-spec fn Reader.is_ready(self) -> Bool {
+spec fn Passage.is_ready(self) -> Bool {
   @forms.sounds.has_all(@transducer.sounds)
     and @columns.size == @forms.sounds.size + 1
     and @columns[@forms.sounds.size] == @transducer.sounds.size
@@ -69,13 +69,13 @@ spec fn Reader.is_ready(self) -> Bool {
 }
 
 // It begins with the same choices, in the forms' columns.
-spec fn Reader.begins_with_written(self, unwritten: [Choice], output: [Choice]) -> Bool {
+spec fn Passage.begins_with_written(self, unwritten: [Choice], output: [Choice]) -> Bool {
   output.size <= unwritten.size and every at, choice in output {
     every column in choice { column < @named.size and unwritten[at].has(@named[column]) }
   }
 }
 
-spec fn Reader.is_reading(self, place: Place, column: Int, outlook: Int, thread: Thread) -> Bool {
+spec fn Passage.is_reading(self, place: Place, column: Int, outlook: Int, thread: Thread) -> Bool {
   outlook_now = @transducer.lookahead.get(place.outlook) else return false
   state = @sketch.states.get(place.state) else return false
   theirs = @columns.get(column) else return false
@@ -96,7 +96,7 @@ spec fn Reader.is_reading(self, place: Place, column: Int, outlook: Int, thread:
     }
 }
 
-spec fn Reader.has_tried(self, place: Place, column: Int, outlook: Int, next: [Thread]) -> Bool {
+spec fn Passage.has_tried(self, place: Place, column: Int, outlook: Int, next: [Thread]) -> Bool {
   row = @forms.automaton.rows.get(place.row) else return true
   to = row.next.get(column) else return true
   later = @transducer.lookahead.get(outlook) else return true
@@ -106,25 +106,31 @@ spec fn Reader.has_tried(self, place: Place, column: Int, outlook: Int, next: [T
     or any thread in next { @is_reading(place, column, outlook, thread) }
 }
 
-proof fn reading_follows(reader: Reader, thread: Thread, place: Place, follower: Thread, run: Run) {
-  require reader.is_ready() and thread.place == place
-  require run.rest.size > 0 and stands_for(reader, thread, run)
-  require reader.is_reading(
+proof fn reading_follows(
+  passage: Passage,
+  thread: Thread,
+  place: Place,
+  follower: Thread,
+  run: Run,
+) {
+  require passage.is_ready() and thread.place == place
+  require run.rest.size > 0 and stands_for(passage, thread, run)
+  require passage.is_reading(
     place,
-    column_in(reader.forms.sounds, run.rest[0]),
-    reader.transducer.outlook_for(run.rest[1..]),
+    column_in(passage.forms.sounds, run.rest[0]),
+    passage.transducer.outlook_for(run.rest[1..]),
     follower,
   )
-  claim stands_for(reader, follower, advanced(reader, run))
+  claim stands_for(passage, follower, advanced(passage, run))
 
-  sounds = reader.forms.sounds
-  transducer = reader.transducer
+  sounds = passage.forms.sounds
+  transducer = passage.transducer
   hint = transducer.hint_for(run.rest)
   column = transducer.column_of(run.rest[0])
   arc = transducer.states[run.state].rows[hint][column]
-  rough = reader.sketch.states[place.state].rows[hint][column]
-  prove reader.columns[column_in(sounds, run.rest[0])] == column
-  prove spells(rough.output, arc.output) and reader.sketch.kinds[arc.next] == rough.next
+  sketched = passage.sketch.states[place.state].rows[hint][column]
+  prove passage.columns[column_in(sounds, run.rest[0])] == column
+  prove spells(sketched.output, arc.output) and passage.sketch.kinds[arc.next] == sketched.next
   prove columns_in(sounds, run.rest)[1..] == columns_in(sounds, run.rest[1..])
   prove spells(
     follower.unwritten,
@@ -132,37 +138,37 @@ proof fn reading_follows(reader: Reader, thread: Thread, place: Place, follower:
   )
 }
 
-proof fn tried_all_followers(reader: Reader, thread: Thread, place: Place, next: [Thread]) {
-  require reader.is_ready() and thread.unwritten.is_empty() and thread.place == place
-  require place.row < reader.forms.automaton.rows.size
+proof fn tried_all_followers(passage: Passage, thread: Thread, place: Place, next: [Thread]) {
+  require passage.is_ready() and thread.unwritten.is_empty() and thread.place == place
+  require place.row < passage.forms.automaton.rows.size
 
-  spec row = reader.forms.automaton.rows[place.row]
+  spec row = passage.forms.automaton.rows[place.row]
 
-  require every column in 0..row.next.size, outlook in 0..reader.transducer.lookahead.size {
-    reader.has_tried(place, column, outlook, next)
+  require every column in 0..row.next.size, outlook in 0..passage.transducer.lookahead.size {
+    passage.has_tried(place, column, outlook, next)
   }
 
   require if row.is_final and place.outlook == 0 {
-    reader.sketch.states.get(place.state) is some(state)
+    passage.sketch.states.get(place.state) is some(state)
       and next.last() is some(last)
       and last.place is none
       and last.unwritten.size == state.ending.size
-      and reader.begins_with_written(last.unwritten, state.ending)
+      and passage.begins_with_written(last.unwritten, state.ending)
   }
 
-  claim are_followers(reader, thread, next)
+  claim are_followers(passage, thread, next)
 
   prove every run: Run {
-    if stands_for(reader, thread, run) {
-      any follower in next { stands_for(reader, follower, advanced(reader, run)) }
+    if stands_for(passage, thread, run) {
+      any follower in next { stands_for(passage, follower, advanced(passage, run)) }
     }
   } by {
     if run.rest.first() is some(sound) {
-      column = column_in(reader.forms.sounds, sound)
-      outlook = reader.transducer.outlook_for(run.rest[1..])
-      if next.first_where(follower => reader.is_reading(place, column, outlook, follower))
+      column = column_in(passage.forms.sounds, sound)
+      outlook = passage.transducer.outlook_for(run.rest[1..])
+      if next.first_where(follower => passage.is_reading(place, column, outlook, follower))
           is some(follower) {
-        reading_follows(reader, thread, place, follower, run)
+        reading_follows(passage, thread, place, follower, run)
       }
     }
   }
@@ -170,13 +176,13 @@ proof fn tried_all_followers(reader: Reader, thread: Thread, place: Place, next:
 
 // ## The network
 
-spec fn are_starts(reader: Reader, starts: [Size], threads: [Thread]) -> Bool {
+spec fn are_starts(passage: Passage, starts: [Size], threads: [Thread]) -> Bool {
   every outlook, index in starts {
     threads.get(index) is some(thread)
       and thread.unwritten.is_empty()
       and thread.place is some(place)
       and place.row == 0
-      and reader.sketch.kinds.first() == place.state
+      and passage.sketch.kinds.first() == place.state
       and place.outlook == outlook
   }
 }
@@ -200,16 +206,16 @@ spec fn has_moves_into(moves: [Move], thread: Thread, threads: [Thread]) -> Bool
 
 spec data Followers { threads: List<Thread> }
 
-spec fn is_fork_for(reader: Reader, thread: Thread, fork: Fork, threads: [Thread]) -> Bool {
+spec fn is_fork_for(passage: Passage, thread: Thread, fork: Fork, threads: [Thread]) -> Bool {
   fork.is_final == thread.is_finished() and any next: Followers {
-    are_followers(reader, thread, next.threads)
+    are_followers(passage, thread, next.threads)
       and every follower in next.threads { has_moves_into(fork.moves, follower, threads) }
   }
 }
 
-spec fn are_forks_for(reader: Reader, forks: [Fork], threads: [Thread]) -> Bool {
+spec fn are_forks_for(passage: Passage, forks: [Fork], threads: [Thread]) -> Bool {
   forks.size <= threads.size
-    and every index, fork in forks { is_fork_for(reader, threads[index], fork, threads) }
+    and every index, fork in forks { is_fork_for(passage, threads[index], fork, threads) }
 }
 
 // The run after it has written its first pending sound, if it has any.
@@ -218,61 +224,61 @@ spec fn shortened(run: Run) -> Run {
 }
 
 // The move writes the start of the run's output, and leads to a thread that writes the rest.
-spec fn is_progress(reader: Reader, threads: [Thread], move: Move, run: Run) -> Bool {
+spec fn is_progress(passage: Passage, threads: [Thread], move: Move, run: Run) -> Bool {
   move.column == run.pending.first()
     and threads.get(move.to) is some(left)
-    and stands_for(reader, left, shortened(run))
+    and stands_for(passage, left, shortened(run))
 }
 
-proof fn some_move_is_progress(reader: Reader, threads: [Thread], moves: [Move], run: Run) {
+proof fn some_move_is_progress(passage: Passage, threads: [Thread], moves: [Move], run: Run) {
   claim every thread: Thread {
-    if stands_for(reader, thread, run) and has_moves_into(moves, thread, threads) {
-      any move in moves { is_progress(reader, threads, move, run) }
+    if stands_for(passage, thread, run) and has_moves_into(moves, thread, threads) {
+      any move in moves { is_progress(passage, threads, move, run) }
     }
   }
 }
 
-proof fn advancing_keeps_output(reader: Reader, run: Run) {
+proof fn advancing_keeps_output(passage: Passage, run: Run) {
   require run.pending.is_empty()
     and not run.has_ended
-    and 0 <= run.state < reader.transducer.states.size
-  claim output_of(reader, advanced(reader, run)) == output_of(reader, run)
+    and 0 <= run.state < passage.transducer.states.size
+  claim output_of(passage, advanced(passage, run)) == output_of(passage, run)
 }
 
-proof fn fork_writes_output(reader: Reader, forks: [Fork], threads: [Thread], at: Int, run: Run) {
-  require are_forks_for(reader, forks, threads) and forks.size == threads.size
-  require 0 <= at < threads.size and stands_for(reader, threads[at], run)
+proof fn fork_writes_output(passage: Passage, forks: [Fork], threads: [Thread], at: Int, run: Run) {
+  require are_forks_for(passage, forks, threads) and forks.size == threads.size
+  require 0 <= at < threads.size and stands_for(passage, threads[at], run)
   decreases (run.rest.size, if run.has_ended { 0 } else { 1 }, run.pending.size)
-  claim ends_from(forks, at, output_of(reader, run))
+  claim ends_from(forks, at, output_of(passage, run))
 
   if not threads[at].is_finished() {
-    writing = if run.pending.is_empty() { advanced(reader, run) } else { run }
-    if run.pending.is_empty() { advancing_keeps_output(reader, run) }
-    some_move_is_progress(reader, threads, forks[at].moves, writing)
-    if forks[at].moves.first_where(move => is_progress(reader, threads, move, writing))
+    writing = if run.pending.is_empty() { advanced(passage, run) } else { run }
+    if run.pending.is_empty() { advancing_keeps_output(passage, run) }
+    some_move_is_progress(passage, threads, forks[at].moves, writing)
+    if forks[at].moves.first_where(move => is_progress(passage, threads, move, writing))
         is some(move) {
-      fork_writes_output(reader, forks, threads, move.to, shortened(writing))
-      moving_first(forks, at, move, output_of(reader, shortened(writing)))
-      prove output_of(reader, writing)
-        == writing.pending.first_items(1) + output_of(reader, shortened(writing))
+      fork_writes_output(passage, forks, threads, move.to, shortened(writing))
+      moving_first(forks, at, move, output_of(passage, shortened(writing)))
+      prove output_of(passage, writing)
+        == writing.pending.first_items(1) + output_of(passage, shortened(writing))
     }
   }
 }
 
-proof fn forks_write_outputs(reader: Reader, starts: [Size], forks: [Fork], threads: [Thread]) {
-  require are_forks_for(reader, forks, threads) and forks.size == threads.size
-  require are_starts(reader, starts, threads) and starts.size == reader.transducer.lookahead.size
+proof fn forks_write_outputs(passage: Passage, starts: [Size], forks: [Fork], threads: [Thread]) {
+  require are_forks_for(passage, forks, threads) and forks.size == threads.size
+  require are_starts(passage, starts, threads) and starts.size == passage.transducer.lookahead.size
   claim every word: AnyWord {
-    if reader.forms.has(word.sounds) {
+    if passage.forms.has(word.sounds) {
       ends_from_any(
         forks,
         starts,
-        columns_in(reader.forms.sounds, reader.transducer.output_from(0, word.sounds)),
+        columns_in(passage.forms.sounds, passage.transducer.output_from(0, word.sounds)),
       )
     }
   } by {
-    start = starts[reader.transducer.outlook_for(word.sounds)]
+    start = starts[passage.transducer.outlook_for(word.sounds)]
     run = Run { pending: [], state: 0, rest: word.sounds, has_ended: false }
-    fork_writes_output(reader, forks, threads, start, run)
+    fork_writes_output(passage, forks, threads, start, run)
   }
 }
