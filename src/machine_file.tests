@@ -3,6 +3,7 @@ import random
 import ./helpers { machine_for, run_all }
 import ./machine { combine }
 import ./model { History }
+import ./older_files
 
 fn sample() -> List<u8> { encode(machine_for("kʷ > [ch] / a _ i")) }
 
@@ -105,19 +106,14 @@ test "other files are told apart from damaged ones" {
   expect decode("SCMF\u{2}....") fails :unknown_version
 }
 
-// This was compiled from `C = g r` and `ɡ > ɣ / C _`, while ɡ was a sound of its own.
-const with_both_gs = "53434d46010402c9a102c9a301670172010400010203020005010000000001050100000000"
-  + "0202050100000101000102010103010000050100000101000102010103010000000205010000010100010201010301"
-  + "000005010100010100010201010301000000f162fd99"
-
 test "a rule that was saved with both g and ɡ runs as if it had been typed with g" {
-  machine = decode(codec.from_hex(with_both_gs) else panic("it's hex"))
+  machine = decode(older_files.ipa_g_after_keyboard_g)
   expect run_all(machine, "ga rga rɡa gg ɡɡɡ") == "ga rɣa rɣa gɣ gɣɣ"
   expect_round_trip(machine)
 }
 
 test "whatever its tables are, such a file is refused or can be run" {
-  file = codec.from_hex(with_both_gs) else panic("it's hex")
+  file = older_files.ipa_g_after_keyboard_g
   var body = copy file[5..file.size - 4]
   body[each(0..body.size)] = each(0, 1, 2, 5)
   machine = decode(sealed(body)) catch _ { return }

@@ -1,9 +1,9 @@
 // These tests run the real main on a simulated machine.
-import codec
 import server/scenarios {
   CommandResult, check_all_or_nothing, check_concurrent, read_file, read_file_bytes, run_command,
   write_file,
 }
+import ./older_files
 
 // Each scene starts with two students' rules, already compiled.
 fn with_class(scene: fn()) {
@@ -326,12 +326,8 @@ test "rules that only look like subtractions or numbered swaps still apply" with
 }
 
 test "a file that was saved with a feature or a wildcard for a sound still runs" with scenarios {
-  // This was compiled from [+v] > … before such rules were refused.
-  hex = "53434d460102022b7603e280a6010200010200030100000103010000"
-    + "010203010000010100000003010100010100000000a8217766"
-  saved = codec.from_hex(hex) else panic("it's hex")
   with_class(() => {
-    write_file("old.scm", saved)
+    write_file("old.scm", older_files.feature_to_wildcard)
     expect run_command("forward old.scm a[+v]") == printed("a…\n")
     expect run_command("backward old.scm … -n 1") == printed("[+v]\n…\n")
   })
@@ -485,28 +481,14 @@ test "a quoted line or word keeps the letter that was typed" with scenarios {
   })
 }
 
-fn write_hex(path: Str, hex: Str) { write_file(path, codec.from_hex(hex) else panic("it's hex")) }
-
 test "a file that was saved with ɡ is the one that its rules give now" with scenarios {
-  // These were made while ɡ was a sound of its own. The second was combined from two files.
-  (rules, hex) = each(
-    (
-      "ɡ\u{301} > [ɡh]",
-      "53434d46010204c9a1cc8103c9a168010200010200030100000103010000"
-        + "010203010000010100000003010100010100000000a2a8ca80",
-    ),
-    (
-      "k > ɡ / a _ a\ng > ɣ / a _ a",
-      "53434d460105016b02c9a10161016702c9a30203000102030004000001000004020001000104000001000202"
-        + "0401000001010001020100000401000001010001020100000002040100000101000102010000040101000101"
-        + "0001020100000003030402030004000001000004020001000104000001000202040100000101000102010000"
-        + "040100000101000102010000000204010000010100010201000004010100010100010201000000"
-        + "08f05cf8",
-    ),
+  (rules, saved) = each(
+    ("ɡ\u{301} > [ɡh]", older_files.ipa_g_in_names),
+    ("k > ɡ / a _ a\ng > ɣ / a _ a", older_files.each_g_in_its_own_rule),
   )
 
   with_class(() => {
-    write_hex("old.scm", hex)
+    write_file("old.scm", saved)
     write_file("new.rules", rules)
     expect run_command("compile new.rules -o new.scm") == CommandResult {}
     expect run_command("forward old.scm aka aɡa ǵ") == run_command("forward new.scm aka aga ǵ")
@@ -519,19 +501,8 @@ test "a file that was saved with ɡ is the one that its rules give now" with sce
 test "a saved rule with both letters still runs, unless it gave them different results"
     with scenarios {
   with_class(() => {
-    // These were compiled from `ɡ > g` and `{g ɡ} > {k x}`.
-    write_hex(
-      "mend.scm",
-      "53434d46010202c9a10167010200010200030100000103010000"
-        + "010203010000010100000003010100010100000000f8955820",
-    )
-
-    write_hex(
-      "clash.scm",
-      "53434d460104016702c9a1016b0178010400010203020005010100000001050101000000"
-        + "010205010000010100010200010300000005010200010300010200010300000000ea62d5c2",
-    )
-
+    write_file("mend.scm", older_files.ipa_g_to_keyboard_g)
+    write_file("clash.scm", older_files.clashing_gs)
     expect run_command("forward mend.scm aɡa aga") == printed("aga\naga\n")
     expect run_command("backward mend.scm aɡa -n 3") == printed("aga\n")
     expect run_command("forward clash.scm aga") == refused(
