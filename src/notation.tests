@@ -6,9 +6,17 @@ import ./spelling { Sound }
 fn slot(sounds: List<Sound>) -> Slot { Slot { sounds: Set.of(sounds) } }
 
 // Returns the mistake's line number, the rest of the line from where it is, and its message.
-fn mistake(text: Str) -> Text {
-  _ = parse(text) catch e { return "{e.line_number}|{e.line[e.offset..]}|{e.message}" }
+fn mistake_of(read: fn() fails Mistake) -> Text {
+  read() catch e { return "{e.line_number}|{e.line[e.offset..]}|{e.message}" }
   "no mistake"
+}
+
+fn mistake(text: Str) -> Text {
+  mistake_of(() => { _ = parse(text) })
+}
+
+fn proto_mistake(text: Str) -> Text {
+  mistake_of(() => { _ = parse_proto(text) })
 }
 
 test "p becomes b between vowels" {
@@ -379,11 +387,6 @@ test "other dashes are sounds" {
 }
 
 // ## Descriptions of a proto-language
-
-fn proto_mistake(text: Str) -> Text {
-  _ = parse_proto(text) catch e { return "{e.line_number}|{e.line[e.offset..]}|{e.message}" }
-  "no mistake"
-}
 
 test "a description has syllables and bans, and every line counts toward a ban's number" {
   vowel = slot(["a", "é"])
