@@ -8,7 +8,7 @@ fn changed(rule: Str, words: Str) -> Text {
   run_all(machine, words)
 }
 
-test "the usual kinds of sound change" {
+test "each usual kind of sound change gives the expected words" {
   expect changed("p > b / V _ V", "apa papapap appa") == "aba pababap appa"
   expect changed(`{p t k} > {f θ x}`, "patek") == "faθex"
   expect changed("V > 0 / _ #", "pane a pan") == "pan ∅ pan"
@@ -145,7 +145,7 @@ test "a file's rules apply in order" (history: model.History) {
   for word in model.words_up_to(3) { expect machine.run(word) == model.descendant(history, word) }
 }
 
-test "so do large ones, on words that match" (seed: u32) {
+test "a file's large rules apply in order, to words that they match" (seed: u32) {
   var rng = random.new(seed)
   history = List.filled_by(4, _ => model.random_change(edit rng))
   machine = compile(notation.parse(model.rules_file(history)))

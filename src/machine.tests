@@ -35,7 +35,7 @@ test "each file keeps its own classes" {
   expect run_all(both, "ap ip at it") == "ab ip at id"
 }
 
-test "sounds that the first machine holds to the end still reach the second" {
+test "a word's last sound, which one file's rule nearly matched, is changed by the next file" {
   both = combine_files([machine_for("k > s / _ i"), machine_for("k > 0 / _ #")])
   expect run_all(both, "ak aki akx") == "a asi akx"
 }

@@ -14,7 +14,7 @@ fn sealed(body: List<u8>) -> List<u8> {
   file
 }
 
-test "the example in FORMAT.md" {
+test "p > b is saved as the bytes that FORMAT.md shows" {
   expect codec.hex(encode(machine_for("p > b")))
     == "53434d46010201700162010200010200030100000103010000010203010000010100000003010100010100000000c9ab17e3"
 }
@@ -40,7 +40,7 @@ test "a machine reads back as it was, however its file numbers the sounds" (
   expect_same(decode(encode_with(machine, Set.of(names))), machine)
 }
 
-test "so does one whose symbols and states take several bytes" {
+test "a machine whose symbols and states take several bytes reads back as it was" {
   names = List.filled_by(200, index => "[s{index}]").join(" ")
   expect_round_trip(machine_for("C = {names}\nC > 0 / _ #"))
 }
@@ -101,7 +101,7 @@ test "a right checksum doesn't excuse wrong sizes or sounds" {
   expect decode(sealed([1, 3, 'e', 0xcc, 0x81])) fails :bad_symbol_table
 }
 
-test "other files are told apart from damaged ones" {
+test "a file of another kind or version is told apart from a damaged machine" {
   expect decode("p > b") fails :not_a_machine
   expect decode("SCMF\u{2}....") fails :unknown_version
 }
@@ -112,7 +112,7 @@ test "a rule that was saved with both g and ɡ runs as if it had been typed with
   expect_round_trip(machine)
 }
 
-test "whatever its tables are, such a file is refused or can be run" {
+test "whatever its tables are, a file with both g and ɡ is refused or can be run" {
   file = older_files.ipa_g_after_keyboard_g
   var body = copy file[5..file.size - 4]
   body[each(0..body.size)] = each(0, 1, 2, 5)

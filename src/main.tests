@@ -471,7 +471,7 @@ test "ɡ and g are one sound in rules, words and descriptions" with scenarios {
   })
 }
 
-test "a quoted line or word keeps the letter that was typed" with scenarios {
+test "a quoted line or word keeps a ɡ that was typed" with scenarios {
   with_class(() => {
     write_file("bad.rules", "\{g ɡ} > \{k x}\n")
     expect run_command("compile bad.rules -o bad.scm")
@@ -498,7 +498,7 @@ test "a file that was saved with ɡ is the one that its rules give now" with sce
   })
 }
 
-test "a saved rule with both letters still runs, unless it gave them different results"
+test "a saved rule with both g and ɡ still runs, unless it gave them different results"
     with scenarios {
   with_class(() => {
     write_file("mend.scm", older_files.ipa_g_to_keyboard_g)

@@ -33,7 +33,7 @@ test "p becomes b between vowels" {
   expect expected.sounds().keys() == ["p", "b", "a", "i"]
 }
 
-test "edges, optional sounds and several environments" {
+test "a rule is read with its edges, its optional sounds and each of its environments" {
   optional = Slot { ..slot(["s"]), is_optional: true }
   expect parse("0 > e / # (s) _ t, _ #")[0].environments == [
     Environment {
@@ -378,7 +378,7 @@ test "however it's spaced, a subtraction is called one" {
     == "2|{dash}{rest}|{subtraction_advice}"
 }
 
-test "other dashes are sounds" {
+test "a dash that doesn't subtract from a class is a sound" {
   classes = "C = p t\nEdge = + - .\n"
   expect run_all(machine_for("{classes}a > e / _ C - i"), "at-i ati") == "et-i ati"
   expect run_all(machine_for("{classes}h > 0 / \{C -} _, _ \{- C}"), "a-ha ahta aha")
@@ -452,7 +452,7 @@ test "wherever it stands, ɡ is read as g is" {
   expect parse(rule.replace("g", "ɡ")) == parse(rule)
 }
 
-test "writing both letters is like writing g twice" {
+test "writing both g and ɡ is like writing g twice" {
   expect parse("ɡ > g") == parse("g > g")
   expect parse(`{g ɡ} > k`) == parse(`{g g} > k`)
   expect mistake(`{g ɡ} > {k x}`) == mistake(`{g g} > {k x}`)
@@ -469,7 +469,7 @@ fn with_either_g(text: Str, edit rng: random.Rng) -> Text {
   typed
 }
 
-test "any mix of the two letters means what g alone does" (seed: u32) {
+test "any mix of g and ɡ means what g alone does" (seed: u32) {
   var rng = random.new(seed)
   rules = with_either_g(model.random_change(edit rng).written(), edit rng)
   expect parse(rules) == parse(rules.replace("ɡ", "g"))

@@ -37,7 +37,7 @@ test "ɡ is g with any character after it, and no other character becomes g" {
   }
 }
 
-test "the empty word" {
+test "the empty word is typed as 0, ∅, Ø or nothing, and printed as ∅" {
   expect parse_word(each("", "0", "∅", "Ø")).is_empty()
   expect spell([]) == "∅"
 }

@@ -37,7 +37,7 @@ test "forms stay exact after a swap, but don't grow with the runs of sounds that
   expect is_form(swapped, ["b", "b", "b"]) and not is_form(swapped, ["b", "b", "c"])
 }
 
-test "the automaton doesn't grow with the number of rules" {
+test "the forms don't grow with the number of rules" {
   rules = "0 > t / a _\nt > 0\n".repeat(30)
   expect short_forms(rules, 5, 1_000_000).automaton.rows.size == 7
 }

@@ -28,7 +28,7 @@ test "the ancestors are just the words that the model turns into the word" (
   }
 }
 
-test "the automaton doesn't grow with the number of rules" {
+test "the acceptor of a word's ancestors doesn't grow with the number of rules" {
   machine = machine_for("h > 0\np > b / a _ a\nb > p\n".repeat(30))
   expect all_ancestors(machine, ["a", "p", "a"]).nodes.size == 4
 }
@@ -76,7 +76,10 @@ test "ancestors of one length are sorted sound by sound, by code point" {
 expect listed("p > b / a _ a", "ʘaba[ch]", 9) == "ʘaba[ch] ʘapa[ch]"
 expect listed("", "pa", 9) == "pa"
 
-test "the list is what trying every word gives, in order" (history: History, phones: ShortWord) {
+test "the list of ancestors is what trying every word gives, in order" (
+  history: History,
+  phones: ShortWord,
+) {
   word = model.descendant(history, phones.map(phone => "{phone.name}"))
   candidates = all_ancestors(machine_for(model.rules_file(history)), word)
   expected = model.words_up_to(4).filter(candidate => model.descendant(history, candidate) == word)
@@ -122,7 +125,7 @@ fn words_within(words: Acceptor, max_length: Size) -> List<Word> {
   all_of(edit enumeration)
 }
 
-test "wherever the short search takes over, it finds the same list" (
+test "wherever the short search takes over, it finds the model's ancestors" (
   history: History,
   phones: ShortWord,
 ) {
@@ -138,7 +141,7 @@ test "wherever the short search takes over, it finds the same list" (
   }
 }
 
-test "however often the searches are interrupted, the list is the same" {
+test "however often the searches are interrupted, they list the same ancestors" {
   machine = machine_for("""
     V = a e
     C = p t s
@@ -157,7 +160,7 @@ test "however often the searches are interrupted, the list is the same" {
     == words_within(all_ancestors(machine, word), max_length)
 }
 
-test "either search can be the one that finishes, after many rounds" {
+test "the short search or that of every length can finish first, after many rounds" {
   machine = machine_for("a a > a\n".repeat(6))
   short = ancestors(machine, ["a"], 2, first_steps: 1)
   expect not short.has_every_length and words_within(short.words, 2) == [["a"], ["a", "a"]]
