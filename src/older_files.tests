@@ -1,4 +1,4 @@
-// Machine files that earlier builds saved, and that today's couldn't. Each has to go on working.
+// Machine files that earlier builds saved, and that today's couldn't.
 import codec
 
 fn from_hex(hex: Str) -> List<u8> { codec.from_hex(hex) else panic("it's hex") }

@@ -1,13 +1,9 @@
 #!/bin/sh
 # Searches files as large as a whole class's, with the built program.
 set -eu
-french=$(dirname "$0")/french.rules
+. "$(dirname "$0")/common.sh"
 
-# Each search takes about a second. The limit allows for a much slower machine.
-backward() { timeout 30 "$PROGRAM" backward "$@" > ancestors 2> note; }
-
-cat "$french" "$french" > twice.rules
-"$PROGRAM" compile twice.rules -o twice.scm
+the_84_rules | compile_to twice.scm
 
 backward twice.scm pɔr -n 3
 test "$(cat ancestors)" = pɔr
@@ -29,11 +25,8 @@ backward twice.scm pɔr -n 0
 test ! -s ancestors
 test "$(cat note)" = "soundchange: longer ancestors weren't looked for"
 
-# Compiles this line of rules, and then so many of the last rules in twice.rules.
-compile_last() {
-  { grep = "$french"; echo "$1"; grep '>' twice.rules | tail -n "$2"; } > last.rules
-  "$PROGRAM" compile last.rules -o last.scm
-}
+# Compiles this line of rules, and then so many of the last of the 84.
+compile_last() { { echo "$1"; the_84_rules | tail -n "$2"; } | compile_to last.scm; }
 
 # A search of every length that takes half a second isn't given up, so its note is exact.
 compile_last '{V C} > q' 52

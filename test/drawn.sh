@@ -1,7 +1,7 @@
 #!/bin/sh
 # Whichever rules a class writes, a short search finds just what running every short word does.
 set -eu
-french=$(dirname "$0")/french.rules
+. "$(dirname "$0")/common.sh"
 
 sounds="$(sed -n 's/^[VC] = //p' "$french") h"
 for a in $sounds; do
@@ -14,15 +14,13 @@ done > words
 echo ∅ >> words
 
 for seed in 1 2 3; do
-  grep = "$french" > drawn.rules
   grep '>' "$french" | awk -v x="$seed" '
     { rules[NR] = $0 }
     END { for (i = 0; i < 200; i++) { x = (x * 75 + 74) % 65537; print rules[1 + x % NR] } }
-  ' >> drawn.rules
-  "$PROGRAM" compile drawn.rules -o drawn.scm
+  ' | compile_to drawn.scm
   "$PROGRAM" forward drawn.scm < words | paste words - > pairs
   word=$("$PROGRAM" forward drawn.scm ral)
   LC_ALL=C awk -v word="$word" '$2 == word { print $1 }' pairs | LC_ALL=C sort > expected
-  timeout 30 "$PROGRAM" backward drawn.scm "$word" -n 3 > ancestors
+  backward drawn.scm "$word" -n 3
   LC_ALL=C sort ancestors | diff expected -
 done

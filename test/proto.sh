@@ -1,18 +1,14 @@
 #!/bin/sh
 # Searches large files with a description of the proto-language, with the built program.
 set -eu
-french=$(dirname "$0")/french.rules
+. "$(dirname "$0")/common.sh"
 latin=$(dirname "$0")/../examples/latin.proto
-
-# Each search takes a second or two at most. The limit allows for a much slower machine.
-backward() { timeout 30 "$PROGRAM" backward "$@" > ancestors 2> note; }
 
 # Leaves in `expected` the lines of the last list that fit this description.
 expect_those_that_fit() { "$PROGRAM" fits "$1" < ancestors | sed -n 's/: fits$//p' > expected; }
 
 "$PROGRAM" compile "$french" -o french.scm
-cat "$french" "$french" > twice.rules
-"$PROGRAM" compile twice.rules -o twice.scm
+the_84_rules | compile_to twice.scm
 
 # The many millions of ancestors that don't fit aren't waited for.
 printf '%s\n' 'V = a e i o u' 'C = p t k s m n' 'syllable: # C V (C)' 'syllable: C u {s m} #' > short.proto

@@ -1,17 +1,12 @@
 #!/bin/sh
 # Searches the 84 rules with one more that repeats or reorders sounds, with the built program.
 set -eu
-french=$(dirname "$0")/french.rules
-
-# Each search takes a second or two. The limit allows for a much slower machine.
-backward() { timeout 30 "$PROGRAM" backward "$@" > ancestors 2> note; }
-
-cat "$french" "$french" | grep '>' > twice
+. "$(dirname "$0")/common.sh"
 
 # Compiles the 84 rules, with this one after so many of them.
 compile_with() {
-  { grep = "$french"; head -n "$2" twice; echo "$1"; tail -n "+$(($2 + 1))" twice; } > more.rules
-  "$PROGRAM" compile more.rules -o more.scm
+  the_84_rules > twice
+  { head -n "$2" twice; echo "$1"; tail -n "+$(($2 + 1))" twice; } | compile_to more.scm
 }
 
 compile_with 'C V C V > 1 2 3 4 1 2 3 4 / # _' 0
