@@ -1,13 +1,28 @@
 # soundchange
 
-Compiles ordered sound changes into binary state machines, combines them, and runs them forward to
-a word's descendant or backward to its possible ancestors.
+`soundchange` is a command for students of historical linguistics. You write ordered sound changes, such
+as "p becomes b between vowels", and it compiles them into a *machine*, which is a file of state tables.
+Machines from different students can be combined into one. You can run a machine forward to get a word's
+descendant, or backward to list the word's possible ancestors.
 
-Build it with `stet build -o tmp/soundchange`, and put that on your PATH.
+## A first example
+
+You need the Stet toolchain, with `stet` on your PATH. Run these commands in the folder that holds this
+file. The first two build the program, and let this shell find it.
+
+    $ stet build -o tmp/soundchange
+    $ export PATH="$PWD/tmp:$PATH"
+
+One student has written the changes from Classical to Vulgar Latin, and another those from there to Spanish.
+Compile both files, and combine them in that order.
 
     $ soundchange compile examples/vulgar-latin.rules -o tmp/latin.scm
     $ soundchange compile examples/spanish.rules -o tmp/spanish.scm
     $ soundchange combine tmp/latin.scm tmp/spanish.scm -o tmp/class.scm
+
+Now you can take two Latin words to Spanish, and ask which Vulgar Latin words of up to four sounds would
+have become *fuego*.
+
     $ soundchange forward tmp/class.scm lupum skolam
     lobo
     eskwela
@@ -15,20 +30,30 @@ Build it with `stet build -o tmp/soundchange`, and put that on your PATH.
     fɔko
     soundchange: there are ancestors longer than 4, which aren't listed
 
-- `combine` takes any number of files, with the earliest changes first. It matches their sounds by name.
-- `-o` replaces an empty file or a machine, even a damaged one, and refuses any other ordinary file. So
-  `combine -o *.scm`, with the output's name forgotten, replaces the first machine.
-- `forward` with no words reads one from each line of standard input. Put `--` before a word that
-  begins with `-`, here or in `backward`.
-- `backward` lists shorter ancestors first. The length counts sounds. On standard error it says if there
-  are longer ancestors, or none at all. If finding out would cost too much, it says "longer ancestors
-  weren't looked for". With no note, the list has every ancestor of any length.
+## The commands
+
+- `compile RULES -o FILE` turns a file of rules into a machine.
+- `combine MACHINE... -o FILE` joins any number of machines, with the earliest changes first. It matches
+  their sounds by name.
+- `forward MACHINE WORD...` prints each word's descendant. With no words, it reads one from each line of
+  standard input. Put `--` before a word that begins with `-`, here or in `backward`.
+- `backward MACHINE WORD -n N` lists the word's ancestors of up to N sounds, with the shorter ones first. `-n` is
+  short for `--max-length`. A note on standard error says if there are longer ancestors, or none at all. If
+  finding out would cost too much, it says "longer ancestors weren't looked for". With no note, the list has
+  every ancestor of any length.
 - `backward --proto PROTO` lists just the ancestors that fit a description of the proto-language, and
-  `fits PROTO` says why a word doesn't. See [Describing the proto-language](#describing-the-proto-language).
-- `show FILE` prints each rule's tables. `b→2` writes b and goes to state 2, `*` is any sound that
+  `fits PROTO WORD...` says why a word doesn't. See [Describing the proto-language](#describing-the-proto-language).
+- `show MACHINE` prints each rule's tables. `b→2` writes b and goes to state 2, `*` is any sound that
   the rule doesn't name, and `#` is the end of the word. [FORMAT.md](FORMAT.md) explains the tables and the file.
 
+**Take care with `-o`.** It replaces an empty file or a machine without asking, even a damaged one, so long as
+it begins with `SCMF`. So `combine -o *.scm`, with the output's name forgotten, replaces the first machine.
+It refuses one of the command's own inputs, a file that it may not read, and any other ordinary file, even
+in `-o /dev/stdout >> notes.txt`.
+
 ## Writing rules
+
+Each line of a file defines a class of sounds, or gives one rule.
 
     V = a e i o u     // a class: one capital, then any small letters or digits, as in Front
     p > b / V _ V     // p becomes b between vowels
@@ -44,16 +69,21 @@ Build it with `stet build -o tmp/soundchange`, and put that on your PATH.
 | allow an optional sound | `u > y / _ (C) (C) i` |
 | allow either of two environments | `s > h / _ C, _ #` |
 
-Rules apply from top to bottom. Each makes all its changes at once, so it doesn't see its own results.
+Rules apply from top to bottom. Each makes all its changes at once, so it doesn't see its own results:
+`a > b / b _` turns `baa` into `bba`, and not `bbb`.
 
 Sets on the two sides of `>` pair off in order, so they can't move a sound. `V C > C V` is refused, and
 is written `V C > 2 1`. `C1 C2 > C2 C1` is refused too, as is any rule in which a class would replace another
 that lists the same sounds in the same order.
 
-Features such as `[+voice]` and wildcards such as `C+`, `(C)?` and `...` are refused, so use a class or
-optional sounds. Elsewhere `+`, `?` and `.` are sounds, as in `C + i` and `V.C`.
-Sounds can't be taken out of a class, so `Oral = C - N` and `{C - h}` are refused. To have `-` as a member,
-put it before the classes or last, as in `{C -}`.
+A rule or a class can't have a feature such as `[+voice]`, which is any name in brackets that begins with `+`,
+`-`, `−` or `±`. Nor can it have a wildcard, which is `+` or `?` straight after a class's name, `}` or `)`, or
+else `..` or `…`, even in brackets. Use a class or optional sounds instead. Elsewhere `+`, `?` and `.` are
+sounds, as in `C + i` and `V.C`.
+
+Sounds can't be taken out of a class, so `Oral = C - N` and `{C - h}` are refused. That goes for any dash (`-`,
+`–`, `—` or `−`) that has a class anywhere before it in the list, and a member after it. To have a dash as a
+member, put it before the classes, last, or in brackets, as in `{C -}`. One with a diacritic is a sound too.
 
 Two things compile without doing what you may expect:
 
@@ -64,6 +94,7 @@ Two things compile without doing what you may expect:
 
 In rules and words alike, a sound is a letter with its diacritics (`a`, `aː`, `kʷ`, `h₂`), letters under a
 tie bar (`t͡s`), or a name in square brackets (`[ch]`, which a shell needs quoted). `0` or `∅` is the empty word.
+
 The IPA's `ɡ` (U+0261) and the keyboard's `g` are one letter wherever they stand, so `ɡʷ` is `gʷ`, and the
 sound is printed as `g`. That goes for a class's name too, so `Vɡ` is the class `Vg`, and not `V ɡ`.
 A machine file from before the two were merged runs as if its rules had been typed with `g`, unless one rule
@@ -116,117 +147,82 @@ Only the ancestor has to fit, and not the given word or the forms on the way to 
 
 ## What's proved
 
+`stet prove` shows that these hold for every input, whenever the program gives an answer.
+
 - **Compiling.** A compiled machine changes every word just as its rules say, in order. src/rule.stet
   states what a rule means.
 - **Combining.** A combined machine gives every word the same result as its files do, one after another,
   in the order named.
 - **Saving.** A saved machine reads back as the same machine, with the same names for its sounds, however
-  the file numbers them.
-- **Damage.** A file is refused unless its header and checksum are right. That damage changes the checksum
-  is only tested, and about one random change in four billion doesn't.
+  the file numbers them. A file is refused unless its header and checksum are right.
 - **`-o`** writes over an ordinary file only if it has just found it to be empty or to begin with `SCMF`, and
-  nothing else changes a file. What another program writes there in between isn't noticed. That a machine
-  is replaced, and what becomes of links, pipes and devices, is only tested.
+  nothing else changes a file. What another program writes there in between isn't noticed.
 - **`forward`** prints the descendant of each word on its command line, one to a line and in order.
 - **`backward`** lists all the word's ancestors within the length, and nothing else. Each is listed once,
   the shorter first and then sound by sound.
 - **`backward`'s notes.** If it says that there are longer ancestors, or none at all, that's true. If it
   gives no note, the word has ancestors and all are listed. The proof always allows it to say "longer
-  ancestors weren't looked for" instead. That it says so only when looking would be slow is only tested.
+  ancestors weren't looked for" instead.
 - **`backward --proto`** keeps the same promises for the ancestors that fit. So its list is the plain one
   without the words that don't fit.
 - **`fits`** finds that a word fits just when the description allows it, and otherwise picks the first
-  reason that applies. src/proto.stet states what a description means. Printing the verdict is only tested.
+  reason that applies. src/proto.stet states what a description means.
 
-The proofs stop short of these jobs, which are only tested:
+The proofs rest on three checks that are made as the program runs. If one failed, the command would stop, and
+wouldn't give a wrong answer.
 
-- **Reading what you typed.** That covers the text of rules and descriptions, with their classes, pairs of
-  sets and line numbers. It also covers splitting a word into sounds, and telling which spellings are one
-  sound, as `ɡ` and `g` are. So a rule that's misread is carried out as it was read.
-- **Reading an older machine file that has `ɡ`.** The proofs hold for the machine that it's read as, but
-  don't say that this machine does what its rules did.
-- **Input and output.** That covers starting the right command on the right files and words, taking words
-  from standard input, reading and writing the disk, laying a file out as FORMAT.md says, and the wording
-  of notes and messages.
-- **Giving an answer at all.** The proofs don't rule out refusing good input, a panic, or running out of
-  time or memory.
-
-## What's checked at run time
-
-If one of these failed, the command would stop, and wouldn't give a wrong answer.
-
-- Each word that `forward` or `backward` prints is first read back, and has to give the same sounds.
-  What's proved of their printed lines rests on this check. That includes that each line from `backward`,
-  typed back in and run forward, gives the word.
-- Whenever a machine is compiled or loaded, its tables are complete, refer to no sound or state that it
+- Each word that `forward` or `backward` prints is first read back, and has to give the same sounds. That's
+  why each line from `backward`, typed back in and run forward, gives the word.
+- Whenever a machine is compiled or loaded, its tables have to be complete, refer to no sound or state that it
   lacks, and have only names that a file can hold.
-- A rule that's been read has no optional sound in its target, and its replacement covers all that can match.
+- A rule that's been read can't have an optional sound in its target, and its replacement has to cover all
+  that can match.
 
 ## What's only tested
 
-- That `backward` answers in good time, on files of 84 and 200 rules, and with `--proto` on 42 and 84. The 84
-  are also tried with one more rule that repeats or reorders sounds.
-- That a rule's tables stay small if its environments differ only far from the target.
-- That a wrong description is refused, with its line and place. Generated ones are written out, read, and
-  compared with trying every cut of every short word.
-- That swaps, numbered swaps, subtractions, features and wildcards are refused, and that rules which only
-  resemble them aren't.
-- The notation. Generated rules are written out, compiled, and compared with a plain interpreter. They have
-  classes, sets that replace sets and repeated sounds, with up to four places in each part and three environments.
-- How text splits into sounds. Every Unicode character is tried alone, after a letter and in brackets, to see
-  that it's refused or else has a valid name and reads back.
-- That `ɡ` and `g` mean the same in words, rules and descriptions, and that an older file with either or both
-  runs as if typed with `g`. Generated rules are compiled with two sounds, merged, and compared with the
-  same rules typed with one.
-- That a file with any one bit changed, or its end lost, is refused.
-- The command line, the messages, `show`, and that a crash never leaves half a file.
+The proofs stop short of these jobs, which `stet test --scripts` tests.
+
+- **Reading rules and descriptions.** A rule that's misread would be carried out as it was read. Generated rules
+  are written out, compiled, and compared with a plain interpreter, and generated descriptions are compared with
+  trying every cut of every short word. The tests also check that a mistake is refused with its line and place,
+  and that rules which only resemble swaps, subtractions, features or wildcards aren't refused.
+- **Splitting a word into sounds,** and telling which spellings are one sound, as `ɡ` and `g` are. Every Unicode
+  character is tried alone, after a letter and in brackets.
+- **Reading an older machine file that has `ɡ`.** The proofs hold for the machine that it's read as, but don't
+  say that this machine does what its rules did. Generated rules with two spellings are merged, and compared
+  with the same rules typed with one.
+- **Noticing damage.** A file with any one bit changed, or its end lost, is refused in the tests. About one
+  random change in four billion would leave the checksum right.
+- **Input and output.** That covers starting the right command on the right files and words, taking words from
+  standard input, reading and writing the disk, and laying a file out as FORMAT.md says. It also covers `show`,
+  printing the verdict of `fits`, and the wording of notes and messages.
+- **Writing with `-o`.** The tests check that a machine is replaced, that a crash never leaves half a file, and
+  what becomes of links, pipes and devices.
+- **Giving an answer at all, and in good time.** The proofs don't rule out refusing good input, a panic, or
+  running out of time or memory. `backward` is timed on files of 42 to 200 rules, some with a description or with
+  a rule that repeats or reorders sounds. The tests also check that it only leaves longer ancestors unlooked for
+  when looking would be slow, and that a rule's tables stay small if its environments differ only far from
+  the target.
 
 ## Speed
 
-Nothing limits a command's time or memory, and five things grow exponentially.
+With ordinary rules, `compile`, `combine`, `forward` and `fits` answer at once. So does `backward` on the examples.
+On a whole class's file of 80 to 200 rules, it usually takes a few seconds at most, up to `-n 7`.
 
-- `backward` first tries to work out the ancestors of every length, which takes milliseconds on the
-  examples, but gets much harder as deleting rules feed one another. If that isn't done in about three
-  quarters of a second, it takes turns with a search of only the words within the length. That one gets
-  several times harder with each sound of `--max-length`. These are whole runs, with printing:
+Nothing limits a command's time or memory, so a slow one runs until it ends, you press Ctrl-C, or memory runs
+out. `backward` prints nothing until its search is over. These are the things that get slow.
 
-  | Rules | `-n 3` or `4` | `-n 5` | `-n 7` | `-n 8` |
-  |-|-|-|-|-|
-  | 84: test/french.rules twice, for `pɔr` | 0.7 to 1.2 s | 0.7 to 1.2 s | 1.2 to 1.8 s, for 367,567 lines | 9 s, for 7.6 million |
-  | The same after `C V C V > 1 2 3 4 1 2 3 4 / # _`, for `por` | 0.9 s | 1 s | 1.7 s and 90 MB, for 388,907 | 10 s, for 8.2 million |
-  | 200 random everyday ones | 1.5 s | 1.7 s | 1.5 to 4 s | |
-  | 400 of them | 1.5 s | 2.6 s | 20 s and 280 MB | |
+| What's slow | Roughly how slow | What to do |
+|-|-|-|
+| `backward` on a large file, with a long length | Each added sound costs several times more. On 84 rules, `-n 8` takes 10 seconds and `-n 10` most of a minute to start printing. | Start with a small `-n`, and raise it. Use `--proto`, which can bring even `-n 12` down to seconds. |
+| The same, for a word that has lost many sounds, after a rule that repeats or reorders sounds anywhere in a word, or on 400 rules | Even `-n 7` can take half a minute. | Do the same, and tie such a rule to its place, as with `/ # _`. |
+| A description that has to remember many sounds, as a dozen lines like `never: p (X) (X) (X) (X) p` do | It takes seconds and hundreds of megabytes, and longer ancestors may not be looked for. | Shorten those lines, or leave them out. |
+| Compiling a rule that reorders or repeats a long run of sounds | `C V C > 3 2 1` is instant, but `C V C C V C > 6 2 3 4 5 1` takes over 10 seconds and 2 GB. | Use smaller classes, and leave the sounds at either end to the environment if they stay put. |
+| Compiling a rule with several long environments that differ on both sides, or next to the `_` | Five like `e (X) (X) _ p, i (X) (X) _ t`, with ten `(X)` each, take over 10 seconds, for a file of 125 MB. | Use fewer optional sounds, or join environments with a set. Those that differ only at the far end of one side are cheap. |
+| `forward` after many insertions with no environment | Each doubles the word, so 24 of them take seconds and gigabytes. | Give each insertion an environment. |
 
-  So what's still slow is a large file with a long length, and nothing is printed until a search ends.
-  On the 84 rules, `-n 9` prints its first line after 8 seconds, and `-n 10` after 44. If the short search
-  takes its turns in vain, the other is held up, typically by up to as long again as it takes alone.
+## Reading the code
 
-  A word that has lost many sounds is slow sooner. On the 84 rules, `ã -n 6` prints its first line after
-  7 seconds, and `ã -n 7` after over 30. A rule that repeats or reorders sounds anywhere in a word is costly
-  too. If the reduplication above has no `/ # _`, `por -n 7` takes 8 seconds. After `C V C > 3 2 1` it takes
-  2.4, and `wal -n 7` takes 32 seconds and 600 MB, for 3.2 million lines.
-- `--proto` doesn't wait for the ancestors that don't fit. It usually makes a long search quicker, since a
-  third search, of only the short words that fit, takes its turn before the short one. These are whole runs
-  on the 84 rules, for `por`:
-
-  | Description | `-n 4` | `-n 7` | `-n 8` | `-n 12` |
-  |-|-|-|-|-|
-  | None | 0.7 s | 1.2 s, for 398,058 lines | 5.3 s, for 8.3 million | |
-  | examples/latin.proto | 0.7 s | 0.8 s, for 2,308 | 0.8 s, for 7,887 | 2 s, for 2.5 million |
-
-  On test/french.rules alone, `tã -n 40` takes 0.06 s to list the 46 ancestors that fit the description in
-  test/proto.sh. `fits` judges about a million words a second.
-
-  What grows is a description that has to remember many sounds at once. With a line such as
-  `never: p (X) (X) (X) (X) p` for each of twelve consonants, where `X` is any sound, `por -n 7` takes 2.6 s
-  and 280 MB. One line with 24 `X`s in a row took a second and 600 MB on test/french.rules. With such a
-  description, longer ancestors may not be looked for, even though they are without it.
-- `compile` needs a state for each run of sounds that a rule has to hold back, to reorder or repeat it.
-  With 18 consonants and 8 vowels, `C V C > 3 2 1` is instant, but `C V C C V C > 6 2 3 4 5 1` takes
-  13 seconds and 1.8 GB of memory.
-- Several environments cost little more than one, if they differ only at the far end of one side. Six such as
-  `e (X) (X) _, i (X) (X) _`, with ten `(X)` each, compile at once to 3 KB. If they differ on both sides or next
-  to the `_`, each multiplies the states. Five such as `e (X) (X) _ p, i (X) (X) _ t`, again with ten, take
-  13 seconds and 1.4 GB, for a file of 125 MB. Fourteen such as `p (C) (C) _ (C) (C) p` cost about as much.
-- In `forward`, each insertion with no environment doubles the word. After 24 of them, a word of one
-  sound takes 7 seconds and 2.6 GB.
+src/main.stet is the command line. src/notation.stet reads rules, src/compile.stet turns them into tables, and
+src/machine_file.stet saves those. The top of src/backward/ancestors.stet explains how `backward` searches.
+[NOTES.md](NOTES.md) has the rules that must always hold, and the fine points that this page leaves out.
