@@ -28,13 +28,11 @@ pub fn Contexts.new(groups: [List<Context>]) -> Contexts {
 
   var links = List<Link?>.filled(groups.size, none), tracks = List<Track>()
   for root, group in groups {
-    for at, context in group {
+    for context in group {
       invariant every track in tracks { track.follows(links) and is_of(track, groups) }
       invariant every done in 0..root {
         every other in groups[done] { has_track(tracks, done, other) }
       }
-
-      invariant every done in 0..at { has_track(tracks, root, group[done]) }
 
       tracks.push(add_track(edit links, context, root))
     }

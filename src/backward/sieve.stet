@@ -56,7 +56,6 @@ pub fn sifted<S: Sieve>(words: Acceptor, edit sieve: S, edit budget: Budget) -> 
   var junctions = Set.of([Junction { node: 0, state: 0 }]), nodes = List<Node>()
   while nodes.size < junctions.size {
     invariant every index in 1..junctions.size { has_way_in(nodes, index) }
-    invariant remembers(sieve, old sieve)
 
     // Node i stands for junction i.
     invariant are_nodes_for(sieve, words, nodes, junctions.keys())
@@ -103,7 +102,6 @@ fn Junction.sifted_node<S: Sieve>(
   sieve.pay_for(node, edit budget)
   var next = Map<Sound, Size>()
   for sound, to in node.next {
-    invariant remembers(sieve, old sieve)
     invariant every done, index in next {
       is_arc_for(sieve, node, @state, done, index, junctions.keys())
     }

@@ -259,8 +259,6 @@ proof fn fork_writes_output(passage: Passage, forks: [Fork], threads: [Thread], 
         is some(move) {
       fork_writes_output(passage, forks, threads, move.to, shortened(writing))
       moving_first(forks, at, move, output_of(passage, shortened(writing)))
-      prove output_of(passage, writing)
-        == writing.pending.first_items(1) + output_of(passage, shortened(writing))
     }
   }
 }
