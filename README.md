@@ -214,7 +214,7 @@ out. `backward` prints nothing until its search is over. These are the things th
 
 | What's slow | Roughly how slow | What to do |
 |-|-|-|
-| `backward` on a large file, with a long length | Each added sound costs several times more. On 84 rules, `-n 8` takes 10 seconds and `-n 10` most of a minute to start printing. | Start with a small `-n`, and raise it. Use `--proto`, which can bring even `-n 12` down to seconds. |
+| `backward` on a large file, with a long length | Each added sound costs several times more. On 84 rules, `-n 8` takes 5 to 10 seconds, and `-n 10` prints nothing for about half a minute. | Start with a small `-n`, and raise it. Use `--proto`, which can bring even `-n 12` down to seconds. |
 | The same, for a word that has lost many sounds, after a rule that repeats or reorders sounds anywhere in a word, or on 400 rules | Even `-n 7` can take half a minute. | Do the same, and tie such a rule to its place, as with `/ # _`. |
 | A description that has to remember many sounds, as a dozen lines like `never: p (X) (X) (X) (X) p` do | It takes seconds and hundreds of megabytes, and longer ancestors may not be looked for. | Shorten those lines, or leave them out. |
 | Compiling a rule that reorders or repeats a long run of sounds | `C V C > 3 2 1` is instant, but `C V C C V C > 6 2 3 4 5 1` takes over 10 seconds and 2 GB. | Use smaller classes, and leave the sounds at either end to the environment if they stay put. |
